@@ -1,0 +1,75 @@
+// The hierarchy of positions along one axis.
+//
+//   level 0                  1/2
+//   level 1   0                               1
+//   level 2          1/4             3/4
+//   level 3      1/8     3/8     5/8     7/8
+//
+// Each node has a hat function, which is 1 at the node and falls to 0 at the nearest coarser nodes.
+// The center's is 1 everywhere, so an axis that's never refined costs no measurements.
+
+must only panic explicitly
+
+// The deepest level whose nodes fit in 32 bits. It divides a range into about a billion steps.
+pub const max_level = 30
+
+// The length of an axis, in the units that nodes are counted in.
+pub const span: u32 = 1 << max_level
+
+pub type Level = Int where 0 <= it <= max_level
+
+// A level and a position in one word. The node at position / 2^level of the way along the axis is
+// position << (max_level - level), and since the position is odd, the trailing zeros give the
+// level.
+pub type Node = u32 where it <= span
+
+pub const center: Node = span / 2
+
+pub type Side = lower | upper
+
+pub inline fn is_end(node: Node) -> Bool { node == 0 or node == span }
+
+pub fn level(node: Node) -> Level {
+  if node == center { 0 } else if is_end(node) { 1 } else { max_level - node.trailing_zeros() }
+}
+
+// Returns the distance from a node to the nearest coarser ones.
+inline fn reach(node: Node) -> u32 {
+  if is_end(node) { center } else { node & (0 -% node) }
+}
+
+pub fn parent(node: Node) -> Node? {
+  claim (result is none) == (node == center)
+  claim if result is some(coarser) { level(coarser) == level(node) - 1 }
+
+  if node == center { return none }
+  if is_end(node) { return center }
+  if node == span / 4 { return 0 }
+  if node == span / 4 * 3 { return span }
+  (node ^ reach(node)) | (reach(node) << 1)
+}
+
+// Returns none past an end of the axis, and below the deepest level.
+pub inline fn child(node: Node, side: Side) -> Node? {
+  claim if result is some(finer) { parent(finer) == node and (finer > node) == (side == :upper) }
+
+  distance = if node == center { center } else { reach(node) / 2 }
+  if distance == 0 { return none }
+  match side {
+    :lower => if node < distance { none } else { node - distance }
+    :upper => Node.of(node + distance)
+  }
+}
+
+// No node is out of reach of refinement.
+pub proof fn is_child_of_its_parent(node: Node) {
+  claim if parent(node) is some(coarser) {
+    child(coarser, if node > coarser { :upper } else { :lower }) == node
+  }
+}
+
+// Returns the height of a node's hat at a place on the axis, which is in the same units as nodes.
+pub inline fn hat(node: Node, place: F64) -> F64 {
+  if node == center { return 1.0 }
+  max(0.0, 1.0 - (place - F64(node)).abs() / F64(reach(node)))
+}
