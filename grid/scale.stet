@@ -1,0 +1,75 @@
+// Converts between an axis's own units, such as degrees, and the units that nodes are counted in.
+
+must only panic explicitly
+
+import ./node as nodes { Level, Node, max_level, span }
+import ./problem { Problem }
+
+// One thing that the team can adjust, and its range, which includes both ends.
+pub data Axis {
+  low: F64,
+  high: F64,
+  // The smallest change that the rig can make. The axis isn't divided into steps smaller than this.
+  min_step: F64 = 0.0,
+}
+
+pub type Scale {
+  pub readonly axis: Axis,
+  // A value this close to a node's counts as that node's, so that 0.3 is the center of 0.1 to 0.5.
+  slack: F64,
+  // The deepest level that the axis has.
+  pub readonly finest: Level,
+} where axis.low < axis.high
+
+// Nodes stay this many slacks apart, so that rounding can't make one be taken for its neighbor.
+const min_slacks_apart = 16.0
+
+// The index is only for reporting a problem.
+pub fn Scale.new(axis: Axis, index: Int) -> Scale fails Problem {
+  claim if succeeds { identical(result.axis, axis) }
+
+  width = axis.high - axis.low
+  if not (axis.low < axis.high and width.is_finite()) { fail :bad_range(index) }
+  if not (axis.min_step >= 0.0) { fail :bad_min_step(index) }
+
+  // This covers the roundings in value_of, and those of a range and a value written in decimal.
+  magnitude = max(axis.low.abs(), axis.high.abs())
+  slack = max(4.0 * F64.epsilon() * magnitude, F64.smallest_normal())
+
+  var finest: Level = 0
+  while finest < max_level {
+    share = (1.0).ldexp(-(finest + 1))
+    step = width * share
+    if step < min_slacks_apart * slack or step + slack * share < axis.min_step { break }
+    finest += 1
+  }
+
+  if finest == 0 { fail :too_narrow(index) }
+  Scale { axis, slack, finest }
+}
+
+// Returns the value that the rig should be set to for a node.
+pub inline fn Scale.value_of(self, node: Node) -> F64 {
+  claim @axis.low <= result <= @axis.high
+
+  // Rounding could put the sum on either side of the upper end.
+  value = @axis.low + (@axis.high - @axis.low) * (F64(node) / F64(span))
+  if node < span and @axis.low <= value <= @axis.high { value } else { @axis.high }
+}
+
+// Returns a value's place on the axis, from 0 to span, or none if it's out of range. A node's value
+// gives exactly that node, so that its hat is exactly 1 there and the finer ones are exactly 0.
+pub inline fn Scale.place_of(self, value: F64) -> F64? {
+  inside = value.clamp(@axis.low, @axis.high)
+  if not ((value - inside).abs() <= @slack) { return none }
+
+  place = (inside - @axis.low) / (@axis.high - @axis.low) * F64(span)
+  node = @nearest_node(place)
+  if (value - @value_of(node)).abs() <= @slack { F64(node) } else { place }
+}
+
+pub inline fn Scale.nearest_node(self, place: F64) -> Node {
+  step = Int(span) >> @finest
+  rounded = (place + 0.5 * F64(step)).to_int(0, 2 * Int(span)) else panic("not a place")
+  Node.of(u32(rounded) & (0 -% u32(step))) else panic("the place is past the end of its axis")
+}
