@@ -68,6 +68,10 @@ pub proof fn is_child_of_its_parent(node: Node) {
   }
 }
 
+pub inline fn side_of(node: Node, place: F64) -> Side {
+  if place > F64(node) { :upper } else { :lower }
+}
+
 // Returns the height of a node's hat at a place on the axis, which is in the same units as nodes.
 pub inline fn hat(node: Node, place: F64) -> F64 {
   if node == center { return 1.0 }

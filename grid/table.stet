@@ -3,8 +3,11 @@
 // A point's key has one node for each axis. The entries and their keys lie in flat lists, in the
 // order that they were added, and an open-addressed index finds them. The coarse points, which
 // every evaluation reads, therefore share a few cache lines.
+//
+// For evaluation, the entries also form a tree. Each hangs from its parent on the last axis that
+// it's refined on, so a walk that takes the axes in order reaches each point just once.
 
-import ./node as nodes { Node, center }
+import ./node as nodes { Node, Side, center }
 
 // An entry's position in the order that they were added. The center's is 0.
 pub type Id = u32
@@ -19,7 +22,20 @@ const slots_per_entry = 8
 type Entry {
   // The measurement, less what the coarser points predicted for it.
   surplus: F64,
+  // Where the entry hangs in the tree. Comparing this is as good as comparing its whole key.
+  link: u64,
+  // Has the child_bit of each entry that hangs from this one.
+  children: u64 = 0,
 }
+
+const center_link = u64.max_value()
+
+inline fn link_to(parent: Id, axis: Size, side: Side) -> u64 {
+  (u64(2 * axis + Int(side)) << 32) | u64(parent)
+}
+
+// Axes that are 32 apart share bits, which can cost a lookup but never changes an answer.
+inline fn child_bit(axis: Size, side: Side) -> u64 { u64(1) << ((2 * axis + Int(side)) % 64) }
 
 pub type Table {
   pub readonly axis_count: Size,
@@ -62,10 +78,96 @@ pub fn Table.add(edit self, key: [Node], surplus: F64) -> Id {
 
   id = Id(@entries.size)
   if id == vacant { panic("a grid can't have 2^32 points") }
+  link = @hang_from_parent(key)
   @keys.extend(key)
-  @entries.push(Entry { surplus })
+  @entries.push(Entry { surplus, link })
   if @entries.size * slots_per_entry > @slots.size { @grow() } else { @index(id) }
   id
+}
+
+// Tells a new point's parent in the tree about it, and returns the point's link.
+fn Table.hang_from_parent(edit self, key: [Node]) -> u64 {
+  axis = key.find_last_where(node => node != center) else return center_link
+  var parent_key = copy key
+  parent_key[axis] = nodes.parent(key[axis]) else panic("only the center has no parent")
+  parent = @find(parent_key, hash_of(parent_key)) else panic("parents are added first")
+  side = nodes.side_of(parent_key[axis], F64(key[axis]))
+  @entries[parent].children |= child_bit(axis, side)
+  link_to(parent, axis, side)
+}
+
+// A point that influences the setting being evaluated, and that has children to look for.
+pub type Branch {
+  id: Id,
+  hash: u64,
+  children: u64,
+  // The product of the point's hats.
+  weight: F64,
+  // The same, without the hat of the last axis that the point is refined on.
+  earlier_weight: F64,
+}
+
+// Returns the sum of every point's surplus times its hats, at a place on each axis. The list of
+// branches is scratch space.
+//
+// Only one node of each level has a hat that covers a place. So for each axis and level, this works
+// out that node and its hat once, and then steps to it from each point found on the level above.
+// Those lookups don't depend on each other, so the processor overlaps them.
+pub fn Table.interpolate(self, places: [F64], edit branches: List<Branch>) -> F64 {
+  require places.size == @axis_count
+
+  root = @entries.first() else return 0.0
+  var sum = root.surplus
+  branches.clear()
+  branches.push(Branch {
+    id: 0,
+    hash: 0,
+    children: root.children,
+    weight: 1.0,
+    earlier_weight: 1.0,
+  })
+
+  for axis, place in places {
+    var node = center, share: u64 = 0, from = 0
+
+    // On a node, the hats of all finer levels are 0.
+    while from < branches.size and place != F64(node) {
+      side = nodes.side_of(node, place)
+      child = nodes.child(node, side) else break
+      hat = nodes.hat(child, place)
+      child_share = hash_share(axis, child)
+      bit = child_bit(axis, side)
+
+      to = branches.size
+      for i in from..to {
+        branch = branches[i]
+        if (branch.children & bit) == 0 { continue }
+        hash = branch.hash ^ share ^ child_share
+        id = @find_linked(link_to(branch.id, axis, side), hash) else continue
+        entry = @entries[id]
+        earlier_weight = if node == center { branch.weight } else { branch.earlier_weight }
+        weight = earlier_weight * hat
+        sum += weight * entry.surplus
+        if entry.children != 0 {
+          branches.push(Branch { id, hash, children: entry.children, weight, earlier_weight })
+        }
+      }
+
+      (node, share, from) = (child, child_share, to)
+    }
+  }
+
+  sum
+}
+
+inline fn Table.find_linked(self, link: u64, hash: u64) -> Id? {
+  var slot = home_slot(@slots, hash)
+  while @slots[slot] != vacant {
+    if @entries[@slots[slot]].link == link { return @slots[slot] }
+    slot = next_slot(@slots, slot)
+  }
+
+  none
 }
 
 fn Table.find(self, key: [Node], hash: u64) -> Id? {

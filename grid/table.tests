@@ -1,3 +1,4 @@
+import random
 import ./node { span }
 
 // Returns a table with the first few levels of two axes in every combination, and its keys in
@@ -42,4 +43,65 @@ test "a point needs its parent on every axis" {
   _ = table.add([span, center], 1.0)
   expect table.missing_parent_axis([span, 0]) is none
   expect table.missing_parent_axis([span, span]) == 0
+}
+
+// The plain version of `interpolate`, which visits every entry.
+fn plain_sum(table: Table, places: [F64]) -> F64 {
+  var sum = 0.0
+  for id in 0..table.size() {
+    var term = table.surplus(Id(id))
+    for axis, node in table.key(Id(id)) { term *= nodes.hat(node, places[axis]) }
+    sum += term
+  }
+
+  sum
+}
+
+// Grows a lopsided table, by refining random points on the given axes wherever that's allowed.
+fn random_table(axis_count: Size, axes: [Int], edit rng: random.Rng) -> Table {
+  var table = Table.new(axis_count)
+  _ = table.add(List.filled(axis_count, center), 1.0)
+  for _ in 0..1500 {
+    var key = copy table.key(Id(rng.below(table.size())))
+    axis = axes[rng.below(axes.size)]
+    key[axis] = nodes.child(key[axis], Side.all[rng.below(2)]) else continue
+    if not table.has(key) and table.missing_parent_axis(key) is none {
+      _ = table.add(key, rng.float() - 0.5)
+    }
+  }
+
+  table
+}
+
+test "interpolation agrees with a sum over every entry" {
+  // The last case has axes that share their child bits.
+  (axis_count, axes) = each(
+    (1, List.filled(1, 0)),
+    (4, List.filled_by(4, i => i)),
+    (70, List.filled_by(3, i => 32 * i + 1)),
+  )
+
+  var rng = random.new(each(0..5)), branches = List<Branch>()
+  table = random_table(axis_count, axes, edit rng)
+  for _ in 0..50 {
+    places = List.filled_by(axis_count, _ => {
+      share = if rng.chance(0.3) { F64(rng.below(9)) / 8.0 } else { rng.float() }
+      share * F64(span)
+    })
+
+    expect table.interpolate(places, edit branches).is_near(plain_sum(table, places), 1e-12)
+  }
+}
+
+test "a point whose hat doesn't cover the place is never read" {
+  (full, keys) = full_table(4)
+  places = [each(0.0, 0.3, 0.5, 0.625) * F64(span), each(0.25, 0.9, 1.0) * F64(span)]
+  var table = Table.new(2), branches = List<Branch>()
+  for id, key in keys {
+    // A NaN would spoil the sum even with a weight of 0.
+    has_influence = nodes.hat(key[0], places[0]) * nodes.hat(key[1], places[1]) > 0.0
+    _ = table.add(key, if has_influence { F64(id) } else { F64.nan() })
+  }
+
+  expect table.interpolate(places, edit branches).is_near(plain_sum(full, places), 1e-9)
 }
