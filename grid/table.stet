@@ -60,13 +60,13 @@ pub fn Table.surplus(self, id: Id) -> F64 { @entries[id].surplus }
 
 pub fn Table.has(self, key: [Node]) -> Bool { @find(key, hash_of(key)) is not none }
 
-// A point has one parent for each axis that it isn't at the center of. Returns the first axis whose
-// parent is missing, if there is one.
-pub fn Table.missing_parent_axis(self, key: [Node]) -> Int? {
+// A point has one parent for each axis that it isn't at the center of. Returns the key of the first
+// that's missing, if there is one.
+pub fn Table.missing_parent(self, key: [Node]) -> List<Node>? {
   var parent_key = copy key
   for axis, node in key {
     parent_key[axis] = nodes.parent(node) else continue
-    if not @has(parent_key) { return axis }
+    if not @has(parent_key) { return parent_key }
     parent_key[axis] = node
   }
 
@@ -74,7 +74,7 @@ pub fn Table.missing_parent_axis(self, key: [Node]) -> Int? {
 }
 
 pub fn Table.add(edit self, key: [Node], surplus: F64) -> Id {
-  require key.size == @axis_count, not @has(key), @missing_parent_axis(key) is none
+  require key.size == @axis_count, not @has(key), @missing_parent(key) is none
 
   id = Id(@entries.size)
   if id == vacant { panic("a grid can't have 2^32 points") }
@@ -172,12 +172,13 @@ inline fn Table.find_linked(self, link: u64, hash: u64) -> Id? {
 
 fn Table.find(self, key: [Node], hash: u64) -> Id? {
   var slot = home_slot(@slots, hash)
-  while @slots[slot] != vacant {
+  for _ in 0..@slots.size {
+    if @slots[slot] == vacant { return none }
     if @key(@slots[slot]) == key { return @slots[slot] }
     slot = next_slot(@slots, slot)
   }
 
-  none
+  panic("most slots are vacant")
 }
 
 fn Table.index(edit self, id: Id) {

@@ -35,14 +35,14 @@ test "the hash spreads a regular grid as well as chance would" {
 
 test "a point needs its parent on every axis" {
   var table = Table.new(2)
-  expect table.missing_parent_axis([center, center]) is none
-  expect table.missing_parent_axis([center, 0]) == 1
+  expect table.missing_parent([center, center]) is none
+  expect table.missing_parent([center, 0]) == [center, center]
   _ = table.add([center, center], 1.0)
   _ = table.add([center, 0], 1.0)
-  expect table.missing_parent_axis([span, 0]) == 1
+  expect table.missing_parent([span, 0]) == [span, center]
   _ = table.add([span, center], 1.0)
-  expect table.missing_parent_axis([span, 0]) is none
-  expect table.missing_parent_axis([span, span]) == 0
+  expect table.missing_parent([span, 0]) is none
+  expect table.missing_parent([span, span]) == [center, span]
 }
 
 // The plain version of `interpolate`, which visits every entry.
@@ -65,7 +65,7 @@ fn random_table(axis_count: Size, axes: [Int], edit rng: random.Rng) -> Table {
     var key = copy table.key(Id(rng.below(table.size())))
     axis = axes[rng.below(axes.size)]
     key[axis] = nodes.child(key[axis], Side.all[rng.below(2)]) else continue
-    if not table.has(key) and table.missing_parent_axis(key) is none {
+    if not table.has(key) and table.missing_parent(key) is none {
       _ = table.add(key, rng.float() - 0.5)
     }
   }

@@ -1,0 +1,66 @@
+import sparsegrid { Axis, Grid, Measurement }
+
+fn height_and_yaw() -> Grid {
+  Grid.new([Axis { low: 20.0, high: 60.0, min_step: 5.0 }, Axis { low: -8.0, high: 8.0 }])
+}
+
+expect Grid.new([]) fails :no_axes
+expect Grid.new([Axis { low: 0.0, high: 1.0 }, Axis { low: 1.0, high: 0.0 }]) fails :bad_range(1)
+expect height_and_yaw().predict([40.0, 0.0]) fails :nothing_measured
+
+test "each surplus is what the coarser points failed to predict" {
+  var grid = height_and_yaw()
+  expect grid.record([40.0, 0.0], 10.0) == 10.0
+  expect grid.predict([23.0, 7.0]) == 10.0
+  expect grid.record([60.0, 0.0], 14.0) == 4.0
+  expect grid.record([40.0, 8.0], 12.0) == 2.0
+  expect grid.predict([60.0, 8.0]) == 16.0
+  expect grid.record([60.0, 8.0], 15.0) == -1.0
+  expect grid.record([50.0, 0.0], 11.0) == -1.0
+  expect grid.predict([55.0, 4.0]) == 10.0 + 0.75 * 4.0 + 0.5 * 2.0 - 0.375 - 0.5
+  expect grid.size() == 5
+  expect grid.measurements()[3] == Measurement { setting: [60.0, 8.0], drag: 15.0 }
+}
+
+fn parent_asked_for(edit grid: Grid, setting: [F64]) -> List<F64>? {
+  _ = grid.record(setting, 1.0) catch :missing_parent(parent) { return parent }
+  none
+}
+
+test "a measurement that can't be used is refused, with the reason" {
+  var grid = height_and_yaw()
+  expect parent_asked_for(edit grid, [60.0, 0.0]) == [40.0, 0.0]
+  grid.record([40.0, 0.0], 1.0)
+  grid.record([40.0, 8.0], 2.0)
+  expect parent_asked_for(edit grid, [60.0, 8.0]) == [60.0, 0.0]
+  expect grid.record([40.0, -0.0], 1.0) fails :already_measured
+  expect grid.record([40.0], 1.0) fails :wrong_size
+  expect grid.record([40.0, 8.5], 1.0) fails :out_of_range(1)
+  expect grid.record([40.0, 0.1], 1.0) fails :off_grid(1)
+  expect grid.record([42.5, 0.0], 1.0) fails :off_grid(0)  // That's finer than min_step.
+  expect grid.record([60.0, 0.0], each(F64.nan(), F64.infinity())) fails :bad_drag
+  expect grid.size() == 2 and grid.predict([60.0, 4.0]) == 1.5
+}
+
+test "there's no prediction outside the ranges" {
+  var grid = height_and_yaw()
+  grid.record([40.0, 0.0], 1.0)
+  expect grid.predict([each(19.999, 60.001, F64.nan()), 0.0]) fails :out_of_range(0)
+  expect grid.predict([40.0, 0.0, 0.0]) fails :wrong_size
+}
+
+test "drags that would add up to infinity in a corner are refused" {
+  var grid = height_and_yaw()
+  grid.record([40.0, 0.0], 0.0)
+  grid.record([60.0, 0.0], 8e307)
+  expect grid.record([40.0, 8.0], 1e308) fails :bad_drag
+  expect grid.predict([60.0, 8.0]) == 8e307
+}
+
+test "a setting that's typed in decimal is the same as the computed one" {
+  var grid = Grid.new([Axis { low: 0.1, high: 0.5 }])
+  grid.record([0.3], 7.0)
+  grid.record([0.1], 1e9)
+  expect grid.predict([0.3]) == 7.0
+  expect grid.record([0.1 + 0.2], 7.0) fails :already_measured
+}
