@@ -1,10 +1,12 @@
-// An adaptive sparse grid, which interpolates drag over many settings from few measurements.
+// An adaptive sparse grid, which interpolates drag over many settings from few measurements, and
+// suggests which ones to take next.
 //
 // A setting is a list with one value for each axis, in the axes' order and their own units.
 
 pub module
 
 import ./grid/node { Node }
+import ./grid/planner { Planner }
 import ./grid/problem
 import ./grid/scale as scales { Scale }
 import ./grid/table as tables { Branch, Id, Table }
@@ -17,6 +19,7 @@ pub data Measurement { setting: List<F64>, drag: F64 }
 pub type Grid {
   scales: List<Scale>,
   table: Table,
+  planner: Planner,
   // What was measured for each of the table's entries.
   drags: List<F64> = [],
   // The sum of the surpluses' sizes. No hat is higher than 1, so no prediction is larger than this.
@@ -27,7 +30,8 @@ pub fn Grid.new(axes: [Axis]) -> Grid fails Problem {
   if axes.is_empty() { fail :no_axes }
   var axis_scales = List<Scale>()
   for index, axis in axes { axis_scales.push(Scale.new(axis, index)) }
-  Grid { scales: axis_scales, table: Table.new(axes.size) }
+  planner = Planner.new(axis_scales.map(scale => scale.finest))
+  Grid { scales: axis_scales, table: Table.new(axes.size), planner }
 }
 
 pub fn Grid.axes(self) -> List<Axis> { @scales.map(scale => scale.axis) }
@@ -61,7 +65,7 @@ pub fn Grid.record(edit self, setting: [F64], drag: F64) -> ignorable F64 fails 
   drag_bound = @drag_bound + surplus.abs()
   if not (drag_bound <= F64.max_value() / 2.0) { fail :bad_drag }
 
-  _ = @table.add(key, surplus)
+  @planner.add_lead(@table.add(key, surplus), surplus)
   @drags.push(drag)
   @drag_bound = drag_bound
   surplus
@@ -73,6 +77,28 @@ pub fn Grid.predict(self, setting: [F64]) -> F64 fails Problem {
   var places = List.filled(@scales.size, 0.0), branches = List<Branch>()
   locate(@scales, setting, edit places)
   @table.interpolate(places, edit branches)
+}
+
+// Returns up to `count` settings to measure next, starting with those that follow up the largest
+// surprises. A surprise is the size of a surplus, and one under `min_surprise` isn't followed up.
+//
+// Each setting can be recorded straight away, in any order, and is never suggested again. So a
+// batch is short if the rest would depend on results that aren't in yet, and the first is just the
+// center.
+pub fn Grid.suggest(edit self, count: Size, min_surprise: F64 = 0.0) -> List<List<F64>> {
+  require min_surprise >= 0.0
+
+  @planner.next_batch(@table, count, min_surprise).map(key => setting_of(@scales, key))
+}
+
+// Returns the settings that have been suggested and not yet recorded, oldest first.
+pub fn Grid.pending(self) -> List<List<F64>> {
+  var settings = List<List<F64>>()
+  for key in @planner.suggested {
+    if not @table.has(key) { settings.push(setting_of(@scales, key)) }
+  }
+
+  settings
 }
 
 fn locate(axis_scales: [Scale], setting: [F64], edit places: [F64]) fails Problem {

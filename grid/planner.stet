@@ -1,0 +1,115 @@
+// Chooses the points to measure next.
+//
+// A measured point is a lead, and following it means measuring its children on every axis. Leads
+// are followed in order of surprise. If a child still lacks some of its other parents, the missing
+// ancestors are suggested in its place, so that dull neighbors can't hold up a large surprise.
+
+import ./node as nodes { Level, Node, Side }
+import ./table { Id, Table }
+
+type Lead { surprise: F64, id: Id }
+
+// Ties go to the earlier measurement, so a featureless surface is refined evenly.
+fn is_more_urgent(a: Lead, b: Lead) -> Bool {
+  a.surprise > b.surprise or (a.surprise == b.surprise and a.id < b.id)
+}
+
+pub type Planner {
+  // The deepest level of each axis.
+  finest: List<Level>,
+  // The measured points that may have a child which is neither measured nor suggested.
+  leads: Heap<Lead>,
+  // Every key that has ever been suggested, in order.
+  pub readonly suggested: Set<List<Node>>,
+}
+
+pub fn Planner.new(take finest: List<Level>) -> Planner {
+  Planner { finest, leads: Heap(), suggested: Set() }
+}
+
+pub fn Planner.add_lead(edit self, id: Id, surplus: F64) {
+  // Nothing predicted the center, so its surplus is just its drag. The ends of the ranges have to
+  // be tried even if that happens to be small.
+  surprise = if id == 0 { F64.infinity() } else { surplus.abs() }
+  @leads.push(Lead { surprise, id }, is_more_urgent)
+}
+
+pub fn Planner.next_batch(
+  edit self,
+  table: Table,
+  count: Size,
+  min_surprise: F64,
+) -> List<List<Node>> {
+  var batch = List<List<Node>>(), unfinished = List<Lead>()
+  if table.size() == 0 {
+    _ = offer([List.filled(table.axis_count, nodes.center)], count, edit @suggested, edit batch)
+  }
+
+  while batch.size < count and @leads.peek() is some(top) and top.surprise >= min_surprise {
+    lead = @leads.pop(is_more_urgent) else panic("there was a lead on top")
+    steps = next_steps(table, @finest, table.key(lead.id))
+    did_all_fit = offer(steps.keys, count, edit @suggested, edit batch)
+    if steps.is_blocked or not did_all_fit { unfinished.push(lead) }
+  }
+
+  for lead in unfinished { @leads.push(lead, is_more_urgent) }
+  batch
+}
+
+// Adds the keys that have never been suggested to the batch. Returns false if it ran out of room.
+fn offer(
+  keys: [List<Node>],
+  count: Size,
+  edit suggested: Set<List<Node>>,
+  edit batch: List<List<Node>>,
+) -> Bool {
+  for key in keys {
+    if suggested.has(key) { continue }
+    if batch.size >= count { return false }
+    _ = suggested.add(key)
+    batch.push(key)
+  }
+
+  true
+}
+
+// What can be measured now to follow a lead.
+type Steps {
+  // These are unmeasured, and have all their parents. The same key may appear more than once.
+  keys: List<List<Node>> = [],
+  // Whether some child has to wait for its other parents.
+  is_blocked: Bool = false,
+}
+
+fn next_steps(table: Table, finest: [Level], lead_key: [Node]) -> Steps {
+  var steps = Steps {}, key = copy lead_key
+  for axis, node in lead_key {
+    if nodes.level(node) >= finest[axis] { continue }
+    for side in Side.all {
+      key[axis] = nodes.child(node, side) else continue
+      if not table.has(key) { find_ready(table, edit key, 0, edit steps) }
+    }
+
+    key[axis] = node
+  }
+
+  steps
+}
+
+// Adds an unmeasured point to the steps if it has all its parents, or else those of its missing
+// ancestors that do. The search never goes back to an earlier axis, so it meets each ancestor once.
+fn find_ready(table: Table, edit key: [Node], first_axis: Size, edit steps: Steps) {
+  var is_ready = true
+  for axis in 0..key.size {
+    node = key[axis]
+    key[axis] = nodes.parent(node) else continue
+    if not table.has(key) {
+      is_ready = false
+      if axis >= first_axis { find_ready(table, edit key, axis, edit steps) }
+    }
+
+    key[axis] = node
+  }
+
+  if is_ready { steps.keys.push(copy key) } else { steps.is_blocked = true }
+}
