@@ -34,6 +34,21 @@ pub fn Grid.new(axes: [Axis]) -> Grid fails Problem {
   Grid { scales: axis_scales, table: Table.new(axes.size), planner }
 }
 
+// Rebuilds a grid from what its `axes`, `measurements` and `pending` returned, so that a campaign
+// can carry on in another run of the program without any setting being suggested again.
+pub fn Grid.resume(axes: [Axis], measurements: [Measurement], pending: [List<F64>]) -> Grid
+    fails Problem {
+  var grid = Grid.new(axes)
+  for measurement in measurements { grid.record(measurement.setting, measurement.drag) }
+  for setting in pending {
+    key = key_of(grid.scales, setting)
+    grid.check_parents(key)
+    grid.planner.mark_suggested(key)
+  }
+
+  grid
+}
+
 pub fn Grid.axes(self) -> List<Axis> { @scales.map(scale => scale.axis) }
 
 // Returns the number of measurements.
@@ -53,9 +68,7 @@ pub fn Grid.record(edit self, setting: [F64], drag: F64) -> ignorable F64 fails 
 
   key = key_of(@scales, setting)
   if @table.has(key) { fail :already_measured }
-  if @table.missing_parent(key) is some(parent) {
-    fail :missing_parent(setting_of(@scales, parent))
-  }
+  @check_parents(key)
 
   // Only the point's ancestors have hats that cover it, so the order of recording doesn't matter.
   var branches = List<Branch>()
@@ -99,6 +112,12 @@ pub fn Grid.pending(self) -> List<List<F64>> {
   }
 
   settings
+}
+
+fn Grid.check_parents(self, key: [Node]) fails Problem {
+  if @table.missing_parent(key) is some(parent) {
+    fail :missing_parent(setting_of(@scales, parent))
+  }
 }
 
 fn locate(axis_scales: [Scale], setting: [F64], edit places: [F64]) fails Problem {

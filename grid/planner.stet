@@ -34,6 +34,8 @@ pub fn Planner.add_lead(edit self, id: Id, surplus: F64) {
   @leads.push(Lead { surprise, id }, is_more_urgent)
 }
 
+pub fn Planner.mark_suggested(edit self, take key: List<Node>) { _ = @suggested.add(key) }
+
 pub fn Planner.next_batch(
   edit self,
   table: Table,
