@@ -9,7 +9,7 @@ import ./grid/node { Node }
 import ./grid/planner { Planner }
 import ./grid/problem
 import ./grid/scale as scales { Scale }
-import ./grid/table as tables { Branch, Id, Table }
+import ./grid/table as tables { Id, Table }
 
 pub type Axis = scales.Axis
 pub type Problem = problem.Problem
@@ -71,8 +71,7 @@ pub fn Grid.record(edit self, setting: [F64], drag: F64) -> ignorable F64 fails 
   @check_parents(key)
 
   // Only the point's ancestors have hats that cover it, so the order of recording doesn't matter.
-  var branches = List<Branch>()
-  surplus = drag - @table.interpolate(key.map(node => F64(node)), edit branches)
+  surplus = drag - @table.interpolate(key.map(node => F64(node)))
 
   // Half the range is left for rounding. A NaN fails this test too.
   drag_bound = @drag_bound + surplus.abs()
@@ -87,9 +86,7 @@ pub fn Grid.record(edit self, setting: [F64], drag: F64) -> ignorable F64 fails 
 // Returns the interpolated drag at any setting within the ranges.
 pub fn Grid.predict(self, setting: [F64]) -> F64 fails Problem {
   if @size() == 0 { fail :nothing_measured }
-  var places = List.filled(@scales.size, 0.0), branches = List<Branch>()
-  locate(@scales, setting, edit places)
-  @table.interpolate(places, edit branches)
+  @table.interpolate(places_of(@scales, setting))
 }
 
 // Returns up to `count` settings to measure next, starting with those that follow up the largest
@@ -120,19 +117,16 @@ fn Grid.check_parents(self, key: [Node]) fails Problem {
   }
 }
 
-fn locate(axis_scales: [Scale], setting: [F64], edit places: [F64]) fails Problem {
-  require places.size == axis_scales.size
-
+fn places_of(axis_scales: [Scale], setting: [F64]) -> List<F64> fails Problem {
   if setting.size != axis_scales.size { fail :wrong_size }
-  for axis, scale in axis_scales {
-    places[axis] = scale.place_of(setting[axis]) else fail :out_of_range(axis)
-  }
+  List.filled_by(setting.size, axis => {
+    axis_scales[axis].place_of(setting[axis]) else fail Problem.out_of_range(axis)
+  })
 }
 
 fn key_of(axis_scales: [Scale], setting: [F64]) -> List<Node> fails Problem {
-  var places = List.filled(axis_scales.size, 0.0), key = List<Node>()
-  locate(axis_scales, setting, edit places)
-  for axis, place in places {
+  var key = List<Node>()
+  for axis, place in places_of(axis_scales, setting) {
     node = axis_scales[axis].nearest_node(place)
     if F64(node) != place { fail :off_grid(axis) }
     key.push(node)

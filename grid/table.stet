@@ -97,7 +97,7 @@ fn Table.hang_from_parent(edit self, key: [Node]) -> u64 {
 }
 
 // A point that influences the setting being evaluated, and that has children to look for.
-pub type Branch {
+type Branch {
   id: Id,
   hash: u64,
   children: u64,
@@ -107,18 +107,20 @@ pub type Branch {
   earlier_weight: F64,
 }
 
-// Returns the sum of every point's surplus times its hats, at a place on each axis. The list of
-// branches is scratch space.
+// This is enough for a few hundred measurements, so evaluating such a grid never grows the list.
+const usual_branches = 48
+
+// Returns the sum of every point's surplus times its hats, at a place on each axis.
 //
 // Only one node of each level has a hat that covers a place. So for each axis and level, this works
 // out that node and its hat once, and then steps to it from each point found on the level above.
 // Those lookups don't depend on each other, so the processor overlaps them.
-pub fn Table.interpolate(self, places: [F64], edit branches: List<Branch>) -> F64 {
+pub fn Table.interpolate(self, places: [F64]) -> F64 {
   require places.size == @axis_count
 
   root = @entries.first() else return 0.0
-  var sum = root.surplus
-  branches.clear()
+  var sum = root.surplus, branches = List<Branch>()
+  branches.reserve(usual_branches)
   branches.push(Branch {
     id: 0,
     hash: 0,

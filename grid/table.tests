@@ -81,7 +81,7 @@ test "interpolation agrees with a sum over every entry" {
     (70, List.filled_by(3, i => 32 * i + 1)),
   )
 
-  var rng = random.new(each(0..5)), branches = List<Branch>()
+  var rng = random.new(each(0..5))
   table = random_table(axis_count, axes, edit rng)
   for _ in 0..50 {
     places = List.filled_by(axis_count, _ => {
@@ -89,19 +89,19 @@ test "interpolation agrees with a sum over every entry" {
       share * F64(span)
     })
 
-    expect table.interpolate(places, edit branches).is_near(plain_sum(table, places), 1e-12)
+    expect table.interpolate(places).is_near(plain_sum(table, places), 1e-12)
   }
 }
 
 test "a point whose hat doesn't cover the place is never read" {
   (full, keys) = full_table(4)
   places = [each(0.0, 0.3, 0.5, 0.625) * F64(span), each(0.25, 0.9, 1.0) * F64(span)]
-  var table = Table.new(2), branches = List<Branch>()
+  var table = Table.new(2)
   for id, key in keys {
     // A NaN would spoil the sum even with a weight of 0.
     has_influence = nodes.hat(key[0], places[0]) * nodes.hat(key[1], places[1]) > 0.0
     _ = table.add(key, if has_influence { F64(id) } else { F64.nan() })
   }
 
-  expect table.interpolate(places, edit branches).is_near(plain_sum(full, places), 1e-9)
+  expect table.interpolate(places).is_near(plain_sum(full, places), 1e-9)
 }
