@@ -77,7 +77,9 @@ pub fn Grid.record(edit self, setting: [F64], drag: F64) -> ignorable F64 fails 
   drag_bound = @drag_bound + surplus.abs()
   if not (drag_bound <= F64.max_value() / 2.0) { fail :bad_drag }
 
-  @planner.add_lead(@table.add(key, surplus), surplus)
+  // allow(slow-guard): checking the parents again is cheap beside a wind tunnel run.
+  id = @table.add(key, surplus)
+  @planner.note_measured(@table, id)
   @drags.push(drag)
   @drag_bound = drag_bound
   surplus

@@ -9,6 +9,12 @@ import ./table { Id, Table }
 
 type Lead { surprise: F64, id: Id }
 
+fn lead_at(table: Table, id: Id) -> Lead {
+  // Nothing predicted the center, so its surplus is just its drag. The ends of the ranges have to
+  // be tried even if that happens to be small.
+  Lead { surprise: if id == 0 { F64.infinity() } else { table.surplus(id).abs() }, id }
+}
+
 // Ties go to the earlier measurement, so a featureless surface is refined evenly.
 fn is_more_urgent(a: Lead, b: Lead) -> Bool {
   a.surprise > b.surprise or (a.surprise == b.surprise and a.id < b.id)
@@ -17,8 +23,13 @@ fn is_more_urgent(a: Lead, b: Lead) -> Bool {
 pub type Planner {
   // The deepest level of each axis.
   finest: List<Level>,
-  // The measured points that may have a child which is neither measured nor suggested.
+  // A measured point with a child that's neither measured nor suggested is in one of these two.
+  // It's parked while it needs results that aren't in yet, so tests that are never run cost no
+  // time.
   leads: Heap<Lead>,
+  parked: Set<Id> = Set(),
+  // For a suggested key, the leads to look at again once it has been measured.
+  waiting: Map<List<Node>, Set<Id>> = Map(),
   // Every key that has ever been suggested, in order.
   pub readonly suggested: Set<List<Node>>,
 }
@@ -27,11 +38,12 @@ pub fn Planner.new(take finest: List<Level>) -> Planner {
   Planner { finest, leads: Heap(), suggested: Set() }
 }
 
-pub fn Planner.add_lead(edit self, id: Id, surplus: F64) {
-  // Nothing predicted the center, so its surplus is just its drag. The ends of the ranges have to
-  // be tried even if that happens to be small.
-  surprise = if id == 0 { F64.infinity() } else { surplus.abs() }
-  @leads.push(Lead { surprise, id }, is_more_urgent)
+pub fn Planner.note_measured(edit self, table: Table, id: Id) {
+  @leads.push(lead_at(table, id), is_more_urgent)
+  waiters = @waiting.swap_remove(table.key(id)) else return
+  for waiter in waiters {
+    if @parked.swap_remove(waiter) { @leads.push(lead_at(table, waiter), is_more_urgent) }
+  }
 }
 
 pub fn Planner.mark_suggested(edit self, take key: List<Node>) { _ = @suggested.add(key) }
@@ -42,7 +54,7 @@ pub fn Planner.next_batch(
   count: Size,
   min_surprise: F64,
 ) -> List<List<Node>> {
-  var batch = List<List<Node>>(), unfinished = List<Lead>()
+  var batch = List<List<Node>>()
   if table.size() == 0 {
     _ = offer([List.filled(table.axis_count, nodes.center)], count, edit @suggested, edit batch)
   }
@@ -50,11 +62,14 @@ pub fn Planner.next_batch(
   while batch.size < count and @leads.peek() is some(top) and top.surprise >= min_surprise {
     lead = @leads.pop(is_more_urgent) else panic("there was a lead on top")
     steps = next_steps(table, @finest, table.key(lead.id))
-    did_all_fit = offer(steps.keys, count, edit @suggested, edit batch)
-    if steps.is_blocked or not did_all_fit { unfinished.push(lead) }
+    if not offer(steps.keys, count, edit @suggested, edit batch) {
+      @leads.push(lead, is_more_urgent)
+    } else if steps.is_blocked {
+      _ = @parked.add(lead.id)
+      for key in steps.keys { _ = @waiting.get_or_insert(key, Set()).add(lead.id) }
+    }
   }
 
-  for lead in unfinished { @leads.push(lead, is_more_urgent) }
   batch
 }
 
@@ -101,6 +116,7 @@ fn next_steps(table: Table, finest: [Level], lead_key: [Node]) -> Steps {
 // Adds an unmeasured point to the steps if it has all its parents, or else those of its missing
 // ancestors that do. The search never goes back to an earlier axis, so it meets each ancestor once.
 fn find_ready(table: Table, edit key: [Node], first_axis: Size, edit steps: Steps) {
+  // allow(may-not-terminate): each call is one level coarser than its caller.
   var is_ready = true
   for axis in 0..key.size {
     node = key[axis]

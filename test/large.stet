@@ -1,0 +1,42 @@
+// Runs campaigns far larger than a real one, and checks the rules on every point.
+import random
+import sparsegrid { Axis, Grid }
+
+// A smooth bowl, with a stall.
+fn drag_at(setting: [F64]) -> F64 {
+  var sum = 0.0
+  for axis, value in setting { sum += (value - 0.3) * (value - 0.3) / F64(axis + 1) }
+  (-3.0 * sum).exp() + if setting[0] > 0.61 { 0.001 } else { 0.0 }
+}
+
+fn run_campaign(axis_count: Size, size: Size, batch_size: Size, skipped_share: F64) {
+  var grid = Grid.new(List.filled(axis_count, Axis { low: -0.1, high: 0.7 }))
+  var seen = Set<List<u64>>(), rng = random.new(1)
+  while grid.size() < size {
+    var batch = grid.suggest(batch_size)
+    if batch.is_empty() { panic("the suggestions ran out") }
+    rng.shuffle(edit batch)
+    for setting in batch {
+      if not seen.add(setting.map(value => value.bits())) { panic("a setting was suggested twice") }
+      if not setting.all(value => -0.1 <= value <= 0.7) { panic("a setting is out of range") }
+      if grid.size() < 100 or not rng.chance(skipped_share) {
+        grid.record(setting, drag_at(setting))
+      }
+    }
+  }
+
+  if grid.size() + grid.pending().size != seen.size { panic("a suggestion was lost") }
+  for measurement in grid.measurements() {
+    if not grid.predict(measurement.setting).is_near(drag_at(measurement.setting), 1e-14) {
+      panic("a measurement wasn't reproduced")
+    }
+  }
+}
+
+fn main() {
+  run_campaign(4, 200_000, 500, 0.0)
+  run_campaign(100, 10_000, 50, 0.0)
+
+  // This took minutes when every call searched again from the leads that skipped tests held up.
+  run_campaign(4, 20_000, 1, 0.1)
+}
