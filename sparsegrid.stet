@@ -25,8 +25,12 @@ pub type Grid {
   // The sum of the surpluses' sizes. No hat is higher than 1, so no prediction is larger than this.
   drag_bound: F64 = 0.0,
 }
+  // The ranges stay as they were supplied.
+  claim every pub method { identical(@scales, old @scales) }
 
 pub fn Grid.new(axes: [Axis]) -> Grid fails Problem {
+  claim if succeeds { identical(result.axes(), axes) }
+
   if axes.is_empty() { fail :no_axes }
   var axis_scales = List<Scale>()
   for index, axis in axes { axis_scales.push(Scale.new(axis, index)) }
@@ -100,6 +104,9 @@ pub fn Grid.predict(self, setting: [F64]) -> F64 fails Problem {
 pub fn Grid.suggest(edit self, count: Size, min_surprise: F64 = 0.0) -> List<List<F64>> {
   require min_surprise >= 0.0
 
+  claim result.size <= count
+  claim every setting in result { is_within(@scales, setting) }
+
   @planner.next_batch(@table, count, min_surprise).map(key => setting_of(@scales, key))
 }
 
@@ -140,5 +147,12 @@ fn key_of(axis_scales: [Scale], setting: [F64]) -> List<Node> fails Problem {
 fn setting_of(axis_scales: [Scale], key: [Node]) -> List<F64> {
   require key.size == axis_scales.size
 
+  claim is_within(axis_scales, result)
+
   List.filled_by(key.size, axis => axis_scales[axis].value_of(key[axis]))
+}
+
+spec fn is_within(axis_scales: [Scale], setting: [F64]) -> Bool {
+  setting.size == axis_scales.size
+    and every i, scale in axis_scales { scale.axis.low <= setting[i] <= scale.axis.high }
 }

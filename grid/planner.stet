@@ -33,6 +33,10 @@ pub type Planner {
   // Every key that has ever been suggested, in order.
   pub readonly suggested: Set<List<Node>>,
 }
+  // A suggestion is never forgotten.
+  claim every pub method {
+    every key in old @suggested { @suggested.has(key) }
+  }
 
 pub fn Planner.new(take finest: List<Level>) -> Planner {
   Planner { finest, leads: Heap(), suggested: Set() }
@@ -54,12 +58,18 @@ pub fn Planner.next_batch(
   count: Size,
   min_surprise: F64,
 ) -> List<List<Node>> {
+  // No point is suggested twice, in one batch or in two.
+  claim is_fresh(result, old @suggested, @suggested)
+  claim result.size <= count
+
   var batch = List<List<Node>>()
   if table.size() == 0 {
     _ = offer([List.filled(table.axis_count, nodes.center)], count, edit @suggested, edit batch)
   }
 
   while batch.size < count and @leads.peek() is some(top) and top.surprise >= min_surprise {
+    invariant is_fresh(batch, old @suggested, @suggested) and batch.size <= count
+
     lead = @leads.pop(is_more_urgent) else panic("there was a lead on top")
     steps = next_steps(table, @finest, table.key(lead.id))
     if not offer(steps.keys, count, edit @suggested, edit batch) {
@@ -71,6 +81,14 @@ pub fn Planner.next_batch(
   }
 
   batch
+}
+
+spec fn is_fresh(batch: [List<Node>], before: Set<List<Node>>, after: Set<List<Node>>) -> Bool {
+  (every key in before { after.has(key) })
+    and (every key in batch { after.has(key) and not before.has(key) })
+    and every i in 0..batch.size {
+      every j in 0..i { batch[i] != batch[j] }
+    }
 }
 
 // Adds the keys that have never been suggested to the batch. Returns false if it ran out of room.
@@ -116,13 +134,14 @@ fn next_steps(table: Table, finest: [Level], lead_key: [Node]) -> Steps {
 // Adds an unmeasured point to the steps if it has all its parents, or else those of its missing
 // ancestors that do. The search never goes back to an earlier axis, so it meets each ancestor once.
 fn find_ready(table: Table, edit key: [Node], first_axis: Size, edit steps: Steps) {
-  // allow(may-not-terminate): each call is one level coarser than its caller.
   var is_ready = true
   for axis in 0..key.size {
     node = key[axis]
     key[axis] = nodes.parent(node) else continue
     if not table.has(key) {
       is_ready = false
+
+      // allow(may-not-terminate): each call is one level coarser than its caller.
       if axis >= first_axis { find_ready(table, edit key, axis, edit steps) }
     }
 
