@@ -73,3 +73,13 @@ test "a test that's never run holds up only the points that depend on it" {
   run_to_end(edit grid, 0.0, _ => 1.0)
   expect grid.size() == 5 * 5
 }
+
+// This is symmetric about 22 degrees, so the points at 20 and 24 predict that one exactly.
+fn symmetric_stall(setting: [F64]) -> F64 { ((setting[0] - 22.0) / 1.5).tanh() }
+
+test "a feature that surprises no measured point is missed until a point in it is recorded" {
+  var grid = Grid.new([Axis { low: 0.0, high: 32.0 }])
+  run_to_end(edit grid, 0.01, symmetric_stall)
+  expect grid.record([21.0], symmetric_stall([21.0])).is_near(-0.148, 0.001)
+  expect grid.suggest(9, min_surprise: 0.01) == [[20.5], [21.5]]
+}

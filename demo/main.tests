@@ -1,0 +1,24 @@
+import random
+import system { FakeLog, FakeStdout }
+
+test "the demo finishes its campaign" {
+  var stdout = FakeStdout.new()
+  code = with Console = edit stdout, Log = FakeLog.new() { main() }
+  expect code == 0
+  expect stdout.out.utf8_lossy().contains(" of the rig's 1,254,825 settings.")
+}
+
+test "a few hundred runs predict the whole range to about the smallest surprise followed" {
+  var grid = Grid.new(axes), rng = random.new(1)
+  for _ in 0..50 {
+    for setting in grid.suggest(24, min_surprise: 0.001) {
+      grid.record(setting, run_tunnel(setting))
+    }
+  }
+
+  expect grid.size() < 400
+  for _ in 0..2000 {
+    setting = axes.map(axis => axis.low + rng.float() * (axis.high - axis.low))
+    expect grid.predict(setting).is_near(run_tunnel(setting), 0.002)
+  }
+}
