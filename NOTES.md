@@ -12,3 +12,14 @@
 4. I'm never asked to test a setting outside the ranges that I supplied.
 5. The next tests go where the surprises were largest, and I can record them in any order.
 6. A measurement that's refused changes nothing.
+
+## Other rules
+- A value within a few roundings of a grid position or of a range's end counts as that position, so 0.3 is the center of 0.1 to 0.5. Any other value can be predicted if it's in range, but can't be recorded.
+- An axis is halved at most 30 times, which is what a key's 32 bits hold, and fewer if its range is so narrow that floats couldn't keep the positions apart.
+- An axis is refused if its ends are equal or reversed, if its width isn't finite, or if it can't be halved even once.
+- The ends of every range are suggested after the center, whatever the center's drag and `min_surprise` are.
+- Equal surprises are followed up in the order that they were recorded.
+- If a surprising point's child lacks another parent, the missing ancestors are suggested with the same urgency.
+- A drag is refused if it isn't finite, or is so large (around 1e308) that a prediction could overflow.
+- `predict` fails until the center has been recorded.
+- A negative or NaN `min_surprise` is the caller's bug, and panics.
