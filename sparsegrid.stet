@@ -43,6 +43,8 @@ pub fn Grid.new(axes: [Axis]) -> Grid fails Problem {
 pub fn Grid.resume(axes: [Axis], measurements: [Measurement], pending: [List<F64>]) -> Grid
     fails Problem {
   var grid = Grid.new(axes)
+  grid.table.reserve(measurements.size)
+  grid.drags.reserve(measurements.size)
   for measurement in measurements { grid.record(measurement.setting, measurement.drag) }
   for setting in pending {
     key = key_of(grid.scales, setting)
@@ -71,18 +73,19 @@ pub fn Grid.record(edit self, setting: [F64], drag: F64) -> ignorable F64 fails 
   claim if fails { identical(self, old self) }
 
   key = key_of(@scales, setting)
-  if @table.has(key) { fail :already_measured }
-  @check_parents(key)
+  opening = @table.opening_at(key) else {
+    @check_parents(key)
+    fail :already_measured
+  }
 
   // Only the point's ancestors have hats that cover it, so the order of recording doesn't matter.
-  surplus = drag - @table.interpolate(key.map(node => F64(node)))
+  surplus = drag - opening.predicted
 
   // Half the range is left for rounding. A NaN fails this test too.
   drag_bound = @drag_bound + surplus.abs()
   if not (drag_bound <= F64.max_value() / 2.0) { fail :bad_drag }
 
-  // allow(slow-guard): checking the parents again is cheap beside a wind tunnel run.
-  id = @table.add(key, surplus)
+  id = @table.add(opening, surplus)
   @planner.note_measured(@table, id)
   @drags.push(drag)
   @drag_bound = drag_bound

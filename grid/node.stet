@@ -49,6 +49,15 @@ pub fn parent(node: Node) -> Node? {
   (node ^ reach(node)) | (reach(node) << 1)
 }
 
+// Returns the node's ancestor on a level below the center's, or the node itself on its own level.
+pub inline fn ancestor(node: Node, on_level: Level) -> Node {
+  require 1 <= on_level <= level(node)
+
+  if on_level == 1 { return (node + center) & span }
+  step = span >> on_level
+  (node & ~(step - 1)) | step
+}
+
 // Returns none past an end of the axis, and below the deepest level.
 pub inline fn child(node: Node, side: Side) -> Node? {
   claim if result is some(finer) { parent(finer) == node and (finer > node) == (side == :upper) }

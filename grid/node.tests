@@ -13,6 +13,15 @@ test "the deepest level has no children" {
   expect level(node) == max_level and child(node, each(Side.all)) is none
 }
 
+test "a node's ancestors are its parent, its parent's parent and so on" (pick: u32, shift: u8) {
+  node: Node = ((pick % (span + 1)) >> (shift % 31)) << (shift % 31)
+  var coarser = node
+  while parent(coarser) is some(next) {
+    expect ancestor(node, level(coarser)) == coarser
+    coarser = next
+  }
+}
+
 test "a hat slopes down to the nearest coarser nodes" {
   expect List.filled_by(6, i => hat(0, F64(eighths(u32(i))))) == [1.0, 0.75, 0.5, 0.25, 0.0, 0.0]
   expect List.filled_by(6, i => hat(eighths(2), F64(eighths(u32(i)))))

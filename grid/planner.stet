@@ -44,6 +44,7 @@ pub fn Planner.new(take finest: List<Level>) -> Planner {
 
 pub fn Planner.note_measured(edit self, table: Table, id: Id) {
   @leads.push(lead_at(table, id), is_more_urgent)
+  if @waiting.is_empty() { return }
   waiters = @waiting.swap_remove(table.key(id)) else return
   for waiter in waiters {
     if @parked.swap_remove(waiter) { @leads.push(lead_at(table, waiter), is_more_urgent) }

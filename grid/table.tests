@@ -1,6 +1,10 @@
 import random
 import ./node { span }
 
+fn Table.add_key(edit self, key: [Node], surplus: F64) -> Id {
+  @add(@opening_at(key) else panic("the point can't be added"), surplus)
+}
+
 // Returns a table with the first few levels of two axes in every combination, and its keys in
 // order.
 fn full_table(levels: Int) -> (Table, List<List<Node>>) {
@@ -10,7 +14,7 @@ fn full_table(levels: Int) -> (Table, List<List<Node>>) {
   for a in line {
     for b in line {
       expect not table.has([a, b])
-      expect table.add([a, b], F64(keys.size)) == keys.size
+      expect table.add_key([a, b], F64(keys.size)) == keys.size
       keys.push([a, b])
     }
   }
@@ -22,14 +26,15 @@ test "every point is still found after the table has grown" {
   (table, keys) = full_table(5)
   expect table.size() == 33 * 33
   for id, key in keys {
-    expect table.find(key, hash_of(key)) == Id(id)
+    expect table.find(key, digest_of(key)) == Id(id)
     expect table.key(Id(id)) == key and table.surplus(Id(id)) == F64(id)
   }
 }
 
 test "the hash spreads a regular grid as well as chance would" {
   (table, keys) = full_table(6)
-  displaced = keys.count(key => table.key(table.slots[home_slot(table.slots, hash_of(key))]) != key)
+  displaced =
+    keys.count(key => table.key(table.slots[home_slot(table.slots, digest_of(key).hash)]) != key)
   expect displaced < keys.size / 16
 }
 
@@ -37,10 +42,10 @@ test "a point needs its parent on every axis" {
   var table = Table.new(2)
   expect table.missing_parent([center, center]) is none
   expect table.missing_parent([center, 0]) == [center, center]
-  _ = table.add([center, center], 1.0)
-  _ = table.add([center, 0], 1.0)
+  _ = table.add_key([center, center], 1.0)
+  _ = table.add_key([center, 0], 1.0)
   expect table.missing_parent([span, 0]) == [span, center]
-  _ = table.add([span, center], 1.0)
+  _ = table.add_key([span, center], 1.0)
   expect table.missing_parent([span, 0]) is none
   expect table.missing_parent([span, span]) == [center, span]
 }
@@ -60,13 +65,16 @@ fn plain_sum(table: Table, places: [F64]) -> F64 {
 // Grows a lopsided table, by refining random points on the given axes wherever that's allowed.
 fn random_table(axis_count: Size, axes: [Int], edit rng: random.Rng) -> Table {
   var table = Table.new(axis_count)
-  _ = table.add(List.filled(axis_count, center), 1.0)
+  _ = table.add_key(List.filled(axis_count, center), 1.0)
   for _ in 0..1500 {
     var key = copy table.key(Id(rng.below(table.size())))
     axis = axes[rng.below(axes.size)]
     key[axis] = nodes.child(key[axis], Side.all[rng.below(2)]) else continue
-    if not table.has(key) and table.missing_parent(key) is none {
-      _ = table.add(key, rng.float() - 0.5)
+    opening = table.opening_at(key)
+    expect (opening is not none) == (not table.has(key) and table.missing_parent(key) is none)
+    if opening is some(found) {
+      expect found.predicted == table.interpolate(key.map(node => F64(node)))
+      _ = table.add(found, rng.float() - 0.5)
     }
   }
 
@@ -100,7 +108,7 @@ test "a point whose hat doesn't cover the place is never read" {
   for id, key in keys {
     // A NaN would spoil the sum even with a weight of 0.
     has_influence = nodes.hat(key[0], places[0]) * nodes.hat(key[1], places[1]) > 0.0
-    _ = table.add(key, if has_influence { F64(id) } else { F64.nan() })
+    _ = table.add_key(key, if has_influence { F64(id) } else { F64.nan() })
   }
 
   expect table.interpolate(places).is_near(plain_sum(full, places), 1e-9)
