@@ -5,6 +5,7 @@
 
 pub module
 
+import ./grid/atlas { Atlas }
 import ./grid/node { Node }
 import ./grid/planner { Planner }
 import ./grid/problem
@@ -19,6 +20,8 @@ pub data Measurement { setting: List<F64>, drag: F64 }
 pub type Grid {
   scales: List<Scale>,
   table: Table,
+  // This speeds up predictions. A table that's too large or too deep has none.
+  atlas: Atlas? = none,
   planner: Planner,
   // What was measured for each of the table's entries.
   drags: List<F64> = [],
@@ -52,6 +55,7 @@ pub fn Grid.resume(axes: [Axis], measurements: [Measurement], pending: [List<F64
     grid.planner.mark_suggested(key)
   }
 
+  grid.atlas = Atlas.of(grid.table, grid.scales)
   grid
 }
 
@@ -87,6 +91,7 @@ pub fn Grid.record(edit self, setting: [F64], drag: F64) -> ignorable F64 fails 
 
   id = @table.add(opening, surplus)
   @planner.note_measured(@table, id)
+  @atlas = none
   @drags.push(drag)
   @drag_bound = drag_bound
   surplus
@@ -94,6 +99,7 @@ pub fn Grid.record(edit self, setting: [F64], drag: F64) -> ignorable F64 fails 
 
 // Returns the interpolated drag at any setting within the ranges.
 pub fn Grid.predict(self, setting: [F64]) -> F64 fails Problem {
+  if @atlas is some(atlas) and atlas.predict(setting) is some(drag) { return drag }
   if @size() == 0 { fail :nothing_measured }
   @table.interpolate(places_of(@scales, setting))
 }

@@ -2,6 +2,7 @@
 
 must only panic explicitly
 
+import arrays
 import ./node as nodes { Level, Node, max_level, span }
 import ./problem { Problem }
 
@@ -72,4 +73,56 @@ pub inline fn Scale.nearest_node(self, place: F64) -> Node {
   step = Int(span) >> @finest
   rounded = (place + 0.5 * F64(step)).to_int(0, 2 * Int(span)) else panic("not a place")
   Node.of(u32(rounded) & (0 -% u32(step))) else panic("the place is past the end of its axis")
+}
+
+// How many axes are converted at once.
+pub const lanes = 4
+
+pub type Row = [F64; lanes]
+
+// Returns a group of values. Where the last group is short, it repeats the last value.
+pub inline fn row_of(setting: [F64], group: Size) -> Row {
+  require not setting.is_empty()
+
+  arrays.filled_by(lane => setting[min(lanes * group + lane, setting.size - 1)])
+}
+
+// The scales of a group of axes, for converting the usual values with vector instructions. Where
+// it returns none, the scales themselves have to decide.
+pub type ScaleRow {
+  low: Row,
+  width: Row,
+  // How many steps there are between the ends, on the deepest level.
+  steps: Row,
+  // A value that's this many steps from a node can't count as that node.
+  margin: Row,
+}
+
+pub fn ScaleRow.new(scales: [Scale], group: Size) -> ScaleRow {
+  require not scales.is_empty()
+
+  row: [Scale; lanes] = arrays.filled_by(lane => scales[min(lanes * group + lane, scales.size - 1)])
+  ScaleRow {
+    low: arrays.map(row, scale => scale.axis.low),
+    width: arrays.map(row, scale => scale.axis.high - scale.axis.low),
+    steps: arrays.map(row, scale => (1.0).ldexp(scale.finest)),
+    // The roundings in a share and in value_of add up to just over one more slack.
+    margin: arrays.map(row, scale => {
+      (3.0 * scale.slack / (scale.axis.high - scale.axis.low)).ldexp(scale.finest)
+    }),
+  }
+}
+
+// Returns each value's place over span, if they're all in range and well clear of every node.
+pub inline fn ScaleRow.shares_between_nodes(self, values: Row) -> Row? {
+  var shares = [0.0; lanes], clear: u32 = 0
+  for k in 0..lanes { shares[k] = (values[k] - @low[k]) / @width[k] }
+  for k in 0..lanes {
+    steps = shares[k] * @steps[k]
+    is_clear =
+      ((steps - steps.round_half_even()).abs() > @margin[k]) & ((shares[k] - 0.5).abs() < 0.5)
+    clear |= if is_clear { u32(1) << k } else { 0 }
+  }
+
+  if clear == (1 << lanes) - 1 { shares } else { none }
 }

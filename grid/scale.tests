@@ -41,7 +41,19 @@ test "a value that's a rounding away from a node counts as that node" {
 test "a value outside the range has no place" {
   value = each(0.0999999, 0.7000001, F64.nan(), F64.infinity(), -F64.infinity())
   expect scale_of(0.1, 0.7).place_of(value) is none
+  expect ScaleRow.new([scale_of(0.1, 0.7)], 0).shares_between_nodes([0.33, 0.33, value, 0.33])
+    is none
   expect scale_of(0.0, F64.max_value()).place_of(F64.infinity()) is none
+}
+
+fn expect_quick_tests_agree(scale: Scale, node: Node) {
+  for eighths in -32..=32 {
+    value = scale.value_of(node) + F64(eighths) / 8.0 * scale.slack
+    if ScaleRow.new([scale], 0).shares_between_nodes([value; lanes]) is some(shares) {
+      place = shares[0] * F64(span)
+      expect scale.place_of(value) == place and F64(scale.nearest_node(place)) != place
+    }
+  }
 }
 
 fn expect_own_value(scale: Scale, pick: u32) {
@@ -50,6 +62,8 @@ fn expect_own_value(scale: Scale, pick: u32) {
   expect scale.value_of(node) < scale.value_of(node + step)
   expect scale.place_of(scale.value_of(node)) == F64(node)
   expect scale.place_of(scale.value_of(node + step)) == F64(node + step)
+  expect_quick_tests_agree(scale, node)
+  expect_quick_tests_agree(scale, node + step)
 }
 
 test "every node has a value of its own, which leads back to it" (a: F64, b: F64, pick: u32) {

@@ -1,0 +1,207 @@
+// An index of the table, which makes a prediction one loop with no searching in it.
+//
+// The points that have the same level on every axis form a subgrid, and only one of them has a hat
+// that covers a setting. The atlas cuts the ranges into regions, and lists for each the subgrids
+// that have a point there. These are the region's terms. A subgrid that's finer than the cuts has
+// several positions in a region, so a term has a block of cells, with a surplus for each position.
+//
+// The terms are in the order that Table.interpolate finds them, and their hats are multiplied in
+// the same order, so the two agree to the last bit. Adding 0 changes nothing, so a point that's
+// missing has a cell of 0, and one whose surplus is 0 is left out unless it's another's prefix.
+
+part atlas_build
+
+import arrays
+import ./node as nodes { Level, max_level, span }
+import ./scale { Row, Scale, ScaleRow, lanes, row_of }
+import ./table { Id, Link, Table }
+
+// These are the sizes of the fields and arrays below. A table that needs more has no atlas.
+const max_axes = 12
+const max_region_bits = 8
+const max_hats = 256
+const max_shapes = 256
+const max_block_bits = 15
+const max_cells = 1 << 24
+const max_slots = 4096
+
+const max_groups = max_axes / lanes
+
+// Offsets are worked out for this many shapes at once.
+const shape_lanes = 16
+
+type Bits = Int where 0 <= it <= max_region_bits
+
+// An axis is cut into 2^bits parts, and a region's number has its part at this shift.
+type Cut { bits: Bits, shift: Bits }
+
+// What a prediction needs to know about a group of axes.
+type Group {
+  scales: ScaleRow,
+  // Each axis's number of parts, times 2^16.
+  ticks: Row,
+  shifts: [Bits; lanes],
+  // The deepest level that its axes have points on.
+  depth: Level,
+  // Its hats take a row of slots for each level, starting at this one.
+  first_hat: u8,
+}
+
+// A prediction keeps its weights in slots: first the hats, then 1 for the center, and then one for
+// each term. A term's weight is that of its prefix times the hat of its last axis.
+type Term {
+  // The prefix's slot, above eight bits for the hat's.
+  factors: u32,
+  // The block's first cell, above eight bits for its shape.
+  block: u32,
+}
+
+inline fn factors_of(prefix: Int, hat: Int) -> u32 { u32(prefix * max_hats + hat) }
+
+inline fn prefix_in(factors: u32) -> Int { Int(factors / max_hats) }
+
+inline fn hat_in(factors: u32) -> Int { Int(factors % max_hats) }
+
+inline fn start_in(block: u32) -> Int { Int(block / max_shapes) }
+
+inline fn shape_in(block: u32) -> Int { Int(block % max_shapes) }
+
+// Terms are added up in runs of this many. A region's last run is padded with a term for the first
+// cell, which is always 0.
+const run = 8
+const padding = Term { factors: 0, block: 0 }
+
+pub type Atlas {
+  center_drag: F64,
+  cuts: List<Cut>,
+  groups: List<Group>,
+  center_slot: Size,
+  // The last slot that any term reads.
+  last_prefix: Size,
+  regions: List<List<Term>>,
+  cells: List<F64>,
+  // A shape says how many of a block's cells there are along each axis. Blocks of the same shape
+  // have a setting at the same offset, which is worked out once.
+  shapes: Map<Digits, u8>,
+  // For each batch of shapes, there's an item for each group of axes.
+  fields: List<[Fields; lanes]>,
+}
+
+// The bits that one axis gives to the offsets of a batch of shapes. They're the leading bits of its
+// place within the region, which are moved down by multiplying by tops / 2^16.
+type Fields { tops: [u16; shape_lanes], masks: [u16; shape_lanes] }
+
+// A number under 32 for each axis, with the first axis in the lowest bits.
+type Digits = Int
+
+const digit_bits = 5
+
+inline fn digit(digits: Digits, axis: Size) -> Int { (digits >> (digit_bits * axis)) & 31 }
+
+// Returns how many leading bits of a place pick its node on a level. Levels 1 and 2 have two each.
+inline fn position_bits(level: Int) -> Int { level - Int(level > 1) }
+
+// Returns none unless each value is in range and clear of its axis's nodes. The table decides those
+// cases, since on a node the finer points have no influence, and it knows to pass over them.
+pub inline fn Atlas.predict(self, setting: [F64]) -> F64? {
+  if setting.size != @cuts.size { return none }
+
+  // The slots are zeroed in every call, so there shouldn't be many to spare.
+  match @last_prefix + run {
+    0..128 => @predict_in<128>(setting)
+    128..192 => @predict_in<192>(setting)
+    192..256 => @predict_in<256>(setting)
+    256..384 => @predict_in<384>(setting)
+    384..512 => @predict_in<512>(setting)
+    512..768 => @predict_in<768>(setting)
+    768..1536 => @predict_in<1536>(setting)
+    else => @predict_in<max_slots>(setting)
+  }
+}
+
+// For each axis, the low 16 bits are its place within the region, and the next 8 are its part.
+type Ticks = [[u64; lanes]; max_groups]
+
+simd fn Atlas.predict_in<slots>(self, setting: [F64]) -> F64? {
+  require not setting.is_empty(), @groups.size <= max_groups
+
+  var weights = [0.0; slots], ticks: Ticks = [[0; lanes]; max_groups], region = 0
+  for index, group in @groups {
+    shares = try group.scales.shares_between_nodes(row_of(setting, index))
+    var row = [u64(0); lanes]
+    for k in 0..lanes {
+      row[k] = ((shares[k] * group.ticks[k]).floor() + two_to_52).bits()
+    }
+
+    for k in 0..lanes { region |= Int((row[k] >> 16) & 0xff) << group.shifts[k] }
+    ticks[index] = row
+    write_hats(shares, edit weights[group.first_hat..Int(group.first_hat) + lanes * group.depth])
+  }
+
+  var offsets = [u16(0); max_shapes]
+  @write_offsets(ticks, edit offsets)
+
+  terms = @regions[region][..]
+  cells = @cells[..]
+  weights[@center_slot] = 1.0
+  var sum = @center_drag, at: Size = 0
+  while at + run <= terms.size {
+    // The later terms aren't prefixes, so their weights can all go in the last few slots.
+    slot = min(@center_slot + 1 + at, slots - run)
+    row = terms[at..at + run]
+    for k in 0..run {
+      term = row[k]
+      weight = weights[hat_in(term.factors)] * weights[prefix_in(term.factors)]
+      weights[slot + k] = weight
+      sum += weight * cells[Int(offsets[shape_in(term.block)]) + start_in(term.block)]
+    }
+
+    at += run
+  }
+
+  sum
+}
+
+inline fn Atlas.write_offsets(self, ticks: Ticks, edit offsets: [u16; max_shapes]) {
+  require @groups.size <= max_groups
+
+  var next = 0
+  for batch in 0..@shapes.size.ceil_div(shape_lanes) {
+    var row = [u16(0); shape_lanes]
+    for group in 0..@groups.size {
+      for lane in 0..lanes {
+        within = u16(ticks[group][lane] & 0xffff)
+        fields = @fields[next][lane]
+        for k in 0..shape_lanes {
+          row[k] |= u16((u32(within) * u32(fields.tops[k])) >> 16) & fields.masks[k]
+        }
+      }
+
+      next += 1
+    }
+
+    offsets[batch * shape_lanes..(batch + 1) * shape_lanes].copy_from(row)
+  }
+}
+
+// Adding this to a smaller whole number puts that number in the low bits of the float.
+const two_to_52 = F64(1 << 52)
+
+// Writes a row of hats for each level. They're those of nodes.hat, but for scaling by powers of
+// two, which rounds nothing.
+inline fn write_hats(shares: Row, edit hats: [F64]) {
+  require hats.size >= lanes
+
+  var scaled = arrays.map(shares, share => 2.0 * share)
+  for k in 0..lanes { hats[k] = 1.0 - (scaled[k] - 2.0 * scaled[k].floor()).abs() }
+  var at: Size = lanes
+  while at + lanes <= hats.size {
+    for k in 0..lanes {
+      fraction = scaled[k] - scaled[k].floor()
+      hats[at + k] = 1.0 - (2.0 * fraction - 1.0).abs()
+      scaled[k] *= 2.0
+    }
+
+    at += lanes
+  }
+}
