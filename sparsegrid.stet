@@ -22,6 +22,8 @@ pub type Grid {
   table: Table,
   // This speeds up predictions. A table that's too large or too deep has none.
   atlas: Atlas? = none,
+  // The size at which the atlas is next built afresh, with regions that suit the newer points.
+  atlas_due: Int = 1,
   planner: Planner,
   // What was measured for each of the table's entries.
   drags: List<F64> = [],
@@ -48,14 +50,14 @@ pub fn Grid.resume(axes: [Axis], measurements: [Measurement], pending: [List<F64
   var grid = Grid.new(axes)
   grid.table.reserve(measurements.size)
   grid.drags.reserve(measurements.size)
-  for measurement in measurements { grid.record(measurement.setting, measurement.drag) }
+  for measurement in measurements { grid.add(measurement.setting, measurement.drag) }
   for setting in pending {
     key = key_of(grid.scales, setting)
     grid.check_parents(key)
     grid.planner.mark_suggested(key)
   }
 
-  grid.atlas = Atlas.of(grid.table, grid.scales)
+  grid.build_atlas()
   grid
 }
 
@@ -76,6 +78,28 @@ pub fn Grid.measurements(self) -> List<Measurement> {
 pub fn Grid.record(edit self, setting: [F64], drag: F64) -> ignorable F64 fails Problem {
   claim if fails { identical(self, old self) }
 
+  surplus = @add(setting, drag)
+  id = Id(@size() - 1)
+  if @size() >= @atlas_due {
+    @build_atlas()
+  } else if edit @atlas is some(atlas) and not atlas.add(@table, id) {
+    @build_atlas()
+  }
+
+  surplus
+}
+
+fn Grid.build_atlas(edit self) {
+  // The old one is freed first.
+  @atlas = none
+  @atlas = Atlas.of(@table, @scales)
+  @atlas_due = @size() + @size() / 2 + 16
+}
+
+// Records a measurement, but leaves the atlas to the caller.
+fn Grid.add(edit self, setting: [F64], drag: F64) -> ignorable F64 fails Problem {
+  claim if fails { identical(self, old self) }
+
   key = key_of(@scales, setting)
   opening = @table.opening_at(key) else {
     @check_parents(key)
@@ -91,7 +115,6 @@ pub fn Grid.record(edit self, setting: [F64], drag: F64) -> ignorable F64 fails 
 
   id = @table.add(opening, surplus)
   @planner.note_measured(@table, id)
-  @atlas = none
   @drags.push(drag)
   @drag_bound = drag_bound
   surplus

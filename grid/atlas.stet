@@ -9,7 +9,7 @@
 // the same order, so the two agree to the last bit. Adding 0 changes nothing, so a point that's
 // missing has a cell of 0, and one whose surplus is 0 is left out unless it's another's prefix.
 
-part atlas_build
+part atlas_build, atlas_update
 
 import arrays
 import ./node as nodes { Level, max_level, span }
@@ -75,6 +75,8 @@ pub type Atlas {
   center_drag: F64,
   cuts: List<Cut>,
   groups: List<Group>,
+  // For each hat's slot, a number that puts it in order of axis and then level.
+  hat_ranks: [u16; max_hats],
   center_slot: Size,
   // The last slot that any term reads.
   last_prefix: Size,

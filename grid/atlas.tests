@@ -41,6 +41,26 @@ test "the atlas gives the table's answers, to the last bit" {
   expect_same_answers(atlas, table, 200, edit rng)
 }
 
+test "so does one that's kept up to date as points are added" {
+  (axis_count, first_size) = each((1, 1), (2, 200), (4, 1), (4, 300), (7, 1100), (12, 100))
+  var rng = random.new(each(0..3)), table = table_with_center(axis_count, 0.3), builds = 1
+  scales = unit_scales(axis_count)
+  while table.size() < first_size { _ = add_any(edit table, edit rng) }
+  var atlas = Atlas.of(table, scales) else panic("the table should fit")
+  for _ in 0..400 {
+    id = add_any(edit table, edit rng)
+    if not atlas.add(table, id) {
+      atlas = Atlas.of(table, scales) else panic("the table should fit")
+      builds += 1
+    }
+
+    expect_same_answers(atlas, table, 3, edit rng)
+  }
+
+  // Only a new depth calls for that.
+  expect builds <= 1 + atlas.groups.sum(group => group.depth)
+}
+
 // Every point is in one corner, so that region has a term for each.
 fn corner_table(levels: [Int]) -> Table {
   var table = table_with_center(levels.size, 0.3), count = 1
@@ -59,6 +79,15 @@ fn corner_table(levels: [Int]) -> Table {
   table
 }
 
+fn expect_same_corner(atlas: Atlas, table: Table, edit rng: random.Rng) {
+  corner = List.filled_by(table.axis_count, _ => rng.float() / 2.0)
+  expect atlas.predict(corner) == table.interpolate(corner.map(share => share * F64(span)))
+}
+
+fn copy_point(from: Table, id: Id, edit to: Table) {
+  _ = to.add(to.opening_at(from.key(id)) else panic("parents come first"), from.surplus(id))
+}
+
 test "a region can have any number of terms, up to the limit" {
   twos = each(0..=5)
   levels = List.filled(twos, 2) + List.filled(each(0..=8 - twos), 1)
@@ -70,8 +99,22 @@ test "a region can have any number of terms, up to the limit" {
   }
 
   expect_same_answers(atlas, table, 20, edit rng)
-  corner = List.filled_by(table.axis_count, _ => rng.float() / 2.0)
-  expect atlas.predict(corner) == table.interpolate(corner.map(share => share * F64(span)))
+  expect_same_corner(atlas, table, edit rng)
+}
+
+test "a point is refused once its region has no slot for it" {
+  whole = corner_table([2, 2, 2, 2, 2, 2, 2, 2, 1])
+  var table = table_with_center(9, 0.3), rng = random.new(1)
+  for id in 1..700 { copy_point(whole, Id(id), edit table) }
+  var atlas = Atlas.of(table, unit_scales(9)) else panic("the table should fit")
+  loop {
+    id = Id(table.size())
+    copy_point(whole, id, edit table)
+    if not atlas.add(table, id) { break }
+    if id % 97 == 0 { expect_same_corner(atlas, table, edit rng) }
+  }
+
+  expect table.size() > max_slots
 }
 
 test "a table that doesn't fit has no atlas" {

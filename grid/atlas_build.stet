@@ -27,6 +27,7 @@ pub fn Atlas.of(table: Table, scales: [Scale]) -> Atlas? {
   var atlas = Atlas {
     center_drag: table.surplus(0),
     cuts,
+    hat_ranks: hat_ranks_of(groups),
     groups,
     center_slot,
     last_prefix: center_slot,
@@ -106,6 +107,18 @@ fn groups_of(subgrids: [Subgrid], cuts: [Cut], scales: [Scale]) -> List<Group>? 
   }
 
   groups
+}
+
+fn hat_ranks_of(groups: [Group]) -> [u16; max_hats] {
+  var ranks = [u16(0); max_hats]
+  for group in groups {
+    for hat in 0..lanes * group.depth {
+      ranks[Int(group.first_hat) + hat] =
+        u16(group.first_hat + hat % lanes * group.depth + hat / lanes)
+    }
+  }
+
+  ranks
 }
 
 // The regions whose numbers match `first` in the bits that are `fixed`.

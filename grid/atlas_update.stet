@@ -1,0 +1,92 @@
+// Adds points to an atlas one at a time.
+
+part of atlas
+
+// Takes in the point that was last added to the table. If that doesn't fit, this returns false, and
+// the atlas has to be dropped.
+pub fn Atlas.add(edit self, table: Table, id: Id) -> Bool {
+  if table.surplus(id) == 0.0 { return true }
+  cell = @cell_for(table, id) else return false
+  @cells[cell] = table.surplus(id)
+  true
+}
+
+// Returns a point's cell, after making any block that it or one of its prefixes lacks.
+fn Atlas.cell_for(edit self, table: Table, id: Id) -> Int? {
+  var links = [table.link(id); max_axes], first = max_axes
+  table.each_link(id, link => {
+    first -= 1
+    links[first] = link
+  })
+
+  var spots = [Spot {}; max_axes], hats = [0; max_axes], spot = Spot {}
+  for i in first..max_axes {
+    if nodes.level(links[i].node) > @groups[Int(links[i].axis) / lanes].depth { return none }
+    spot = try @spot_after(spot, links[i])
+    (spots[i], hats[i]) = (spot, @hat_slot(links[i]))
+  }
+
+  // A block is in every region that it covers or in none, so any one of the point's will tell.
+  region = Int(spot.area.first)
+  var slot = @center_slot, block: u32 = 0
+  for i in first..max_axes {
+    factors = factors_of(slot, hats[i])
+    at = @position_of(region, factors)
+    if not (at < @regions[region].size and @regions[region][at].factors == factors) {
+      try @list_block(spots[i], hats[first..i + 1], cell_budget(table))
+    }
+
+    (slot, block) = (@center_slot + 1 + at, @regions[region][at].block)
+  }
+
+  start_in(block) + spot.offset
+}
+
+// Makes a block, and gives it a term in each of its regions, where its prefix already has one.
+// Returns none if there's no room.
+fn Atlas.list_block(edit self, spot: Spot, hats: [Int], budget: Int) -> ()? {
+  block = try @new_block(spot, budget)
+  spot.area.each_region(@regions.size, region => {
+    var factors: u32 = 0, at = -1
+    for hat in hats {
+      factors = factors_of(@center_slot + 1 + at, hat)
+      at = @position_of(region, factors)
+    }
+
+    @insert_term(region, at, Term { factors, block })
+  })
+
+  if @last_prefix + run < max_slots { some(()) } else { none }
+}
+
+// Returns where a term is in a region, or where it would go. The terms are in order of their last
+// axis, then their level on it, and then their prefix.
+inline fn Atlas.position_of(self, region: Int, factors: u32) -> Int {
+  wanted = @rank_of(factors)
+  @regions[region].partition_point(term => (term != padding) & (@rank_of(term.factors) < wanted))
+}
+
+inline fn Atlas.rank_of(self, factors: u32) -> Int {
+  (Int(@hat_ranks[hat_in(factors)]) << 32) | prefix_in(factors)
+}
+
+simd fn Atlas.insert_term(edit self, region: Int, at: Int, term: Term) {
+  edit terms = @regions[region]
+  if terms.last() != padding {
+    terms.reserve_exact(run)
+    terms.grow_by(run, padding)
+  }
+
+  terms.copy_items(at, at + 1, terms.size - 1 - at)
+  terms[at] = term
+
+  // The later terms have each moved on a slot.
+  first_moved = factors_of(@center_slot + 1 + at, 0)
+  var largest = term.factors
+  for edit later in terms[at + 1..] {
+    later.factors += if later.factors >= first_moved { max_hats } else { 0 }
+    largest = max(largest, later.factors)
+  }
+
+  @last_prefix = max(@last_prefix, prefix_in(largest))
+}
