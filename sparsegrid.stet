@@ -6,10 +6,10 @@
 pub module
 
 import ./grid/atlas { Atlas }
-import ./grid/node { Node }
+import ./grid/node { Node, center }
 import ./grid/planner { Planner }
 import ./grid/problem
-import ./grid/scale as scales { Scale }
+import ./grid/scale as scales { Scale, ScaleRow, lanes, row_of }
 import ./grid/table as tables { Id, Table }
 
 pub type Axis = scales.Axis
@@ -19,6 +19,7 @@ pub data Measurement { setting: List<F64>, drag: F64 }
 
 pub type Grid {
   scales: List<Scale>,
+  scale_rows: List<ScaleRow>,
   table: Table,
   // This speeds up predictions. A table that's too large or too deep has none.
   atlas: Atlas? = none,
@@ -40,7 +41,8 @@ pub fn Grid.new(axes: [Axis]) -> Grid fails Problem {
   var axis_scales = List<Scale>()
   for index, axis in axes { axis_scales.push(Scale.new(axis, index)) }
   planner = Planner.new(axis_scales.map(scale => scale.finest))
-  Grid { scales: axis_scales, table: Table.new(axes.size), planner }
+  scale_rows = List.filled_by(axes.size.ceil_div(lanes), group => ScaleRow.new(axis_scales, group))
+  Grid { scales: axis_scales, scale_rows, table: Table.new(axes.size), planner }
 }
 
 // Rebuilds a grid from what its `axes`, `measurements` and `pending` returned, so that a campaign
@@ -52,7 +54,7 @@ pub fn Grid.resume(axes: [Axis], measurements: [Measurement], pending: [List<F64
   grid.drags.reserve(measurements.size)
   for measurement in measurements { grid.add(measurement.setting, measurement.drag) }
   for setting in pending {
-    key = key_of(grid.scales, setting)
+    key = grid.key_of(setting)
     grid.check_parents(key)
     grid.planner.mark_suggested(key)
   }
@@ -68,8 +70,14 @@ pub fn Grid.size(self) -> Size { @table.size() }
 
 // Returns the measurements in the order that they were recorded.
 pub fn Grid.measurements(self) -> List<Measurement> {
+  middle = @scales.map(scale => scale.value_of(center))
   List.filled_by(@size(), id => {
-    Measurement { setting: setting_of(@scales, @table.key(Id(id))), drag: @drags[id] }
+    var setting = copy middle
+    @table.each_link(Id(id), link => {
+      setting[link.axis] = @scales[link.axis].value_of(link.node)
+    })
+
+    Measurement { setting, drag: @drags[id] }
   })
 }
 
@@ -100,7 +108,7 @@ fn Grid.build_atlas(edit self) {
 fn Grid.add(edit self, setting: [F64], drag: F64) -> ignorable F64 fails Problem {
   claim if fails { identical(self, old self) }
 
-  key = key_of(@scales, setting)
+  key = @key_of(setting)
   opening = @table.opening_at(key) else {
     @check_parents(key)
     fail :already_measured
@@ -165,7 +173,20 @@ fn places_of(axis_scales: [Scale], setting: [F64]) -> List<F64> fails Problem {
   })
 }
 
-fn key_of(axis_scales: [Scale], setting: [F64]) -> List<Node> fails Problem {
+simd fn Grid.key_of(self, setting: [F64]) -> List<Node> fails Problem {
+  if setting.size != @scales.size { fail :wrong_size }
+  var key = List<Node>()
+  key.reserve(lanes * @scale_rows.size)
+  for group, row in @scale_rows {
+    key.extend(row.nodes_at(row_of(setting, group)) else return plain_key_of(@scales, setting))
+  }
+
+  key.truncate(setting.size)
+  key
+}
+
+// This one finds out what's wrong with a setting.
+fn plain_key_of(axis_scales: [Scale], setting: [F64]) -> List<Node> fails Problem {
   var key = List<Node>()
   for axis, place in places_of(axis_scales, setting) {
     node = axis_scales[axis].nearest_node(place)

@@ -91,7 +91,9 @@ pub inline fn row_of(setting: [F64], group: Size) -> Row {
 // it returns none, the scales themselves have to decide.
 pub type ScaleRow {
   low: Row,
+  high: Row,
   width: Row,
+  slack: Row,
   // How many steps there are between the ends, on the deepest level.
   steps: Row,
   // A value that's this many steps from a node can't count as that node.
@@ -104,7 +106,9 @@ pub fn ScaleRow.new(scales: [Scale], group: Size) -> ScaleRow {
   row: [Scale; lanes] = arrays.filled_by(lane => scales[min(lanes * group + lane, scales.size - 1)])
   ScaleRow {
     low: arrays.map(row, scale => scale.axis.low),
+    high: arrays.map(row, scale => scale.axis.high),
     width: arrays.map(row, scale => scale.axis.high - scale.axis.low),
+    slack: arrays.map(row, scale => scale.slack),
     steps: arrays.map(row, scale => (1.0).ldexp(scale.finest)),
     // The roundings in a share and in value_of add up to just over one more slack.
     margin: arrays.map(row, scale => {
@@ -125,4 +129,22 @@ pub inline fn ScaleRow.shares_between_nodes(self, values: Row) -> Row? {
   }
 
   if clear == (1 << lanes) - 1 { shares } else { none }
+}
+
+// Returns the node that each value counts as, if they all count as one.
+pub inline fn ScaleRow.nodes_at(self, values: Row) -> [Node; lanes]? {
+  var places = [0.0; lanes], found: u32 = 0
+  for k in 0..lanes {
+    share = ((values[k] - @low[k]) / @width[k] * @steps[k]).round_half_even() / @steps[k]
+
+    // This is value_of.
+    sum = @low[k] + @width[k] * share
+    value = if (share < 1.0) & (sum <= @high[k]) { sum } else { @high[k] }
+    is_node = ((values[k] - value).abs() <= @slack[k]) & ((share - 0.5).abs() <= 0.5)
+    found |= if is_node { u32(1) << k } else { 0 }
+    places[k] = share * F64(span)
+  }
+
+  if found != (1 << lanes) - 1 { return none }
+  arrays.map(places, place => Node(u32(place.to_int(0, span) else panic("the share was in range"))))
 }

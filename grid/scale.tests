@@ -53,6 +53,12 @@ fn expect_quick_tests_agree(scale: Scale, node: Node) {
       place = shares[0] * F64(span)
       expect scale.place_of(value) == place and F64(scale.nearest_node(place)) != place
     }
+
+    if ScaleRow.new([scale], 0).nodes_at([value; lanes]) is some(found) {
+      expect found == [node; lanes] and scale.place_of(value) == F64(node)
+    } else {
+      expect eighths.abs() > 4
+    }
   }
 }
 
