@@ -2,8 +2,8 @@
 
 part of atlas
 
-// A grid has a region for about this many points, since each region lists the coarse ones again.
-const points_per_region = 16
+// More regions mean fewer empty cells to add up, but each lists the coarse points again.
+fn region_bits(table: Table) -> Int { min(u64(table.size().isqrt()).bit_width(), max_region_bits) }
 
 // A few very deep points would need blocks that are large and almost empty.
 fn cell_budget(table: Table) -> Int { min(16 * table.size() + 4096, max_cells) }
@@ -75,7 +75,7 @@ fn choose_cuts(subgrids: [Subgrid], table: Table) -> List<Cut> {
   }
 
   var bits = List.filled(table.axis_count, 0)
-  for _ in 0..min(u64(table.size() / points_per_region).bit_width(), max_region_bits) {
+  for _ in 0..region_bits(table) {
     gains = List.filled_by(bits.size, axis => divided[axis][bits[axis]])
     best = gains.find_max_by(gain => gain) else panic("a grid has an axis")
     if gains[best] > 0 { bits[best] += 1 }

@@ -47,13 +47,17 @@ fn Atlas.cell_for(edit self, table: Table, id: Id) -> Int? {
 fn Atlas.list_block(edit self, spot: Spot, hats: [Int], budget: Int) -> ()? {
   block = try @new_block(spot, budget)
   spot.area.each_region(@regions.size, region => {
-    var factors: u32 = 0, at = -1
-    for hat in hats {
-      factors = factors_of(@center_slot + 1 + at, hat)
-      at = @position_of(region, factors)
+    // Prefixes come early, so a scan finds them sooner than a binary search would.
+    terms = @regions[region][..]
+    var passed = 0
+    for hat in hats[..hats.size - 1] {
+      wanted = factors_of(@center_slot + passed, hat)
+      while terms[passed].factors != wanted { passed += 1 }
+      passed += 1
     }
 
-    @insert_term(region, at, Term { factors, block })
+    factors = factors_of(@center_slot + passed, hats[hats.size - 1])
+    @insert_term(region, @position_of(region, factors), Term { factors, block })
   })
 
   if @last_prefix + run < max_slots { some(()) } else { none }

@@ -22,7 +22,7 @@ const initial_slots = 16
 
 // A slot is only 4 bytes, so most can be left vacant. A lookup then seldom takes a second probe,
 // which would be a mispredicted branch.
-const slots_per_entry = 8
+const slots_per_entry = 6
 
 // Comparing these is as good as comparing whole keys.
 pub data Link { prefix: Id, axis: u32, node: Node }
@@ -136,6 +136,7 @@ pub fn Table.opening_at(self, key: [Node]) -> Opening? {
   prefixes.reserve(usual_ancestors)
   prefixes.push(reached_center)
   for axis, node in key[..last_axis + 1] {
+    if node == center { continue }
     count = prefixes.size
     for level in 1..=nodes.level(node) {
       coarser = nodes.ancestor(node, level)
