@@ -50,8 +50,12 @@ pub fn Grid.new(axes: [Axis]) -> Grid fails Problem {
 pub fn Grid.resume(axes: [Axis], measurements: [Measurement], pending: [List<F64>]) -> Grid
     fails Problem {
   var grid = Grid.new(axes)
-  grid.table.reserve(measurements.size)
-  grid.drags.reserve(measurements.size)
+
+  // The lists have a little to spare, or the next measurement would double them all.
+  room = measurements.size + measurements.size / 16
+  grid.table.reserve(room)
+  grid.planner.reserve(room)
+  grid.drags.reserve(room)
   for measurement in measurements { grid.add(measurement.setting, measurement.drag) }
   for setting in pending {
     key = grid.key_of(setting)

@@ -136,11 +136,11 @@ inline fn Area.each_region(self, region_count: Size, visit: fn(Int)) {
 
 // Where a point belongs. The default is the center's spot.
 type Spot {
-  area: Area = Area {},
   shape: Digits = 0,
+  area: Area = Area {},
+  offset: u16 = 0,
   // Its block has 2^block_bits cells.
-  block_bits: Int = 0,
-  offset: Int = 0,
+  block_bits: u8 = 0,
 }
 
 // Returns a point's spot, given its prefix's, or none if its block would be too large.
@@ -150,7 +150,8 @@ inline fn Atlas.spot_after(self, prefix: Spot, link: Link) -> Spot? {
   position = Int(min(link.node, span - 1)) >> (max_level - bits)
   coarse = min(bits, cut.bits)
   fine = bits - coarse
-  if prefix.block_bits + fine > max_block_bits { return none }
+  block_bits = Int(prefix.block_bits) + fine
+  if block_bits > max_block_bits { return none }
 
   shift = cut.shift + cut.bits - coarse
   Spot {
@@ -159,17 +160,18 @@ inline fn Atlas.spot_after(self, prefix: Spot, link: Link) -> Spot? {
       fixed: prefix.area.fixed | u8(((1 << coarse) - 1) << shift),
     },
     shape: prefix.shape | (fine << (digit_bits * Int(link.axis))),
-    block_bits: prefix.block_bits + fine,
-    offset: (prefix.offset << fine) | (position & ((1 << fine) - 1)),
+    block_bits: u8(block_bits),
+    offset: u16((Int(prefix.offset) << fine) | (position & ((1 << fine) - 1))),
   }
 }
 
 // Makes an empty block, and returns it in the form that a term holds.
 fn Atlas.new_block(edit self, spot: Spot, budget: Int) -> u32? {
   start = @cells.size
-  if start + (1 << spot.block_bits) > budget { return none }
+  size = 1 << Int(spot.block_bits)
+  if start + size > budget { return none }
   shape = @shapes.get(spot.shape) else try @new_shape(spot.shape)
-  @cells.grow_by(1 << spot.block_bits, 0.0)
+  @cells.grow_by(size, 0.0)
   u32(start * max_shapes + shape)
 }
 

@@ -42,6 +42,9 @@ pub fn Planner.new(take finest: List<Level>) -> Planner {
   Planner { finest, leads: Heap(), suggested: Set() }
 }
 
+// Makes room for more measurements.
+pub fn Planner.reserve(edit self, more: Size) { @leads.reserve(more) }
+
 pub fn Planner.note_measured(edit self, table: Table, id: Id) {
   @leads.push(lead_at(table, id), is_more_urgent)
   if @waiting.is_empty() { return }
