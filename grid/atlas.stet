@@ -127,7 +127,7 @@ type Ticks = [[u64; lanes]; max_groups]
 simd fn Atlas.predict_in<slots>(self, setting: [F64]) -> F64? {
   require not setting.is_empty(), @groups.size <= max_groups
 
-  var weights = [0.0; slots], ticks: Ticks = [[0; lanes]; max_groups], region = 0
+  var share_rows = [[0.0; lanes]; max_groups], ticks: Ticks = [[0; lanes]; max_groups], region = 0
   for index, group in @groups {
     shares = try group.scales.shares_between_nodes(row_of(setting, index))
     var row = [u64(0); lanes]
@@ -137,13 +137,19 @@ simd fn Atlas.predict_in<slots>(self, setting: [F64]) -> F64? {
 
     for k in 0..lanes { region |= Int((row[k] >> 16) & 0xff) << group.shifts[k] }
     ticks[index] = row
-    write_hats(shares, edit weights[group.first_hat..Int(group.first_hat) + lanes * group.depth])
+    share_rows[index] = shares
   }
 
-  var offsets = [u16(0); max_shapes]
+  // These come after the checks, so that a setting that's left to the table doesn't pay for them.
+  terms = @regions[region][..]
+  var weights = [0.0; slots], offsets = [u16(0); max_shapes]
+  for index, group in @groups {
+    first = Int(group.first_hat)
+    write_hats(share_rows[index], edit weights[first..first + lanes * group.depth])
+  }
+
   @write_offsets(ticks, edit offsets)
 
-  terms = @regions[region][..]
   cells = @cells[..]
   weights[@center_slot] = 1.0
   var sum = @center_drag, at: Size = 0
