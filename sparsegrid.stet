@@ -136,7 +136,8 @@ fn Grid.add(edit self, setting: [F64], drag: F64) -> ignorable F64 fails Problem
 pub fn Grid.predict(self, setting: [F64]) -> F64 fails Problem {
   if @atlas is some(atlas) and atlas.predict(setting) is some(drag) { return drag }
   if @size() == 0 { fail :nothing_measured }
-  @table.interpolate(places_of(@scales, setting))
+  places = places_of(@scales, setting)
+  if @atlas is some(atlas) { atlas.interpolate(places) } else { @table.interpolate(places) }
 }
 
 // Returns up to `count` settings to measure next, starting with those that follow up the largest

@@ -103,8 +103,7 @@ inline fn digit(digits: Digits, axis: Size) -> Int { (digits >> (digit_bits * ax
 // Returns how many leading bits of a place pick its node on a level. Levels 1 and 2 have two each.
 inline fn position_bits(level: Int) -> Int { level - Int(level > 1) }
 
-// Returns none unless each value is in range and clear of its axis's nodes. The table decides those
-// cases, since on a node the finer points have no influence, and it knows to pass over them.
+// Returns none unless each value is in range and clear of its axis's nodes. That's the usual case.
 pub inline fn Atlas.predict(self, setting: [F64]) -> F64? {
   if setting.size != @cuts.size { return none }
 
@@ -121,34 +120,85 @@ pub inline fn Atlas.predict(self, setting: [F64]) -> F64? {
   }
 }
 
-// For each axis, the low 16 bits are its place within the region, and the next 8 are its part.
-type Ticks = [[u64; lanes]; max_groups]
-
 simd fn Atlas.predict_in<slots>(self, setting: [F64]) -> F64? {
   require not setting.is_empty(), @groups.size <= max_groups
 
-  var share_rows = [[0.0; lanes]; max_groups], ticks: Ticks = [[0; lanes]; max_groups], region = 0
+  var position = Position {}
   for index, group in @groups {
     shares = try group.scales.shares_between_nodes(row_of(setting, index))
-    var row = [u64(0); lanes]
-    for k in 0..lanes {
-      row[k] = ((shares[k] * group.ticks[k]).floor() + two_to_52).bits()
-    }
-
-    for k in 0..lanes { region |= Int((row[k] >> 16) & 0xff) << group.shifts[k] }
-    ticks[index] = row
-    share_rows[index] = shares
+    position.set(index, group, shares, shares)
   }
 
-  // These come after the checks, so that a setting that's left to the table doesn't pay for them.
-  terms = @regions[region][..]
+  @sum_terms<slots>(position, (_, cell) => cell)
+}
+
+// Returns what Table.interpolate does, for any places, including those on nodes.
+pub fn Atlas.interpolate(self, places: [F64]) -> F64 {
+  require places.size == @cuts.size
+
+  match @last_prefix + run {
+    0..128 => @interpolate_in<128>(places)
+    128..768 => @interpolate_in<768>(places)
+    else => @interpolate_in<max_slots>(places)
+  }
+}
+
+simd fn Atlas.interpolate_in<slots>(self, places: [F64]) -> F64 {
+  require not places.is_empty(), @groups.size <= max_groups
+
+  // The upper end belongs to the last cell, and its hats are as high as the lower end's.
+  var position = Position {}
+  for index, group in @groups {
+    shares = arrays.map(row_of(places, index), place => place / F64(span))
+    position.set(
+      index,
+      group,
+      for_cells: arrays.map(shares, share => if share < 1.0 { share } else { 1.0 - F64.epsilon() }),
+      for_hats: arrays.map(shares, share => if share < 1.0 { share } else { 0.0 }),
+    )
+  }
+
+  // On a node, the finer points have no influence, so the empty cell is read in place of theirs.
+  @sum_terms<slots>(position, (weight, cell) => cell * Int(weight > 0.0))
+}
+
+// For each axis, the low 16 bits are its place within the region, and the next 8 are its part.
+type Ticks = [[u64; lanes]; max_groups]
+
+// Where a setting is.
+type Position {
+  // How far along each axis it is, from 0 up to but not including 1.
+  shares: [Row; max_groups] = [[0.0; lanes]; max_groups],
+  ticks: Ticks = [[0; lanes]; max_groups],
+  region: Int = 0,
+}
+
+inline fn Position.set(edit self, index: Size, group: Group, for_cells: Row, for_hats: Row) {
+  var row = [u64(0); lanes]
+  for k in 0..lanes {
+    row[k] = ((for_cells[k] * group.ticks[k]).floor() + two_to_52).bits()
+  }
+
+  for k in 0..lanes { @region |= Int((row[k] >> 16) & 0xff) << group.shifts[k] }
+  @ticks[index] = row
+  @shares[index] = for_hats
+}
+
+inline fn Atlas.sum_terms<slots>(
+  self,
+  position: Position,
+  cell_to_read: fn(F64, Int) -> Int,
+) -> F64 {
+  require @groups.size <= max_groups
+
+  terms = @regions[position.region][..]
   var weights = [0.0; slots], offsets = [u16(0); max_shapes]
   for index, group in @groups {
     first = Int(group.first_hat)
-    write_hats(share_rows[index], edit weights[first..first + lanes * group.depth])
+    write_hats(position.shares[index], edit weights[first..first + lanes * group.depth])
   }
 
-  @write_offsets(ticks, edit offsets)
+  @write_offsets(position.ticks, edit offsets)
 
   cells = @cells[..]
   weights[@center_slot] = 1.0
@@ -161,7 +211,8 @@ simd fn Atlas.predict_in<slots>(self, setting: [F64]) -> F64? {
       term = row[k]
       weight = weights[hat_in(term.factors)] * weights[prefix_in(term.factors)]
       weights[slot + k] = weight
-      sum += weight * cells[Int(offsets[shape_in(term.block)]) + start_in(term.block)]
+      cell = Int(offsets[shape_in(term.block)]) + start_in(term.block)
+      sum += weight * cells[cell_to_read(weight, cell)]
     }
 
     at += run

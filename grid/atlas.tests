@@ -27,9 +27,18 @@ fn add_any(edit table: Table, edit rng: random.Rng) -> Id {
 
 fn expect_same_answers(atlas: Atlas, table: Table, count: Int, edit rng: random.Rng) {
   for _ in 0..count {
-    setting = List.filled_by(table.axis_count, _ => rng.float())
-    drag = atlas.predict(setting) else panic("the atlas left a plain setting to the table")
+    setting = List.filled_by(table.axis_count, _ => {
+      (F64(rng.below(span)) + 0.25 + rng.float() / 2.0) / F64(span)
+    })
+
+    drag = atlas.predict(setting) else panic("the setting is clear of the nodes")
     expect drag.bits() == table.interpolate(setting.map(share => share * F64(span))).bits()
+
+    places = setting.map(share => {
+      F64(span) * if rng.chance(0.4) { F64(rng.below(17)) / 16.0 } else { share }
+    })
+
+    expect atlas.interpolate(places).bits() == table.interpolate(places).bits()
   }
 }
 
@@ -130,8 +139,25 @@ test "a table that doesn't fit has no atlas" {
   expect Atlas.of(table, unit_scales(table.axis_count)) is none
 }
 
-test "a setting that's on a node, out of range or the wrong size is left to the table" {
+test "a setting that's on a node, out of range or the wrong size gets no quick answer" {
   atlas = Atlas.of(corner_table([2, 2]), unit_scales(2)) else panic("the table should fit")
   expect atlas.predict([0.3, each(0.0, 0.25, 0.5, 1.0, -0.1, 1.1, F64.nan())]) is none
   expect atlas.predict([0.3]) is none and atlas.predict([0.3, 0.3, 0.3]) is none
+}
+
+test "a point whose hat doesn't cover the place is never read" {
+  places = [each(0.0, 0.3, 0.5, 0.625) * F64(span), each(0.25, 0.9, 1.0) * F64(span)]
+  var rng = random.new(1), full = table_with_center(2, 0.3), table = table_with_center(2, 0.3)
+  while full.size() < 300 {
+    id = add_any(edit full, edit rng)
+    key = full.key(id)
+
+    // A NaN would spoil the sum even with a weight of 0.
+    has_influence = nodes.hat(key[0], places[0]) * nodes.hat(key[1], places[1]) > 0.0
+    opening = table.opening_at(key) else panic("parents come first")
+    _ = table.add(opening, if has_influence { full.surplus(id) } else { F64.nan() })
+  }
+
+  atlas = Atlas.of(table, unit_scales(2)) else panic("the table should fit")
+  expect atlas.interpolate(places) == full.interpolate(places)
 }
