@@ -11,9 +11,8 @@
 
 part atlas_build, atlas_update
 
-import arrays
 import ./node as nodes { Level, max_level, span }
-import ./scale { Row, Scale, ScaleRow, lanes, row_of }
+import ./scale { Row, Scale, ScaleRow, lanes, row_by, row_of }
 import ./table { Id, Link, Table }
 
 // These are the sizes of the fields and arrays below. A table that needs more has no atlas.
@@ -149,13 +148,11 @@ simd fn Atlas.interpolate_in<slots>(self, places: [F64]) -> F64 {
   // The upper end belongs to the last cell, and its hats are as high as the lower end's.
   var position = Position {}
   for index, group in @groups {
-    shares = arrays.map(row_of(places, index), place => place / F64(span))
-    position.set(
-      index,
-      group,
-      for_cells: arrays.map(shares, share => if share < 1.0 { share } else { 1.0 - F64.epsilon() }),
-      for_hats: arrays.map(shares, share => if share < 1.0 { share } else { 0.0 }),
-    )
+    row = row_of(places, index)
+    shares = row_by(k => row[k] / F64(span))
+    for_cells = row_by(k => if shares[k] < 1.0 { shares[k] } else { 1.0 - F64.epsilon() })
+    for_hats = row_by(k => if shares[k] < 1.0 { shares[k] } else { 0.0 })
+    position.set(index, group, for_cells, for_hats)
   }
 
   // On a node, the finer points have no influence, so the empty cell is read in place of theirs.
@@ -251,7 +248,8 @@ const two_to_52 = F64(1 << 52)
 inline fn write_hats(shares: Row, edit hats: [F64]) {
   require hats.size >= lanes
 
-  var scaled = arrays.map(shares, share => 2.0 * share)
+  var scaled = shares
+  for k in 0..lanes { scaled[k] *= 2.0 }
   for k in 0..lanes { hats[k] = 1.0 - (scaled[k] - 2.0 * scaled[k].floor()).abs() }
   var at: Size = lanes
   while at + lanes <= hats.size {

@@ -93,12 +93,11 @@ fn groups_of(subgrids: [Subgrid], cuts: [Cut], scales: [Scale]) -> List<Group>? 
     }
 
     if first_hat + lanes * depth > max_hats { return none }
-    row: [Cut; lanes] =
-      arrays.filled_by(k => cuts.get(first_axis + k) else Cut { bits: 0, shift: 0 })
+    row = row_by(k => cuts.get(first_axis + k) else Cut { bits: 0, shift: 0 })
     groups.push(Group {
       scales: ScaleRow.new(scales, groups.size),
-      ticks: arrays.map(row, cut => F64(1 << (16 + cut.bits))),
-      shifts: arrays.map(row, cut => cut.shift),
+      ticks: row_by(k => F64(1 << (16 + row[k].bits))),
+      shifts: row_by(k => row[k].shift),
       depth,
       first_hat: u8(first_hat),
     })

@@ -2,7 +2,6 @@
 
 must only panic explicitly
 
-import arrays
 import ./node as nodes { Level, Node, max_level, span }
 import ./problem { Problem }
 
@@ -80,11 +79,15 @@ pub const lanes = 4
 
 pub type Row = [F64; lanes]
 
+pub inline fn row_by<T: Plain>(item: fn(Int) -> T) -> [T; lanes] {
+  [item(0), item(1), item(2), item(3)]
+}
+
 // Returns a group of values. Where the last group is short, it repeats the last value.
 pub inline fn row_of(setting: [F64], group: Size) -> Row {
   require not setting.is_empty()
 
-  arrays.filled_by(lane => setting[min(lanes * group + lane, setting.size - 1)])
+  row_by(lane => setting[min(lanes * group + lane, setting.size - 1)])
 }
 
 // The scales of a group of axes, for converting the usual values with vector instructions. Where
@@ -103,17 +106,17 @@ pub type ScaleRow {
 pub fn ScaleRow.new(scales: [Scale], group: Size) -> ScaleRow {
   require not scales.is_empty()
 
-  row: [Scale; lanes] = arrays.filled_by(lane => scales[min(lanes * group + lane, scales.size - 1)])
+  row = row_by(lane => scales[min(lanes * group + lane, scales.size - 1)])
+  width = row_by(k => row[k].axis.high - row[k].axis.low)
+  steps = row_by(k => (1.0).ldexp(row[k].finest))
   ScaleRow {
-    low: arrays.map(row, scale => scale.axis.low),
-    high: arrays.map(row, scale => scale.axis.high),
-    width: arrays.map(row, scale => scale.axis.high - scale.axis.low),
-    slack: arrays.map(row, scale => scale.slack),
-    steps: arrays.map(row, scale => (1.0).ldexp(scale.finest)),
+    low: row_by(k => row[k].axis.low),
+    high: row_by(k => row[k].axis.high),
+    width,
+    slack: row_by(k => row[k].slack),
+    steps,
     // The roundings in a share and in value_of add up to just over one more slack.
-    margin: arrays.map(row, scale => {
-      (3.0 * scale.slack / (scale.axis.high - scale.axis.low)).ldexp(scale.finest)
-    }),
+    margin: row_by(k => 3.0 * row[k].slack / width[k] * steps[k]),
   }
 }
 
@@ -146,5 +149,5 @@ pub inline fn ScaleRow.nodes_at(self, values: Row) -> [Node; lanes]? {
   }
 
   if found != (1 << lanes) - 1 { return none }
-  arrays.map(places, place => Node(u32(place.to_int(0, span) else panic("the share was in range"))))
+  row_by(k => Node(u32(places[k].to_int(0, span) else panic("the share was in range"))))
 }

@@ -11,7 +11,6 @@
 // For evaluation, the entries also form a tree. Each hangs from its parent on the last axis that
 // it's refined on, so a walk that takes the axes in order reaches each point just once.
 
-import hint
 import ./node as nodes { Node, Side, center }
 
 // An entry's position in the order that they were added. The center's is 0.
@@ -193,8 +192,6 @@ const usual_branches = 48
 pub fn Table.interpolate(self, places: [F64]) -> F64 {
   require places.size == @axis_count
 
-  // Inlined, its inner loop would run out of registers.
-  hint.no_inline()
   root = @entries.first() else return 0.0
   var sum = root.surplus, branches = List<Branch>()
   branches.reserve(usual_branches)
