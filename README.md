@@ -45,17 +45,21 @@ A call that's refused fails with a `Problem`, such as `:out_of_range(axis)` or `
 - **`min_surprise` isn't a bound on the error.** A feature can hide between points, or around one that happens to be predicted well. You can record any point whose parents are measured without its being suggested, and a surprise there is followed up like any other.
 
 ## How it works
-A point's key has a 32-bit word for each axis, which holds its level and position. A flat, open-addressed table stores its surplus, and a prediction is the sum of the surpluses times piecewise-linear hat functions. Only one hat of each level covers a value, and each entry marks which of its children exist, so evaluation goes straight to the points that influence the setting.
+A point's key has a 32-bit word for each axis, which holds its level and position. A flat, open-addressed table stores its surplus, and a prediction is the sum of the surpluses times piecewise-linear hat functions. Only one hat of each level covers a value, so evaluation probes one position for each combination of levels.
+
+To save searching for those, the grid keeps an *atlas* of the table. It cuts the ranges into as many as 256 regions, and lists for each the combinations that have a point there, so a prediction is one short loop. A grid with more than 12 axes has no atlas, and nor does one that's too varied or too deep for it, as after a jump has been chased with no `min_step`. It walks the table, where each entry marks which of its children exist. That's several times slower, and gives the same answer to the last bit.
 
 These times are from bench/main.stet, on one core of an AMD EPYC.
 
 | Axes | Points | Suggest and record a point | Predict |
 |-:|-:|-:|-:|
-| 4 | 300 | 1 µs | 0.25 µs |
-| 4 | 10,000 | 0.9 µs | 2.2 µs |
-| 4 | 1,000,000 | 3 µs | 70 µs |
-| 10 | 10,000 | 1.3 µs | 6.5 µs |
-| 100 | 10,000 | 3 µs | 10 µs |
+| 4 | 300 | 1.3 µs | 0.08 µs |
+| 4 | 10,000 | 1.4 µs | 0.36 µs |
+| 4 | 1,000,000 | 3 to 4 µs | 4 to 12 µs |
+| 10 | 10,000 | 4 µs | 1.1 µs |
+| 100 | 10,000 | 1.7 µs | 12 µs |
+
+bench/load.stet times two campaigns and a lap simulator. There a prediction takes 80 ns from 500 measurements on four axes, and 250 ns from 5,000 on eight. bench/unusual.stet times the inputs that miss the fast paths.
 
 ## What's proved and what's tested
 **Proved**
@@ -69,7 +73,8 @@ These times are from bench/main.stet, on one core of an AMD EPYC.
 
 **Only tested**
 - Interpolation reproduces every accepted measurement, within the rounding of the surpluses that add up to it. The tests go up to 200,000 points, 100 axes and the deepest level.
-- Evaluation gives the same answer as a sum over all the points, and uses none that has no influence.
+- Evaluation gives the same answer as a sum over all the points, within rounding, and uses none that has no influence.
+- The atlas gives the same answers as the table, and the vector code converts settings as the plain code does.
 - Suggestions come in order of surprise, are never already measured, and can be recorded in any order.
 
-tests/model.tests compares the package with a slow, plain sparse grid that shares no code with it.
+tests/model.tests compares the package with a slow, plain sparse grid that shares no code with it. tests/unchanged.tests compares it with its own untuned version in tests/plain, to the last bit.
