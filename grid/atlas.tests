@@ -90,7 +90,9 @@ fn corner_table(levels: [Int]) -> Table {
 
 fn expect_same_corner(atlas: Atlas, table: Table, edit rng: random.Rng) {
   corner = List.filled_by(table.axis_count, _ => rng.float() / 2.0)
-  expect atlas.predict(corner) == table.interpolate(corner.map(share => share * F64(span)))
+  places = corner.map(share => share * F64(span))
+  drag = table.interpolate(places)
+  expect atlas.predict(corner) == drag and atlas.interpolate(places) == drag
 }
 
 fn copy_point(from: Table, id: Id, edit to: Table) {
@@ -120,10 +122,29 @@ test "a point is refused once its region has no slot for it" {
     id = Id(table.size())
     copy_point(whole, id, edit table)
     if not atlas.add(table, id) { break }
+    expect atlas.last_prefix + run < max_slots
     if id % 97 == 0 { expect_same_corner(atlas, table, edit rng) }
   }
 
   expect table.size() > max_slots
+}
+
+// A prediction has several versions, each for up to some number of slots.
+test "every number of slots gives the table's answers" {
+  set_time_limit(120s)
+  whole = corner_table([2, 2, 2, 2, 2, 2, 2, 1])
+  var table = table_with_center(8, 0.3), rng = random.new(1)
+  for id in 1..40 { copy_point(whole, Id(id), edit table) }
+  var atlas = Atlas.of(table, unit_scales(8)) else panic("the table should fit")
+  while atlas.last_prefix < 1600 {
+    id = Id(table.size())
+    copy_point(whole, id, edit table)
+    if not atlas.add(table, id) {
+      atlas = Atlas.of(table, unit_scales(8)) else panic("the table should fit")
+    }
+
+    expect_same_corner(atlas, table, edit rng)
+  }
 }
 
 test "a table that doesn't fit has no atlas" {
@@ -160,4 +181,99 @@ test "a point whose hat doesn't cover the place is never read" {
 
   atlas = Atlas.of(table, unit_scales(2)) else panic("the table should fit")
   expect atlas.interpolate(places) == full.interpolate(places)
+}
+
+// Adds the points that lead down to the low end of one axis, with the others at their centers.
+fn add_line(edit table: Table, axis: Size, levels: Int) {
+  var key = List.filled(table.axis_count, center)
+  for level in 1..=levels {
+    key[axis] = nodes.ancestor(1, level)
+    if table.opening_at(key) is some(opening) { _ = table.add(opening, F64(level).sin()) }
+  }
+}
+
+// Points with no surplus take no room in an atlas, but they raise its budget and its regions.
+fn add_dull_points(edit table: Table, axis: Size, levels: Int) {
+  var key = List.filled(table.axis_count, center)
+  for level in 1..=levels {
+    for position in 0..=1 << level {
+      key[axis] = nodes.Node(u32(position) * (span >> level))
+      if table.opening_at(key) is some(opening) { _ = table.add(opening, 0.0) }
+    }
+  }
+}
+
+// Compares answers near the low corner, at every distance from it.
+fn expect_same_depths(atlas: Atlas, table: Table, edit rng: random.Rng) {
+  for depth in 0..=max_level {
+    places = List.filled_by(table.axis_count, _ => rng.float() * F64(span >> depth))
+    expect atlas.interpolate(places).bits() == table.interpolate(places).bits()
+  }
+}
+
+test "a block can have 2^15 cells, and no more" {
+  // The first axis gets all seven cuts, so its blocks on level 23 have 15 bits.
+  var table = table_with_center(2, 0.3), rng = random.new(1)
+  add_dull_points(edit table, 1, 13)
+  add_line(edit table, 0, 23)
+  atlas = Atlas.of(table, unit_scales(2)) else panic("the table should fit")
+  expect atlas.cells.size > 1 << 16 and cell_budget(table) > 1 << 17
+  expect_same_depths(atlas, table, edit rng)
+  add_line(edit table, 0, 24)
+  expect Atlas.of(table, unit_scales(2)) is none
+}
+
+test "a point is refused if its own block would be too large" {
+  // The deepest levels of the two axes fit, but not both at once.
+  var table = table_with_center(3, 0.3), rng = random.new(1)
+  add_dull_points(edit table, 2, 15)
+  for axis in 0..2 { add_line(edit table, axis, 13) }
+  var atlas = Atlas.of(table, unit_scales(3)) else panic("the table should fit")
+  for first in 1..=13 {
+    for second in 1..=13 {
+      key = [nodes.ancestor(1, first), nodes.ancestor(1, second), center]
+      id = table.add(table.opening_at(key) else panic("parents come first"), rng.float())
+      expect atlas.add(table, id) == (first + second < 26)
+      if first + second < 26 { expect_same_depths(atlas, table, edit rng) }
+    }
+  }
+}
+
+test "a small table doesn't get large blocks" {
+  // There are two cuts, so the blocks down to level 15 have just over 2^13 cells in all.
+  var table = table_with_center(1, 0.3), rng = random.new(1)
+  add_line(edit table, 0, 14)
+  atlas = Atlas.of(table, unit_scales(1)) else panic("the table should fit")
+  expect 4096 <= atlas.cells.size <= 4096 + 16 * 15
+  expect_same_depths(atlas, table, edit rng)
+  add_line(edit table, 0, 16)
+  expect Atlas.of(table, unit_scales(1)) is none
+}
+
+test "the hats can fill their 256 slots, and no more" {
+  var table = table_with_center(12, 0.3)
+  deepest = each(20, 21)
+  for (axis, levels) in [(0, 22), (7, 22), (9, deepest)] { add_line(edit table, axis, levels) }
+  subgrids = subgrids_of(table) else panic("there are few subgrids")
+  groups = groups_of(subgrids, choose_cuts(subgrids, table), unit_scales(12))
+  expect (groups is not none) == (deepest == 20)
+  expect Atlas.of(table, unit_scales(12)) is none
+}
+
+test "blocks can have 256 shapes, and no more" {
+  var table = table_with_center(12, 0.3), rng = random.new(1)
+  for axis in 0..12 { add_line(edit table, axis, 3) }
+  var atlas = Atlas.of(table, unit_scales(12)) else panic("the table should fit")
+  loop {
+    var key = table.key(Id(rng.below(table.size())))
+    axis = rng.below(12)
+    if nodes.level(key[axis]) == 3 or key.sum(nodes.level) == 4 { continue }
+    key[axis] = nodes.ancestor(1, nodes.level(key[axis]) + 1)
+    id = table.add(table.opening_at(key) else continue, rng.float())
+    if not atlas.add(table, id) { break }
+    expect_same_corner(atlas, table, edit rng)
+    expect_same_answers(atlas, table, 1, edit rng)
+  }
+
+  expect atlas.shapes.size == 256 and atlas.cells.size + 16 < cell_budget(table)
 }

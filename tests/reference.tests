@@ -1,4 +1,5 @@
-// A slow, plain sparse grid of any size, and a Trial that makes each call on both it and the package.
+// A slow, plain sparse grid of any size, and a Trial that makes each call on both it and the
+// package.
 //
 // It's written from SPEC.md and NOTES.md, and shares no code with the package. Keep it that way.
 import sparsegrid { Axis, Grid, Measurement }
