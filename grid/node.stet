@@ -53,6 +53,9 @@ pub fn parent(node: Node) -> Node? {
 pub inline fn ancestor(node: Node, on_level: Level) -> Node {
   require 1 <= on_level <= level(node)
 
+  claim level(result) == on_level
+  claim if on_level == level(node) { result == node }
+
   if on_level == 1 { return (node + center) & span }
   step = span >> on_level
   (node & ~(step - 1)) | step

@@ -11,6 +11,8 @@
 // For evaluation, the entries also form a tree. Each hangs from its parent on the last axis that
 // it's refined on, so a walk that takes the axes in order reaches each point just once.
 
+part proofs/table
+
 import ./node as nodes { Node, Side, center }
 
 // An entry's position in the order that they were added. The center's is 0.
@@ -45,16 +47,32 @@ pub type Table {
   entries: List<Entry>,
   // Its size is a power of two.
   slots: List<Id>,
+  // Each entry's whole key. The claims treat the table as just this list.
+  pub readonly keys: ProofOnly<List<List<Node>>> = proof_only([]),
 }
+  claim @keys.size == @entries.size <= vacant
+  claim every key in @keys { key.size == @axis_count }
+
+  // No point is in the table twice.
+  claim every j in 0..@keys.size {
+    every i in 0..j { @keys[i] != @keys[j] }
+  }
+
+  claim every id, entry in @entries { describes(@keys, entry.link, entry.hash, id, @keys[id]) }
+  claim is_indexed(@slots, @entries, @entries.size)
 
 pub fn Table.new(axis_count: Size) -> Table {
+  claim result.axis_count == axis_count and result.keys.size == 0
+
   Table { axis_count, entries: [], slots: List.filled(initial_slots, vacant) }
 }
 
 // Makes room for more entries.
 pub fn Table.reserve(edit self, more: Size) {
+  claim @keys == old @keys
+
   @entries.reserve(more)
-  @grow_index(@entries.size + more)
+  grow_index(edit @slots, @entries, @entries.size + more)
 }
 
 pub fn Table.size(self) -> Size { @entries.size }
@@ -74,12 +92,35 @@ pub inline fn Table.each_link(self, id: Id, visit: fn(Link)) {
 }
 
 pub fn Table.key(self, id: Id) -> List<Node> {
-  var key = List.filled(@axis_count, center)
-  @each_link(id, link => { key[link.axis] = link.node })
+  require id < @size()
+
+  claim result == @keys[id]
+
+  var key = List.filled(@axis_count, center), at = id
+  spec var done = @axis_count
+  while at != 0 {
+    invariant at < @keys.size and 0 <= done <= @axis_count and key.size == @axis_count
+    invariant is_head(@keys[at], @keys[id], done)
+    invariant every axis in 0..@axis_count {
+      key[axis] == if axis < done { center } else { @keys[id][axis] }
+    }
+
+    link = @entries[at].link
+    key[link.axis] = link.node
+    at = link.prefix
+    spec done = link.axis
+  }
+
   key
 }
 
-pub fn Table.has(self, key: [Node]) -> Bool { @find(key, digest_of(key)) is not none }
+pub fn Table.has(self, key: [Node]) -> Bool {
+  require key.size == @axis_count
+
+  claim result == @keys.has(key)
+
+  @find(key, digest_of(key)) is not none
+}
 
 // A point has one parent for each axis that it isn't at the center of. Returns the key of the first
 // that's missing, if there is one.
@@ -103,6 +144,15 @@ pub type Opening {
   hash: u32,
   // The entry that it hangs from.
   parent: Id,
+  pub readonly key: ProofOnly<List<Node>>,
+}
+
+// An opening is only good for the table that found it, and until another point is added.
+pub spec fn Table.is_open(self, opening: Opening) -> Bool {
+  opening.id == @keys.size < vacant
+    and opening.key.size == @axis_count
+    and not @keys.has(opening.key)
+    and describes(@keys, opening.link, opening.hash, opening.id, opening.key)
 }
 
 // A point that a walk has found.
@@ -125,30 +175,71 @@ const usual_ancestors = 64
 pub fn Table.opening_at(self, key: [Node]) -> Opening? {
   require key.size == @axis_count
 
+  claim if result is some(opening) { opening.key == key and @is_open(opening) }
+
   if @size() >= vacant { panic("a grid can't have 2^32 points") }
+  proof if is_head(key, key, 0) { centers_add_nothing(key, 0, key.size) }
   last_axis = key.find_last_where(node => node != center) else {
     if @size() > 0 { return none }
-    return Opening { predicted: 0.0, id: 0, link: center_link, hash: 0, parent: 0 }
+    return Opening {
+      predicted: 0.0,
+      id: 0,
+      link: center_link,
+      hash: 0,
+      parent: 0,
+      key: proof_only(key),
+    }
   }
 
   var sum = (try @entries.first()).surplus, parent: Id = 0, prefixes = List<Reached>()
   prefixes.reserve(usual_ancestors)
   prefixes.push(reached_center)
+  proof centers_add_nothing(@keys[0], 0, key.size)
   for axis, node in key[..last_axis + 1] {
+    invariant prefixes.size > 0 and every prefix in prefixes { @is_reached(prefix, axis) }
+    invariant axis > last_axis or is_head(@keys[prefixes[prefixes.size - 1].id], key, axis)
+
     if node == center { continue }
     count = prefixes.size
+    spec earlier = prefixes
     for level in 1..=nodes.level(node) {
+      invariant prefixes.size >= count
+        and every i in 0..count { identical(prefixes[i], earlier[i]) }
+      invariant every prefix in prefixes { @is_reached(prefix, axis + 1) }
+      invariant level == 1
+        or axis == last_axis
+        or @keys[prefixes[prefixes.size - 1].id]
+          == @keys[earlier[count - 1].id].with_item_at(axis, nodes.ancestor(node, level - 1))
+
       coarser = nodes.ancestor(node, level)
       hat = nodes.hat(coarser, F64(node))
       share = hash_share(axis, coarser)
       var id = parent
       for i in 0..count {
+        invariant prefixes.size >= count
+          and every j in 0..count { identical(prefixes[j], earlier[j]) }
+        invariant every prefix in prefixes { @is_reached(prefix, axis + 1) }
+        invariant i == 0
+          or axis == last_axis
+          or @keys[prefixes[prefixes.size - 1].id]
+            == @keys[earlier[i - 1].id].with_item_at(axis, coarser)
+
         prefix = prefixes[i]
         link = Link { prefix: prefix.id, axis: u32(axis), node: coarser }
         hash = prefix.hash ^ share
+        spec wanted = @keys[prefix.id].with_item_at(axis, coarser)
+        proof @link_stands_for(link, hash, wanted)
         id = @find_linked(link, hash) else {
           if axis < last_axis or coarser != node or i < count - 1 { return none }
-          return Opening { predicted: sum, id: Id(@size()), link, hash, parent }
+          prove wanted == key
+          return Opening {
+            predicted: sum,
+            id: Id(@size()),
+            link,
+            hash,
+            parent,
+            key: proof_only(key),
+          }
         }
 
         weight = prefix.weight * hat
@@ -165,8 +256,11 @@ pub fn Table.opening_at(self, key: [Node]) -> Opening? {
 
 pub fn Table.add(edit self, opening: Opening, surplus: F64) -> Id {
   require opening.id == @size()
+  proved require @is_open(opening)
 
-  @grow_index(@size() + 1)
+  claim @keys == old @keys + [opening.key] and result == old @keys.size
+
+  grow_index(edit @slots, @entries, @entries.size + 1)
   link = opening.link
   if nodes.parent(link.node) is some(coarser) {
     side = nodes.side_of(coarser, F64(link.node))
@@ -174,7 +268,8 @@ pub fn Table.add(edit self, opening: Opening, surplus: F64) -> Id {
   }
 
   @entries.push(Entry { surplus, link, hash: opening.hash })
-  @index(opening.id)
+  @keys = proof_only(@keys + [opening.key])
+  index(edit @slots, @entries, opening.id)
   opening.id
 }
 
@@ -234,8 +329,20 @@ pub fn Table.interpolate(self, places: [F64]) -> F64 {
 }
 
 inline fn Table.find_linked(self, link: Link, hash: u32) -> Id? {
+  claim if result is some(id) { id < @entries.size and @entries[id].link == link }
+  claim if result is none {
+    every entry in @entries { entry.link != link or entry.hash != hash }
+  }
+
   var slot = home_slot(@slots, hash)
   while @slots[slot] != vacant {
+    invariant 0 <= slot < @slots.size
+    invariant every passed, id in @slots {
+      if is_between(home_slot(@slots, hash), passed, slot) {
+        id != vacant and @entries[id].link != link
+      }
+    }
+
     if @entries[@slots[slot]].link == link { return @slots[slot] }
     slot = next_slot(@slots, slot)
   }
@@ -244,40 +351,98 @@ inline fn Table.find_linked(self, link: Link, hash: u32) -> Id? {
 }
 
 fn Table.find(self, key: [Node], digest: Digest) -> Id? {
+  proved require key.size == @axis_count and is_digest(digest, key)
+  claim if result is some(id) { id < @keys.size and @keys[id] == key } else { not @keys.has(key) }
+
   var slot = home_slot(@slots, digest.hash)
   for _ in 0..@slots.size {
-    if @slots[slot] == vacant { return none }
-    var refined = 0, is_same = true
-    @each_link(@slots[slot], link => {
-      refined += 1
-      is_same &= key[link.axis] == link.node
-    })
+    invariant 0 <= slot < @slots.size
+    invariant every passed, id in @slots {
+      if is_between(home_slot(@slots, digest.hash), passed, slot) {
+        id != vacant and @keys[id] != key
+      }
+    }
 
-    if is_same and refined == digest.refined { return @slots[slot] }
+    if @slots[slot] == vacant { return none }
+    if @has_key_at(@slots[slot], key, digest.refined) { return @slots[slot] }
     slot = next_slot(@slots, slot)
   }
 
   panic("most slots are vacant")
 }
 
-fn Table.index(edit self, id: Id) {
-  var slot = home_slot(@slots, @entries[id].hash)
-  while @slots[slot] != vacant { slot = next_slot(@slots, slot) }
-  @slots[slot] = id
+// The keys are equal if the entry's links all match, and there are as many as the key needs.
+inline fn Table.has_key_at(self, id: Id, key: [Node], refined: Int) -> Bool {
+  proved require id < @keys.size
+    and key.size == @axis_count
+    and refined == refined_in(key, key.size)
+  claim result == (@keys[id] == key)
+
+  var links = 0, is_same = true, at = id
+  spec var done = @axis_count
+  while at != 0 {
+    invariant at < @keys.size and 0 <= done <= @axis_count
+    invariant is_head(@keys[at], @keys[id], done)
+    invariant links == refined_in(@keys[id], key.size) - refined_in(@keys[id], done)
+    invariant is_same
+      == every axis in done..key.size { @keys[id][axis] == center or @keys[id][axis] == key[axis] }
+
+    link = @entries[at].link
+    links += 1
+    is_same &= key[link.axis] == link.node
+    at = link.prefix
+    proof centers_add_nothing(@keys[id], link.axis + 1, done)
+    spec done = link.axis
+  }
+
+  proof centers_add_nothing(@keys[id], 0, done)
+  proof if is_same { refining_adds_up(@keys[id], key, key.size) }
+  is_same and links == refined
+}
+
+fn index(edit slots: [Id], entries: [Entry], id: Id) {
+  proved require id < entries.size <= vacant and is_indexed(slots, entries, id)
+  claim is_indexed(slots, entries, id + 1)
+
+  var slot = home_slot(slots, entries[id].hash)
+  while slots[slot] != vacant {
+    invariant 0 <= slot < slots.size and is_reachable(slots, entries[id].hash, slot)
+
+    slot = next_slot(slots, slot)
+  }
+
+  slots[slot] = id
 }
 
 // The oldest entries go in first, so the coarse points get their home slots.
-fn Table.grow_index(edit self, entry_count: Size) {
-  var size = @slots.size
-  while size < entry_count * slots_per_entry { size *= 2 }
-  if size == @slots.size { return }
-  @slots = List.filled(size, vacant)
-  for id in 0..@size() { @index(Id(id)) }
+fn grow_index(edit slots: List<Id>, entries: [Entry], entry_count: Size) {
+  proved require entries.size <= vacant and is_indexed(slots, entries, entries.size)
+  claim is_indexed(slots, entries, entries.size)
+
+  var size = slots.size
+  while size < entry_count * slots_per_entry {
+    invariant size.is_power_of_two()
+
+    size *= 2
+  }
+
+  if size == slots.size { return }
+  slots = List.filled(size, vacant)
+  for id in 0..entries.size {
+    invariant is_indexed(slots, entries, id)
+
+    index(edit slots, entries, Id(id))
+  }
 }
 
 inline fn home_slot(slots: [Id], hash: u32) -> Int { Int(hash) & (slots.size - 1) }
 
-inline fn next_slot(slots: [Id], slot: Int) -> Int { (slot + 1) & (slots.size - 1) }
+inline fn next_slot(slots: [Id], slot: Int) -> Int {
+  proved require slots.size.is_power_of_two() and 0 <= slot < slots.size
+  claim result == if slot + 1 < slots.size { slot + 1 } else { 0 }
+
+  (slot + 1) & (slots.size - 1)
+}
 
 // What a lookup needs to know about a key.
 type Digest {
@@ -288,8 +453,12 @@ type Digest {
 }
 
 fn digest_of(key: [Node]) -> Digest {
+  claim is_digest(result, key)
+
   var digest = Digest {}
   for axis, node in key {
+    invariant digest.hash == hash_of(key, axis) and digest.refined == refined_in(key, axis)
+
     digest.hash ^= hash_share(axis, node)
     digest.refined += Int(node != center)
   }

@@ -1,0 +1,133 @@
+// What the table's links, hashes and slots mean, in terms of its list of keys.
+
+part of table
+
+// Whether `head` is the key with the center on every axis from `axis` on.
+spec fn is_head(head: [Node], key: [Node], axis: Int) -> Bool {
+  head.size == key.size and every i in 0..key.size {
+    head[i] == if i < axis { key[i] } else { center }
+  }
+}
+
+// Whether a link and a hash are the right ones for the key of entry `id`.
+spec fn describes(keys: [List<Node>], link: Link, hash: u32, id: Int, key: [Node]) -> Bool {
+  hash == hash_of(key, key.size)
+    and if id == 0 {
+      link == center_link and is_head(key, key, 0)
+    } else {
+      link.prefix < id <= keys.size
+        and link.axis < key.size
+        and link.node != center
+        and key[link.axis] == link.node
+        and is_head(key, key, link.axis + 1)
+        and is_head(keys[link.prefix], key, link.axis)
+    }
+}
+
+// Whether a walk's record of a point is right, and the point is refined on no axis from `axis` on.
+spec fn Table.is_reached(self, point: Reached, axis: Int) -> Bool {
+  point.id < @keys.size
+    and point.hash == @entries[point.id].hash
+    and is_head(@keys[point.id], @keys[point.id], axis)
+}
+
+// The hash of a key's first few axes.
+spec fn hash_of(key: [Node], axes: Int) -> u32 {
+  if 0 < axes <= key.size and axes <= 1 << 56 {
+    hash_of(key, axes - 1) ^ hash_share(axes - 1, key[axes - 1])
+  } else {
+    0
+  }
+}
+
+// How many of a key's first few axes aren't at the center.
+spec fn refined_in(key: [Node], axes: Int) -> Int {
+  if 0 < axes <= key.size { refined_in(key, axes - 1) + Int(key[axes - 1] != center) } else { 0 }
+}
+
+spec fn is_digest(digest: Digest, key: [Node]) -> Bool {
+  digest.hash == hash_of(key, key.size) and digest.refined == refined_in(key, key.size)
+}
+
+proof fn centers_add_nothing(key: [Node], from: Int, to: Int) {
+  require 0 <= from <= to <= key.size <= 1 << 56, every axis in from..to { key[axis] == center }
+
+  claim refined_in(key, to) == refined_in(key, from) and hash_of(key, to) == hash_of(key, from)
+}
+
+proof fn hash_moves(key: [Node], axis: Size, node: Node, axes: Int) {
+  require axis < key.size, key[axis] == center, 0 <= axes <= key.size <= 1 << 56
+
+  claim hash_of(key.with_item_at(axis, node), axes)
+    == if axes > axis { hash_of(key, axes) ^ hash_share(axis, node) } else { hash_of(key, axes) }
+
+  if axes > 0 {
+    hash_moves(key, axis, node, axes - 1)
+    xor_swaps(hash_of(key, axes - 1), hash_share(axis, node), hash_share(axes - 1, key[axes - 1]))
+    prove key.with_item_at(axis, node)[axes - 1]
+      == if axes - 1 == axis { node } else { key[axes - 1] }
+    if axes - 1 == axis { prove hash_of(key, axes) == hash_of(key, axes - 1) }
+  }
+}
+
+proof fn xor_swaps(a: u32, b: u32, c: u32) { claim (a ^ b) ^ c == (a ^ c) ^ b }
+
+// Comparing links is as good as comparing whole keys.
+proof fn Table.link_stands_for(self, link: Link, hash: u32, key: [Node]) {
+  require link.prefix < @keys.size, link.axis < @axis_count, link.node != center
+  require is_head(@keys[link.prefix], @keys[link.prefix], link.axis)
+  require key == @keys[link.prefix].with_item_at(link.axis, link.node)
+  require hash == @entries[link.prefix].hash ^ hash_share(link.axis, link.node)
+
+  claim describes(@keys, link, hash, @keys.size, key)
+  claim every id, entry in @entries {
+    if entry.link == link { @keys[id] == key }
+  }
+
+  claim every id, entry in @entries {
+    if @keys[id] == key { entry.link == link and entry.hash == hash }
+  }
+
+  hash_moves(@keys[link.prefix], link.axis, link.node, key.size)
+  prove every id, entry in @entries {
+    if @keys[id] == key { entry.link == link }
+  } by {
+    prove id != 0
+    prove entry.link.axis == link.axis
+    prove @keys[entry.link.prefix] == @keys[link.prefix]
+  }
+}
+
+proof fn refining_adds_up(coarse: [Node], fine: [Node], axes: Int) {
+  require 0 <= axes <= coarse.size == fine.size
+  require every axis in 0..axes { coarse[axis] == center or coarse[axis] == fine[axis] }
+
+  claim refined_in(coarse, axes) <= refined_in(fine, axes)
+  claim (refined_in(coarse, axes) == refined_in(fine, axes))
+    == every axis in 0..axes { coarse[axis] == fine[axis] }
+}
+
+// Whether a probe that starts at `from` passes `slot` before it gets to `to`.
+spec fn is_between(from: Int, slot: Int, to: Int) -> Bool {
+  if from <= to { from <= slot < to } else { slot >= from or slot < to }
+}
+
+// Whether a probe for a hash gets to a slot without meeting a vacant one.
+spec fn is_reachable(slots: [Id], hash: u32, slot: Int) -> Bool {
+  every passed, id in slots {
+    if is_between(hash & (slots.size - 1), passed, slot) { id != vacant }
+  }
+}
+
+// Whether the slots hold just the first `count` entries, each where a probe will find it.
+spec fn is_indexed(slots: [Id], entries: [Entry], count: Int) -> Bool {
+  0 <= count <= entries.size
+    and slots.size <= 1 << 56
+    and slots.size.is_power_of_two()
+    and (every slot, id in slots {
+      id == vacant or (id < count and is_reachable(slots, entries[id].hash, slot))
+    })
+    and every id in 0..count {
+      any held in slots { held == id }
+    }
+}
