@@ -30,6 +30,8 @@ pub type Side = lower | upper
 pub inline fn is_end(node: Node) -> Bool { node == 0 or node == span }
 
 pub fn level(node: Node) -> Level {
+  claim (result == 0) == (node == center)
+
   if node == center { 0 } else if is_end(node) { 1 } else { max_level - node.trailing_zeros() }
 }
 
@@ -59,6 +61,27 @@ pub inline fn ancestor(node: Node, on_level: Level) -> Node {
   if on_level == 1 { return (node + center) & span }
   step = span >> on_level
   (node & ~(step - 1)) | step
+}
+
+proof fn parent_has_same_ancestors(node: Node, on_level: Level) {
+  require 1 <= on_level < level(node)
+
+  claim parent(node) is some(next) and ancestor(next, on_level) == ancestor(node, on_level) by {
+    cases on_level
+  }
+}
+
+// Whether `coarse` is the node itself, its parent, its parent's parent or so on.
+pub spec fn leads_to(coarse: Node, node: Node) -> Bool {
+  decreases level(node)
+
+  claim result
+    == (coarse == center
+      or (level(coarse) <= level(node) and coarse == ancestor(node, level(coarse))))
+
+  proof if 1 <= level(coarse) < level(node) { parent_has_same_ancestors(node, level(coarse)) }
+
+  coarse == node or (parent(node) is some(next) and leads_to(coarse, next))
 }
 
 // Returns none past an end of the axis, and below the deepest level.

@@ -13,6 +13,7 @@
 
 part proofs/table
 
+import ./lineage as lineages { has_parents, is_head, is_in_order, lineage, lineage_to, row }
 import ./node as nodes { Node, Side, center }
 
 // An entry's position in the order that they were added. The center's is 0.
@@ -57,6 +58,9 @@ pub type Table {
   claim every j in 0..@keys.size {
     every i in 0..j { @keys[i] != @keys[j] }
   }
+
+  // Each point was added after all its parents.
+  claim is_in_order(@keys)
 
   claim every id, entry in @entries { describes(@keys, entry.link, entry.hash, id, @keys[id]) }
   claim is_indexed(@slots, @entries, @entries.size)
@@ -125,8 +129,12 @@ pub fn Table.has(self, key: [Node]) -> Bool {
 // A point has one parent for each axis that it isn't at the center of. Returns the key of the first
 // that's missing, if there is one.
 pub fn Table.missing_parent(self, key: [Node]) -> List<Node>? {
+  claim if key.size == @axis_count { (result is none) == has_parents(@keys, key) }
+
   var parent_key = copy key
   for axis, node in key {
+    invariant parent_key == key
+
     parent_key[axis] = nodes.parent(node) else continue
     if not @has(parent_key) { return parent_key }
     parent_key[axis] = node
@@ -147,11 +155,14 @@ pub type Opening {
   pub readonly key: ProofOnly<List<Node>>,
 }
 
+pub spec fn Table.can_add(self, key: [Node]) -> Bool {
+  key.size == @axis_count and not @keys.has(key) and has_parents(@keys, key)
+}
+
 // An opening is only good for the table that found it, and until another point is added.
 pub spec fn Table.is_open(self, opening: Opening) -> Bool {
   opening.id == @keys.size < vacant
-    and opening.key.size == @axis_count
-    and not @keys.has(opening.key)
+    and @can_add(opening.key)
     and describes(@keys, opening.link, opening.hash, opening.id, opening.key)
 }
 
@@ -175,11 +186,13 @@ const usual_ancestors = 64
 pub fn Table.opening_at(self, key: [Node]) -> Opening? {
   require key.size == @axis_count
 
+  claim (result is not none) == @can_add(key)
   claim if result is some(opening) { opening.key == key and @is_open(opening) }
 
   if @size() >= vacant { panic("a grid can't have 2^32 points") }
   proof if is_head(key, key, 0) { centers_add_nothing(key, 0, key.size) }
   last_axis = key.find_last_where(node => node != center) else {
+    prove if @size() > 0 { @keys[0] == key }
     if @size() > 0 { return none }
     return Opening {
       predicted: 0.0,
@@ -195,43 +208,36 @@ pub fn Table.opening_at(self, key: [Node]) -> Opening? {
   prefixes.reserve(usual_ancestors)
   prefixes.push(reached_center)
   proof centers_add_nothing(@keys[0], 0, key.size)
+  prove lineage(key, 0) == [@keys[0]]
   for axis, node in key[..last_axis + 1] {
-    invariant prefixes.size > 0 and every prefix in prefixes { @is_reached(prefix, axis) }
-    invariant axis > last_axis or is_head(@keys[prefixes[prefixes.size - 1].id], key, axis)
+    invariant @has_walked(lineage(key, axis), prefixes)
+    invariant axis > last_axis or prefixes.size == lineage(key, axis).size
 
     if node == center { continue }
     count = prefixes.size
-    spec earlier = prefixes
     for level in 1..=nodes.level(node) {
-      invariant prefixes.size >= count
-        and every i in 0..count { identical(prefixes[i], earlier[i]) }
-      invariant every prefix in prefixes { @is_reached(prefix, axis + 1) }
-      invariant level == 1
-        or axis == last_axis
-        or @keys[prefixes[prefixes.size - 1].id]
-          == @keys[earlier[count - 1].id].with_item_at(axis, nodes.ancestor(node, level - 1))
+      invariant @has_walked(lineage_to(key, axis, level - 1), prefixes)
+      invariant prefixes.size
+        == if axis < last_axis { lineage_to(key, axis, level - 1).size } else { count }
 
       coarser = nodes.ancestor(node, level)
       hat = nodes.hat(coarser, F64(node))
       share = hash_share(axis, coarser)
       var id = parent
+      spec earlier = lineage_to(key, axis, level - 1)
+      spec wanted = row(key, axis, level)
       for i in 0..count {
-        invariant prefixes.size >= count
-          and every j in 0..count { identical(prefixes[j], earlier[j]) }
-        invariant every prefix in prefixes { @is_reached(prefix, axis + 1) }
-        invariant i == 0
-          or axis == last_axis
-          or @keys[prefixes[prefixes.size - 1].id]
-            == @keys[earlier[i - 1].id].with_item_at(axis, coarser)
+        invariant @has_walked(earlier + wanted[..i], prefixes)
+        invariant prefixes.size == if axis < last_axis { earlier.size + i } else { count }
 
         prefix = prefixes[i]
         link = Link { prefix: prefix.id, axis: u32(axis), node: coarser }
         hash = prefix.hash ^ share
-        spec wanted = @keys[prefix.id].with_item_at(axis, coarser)
-        proof @link_stands_for(link, hash, wanted)
+        prove @keys[prefix.id] == lineage(key, axis)[i]
+        proof @link_stands_for(link, hash, wanted[i])
         id = @find_linked(link, hash) else {
+          proof @first_gap_decides(key, last_axis, axis, level, i)
           if axis < last_axis or coarser != node or i < count - 1 { return none }
-          prove wanted == key
           return Opening {
             predicted: sum,
             id: Id(@size()),
@@ -245,12 +251,14 @@ pub fn Table.opening_at(self, key: [Node]) -> Opening? {
         weight = prefix.weight * hat
         sum += weight * @entries[id].surplus
         if axis < last_axis { prefixes.push(Reached { id, hash, weight }) }
+        prove earlier + wanted[..i + 1] == (earlier + wanted[..i]) + [@keys[id]]
       }
 
       parent = id
     }
   }
 
+  prove lineage(key, last_axis + 1).last() == key
   none
 }
 

@@ -2,13 +2,6 @@
 
 part of table
 
-// Whether `head` is the key with the center on every axis from `axis` on.
-spec fn is_head(head: [Node], key: [Node], axis: Int) -> Bool {
-  head.size == key.size and every i in 0..key.size {
-    head[i] == if i < axis { key[i] } else { center }
-  }
-}
-
 // Whether a link and a hash are the right ones for the key of entry `id`.
 spec fn describes(keys: [List<Node>], link: Link, hash: u32, id: Int, key: [Node]) -> Bool {
   hash == hash_of(key, key.size)
@@ -24,11 +17,50 @@ spec fn describes(keys: [List<Node>], link: Link, hash: u32, id: Int, key: [Node
     }
 }
 
-// Whether a walk's record of a point is right, and the point is refined on no axis from `axis` on.
-spec fn Table.is_reached(self, point: Reached, axis: Int) -> Bool {
-  point.id < @keys.size
-    and point.hash == @entries[point.id].hash
-    and is_head(@keys[point.id], @keys[point.id], axis)
+// Whether the points are all in the table, and a walk has the right record of the first few.
+spec fn Table.has_walked(self, points: [List<Node>], records: [Reached]) -> Bool {
+  (every point in points { @keys.has(point) })
+    and records.size <= points.size
+    and every i, record in records {
+      record.id < @keys.size
+        and @keys[record.id] == points[i]
+        and record.hash == @entries[record.id].hash
+    }
+}
+
+// A point can be added just if the first point of its lineage that's missing is the point itself.
+proof fn Table.first_gap_decides(
+  self,
+  key: [Node],
+  last_axis: Size,
+  axis: Size,
+  level: Int,
+  i: Size,
+) {
+  require key.size == @axis_count, axis <= last_axis < key.size
+  require key[last_axis] != center, is_head(key, key, last_axis + 1)
+  require 1 <= level <= nodes.level(key[axis]), i < lineage(key, axis).size
+  require every point in lineage_to(key, axis, level - 1) + row(key, axis, level)[..i] {
+    @keys.has(point)
+  }
+
+  require not @keys.has(row(key, axis, level)[i])
+
+  spec is_last =
+    axis == last_axis and level == nodes.level(key[axis]) and i == lineage(key, axis).size - 1
+  claim @can_add(key) == is_last
+  claim if is_last { row(key, axis, level)[i] == key }
+
+  points = lineage_to(key, axis, level)
+  at = lineage_to(key, axis, level - 1).size + i
+  prove points[at] == row(key, axis, level)[i]
+  prove (points[at] == key) == is_last
+  if is_last {
+    lineages.parents_are_in_lineage(key, axis + 1)
+    prove every j, point in points { j == at or @keys.has(point) }
+  } else if has_parents(@keys, key) {
+    lineages.has_ancestor(@keys, key, points[at])
+  }
 }
 
 // The hash of a key's first few axes.

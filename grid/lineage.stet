@@ -1,0 +1,117 @@
+// How points descend from each other. This is all for claims, so none of it is compiled.
+
+import ./node as nodes { Node, center }
+
+// A point has one parent for each axis that it isn't at the center of.
+pub spec fn has_parents(keys: [List<Node>], key: [Node]) -> Bool {
+  every axis, node in key {
+    if nodes.parent(node) is some(parent) { keys.has(key.with_item_at(axis, parent)) }
+  }
+}
+
+// Whether each point comes after all its parents.
+pub spec fn is_in_order(keys: [List<Node>]) -> Bool {
+  every id, key in keys { has_parents(keys[..id], key) }
+}
+
+// Whether `coarse` is the point itself or one of its ancestors.
+pub spec fn leads_to(coarse: [Node], key: [Node]) -> Bool {
+  coarse.size == key.size and every axis, node in key { nodes.leads_to(coarse[axis], node) }
+}
+
+// Whether `head` is the key with the center on every axis from `axis` on.
+pub spec fn is_head(head: [Node], key: [Node], axis: Int) -> Bool {
+  head.size == key.size and every i in 0..key.size {
+    head[i] == if i < axis { key[i] } else { center }
+  }
+}
+
+// Lists the points that lead to a key and are refined only on its first few axes, in the order that
+// their terms are added up.
+pub spec fn lineage(key: [Node], axes: Int) -> [List<Node>] {
+  require 0 <= axes <= key.size
+  decreases (axes, 0)
+
+  claim result.size > 0
+  claim every point in result { leads_to(point, key) and is_head(point, point, axes) }
+  claim every i, point in result { is_head(point, key, axes) == (i == result.size - 1) }
+
+  if axes == 0 { return [key.map(_ => center)] }
+  lineage_to(key, axes - 1, nodes.level(key[axes - 1]))
+}
+
+// The same, with the first few levels of the next axis too.
+pub spec fn lineage_to(key: [Node], axis: Int, level: Int) -> [List<Node>] {
+  require 0 <= axis < key.size, 0 <= level <= nodes.level(key[axis])
+  decreases (axis, level + 1)
+
+  claim lineage(key, axis).is_prefix_of(result)
+  claim every point in result {
+    leads_to(point, key) and is_head(point, point, axis + 1) and nodes.level(point[axis]) <= level
+  }
+
+  claim every i, point in result {
+    is_head(point, key, axis + 1) == (i == result.size - 1 and level == nodes.level(key[axis]))
+  }
+
+  if level == 0 { return lineage(key, axis) }
+  lineage_to(key, axis, level - 1) + row(key, axis, level)
+}
+
+// The part of a lineage that's on one level of an axis, and at the center of the later axes.
+pub spec fn row(key: [Node], axis: Int, level: Int) -> [List<Node>] {
+  require 0 <= axis < key.size, 1 <= level <= nodes.level(key[axis])
+  decreases (axis, 1)
+
+  lineage(key, axis).map(point => point.with_item_at(axis, nodes.ancestor(key[axis], level)))
+}
+
+// A lineage leaves nothing out.
+pub proof fn is_in_lineage(point: [Node], key: [Node], axes: Int) {
+  require 0 <= axes <= key.size, leads_to(point, key), is_head(point, point, axes)
+  decreases axes
+
+  claim lineage(key, axes).has(point)
+
+  if axes == 0 {
+    prove point == lineage(key, 0)[0]
+  } else {
+    axis = axes - 1
+    prefix = point.with_item_at(axis, center)
+    is_in_lineage(prefix, key, axis)
+    prove if point[axis] == center { prefix == point }
+    prove if point[axis] != center { prefix.with_item_at(axis, point[axis]) == point }
+    prove if point[axis] != center { row(key, axis, nodes.level(point[axis])).has(point) }
+    prove every level in nodes.level(point[axis])..=nodes.level(key[axis]) {
+      lineage_to(key, axis, level).has(point)
+    }
+  }
+}
+
+// A point whose parents are in a list that's in order has all its other ancestors there too.
+pub proof fn has_ancestor(keys: [List<Node>], key: [Node], point: [Node]) {
+  require is_in_order(keys), has_parents(keys, key), leads_to(point, key), point != key
+  decreases keys.size
+
+  claim keys.has(point)
+
+  if range_list(0, key.size).first_where(i => point[i] != key[i]) is some(axis)
+      and nodes.parent(key[axis]) is some(coarser) {
+    parent = key.with_item_at(axis, coarser)
+    if point != parent and keys.find(parent) is some(id) { has_ancestor(keys[..id], parent, point) }
+  }
+}
+
+pub proof fn parents_are_in_lineage(key: [Node], axes: Int) {
+  require 0 <= axes <= key.size, is_head(key, key, axes)
+
+  claim has_parents(lineage(key, axes), key)
+
+  prove every axis, node in key {
+    if nodes.parent(node) is some(parent) { lineage(key, axes).has(key.with_item_at(axis, parent)) }
+  } by {
+    if nodes.parent(node) is some(coarser) {
+      is_in_lineage(key.with_item_at(axis, coarser), key, axes)
+    }
+  }
+}
