@@ -2,6 +2,8 @@
 
 must only panic explicitly
 
+part proofs/scale
+
 import ./node as nodes { Level, Node, max_level, span }
 import ./problem { Problem }
 
@@ -20,6 +22,10 @@ pub type Scale {
   // The deepest level that the axis has.
   pub readonly finest: Level,
 } where axis.low < axis.high
+  claim (@axis.high - @axis.low).is_finite()
+
+  // A scale depends on nothing but its axis, so a resumed grid has the same ones.
+  claim identical(@slack, slack_of(@axis)) and @finest == finest_of(@axis) and @finest > 0
 
 // Nodes stay this many slacks apart, so that rounding can't make one be taken for its neighbor.
 const min_slacks_apart = 16.0
@@ -32,20 +38,47 @@ pub fn Scale.new(axis: Axis, index: Int) -> Scale fails Problem {
   if not (axis.low < axis.high and width.is_finite()) { fail :bad_range(index) }
   if not (axis.min_step >= 0.0) { fail :bad_min_step(index) }
 
-  // This covers the roundings in value_of, and those of a range and a value written in decimal.
-  magnitude = max(axis.low.abs(), axis.high.abs())
-  slack = max(4.0 * F64.epsilon() * magnitude, F64.smallest_normal())
+  finest = finest_of(axis)
+  if finest == 0 { fail :too_narrow(index) }
+  Scale { axis, slack: slack_of(axis), finest }
+}
 
+// This covers the roundings in value_of, and those of a range and a value written in decimal.
+fn slack_of(axis: Axis) -> F64 {
+  magnitude = max(axis.low.abs(), axis.high.abs())
+  max(4.0 * F64.epsilon() * magnitude, F64.smallest_normal())
+}
+
+fn finest_of(axis: Axis) -> Level {
+  claim keeps_nodes_apart(axis, result)
+
+  slack = slack_of(axis)
   var finest: Level = 0
   while finest < max_level {
+    invariant keeps_nodes_apart(axis, finest)
+
     share = (1.0).ldexp(-(finest + 1))
-    step = width * share
+    step = (axis.high - axis.low) * share
     if step < min_slacks_apart * slack or step + slack * share < axis.min_step { break }
     finest += 1
   }
 
-  if finest == 0 { fail :too_narrow(index) }
-  Scale { axis, slack, finest }
+  finest
+}
+
+// The prover only follows rounding in numbers of moderate size, so the claims that depend on it
+// are about these axes. The tests cover the rest.
+pub spec fn Scale.is_ordinary(self) -> Bool {
+  -1e50 <= @axis.low and @axis.high <= 1e50 and @axis.high - @axis.low >= 1e-50
+}
+
+// Whether a node is one of the axis's positions, and a value counts as that position.
+pub spec fn Scale.stands_for(self, value: F64, node: Node) -> Bool {
+  nodes.level(node) <= @finest and @is_near(value, node)
+}
+
+pub inline fn Scale.is_near(self, value: F64, node: Node) -> Bool {
+  (value - @value_of(node)).abs() <= @slack
 }
 
 // Returns the value that the rig should be set to for a node.
@@ -60,18 +93,41 @@ pub inline fn Scale.value_of(self, node: Node) -> F64 {
 // Returns a value's place on the axis, from 0 to span, or none if it's out of range. A node's value
 // gives exactly that node, so that its hat is exactly 1 there and the finer ones are exactly 0.
 pub inline fn Scale.place_of(self, value: F64) -> F64? {
+  claim never panics
+  claim if result is some(place) { 0.0 <= place <= F64(span) }
+
   inside = value.clamp(@axis.low, @axis.high)
   if not ((value - inside).abs() <= @slack) { return none }
 
   place = (inside - @axis.low) / (@axis.high - @axis.low) * F64(span)
   node = @nearest_node(place)
-  if (value - @value_of(node)).abs() <= @slack { F64(node) } else { place }
+  if @is_near(value, node) { F64(node) } else { place }
 }
 
 pub inline fn Scale.nearest_node(self, place: F64) -> Node {
+  proved require 0.0 <= place <= F64(span)
+  claim never panics
+  claim nodes.level(result) <= @finest
+
   step = Int(span) >> @finest
+  prove 1 <= step <= span / 2
+  prove 0.0 <= place + 0.5 * F64(step) < F64(Int(span) + step)
+  prove (place + 0.5 * F64(step)).to_int(0, 2 * Int(span)) is some(whole) and whole < span + step
   rounded = (place + 0.5 * F64(step)).to_int(0, 2 * Int(span)) else panic("not a place")
   Node.of(u32(rounded) & (0 -% u32(step))) else panic("the place is past the end of its axis")
+}
+
+// Each position has a value of its own, which leads back to it.
+pub proof fn Scale.leads_back(self, value: F64, node: Node) {
+  require @is_ordinary(), @stands_for(value, node)
+
+  claim @place_of(value) == F64(node)
+  claim @nearest_node(F64(node)) == node
+
+  @place_is_close(value, node)
+  inside = value.clamp(@axis.low, @axis.high)
+  @nearest_is_found((inside - @axis.low) / (@axis.high - @axis.low) * F64(span), node)
+  @nearest_is_found(F64(node), node)
 }
 
 // How many axes are converted at once.
