@@ -31,6 +31,9 @@ pub type Grid {
   // The sum of the surpluses' sizes. No hat is higher than 1, so no prediction is larger than this.
   drag_bound: F64 = 0.0,
 }
+  claim @scales.size > 0 and @scale_rows.size == @scales.size.ceil_div(lanes)
+  claim every group, row in @scale_rows { row.is_for(@scales, group) }
+
   // The ranges stay as they were supplied.
   claim every pub method { identical(@scales, old @scales) }
 
@@ -172,6 +175,11 @@ fn Grid.check_parents(self, key: [Node]) fails Problem {
 }
 
 fn places_of(axis_scales: [Scale], setting: [F64]) -> List<F64> fails Problem {
+  claim if succeeds {
+    result.size == setting.size == axis_scales.size
+      and every axis, place in result { axis_scales[axis].place_of(setting[axis]) == place }
+  }
+
   if setting.size != axis_scales.size { fail :wrong_size }
   List.filled_by(setting.size, axis => {
     axis_scales[axis].place_of(setting[axis]) else fail Problem.out_of_range(axis)
@@ -179,10 +187,17 @@ fn places_of(axis_scales: [Scale], setting: [F64]) -> List<F64> fails Problem {
 }
 
 simd fn Grid.key_of(self, setting: [F64]) -> List<Node> fails Problem {
+  claim if succeeds { stands_for(@scales, setting, result) }
+
   if setting.size != @scales.size { fail :wrong_size }
   var key = List<Node>()
   key.reserve(lanes * @scale_rows.size)
   for group, row in @scale_rows {
+    invariant key.size == lanes * group
+    invariant every axis in 0..min(key.size, setting.size) {
+      @scales[axis].stands_for(setting[axis], key[axis])
+    }
+
     key.extend(row.nodes_at(row_of(setting, group)) else return plain_key_of(@scales, setting))
   }
 
@@ -192,10 +207,12 @@ simd fn Grid.key_of(self, setting: [F64]) -> List<Node> fails Problem {
 
 // This one finds out what's wrong with a setting.
 fn plain_key_of(axis_scales: [Scale], setting: [F64]) -> List<Node> fails Problem {
+  claim if succeeds { stands_for(axis_scales, setting, result) }
+
   var key = List<Node>()
   for axis, place in places_of(axis_scales, setting) {
     node = axis_scales[axis].nearest_node(place)
-    if F64(node) != place { fail :off_grid(axis) }
+    if not axis_scales[axis].is_near(setting[axis], node) { fail :off_grid(axis) }
     key.push(node)
   }
 
@@ -213,4 +230,10 @@ fn setting_of(axis_scales: [Scale], key: [Node]) -> List<F64> {
 spec fn is_within(axis_scales: [Scale], setting: [F64]) -> Bool {
   setting.size == axis_scales.size
     and every i, scale in axis_scales { scale.axis.low <= setting[i] <= scale.axis.high }
+}
+
+// Whether a key is a point of the grid, and a setting counts as that point.
+spec fn stands_for(axis_scales: [Scale], setting: [F64], key: [Node]) -> Bool {
+  setting.size == key.size == axis_scales.size
+    and every axis, scale in axis_scales { scale.stands_for(setting[axis], key[axis]) }
 }

@@ -85,9 +85,13 @@ pub inline fn Scale.is_near(self, value: F64, node: Node) -> Bool {
 pub inline fn Scale.value_of(self, node: Node) -> F64 {
   claim @axis.low <= result <= @axis.high
 
+  value_between(@axis.low, @axis.high, @axis.high - @axis.low, node)
+}
+
+inline fn value_between(low: F64, high: F64, width: F64, node: Node) -> F64 {
   // Rounding could put the sum on either side of the upper end.
-  value = @axis.low + (@axis.high - @axis.low) * (F64(node) / F64(span))
-  if node < span and @axis.low <= value <= @axis.high { value } else { @axis.high }
+  value = low + width * (F64(node) / F64(span))
+  if (node < span) & (low <= value) & (value <= high) { value } else { high }
 }
 
 // Returns a value's place on the axis, from 0 to span, or none if it's out of range. A node's value
@@ -155,12 +159,16 @@ pub type ScaleRow {
   slack: Row,
   // How many steps there are between the ends, on the deepest level.
   steps: Row,
+  // Clears the bits of a node that are finer than the deepest level.
+  masks: [u32; lanes],
   // A value that's this many steps from a node can't count as that node.
   margin: Row,
 }
 
 pub fn ScaleRow.new(scales: [Scale], group: Size) -> ScaleRow {
   require not scales.is_empty()
+
+  claim result.is_for(scales, group)
 
   row = row_by(lane => scales[min(lanes * group + lane, scales.size - 1)])
   width = row_by(k => row[k].axis.high - row[k].axis.low)
@@ -171,9 +179,25 @@ pub fn ScaleRow.new(scales: [Scale], group: Size) -> ScaleRow {
     width,
     slack: row_by(k => row[k].slack),
     steps,
+    masks: row_by(k => 0 -% (span >> row[k].finest)),
     // The roundings in a share and in value_of add up to just over one more slack.
     margin: row_by(k => 3.0 * row[k].slack / width[k] * steps[k]),
   }
+}
+
+pub spec fn ScaleRow.is_for(self, scales: [Scale], group: Int) -> Bool {
+  every k in 0..lanes {
+    if 0 <= lanes * group + k < scales.size { @has_in_lane(k, scales[lanes * group + k]) }
+  }
+}
+
+pub spec fn ScaleRow.has_in_lane(self, k: Int, scale: Scale) -> Bool {
+  0 <= k < lanes
+    and identical(@low[k], scale.axis.low)
+    and identical(@high[k], scale.axis.high)
+    and identical(@width[k], scale.axis.high - scale.axis.low)
+    and identical(@slack[k], scale.slack)
+    and @masks[k] == 0 -% (span >> scale.finest)
 }
 
 // Returns each value's place over span, if they're all in range and well clear of every node.
@@ -192,18 +216,40 @@ pub inline fn ScaleRow.shares_between_nodes(self, values: Row) -> Row? {
 
 // Returns the node that each value counts as, if they all count as one.
 pub inline fn ScaleRow.nodes_at(self, values: Row) -> [Node; lanes]? {
-  var places = [0.0; lanes], found: u32 = 0
-  for k in 0..lanes {
-    share = ((values[k] - @low[k]) / @width[k] * @steps[k]).round_half_even() / @steps[k]
-
-    // This is value_of.
-    sum = @low[k] + @width[k] * share
-    value = if (share < 1.0) & (sum <= @high[k]) { sum } else { @high[k] }
-    is_node = ((values[k] - value).abs() <= @slack[k]) & ((share - 0.5).abs() <= 0.5)
-    found |= if is_node { u32(1) << k } else { 0 }
-    places[k] = share * F64(span)
+  claim if result is some(found) {
+    every k in 0..lanes {
+      every scale: Scale {
+        if @has_in_lane(k, scale) { scale.stands_for(values[k], found[k]) }
+      }
+    }
   }
 
-  if found != (1 << lanes) - 1 { return none }
-  row_by(k => Node(u32(places[k].to_int(0, span) else panic("the share was in range"))))
+  // Nothing is proved about the guesses, since the second loop checks them.
+  var guesses = [nodes.center; lanes], is_near = [false; lanes]
+  for k in 0..lanes {
+    invariant every j in 0..k { guesses[j] & @masks[j] == guesses[j] }
+
+    share = ((values[k] - @low[k]) / @width[k] * @steps[k]).round_half_even() / @steps[k]
+    guesses[k] = u32((share * F64(span)).to_int_clamped(0, span)) & @masks[k]
+  }
+
+  for k in 0..lanes {
+    invariant every j in 0..k { is_near[j] == @is_near(j, values[j], guesses[j]) }
+
+    is_near[k] = @is_near(k, values[k], guesses[k])
+  }
+
+  prove every k in 0..lanes {
+    every scale: Scale {
+      if is_near[k] and @has_in_lane(k, scale) { scale.stands_for(values[k], guesses[k]) }
+    }
+  } by {
+    @lane_agrees(k, values[k], guesses[k])
+  }
+
+  if is_near == [true; lanes] { guesses } else { none }
+}
+
+inline fn ScaleRow.is_near(self, k: Size, value: F64, node: Node) -> Bool {
+  (value - value_between(@low[k], @high[k], @width[k], node)).abs() <= @slack[k]
 }

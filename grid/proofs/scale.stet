@@ -148,3 +148,15 @@ proof fn Scale.nearest_is_found(self, place: F64, node: Node) {
   prove (place + 0.5 * F64(step)).to_int(0, 2 * Int(span)) is some(rounded)
     and node <= rounded < node + step
 }
+
+proof fn ScaleRow.lane_agrees(self, k: Size, value: F64, node: Node) {
+  require k < lanes, node & @masks[k] == node
+
+  claim every scale: Scale {
+    if @has_in_lane(k, scale) and @is_near(k, value, node) { scale.stands_for(value, node) }
+  }
+
+  prove every finest in 1..=max_level {
+    if node & (0 -% (span >> finest)) == node { nodes.level(node) <= finest }
+  }
+}
