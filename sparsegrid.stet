@@ -5,8 +5,11 @@
 
 pub module
 
+part proofs/sparsegrid
+
 import ./grid/atlas { Atlas }
-import ./grid/node { Node, center }
+import ./grid/lineage { is_on_grid }
+import ./grid/node { Node, center, span }
 import ./grid/planner { Planner }
 import ./grid/problem
 import ./grid/scale as scales { Scale, ScaleRow, lanes, row_of }
@@ -33,9 +36,20 @@ pub type Grid {
 }
   claim @scales.size > 0 and @scale_rows.size == @scales.size.ceil_div(lanes)
   claim every group, row in @scale_rows { row.is_for(@scales, group) }
+  claim @table.axis_count == @scales.size and @drags.size == @table.keys.size
+  claim @planner.finest == @scales.map(scale => scale.finest)
+  claim every key in @table.keys { is_on_grid(@planner.finest, key) }
+  claim every key in @planner.suggested { is_on_grid(@planner.finest, key) }
 
   // The ranges stay as they were supplied.
   claim every pub method { identical(@scales, old @scales) }
+
+  // A setting that has been measured or suggested is never forgotten.
+  claim every pub method {
+    every setting: List<F64> {
+      if (old self).has_used(setting) { @has_used(setting) }
+    }
+  }
 
 pub fn Grid.new(axes: [Axis]) -> Grid fails Problem {
   claim if succeeds { identical(result.axes(), axes) }
@@ -92,6 +106,8 @@ pub fn Grid.measurements(self) -> List<Measurement> {
 // predicted. The setting has to be a point of the grid whose parents have all been measured.
 pub fn Grid.record(edit self, setting: [F64], drag: F64) -> ignorable F64 fails Problem {
   claim if fails { identical(self, old self) }
+  claim if succeeds { (old self).is_ready_for(setting) and @has_measured(setting) }
+  claim if @is_ordinary() and (old self).is_ready_for(setting) { succeeds or fails :bad_drag }
 
   surplus = @add(setting, drag)
   id = Id(@size() - 1)
@@ -114,6 +130,8 @@ fn Grid.build_atlas(edit self) {
 // Records a measurement, but leaves the atlas to the caller.
 fn Grid.add(edit self, setting: [F64], drag: F64) -> ignorable F64 fails Problem {
   claim if fails { identical(self, old self) }
+  claim if succeeds { @has_added(setting, old self) }
+  claim if @is_ordinary() and (old self).is_ready_for(setting) { succeeds or fails :bad_drag }
 
   key = @key_of(setting)
   opening = @table.opening_at(key) else {
@@ -155,7 +173,26 @@ pub fn Grid.suggest(edit self, count: Size, min_surprise: F64 = 0.0) -> List<Lis
   claim result.size <= count
   claim every setting in result { is_within(@scales, setting) }
 
-  @planner.next_batch(@table, count, min_surprise).map(key => setting_of(@scales, key))
+  // Each one is unmeasured and has all its parents, so it can be recorded now.
+  claim every setting in result { @is_ready_for(setting) and @has_suggested(setting) }
+
+  // None has been measured or suggested before, and no two are the same.
+  claim if @is_ordinary() {
+    (every setting in result { not (old self).has_used(setting) }) and every j in 0..result.size {
+      every i in 0..j { result[i] != result[j] }
+    }
+  }
+
+  keys = @planner.next_batch(@table, count, min_surprise)
+  settings = keys.map(key => setting_of(@scales, key))
+  prove every i, key in keys { stands_for(@scales, settings[i], key) }
+  prove every j in 0..keys.size {
+    every i in 0..j {
+      if settings[i] == settings[j] { stands_for(@scales, settings[j], keys[i]) }
+    }
+  }
+
+  settings
 }
 
 // Returns the settings that have been suggested and not yet recorded, oldest first.
@@ -175,9 +212,15 @@ fn Grid.check_parents(self, key: [Node]) fails Problem {
 }
 
 fn places_of(axis_scales: [Scale], setting: [F64]) -> List<F64> fails Problem {
+  claim if succeeds { result.size == setting.size == axis_scales.size }
   claim if succeeds {
-    result.size == setting.size == axis_scales.size
-      and every axis, place in result { axis_scales[axis].place_of(setting[axis]) == place }
+    every place in result { 0.0 <= place <= F64(span) }
+  }
+
+  claim every key: List<Node> {
+    if are_ordinary(axis_scales) and stands_for(axis_scales, setting, key) {
+      succeeds and every axis, node in key { result[axis] == F64(node) }
+    }
   }
 
   if setting.size != axis_scales.size { fail :wrong_size }
@@ -188,6 +231,7 @@ fn places_of(axis_scales: [Scale], setting: [F64]) -> List<F64> fails Problem {
 
 simd fn Grid.key_of(self, setting: [F64]) -> List<Node> fails Problem {
   claim if succeeds { stands_for(@scales, setting, result) }
+  claim if @is_ordinary() and is_point(@scales, setting) { succeeds }
 
   if setting.size != @scales.size { fail :wrong_size }
   var key = List<Node>()
@@ -208,6 +252,7 @@ simd fn Grid.key_of(self, setting: [F64]) -> List<Node> fails Problem {
 // This one finds out what's wrong with a setting.
 fn plain_key_of(axis_scales: [Scale], setting: [F64]) -> List<Node> fails Problem {
   claim if succeeds { stands_for(axis_scales, setting, result) }
+  claim if are_ordinary(axis_scales) and is_point(axis_scales, setting) { succeeds }
 
   var key = List<Node>()
   for axis, place in places_of(axis_scales, setting) {
@@ -223,6 +268,9 @@ fn setting_of(axis_scales: [Scale], key: [Node]) -> List<F64> {
   require key.size == axis_scales.size
 
   claim is_within(axis_scales, result)
+  claim if is_on_grid(axis_scales.map(scale => scale.finest), key) {
+    stands_for(axis_scales, result, key)
+  }
 
   List.filled_by(key.size, axis => axis_scales[axis].value_of(key[axis]))
 }
@@ -236,4 +284,41 @@ spec fn is_within(axis_scales: [Scale], setting: [F64]) -> Bool {
 spec fn stands_for(axis_scales: [Scale], setting: [F64], key: [Node]) -> Bool {
   setting.size == key.size == axis_scales.size
     and every axis, scale in axis_scales { scale.stands_for(setting[axis], key[axis]) }
+}
+
+spec fn is_point(axis_scales: [Scale], setting: [F64]) -> Bool {
+  any key: List<Node> { stands_for(axis_scales, setting, key) }
+}
+
+spec fn are_ordinary(axis_scales: [Scale]) -> Bool {
+  every scale in axis_scales { scale.is_ordinary() }
+}
+
+// Whether each range's ends are within 1e50 of zero, and at least 1e-50 apart.
+pub spec fn Grid.is_ordinary(self) -> Bool { are_ordinary(@scales) }
+
+pub spec fn Grid.has_measured(self, setting: [F64]) -> Bool {
+  any key in @table.keys { stands_for(@scales, setting, key) }
+}
+
+pub spec fn Grid.has_suggested(self, setting: [F64]) -> Bool {
+  any key in @planner.suggested { stands_for(@scales, setting, key) }
+}
+
+pub spec fn Grid.has_used(self, setting: [F64]) -> Bool {
+  @has_measured(setting) or @has_suggested(setting)
+}
+
+// Whether a setting is a point of the grid that's unmeasured, and whose parents are all measured.
+pub spec fn Grid.is_ready_for(self, setting: [F64]) -> Bool {
+  any key: List<Node> { stands_for(@scales, setting, key) and @table.can_add(key) }
+}
+
+// Whether the grid has the points that it had before, and then just the one for this setting.
+spec fn Grid.has_added(self, setting: [F64], before: Grid) -> Bool {
+  @table.keys.last() is some(key)
+    and @table.keys == before.table.keys + [key]
+    and stands_for(@scales, setting, key)
+    and before.table.can_add(key)
+    and @planner.suggested == before.planner.suggested
 }

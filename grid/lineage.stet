@@ -1,6 +1,11 @@
 // How points descend from each other. This is all for claims, so none of it is compiled.
 
-import ./node as nodes { Node, center }
+import ./node as nodes { Level, Node, center }
+
+// Whether a point is no finer on any axis than that axis's deepest level.
+pub spec fn is_on_grid(finest: [Level], key: [Node]) -> Bool {
+  key.size == finest.size and every axis, node in key { nodes.level(node) <= finest[axis] }
+}
 
 // A point has one parent for each axis that it isn't at the center of.
 pub spec fn has_parents(keys: [List<Node>], key: [Node]) -> Bool {

@@ -4,6 +4,7 @@
 // are followed in order of surprise. If a child still lacks some of its other parents, the missing
 // ancestors are suggested in its place, so that dull neighbors can't hold up a large surprise.
 
+import ./lineage { is_on_grid }
 import ./node as nodes { Level, Node, Side }
 import ./table { Id, Table }
 
@@ -22,7 +23,7 @@ fn is_more_urgent(a: Lead, b: Lead) -> Bool {
 
 pub type Planner {
   // The deepest level of each axis.
-  finest: List<Level>,
+  pub readonly finest: List<Level>,
   // A measured point with a child that's neither measured nor suggested is in one of these two.
   // It's parked while it needs results that aren't in yet, so tests that are never run cost no
   // time.
@@ -62,8 +63,12 @@ pub fn Planner.next_batch(
   count: Size,
   min_surprise: F64,
 ) -> List<List<Node>> {
+  proved require @finest.size == table.axis_count
+  proved require every key in table.keys { is_on_grid(@finest, key) }
+
   // No point is suggested twice, in one batch or in two.
   claim is_fresh(result, old @suggested, @suggested)
+  claim are_ready(table, @finest, result)
   claim result.size <= count
 
   var batch = List<List<Node>>()
@@ -73,6 +78,7 @@ pub fn Planner.next_batch(
 
   while batch.size < count and @leads.peek() is some(top) and top.surprise >= min_surprise {
     invariant is_fresh(batch, old @suggested, @suggested) and batch.size <= count
+    invariant are_ready(table, @finest, batch)
 
     lead = @leads.pop(is_more_urgent) else panic("there was a lead on top")
     steps = next_steps(table, @finest, table.key(lead.id))
@@ -89,10 +95,16 @@ pub fn Planner.next_batch(
 
 spec fn is_fresh(batch: [List<Node>], before: Set<List<Node>>, after: Set<List<Node>>) -> Bool {
   (every key in before { after.has(key) })
+    and (every key in after { before.has(key) or batch.has(key) })
     and (every key in batch { after.has(key) and not before.has(key) })
     and every i in 0..batch.size {
       every j in 0..i { batch[i] != batch[j] }
     }
+}
+
+// Whether each point is unmeasured, has all its parents, and isn't too fine for the rig.
+spec fn are_ready(table: Table, finest: [Level], keys: [List<Node>]) -> Bool {
+  every key in keys { table.can_add(key) and is_on_grid(finest, key) }
 }
 
 // Adds the keys that have never been suggested to the batch. Returns false if it ran out of room.
@@ -121,10 +133,18 @@ type Steps {
 }
 
 fn next_steps(table: Table, finest: [Level], lead_key: [Node]) -> Steps {
+  proved require is_on_grid(finest, lead_key) and finest.size == table.axis_count
+  claim are_ready(table, finest, result.keys)
+
   var steps = Steps {}, key = copy lead_key
   for axis, node in lead_key {
+    invariant key == lead_key and are_ready(table, finest, steps.keys)
+
     if nodes.level(node) >= finest[axis] { continue }
     for side in Side.all {
+      invariant key.size == lead_key.size and key.with_item_at(axis, node) == lead_key
+      invariant are_ready(table, finest, steps.keys)
+
       key[axis] = nodes.child(node, side) else continue
       if not table.has(key) { find_ready(table, edit key, 0, edit steps) }
     }
@@ -138,8 +158,27 @@ fn next_steps(table: Table, finest: [Level], lead_key: [Node]) -> Steps {
 // Adds an unmeasured point to the steps if it has all its parents, or else those of its missing
 // ancestors that do. The search never goes back to an earlier axis, so it meets each ancestor once.
 fn find_ready(table: Table, edit key: [Node], first_axis: Size, edit steps: Steps) {
+  proved require key.size == table.axis_count and not table.keys.has(key)
+  claim key == old key
+  claim every found in steps.keys {
+    (old steps.keys).has(found) or is_step_toward(table, found, key)
+  }
+
   var is_ready = true
   for axis in 0..key.size {
+    invariant key == old key
+    invariant every found in steps.keys {
+      (old steps.keys).has(found) or is_step_toward(table, found, key)
+    }
+
+    invariant if is_ready {
+      every done in 0..axis {
+        if nodes.parent(key[done]) is some(parent) {
+          table.keys.has(key.with_item_at(done, parent))
+        }
+      }
+    }
+
     node = key[axis]
     key[axis] = nodes.parent(node) else continue
     if not table.has(key) {
@@ -153,4 +192,10 @@ fn find_ready(table: Table, edit key: [Node], first_axis: Size, edit steps: Step
   }
 
   if is_ready { steps.keys.push(copy key) } else { steps.is_blocked = true }
+}
+
+spec fn is_step_toward(table: Table, step: [Node], goal: [Node]) -> Bool {
+  table.can_add(step)
+    and step.size == goal.size
+    and every axis, node in step { nodes.level(node) <= nodes.level(goal[axis]) }
 }

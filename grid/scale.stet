@@ -98,7 +98,17 @@ inline fn value_between(low: F64, high: F64, width: F64, node: Node) -> F64 {
 // gives exactly that node, so that its hat is exactly 1 there and the finer ones are exactly 0.
 pub inline fn Scale.place_of(self, value: F64) -> F64? {
   claim never panics
+  claim terminates
   claim if result is some(place) { 0.0 <= place <= F64(span) }
+  claim every node: Node {
+    if @is_ordinary() and @stands_for(value, node) { result == F64(node) }
+  }
+
+  prove every node: Node {
+    if @is_ordinary() and @stands_for(value, node) { @is_found_by(value, node) }
+  } by {
+    @place_is_close(value, node)
+  }
 
   inside = value.clamp(@axis.low, @axis.high)
   if not ((value - inside).abs() <= @slack) { return none }
@@ -111,27 +121,44 @@ pub inline fn Scale.place_of(self, value: F64) -> F64? {
 pub inline fn Scale.nearest_node(self, place: F64) -> Node {
   proved require 0.0 <= place <= F64(span)
   claim never panics
+  claim terminates
   claim nodes.level(result) <= @finest
+  claim every node: Node {
+    if @is_close(place, node) { result == node }
+  }
+
+  claim every node: Node {
+    if nodes.level(node) <= @finest and place == F64(node) { result == node }
+  }
 
   step = Int(span) >> @finest
   prove 1 <= step <= span / 2
+  prove every node: Node {
+    if place == F64(node) { is_within_quarter(place, node, span >> @finest) }
+  }
+
   prove 0.0 <= place + 0.5 * F64(step) < F64(Int(span) + step)
   prove (place + 0.5 * F64(step)).to_int(0, 2 * Int(span)) is some(whole) and whole < span + step
+  prove every node: Node {
+    if @is_close(place, node) { rounds_to(place, node, step) }
+  } by {
+    @closest_wins(place, node)
+  }
+
   rounded = (place + 0.5 * F64(step)).to_int(0, 2 * Int(span)) else panic("not a place")
   Node.of(u32(rounded) & (0 -% u32(step))) else panic("the place is past the end of its axis")
 }
 
-// Each position has a value of its own, which leads back to it.
-pub proof fn Scale.leads_back(self, value: F64, node: Node) {
-  require @is_ordinary(), @stands_for(value, node)
+// No value counts as two positions, so each position has a value of its own.
+pub proof fn Scale.stands_for_one(self, value: F64, a: Node, b: Node) {
+  require @is_ordinary(), @stands_for(value, a), @stands_for(value, b)
 
-  claim @place_of(value) == F64(node)
-  claim @nearest_node(F64(node)) == node
+  claim a == b
 
-  @place_is_close(value, node)
-  inside = value.clamp(@axis.low, @axis.high)
-  @nearest_is_found((inside - @axis.low) / (@axis.high - @axis.low) * F64(span), node)
-  @nearest_is_found(F64(node), node)
+  @place_is_close(value, a)
+  @place_is_close(value, b)
+  @closest_wins(@raw_place(value), a)
+  @closest_wins(@raw_place(value), b)
 }
 
 // How many axes are converted at once.

@@ -20,19 +20,32 @@ spec fn is_enough(slack: F64, magnitude: F64) -> Bool {
 }
 
 // Whether a place is within a quarter of a step of a node.
-spec fn is_close(place: F64, node: Node, step: u32) -> Bool {
+spec fn is_within_quarter(place: F64, node: Node, step: u32) -> Bool {
   0.0 <= place <= F64(span) and -0.25 * F64(step) <= place - F64(node) <= 0.25 * F64(step)
+}
+
+spec fn Scale.is_close(self, place: F64, node: Node) -> Bool {
+  nodes.level(node) <= @finest and is_within_quarter(place, node, span >> @finest)
+}
+
+// A value's place, before it's moved onto a node.
+spec fn Scale.raw_place(self, value: F64) -> F64 {
+  (value.clamp(@axis.low, @axis.high) - @axis.low) / (@axis.high - @axis.low) * F64(span)
+}
+
+spec fn Scale.is_found_by(self, value: F64, node: Node) -> Bool {
+  (value - value.clamp(@axis.low, @axis.high)).abs() <= @slack
+    and @is_close(@raw_place(value), node)
 }
 
 // This follows the error through each line of place_of.
 proof fn Scale.place_is_close(self, value: F64, node: Node) {
-  require @is_ordinary(), @is_near(value, node)
+  require @is_ordinary(), @stands_for(value, node)
 
-  spec inside = value.clamp(@axis.low, @axis.high)
-  spec width = @axis.high - @axis.low
-  claim (value - inside).abs() <= @slack
-  claim is_close((inside - @axis.low) / width * F64(span), node, span >> @finest)
+  claim @is_found_by(value, node)
 
+  inside = value.clamp(@axis.low, @axis.high)
+  width = @axis.high - @axis.low
   Axis { low, high, .. } = @axis
   magnitude = max(low.abs(), high.abs())
   slack_is_enough(@axis)
@@ -135,13 +148,19 @@ proof fn scaling_keeps_close(share: F64, node: Node, step: u32) {
 
   require -0.2 * gap <= share - F64(node) / F64(span) <= 0.2 * gap
 
-  claim is_close(share * F64(span), node, step)
+  claim is_within_quarter(share * F64(span), node, step)
 }
 
-proof fn Scale.nearest_is_found(self, place: F64, node: Node) {
-  require nodes.level(node) <= @finest, is_close(place, node, span >> @finest)
+spec fn rounds_to(place: F64, node: Node, step: Int) -> Bool {
+  1 <= step <= span
+    and (place + 0.5 * F64(step)).to_int(0, 2 * Int(span)) is some(rounded)
+    and rounded & -step == node
+}
 
-  claim @nearest_node(place) == node
+proof fn Scale.closest_wins(self, place: F64, node: Node) {
+  require @is_close(place, node)
+
+  claim rounds_to(place, node, Int(span) >> @finest)
 
   step = Int(span) >> @finest
   prove F64(node) <= place + 0.5 * F64(step) < F64(node) + F64(step)
