@@ -66,6 +66,15 @@ pub fn Grid.new(axes: [Axis]) -> Grid fails Problem {
 // can carry on in another run of the program without any setting being suggested again.
 pub fn Grid.resume(axes: [Axis], measurements: [Measurement], pending: [List<F64>]) -> Grid
     fails Problem {
+  claim if succeeds { identical(result.axes(), axes) }
+  claim if succeeds {
+    every measurement in measurements { result.has_measured(measurement.setting) }
+  }
+
+  claim if succeeds {
+    every setting in pending { result.has_suggested(setting) }
+  }
+
   var grid = Grid.new(axes)
 
   // The lists have a little to spare, or the next measurement would double them all.
@@ -73,8 +82,18 @@ pub fn Grid.resume(axes: [Axis], measurements: [Measurement], pending: [List<F64
   grid.table.reserve(room)
   grid.planner.reserve(room)
   grid.drags.reserve(room)
-  for measurement in measurements { grid.add(measurement.setting, measurement.drag) }
-  for setting in pending {
+  for done, measurement in measurements {
+    invariant grid.table.keys.size == done
+    invariant every id in 0..done {
+      stands_for(grid.scales, measurements[id].setting, grid.table.keys[id])
+    }
+
+    grid.add(measurement.setting, measurement.drag)
+  }
+
+  for done, setting in pending {
+    invariant every i in 0..done { grid.has_suggested(pending[i]) }
+
     key = grid.key_of(setting)
     grid.check_parents(key)
     grid.planner.mark_suggested(key)
@@ -91,13 +110,15 @@ pub fn Grid.size(self) -> Size { @table.size() }
 
 // Returns the measurements in the order that they were recorded.
 pub fn Grid.measurements(self) -> List<Measurement> {
+  claim result.size == @table.keys.size
+  claim every id, key in @table.keys {
+    stands_for(@scales, result[id].setting, key) and identical(result[id].drag, @drags[id])
+  }
+
   middle = @scales.map(scale => scale.value_of(center))
   List.filled_by(@size(), id => {
     var setting = copy middle
-    @table.each_link(Id(id), link => {
-      setting[link.axis] = @scales[link.axis].value_of(link.node)
-    })
-
+    @table.write_refined(Id(id), edit setting, (axis, node) => @scales[axis].value_of(node))
     Measurement { setting, drag: @drags[id] }
   })
 }
@@ -197,6 +218,10 @@ pub fn Grid.suggest(edit self, count: Size, min_surprise: F64 = 0.0) -> List<Lis
 
 // Returns the settings that have been suggested and not yet recorded, oldest first.
 pub fn Grid.pending(self) -> List<List<F64>> {
+  claim every key in @planner.suggested {
+    @table.keys.has(key) or any setting in result { stands_for(@scales, setting, key) }
+  }
+
   var settings = List<List<F64>>()
   for key in @planner.suggested {
     if not @table.has(key) { settings.push(setting_of(@scales, key)) }

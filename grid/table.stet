@@ -100,22 +100,39 @@ pub fn Table.key(self, id: Id) -> List<Node> {
 
   claim result == @keys[id]
 
-  var key = List.filled(@axis_count, center), at = id
+  var key = List.filled(@axis_count, center)
+  @write_refined(id, edit key, (_, node) => node)
+  key
+}
+
+// Writes an item for each axis that a point is refined on, and leaves the rest of the row alone.
+pub inline fn Table.write_refined<T: Plain>(
+  self,
+  id: Id,
+  edit row: [T],
+  item: pure fn(Size, Node) -> T,
+) {
+  proved require id < @keys.size and row.size == @axis_count
+  claim every axis, node in @keys[id] {
+    identical(row[axis], if node == center { (old row)[axis] } else { item(axis, node) })
+  }
+
+  var at = id
   spec var done = @axis_count
   while at != 0 {
-    invariant at < @keys.size and 0 <= done <= @axis_count and key.size == @axis_count
-    invariant is_head(@keys[at], @keys[id], done)
-    invariant every axis in 0..@axis_count {
-      key[axis] == if axis < done { center } else { @keys[id][axis] }
+    invariant at < @keys.size and 0 <= done <= @axis_count and is_head(@keys[at], @keys[id], done)
+    invariant every axis, node in @keys[id] {
+      identical(
+        row[axis],
+        if axis < done or node == center { (old row)[axis] } else { item(axis, node) },
+      )
     }
 
     link = @entries[at].link
-    key[link.axis] = link.node
+    row[link.axis] = item(link.axis, link.node)
     at = link.prefix
     spec done = link.axis
   }
-
-  key
 }
 
 pub fn Table.has(self, key: [Node]) -> Bool {

@@ -15,3 +15,49 @@ proof fn stands_for_one(axis_scales: [Scale], setting: [F64], a: [Node], b: [Nod
     scale.stands_for_one(setting[axis], a[axis], b[axis])
   }
 }
+
+// Resuming a grid from its own lists forgets nothing that it has measured or suggested.
+pub proof fn Grid.is_remembered_by(
+  self,
+  resumed: Grid,
+  measurements: [Measurement],
+  pending: [List<F64>],
+) {
+  require @is_ordinary(), identical(resumed.axes(), @axes())
+  require @is_listed_in(measurements, pending)
+  require every measurement in measurements { resumed.has_measured(measurement.setting) }
+  require every setting in pending { resumed.has_suggested(setting) }
+
+  claim resumed.is_ordinary()
+  claim every setting: List<F64> {
+    if @has_used(setting) { resumed.has_used(setting) }
+  }
+
+  prove resumed.scales.size == @scales.size
+  prove every axis, scale in @scales { identical(resumed.scales[axis], scale) } by {
+    prove identical(resumed.axes()[axis], @axes()[axis])
+  }
+
+  prove identical(resumed.scales, @scales)
+  prove every key in @table.keys { resumed.table.keys.has(key) }
+  prove every key in @planner.suggested {
+    @table.keys.has(key) or resumed.planner.suggested.has(key)
+  }
+}
+
+pub spec fn Grid.is_listed_in(self, measurements: [Measurement], pending: [List<F64>]) -> Bool {
+  measurements.size == @table.keys.size
+    and (every id, key in @table.keys { stands_for(@scales, measurements[id].setting, key) })
+    and every key in @planner.suggested {
+      @table.keys.has(key) or any setting in pending { stands_for(@scales, setting, key) }
+    }
+}
+
+// Equal settings needn't be identical, since 0 equals -0.
+pub proof fn Grid.uses_equal_settings(self, a: [F64], b: [F64]) {
+  claim if a == b and @has_used(a) { @has_used(b) }
+
+  prove every key: List<Node> {
+    if a == b and stands_for(@scales, a, key) { stands_for(@scales, b, key) }
+  }
+}

@@ -1,0 +1,89 @@
+// Rules about whole campaigns. Each function makes the calls that its claim is about. This file is
+// only here for its proofs, and the package's users can't import it.
+
+import ./sparsegrid { Grid, Measurement }
+
+// Everything that can change a grid.
+pub type Call = suggest(Size, F64) | record(Measurement) | resume
+
+fn resumed(grid: Grid) -> Grid {
+  claim if succeeds and grid.is_ordinary() { remembers(result, grid) }
+
+  measurements = grid.measurements()
+  pending = grid.pending()
+  again = Grid.resume(grid.axes(), measurements, pending)
+  proof if grid.is_ordinary() { grid.is_remembered_by(again, measurements, pending) }
+  again
+}
+
+spec fn remembers(later: Grid, earlier: Grid) -> Bool {
+  later.is_ordinary() and every setting: List<F64> {
+    if earlier.has_used(setting) { later.has_used(setting) }
+  }
+}
+
+// A call that's refused is skipped.
+fn make_calls(edit grid: Grid, calls: [Call]) {
+  claim if (old grid).is_ordinary() { remembers(grid, old grid) }
+
+  for call in calls {
+    invariant if (old grid).is_ordinary() { remembers(grid, old grid) }
+
+    match call {
+      :suggest(count, min_surprise) => _ = grid.suggest(count, min_surprise)
+      :record(measurement) => _ = grid.record(measurement.setting, measurement.drag) catch _ {
+        continue
+      }
+      :resume => grid = resumed(grid) catch _ { continue }
+    }
+  }
+}
+
+// No setting is suggested twice, whatever happens in between.
+pub fn suggest_twice(
+  edit grid: Grid,
+  first: (Size, F64),
+  between: [Call],
+  second: (Size, F64),
+) -> (List<List<F64>>, List<List<F64>>) {
+  claim if (old grid).is_ordinary() {
+    every earlier in result.0 {
+      every later in result.1 { earlier != later }
+    }
+  }
+
+  earlier = grid.suggest(first.0, first.1)
+  make_calls(edit grid, between)
+  prove every a in earlier {
+    every b: List<F64> {
+      if a == b and grid.has_used(a) { grid.has_used(b) }
+    }
+  } by {
+    grid.uses_equal_settings(a, b)
+  }
+
+  (earlier, grid.suggest(second.0, second.1))
+}
+
+// A setting that has been measured is never suggested, whatever happens in between.
+pub fn record_then_suggest(
+  edit grid: Grid,
+  measurement: Measurement,
+  between: [Call],
+  count: Size,
+  min_surprise: F64,
+) -> List<List<F64>> {
+  claim if succeeds and (old grid).is_ordinary() {
+    every setting in result { setting != measurement.setting }
+  }
+
+  grid.record(measurement.setting, measurement.drag)
+  make_calls(edit grid, between)
+  prove every b: List<F64> {
+    if measurement.setting == b and grid.has_used(measurement.setting) { grid.has_used(b) }
+  } by {
+    grid.uses_equal_settings(measurement.setting, b)
+  }
+
+  grid.suggest(count, min_surprise)
+}
