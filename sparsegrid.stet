@@ -51,6 +51,13 @@ pub type Grid {
     }
   }
 
+  // One that can be recorded stays that way until it has been, so the order doesn't matter.
+  claim every pub method {
+    every setting: List<F64> {
+      if (old self).is_ready_for(setting) { @is_ready_for(setting) or @has_measured(setting) }
+    }
+  }
+
 pub fn Grid.new(axes: [Axis]) -> Grid fails Problem {
   claim if succeeds { identical(result.axes(), axes) }
 
