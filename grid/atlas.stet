@@ -8,10 +8,13 @@
 // The terms are in the order that Table.interpolate finds them, and their hats are multiplied in
 // the same order, so the two agree to the last bit. Adding 0 changes nothing, so a point that's
 // missing has a cell of 0, and one whose surplus is 0 is left out unless it's another's prefix.
+//
+// The table holds everything, so the atlas can always give up. It does that at its limits, and also
+// if a term or a cell isn't where it should be, which only a bug here could cause.
 
 part atlas_build, atlas_update
 
-import ./node as nodes { Level, max_level, span }
+import ./node as nodes { max_level, span }
 import ./scale { Row, Scale, ScaleRow, lanes, row_by, row_of }
 import ./table { Id, Link, Table }
 
@@ -39,9 +42,11 @@ type Group {
   scales: ScaleRow,
   // Each axis's number of parts, times 2^16.
   ticks: Row,
+  // One less than each axis's number of parts.
+  last_parts: [u64; lanes],
   shifts: [Bits; lanes],
   // The deepest level that its axes have points on.
-  depth: Level,
+  depth: Digit,
   // Its hats take a row of slots for each level, starting at this one.
   first_hat: u8,
 }
@@ -70,6 +75,9 @@ inline fn shape_in(block: u32) -> Int { Int(block % max_shapes) }
 const run = 8
 const padding = Term { factors: 0, block: 0 }
 
+// The last run of slots is for the weights that no term reads.
+inline fn is_prefix_slot(slot: Int) -> Bool { slot < max_slots - run }
+
 pub type Atlas {
   center_drag: F64,
   cuts: List<Cut>,
@@ -95,9 +103,11 @@ type Fields { tops: [u16; shape_lanes], masks: [u16; shape_lanes] }
 // A number under 32 for each axis, with the first axis in the lowest bits.
 type Digits = Int
 
+type Digit = Int where 0 <= it < 32
+
 const digit_bits = 5
 
-inline fn digit(digits: Digits, axis: Size) -> Int { (digits >> (digit_bits * axis)) & 31 }
+inline fn digit(digits: Digits, axis: Size) -> Digit { (digits >> (digit_bits * axis)) & 31 }
 
 // Returns how many leading bits of a place pick its node on a level. Levels 1 and 2 have two each.
 inline fn position_bits(level: Int) -> Int { level - Int(level > 1) }
@@ -176,7 +186,10 @@ inline fn Position.set(edit self, index: Size, group: Group, for_cells: Row, for
     row[k] = ((for_cells[k] * group.ticks[k]).floor() + two_to_52).bits()
   }
 
-  for k in 0..lanes { @region |= Int((row[k] >> 16) & 0xff) << group.shifts[k] }
+  for k in 0..lanes {
+    @region |= Int((row[k] >> 16) & group.last_parts[k]) << group.shifts[k]
+  }
+
   @ticks[index] = row
   @shares[index] = for_hats
 }

@@ -40,7 +40,7 @@ pub fn Atlas.of(table: Table, scales: [Scale]) -> Atlas? {
   // The padding has the first shape, whose blocks have one cell.
   _ = atlas.new_shape(0)
   listings = try atlas.fill_blocks(table, subgrids)
-  atlas.list_terms(table, subgrids, listings)
+  try atlas.list_terms(table, subgrids, listings)
   atlas
 }
 
@@ -97,6 +97,7 @@ fn groups_of(subgrids: [Subgrid], cuts: [Cut], scales: [Scale]) -> List<Group>? 
     groups.push(Group {
       scales: ScaleRow.new(scales, groups.size),
       ticks: row_by(k => F64(1 << (16 + row[k].bits))),
+      last_parts: row_by(k => u64((1 << row[k].bits) - 1)),
       shifts: row_by(k => row[k].shift),
       depth,
       first_hat: u8(first_hat),
@@ -123,14 +124,12 @@ fn hat_ranks_of(groups: [Group]) -> [u16; max_hats] {
 // The regions whose numbers match `first` in the bits that are `fixed`.
 type Area { first: u8 = 0, fixed: u8 = 0 }
 
-inline fn Area.each_region(self, region_count: Size, visit: fn(Int)) {
-  free = (region_count - 1) & ~Int(@fixed)
-  var varied = 0
-  loop {
-    visit(Int(@first) | varied)
-    varied = (varied - free) & free
-    if varied == 0 { return }
-  }
+// Returns the area's next region after one of its own, in order of their numbers.
+inline fn Area.region_after(self, region: Size, region_count: Size) -> Size? {
+  // Setting the fixed bits makes the carry pass over them.
+  varied = (region | Int(@fixed)) + 1
+  if varied >= region_count { return none }
+  (varied & ~Int(@fixed)) | (region & Int(@fixed))
 }
 
 // Where a point belongs. The default is the center's spot.
@@ -218,11 +217,17 @@ fn Atlas.fill_blocks(edit self, table: Table, subgrids: [Subgrid]) -> List<Listi
         made
       }
 
-      @cells[start_in(block) + spot.offset] = table.surplus(id)
+      try @set_cell(start_in(block) + spot.offset, table.surplus(id))
     }
   }
 
   listings
+}
+
+inline fn Atlas.set_cell(edit self, cell: Size, surplus: F64) -> ()? {
+  if cell >= @cells.size { return none }
+  @cells[cell] = surplus
+  some(())
 }
 
 fn Atlas.hat_slot(self, link: Link) -> Int {
@@ -230,23 +235,9 @@ fn Atlas.hat_slot(self, link: Link) -> Int {
   Int(@groups[axis / lanes].first_hat) + lanes * (nodes.level(link.node) - 1) + axis % lanes
 }
 
-fn Atlas.list_terms(edit self, table: Table, subgrids: [Subgrid], listings: [Listing]) {
-  var sizes = List.filled(@regions.size, 0)
-  for listing in listings {
-    listing.area.each_region(sizes.size, region => { sizes[region] += 1 })
-  }
-
-  for region, size in sizes { @regions[region].reserve_exact(size.round_up(run)) }
-
-  // At first a term names its subgrid, since its prefix has a different slot in each region.
-  for listing in listings {
-    term = Term { factors: u32(listing.subgrid), block: listing.block }
-    listing.area.each_region(sizes.size, region => @regions[region].push(term))
-  }
-
-  // For each subgrid, this has its hat, and its prefix's subgrid. The center's comes after the
-  // rest.
-  factors = subgrids.map(subgrid => {
+// For each subgrid, returns its hat, and its prefix's subgrid. The center's comes after the rest.
+fn Atlas.factors_by_subgrid(self, table: Table, subgrids: [Subgrid]) -> List<u32> {
+  subgrids.map(subgrid => {
     link = table.link(subgrid.points[0])
     levels = subgrid.levels & ((1 << (digit_bits * Int(link.axis))) - 1)
     prefix = if levels == 0 {
@@ -257,9 +248,40 @@ fn Atlas.list_terms(edit self, table: Table, subgrids: [Subgrid], listings: [Lis
 
     factors_of(prefix, @hat_slot(link))
   })
+}
+
+// Returns each region's terms. Each names its subgrid in place of its factors, since its prefix has
+// a different slot in each region.
+fn terms_by_region(listings: [Listing], region_count: Size) -> List<List<Term>> {
+  var sizes = List.filled(region_count, 0)
+  for listing in listings {
+    var next: Size? = Size(listing.area.first)
+    while next is some(region) {
+      sizes[region] += 1
+      next = listing.area.region_after(region, region_count)
+    }
+  }
+
+  var regions = List.filled(region_count, List<Term>())
+  for region, size in sizes { regions[region].reserve_exact(size.round_up(run)) }
+  for listing in listings {
+    var next: Size? = Size(listing.area.first)
+    while next is some(region) {
+      regions[region].push(Term { factors: u32(listing.subgrid), block: listing.block })
+      next = listing.area.region_after(region, region_count)
+    }
+  }
+
+  regions
+}
+
+fn Atlas.list_terms(edit self, table: Table, subgrids: [Subgrid], listings: [Listing]) -> ()? {
+  factors = @factors_by_subgrid(table, subgrids)
+  var regions = terms_by_region(listings, @regions.size)
+  if regions.any(terms => terms.size > subgrids.size) { return none }
 
   var slots = List.filled(subgrids.size + 1, u16(@center_slot)), last_prefix = @center_slot
-  for edit terms in @regions {
+  for edit terms in regions {
     for i, edit term in terms {
       subgrid = term.factors
       slots[subgrid] = u16(@center_slot + 1 + i)
@@ -271,5 +293,6 @@ fn Atlas.list_terms(edit self, table: Table, subgrids: [Subgrid], listings: [Lis
     terms.grow_to(terms.size.round_up(run), padding)
   }
 
-  @last_prefix = last_prefix
+  (@regions, @last_prefix) = (regions, last_prefix)
+  some(())
 }

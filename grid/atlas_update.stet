@@ -7,17 +7,17 @@ part of atlas
 pub fn Atlas.add(edit self, table: Table, id: Id) -> Bool {
   if table.surplus(id) == 0.0 { return true }
   cell = @cell_for(table, id) else return false
-  @cells[cell] = table.surplus(id)
-  true
+  @set_cell(cell, table.surplus(id)) is not none
 }
 
 // Returns a point's cell, after making any block that it or one of its prefixes lacks.
-fn Atlas.cell_for(edit self, table: Table, id: Id) -> Int? {
-  var links = [table.link(id); max_axes], first = max_axes
-  table.each_link(id, link => {
+fn Atlas.cell_for(edit self, table: Table, id: Id) -> Size? {
+  var links = [table.link(id); max_axes], first = max_axes, rest = id
+  while rest != 0 {
     first -= 1
-    links[first] = link
-  })
+    links[first] = table.link(rest)
+    rest = links[first].prefix
+  }
 
   var spots = [Spot {}; max_axes], hats = [0; max_axes], spot = Spot {}
   for i in first..max_axes {
@@ -30,13 +30,14 @@ fn Atlas.cell_for(edit self, table: Table, id: Id) -> Int? {
   region = Int(spot.area.first)
   var slot = @center_slot, block: u32 = 0
   for i in first..max_axes {
+    if not is_prefix_slot(slot) { return none }
     factors = factors_of(slot, hats[i])
     at = @position_of(region, factors)
     if not (at < @regions[region].size and @regions[region][at].factors == factors) {
       try @list_block(spots[i], hats[first..i + 1], cell_budget(table))
     }
 
-    (slot, block) = (@center_slot + 1 + at, @regions[region][at].block)
+    (slot, block) = (@center_slot + 1 + at, (try @regions[region].get(at)).block)
   }
 
   start_in(block) + spot.offset
@@ -46,21 +47,33 @@ fn Atlas.cell_for(edit self, table: Table, id: Id) -> Int? {
 // Returns none if there's no room.
 fn Atlas.list_block(edit self, spot: Spot, hats: [Int], budget: Int) -> ()? {
   block = try @new_block(spot, budget)
-  spot.area.each_region(@regions.size, region => {
-    // Prefixes come early, so a scan finds them sooner than a binary search would.
-    terms = @regions[region][..]
-    var passed = 0
-    for hat in hats[..hats.size - 1] {
-      wanted = factors_of(@center_slot + passed, hat)
-      while terms[passed].factors != wanted { passed += 1 }
-      passed += 1
-    }
+  var next: Size? = Size(spot.area.first)
+  while next is some(region) {
+    prefix = try @slot_of(region, hats[..hats.size - 1])
 
-    factors = factors_of(@center_slot + passed, hats[hats.size - 1])
+    // The new term may move the last prefix on a slot.
+    if not is_prefix_slot(max(prefix, @last_prefix + 1)) { return none }
+    factors = factors_of(prefix, hats[hats.size - 1])
     @insert_term(region, @position_of(region, factors), Term { factors, block })
-  })
+    next = spot.area.region_after(region, @regions.size)
+  }
 
-  if @last_prefix + run < max_slots { some(()) } else { none }
+  some(())
+}
+
+// Returns the slot of a region's term whose weight is the product of these hats.
+inline fn Atlas.slot_of(self, region: Size, hats: [Int]) -> Int? {
+  // Prefixes come early, so a scan finds them sooner than a binary search would.
+  terms = @regions[region][..]
+  var passed = 0
+  for hat in hats {
+    if not is_prefix_slot(@center_slot + passed) { return none }
+    wanted = factors_of(@center_slot + passed, hat)
+    while (try terms.get(passed)).factors != wanted { passed += 1 }
+    passed += 1
+  }
+
+  @center_slot + passed
 }
 
 // Returns where a term is in a region, or where it would go. The terms are in order of their last

@@ -85,16 +85,6 @@ pub fn Table.surplus(self, id: Id) -> F64 { @entries[id].surplus }
 
 pub fn Table.link(self, id: Id) -> Link { @entries[id].link }
 
-// Calls `visit` with the link for each axis that a point is refined on, from the last to the first.
-pub inline fn Table.each_link(self, id: Id, visit: fn(Link)) {
-  var at = id
-  while at != 0 {
-    link = @entries[at].link
-    visit(link)
-    at = link.prefix
-  }
-}
-
 pub fn Table.key(self, id: Id) -> List<Node> {
   require id < @size()
 
