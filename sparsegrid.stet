@@ -37,6 +37,7 @@ pub type Grid {
   claim @scales.size > 0 and @scale_rows.size == @scales.size.ceil_div(lanes)
   claim every group, row in @scale_rows { row.is_for(@scales, group) }
   claim @table.axis_count == @scales.size and @drags.size == @table.keys.size
+  claim if @atlas is some(atlas) { atlas.axis_count() == @scales.size and atlas.is_begun() }
   claim @planner.finest == @scales.map(scale => scale.finest)
   claim every key in @table.keys { is_on_grid(@planner.finest, key) }
   claim every key in @planner.suggested { is_on_grid(@planner.finest, key) }
@@ -126,6 +127,7 @@ pub fn Grid.measurements(self) -> List<Measurement> {
   List.filled_by(@size(), id => {
     var setting = copy middle
     @table.write_refined(Id(id), edit setting, (axis, node) => @scales[axis].value_of(node))
+    proof values_stand_for(@scales, setting, @table.keys[id])
     Measurement { setting, drag: @drags[id] }
   })
 }

@@ -12,7 +12,7 @@
 // The table holds everything, so the atlas can always give up. It does that at its limits, and also
 // if a term or a cell isn't where it should be, which only a bug here could cause.
 
-part atlas_build, atlas_update
+part atlas_build, atlas_update, proofs/atlas
 
 import ./node as nodes { max_level, span }
 import ./scale { Row, Scale, ScaleRow, lanes, row_by, row_of }
@@ -94,7 +94,30 @@ pub type Atlas {
   shapes: Map<Digits, u8>,
   // For each batch of shapes, there's an item for each group of axes.
   fields: List<[Fields; lanes]>,
+  // For each shape, all the bits that its offsets can have.
+  extents: ProofOnly<List<u16>> = proof_only([]),
 }
+  claim 1 <= @cuts.size <= max_axes and @groups.size == @cuts.size.ceil_div(lanes)
+  claim is_region_count(@regions.size) and every cut in @cuts { is_cut_of(cut, @regions.size) }
+  claim every group in @groups { is_group_of(group, @center_slot, @regions.size) }
+  claim @center_slot <= max_hats and @center_slot <= @last_prefix and is_prefix_slot(@last_prefix)
+  claim 1 <= @cells.size <= max_cells
+  claim @extents.size == @shapes.size <= max_shapes
+  claim @fields.size == @shapes.size.ceil_div(shape_lanes) * @groups.size
+  claim every i, item in @fields {
+    every lane in 0..lanes { are_within(item[lane].masks, i / @groups.size, @extents) }
+  }
+  claim every digits, shape in @shapes {
+    shape < @extents.size and @extents[shape] < 1 << bits_in(digits, max_axes)
+  }
+  claim every terms in @regions {
+    every term in terms { is_term_in(term, @last_prefix, @extents, @cells.size) }
+  }
+
+pub spec fn Atlas.axis_count(self) -> Int { @cuts.size }
+
+// Whether the padding's shape has been made, which is the first thing that a new atlas needs.
+pub spec fn Atlas.is_begun(self) -> Bool { @extents.first() == 0 }
 
 // The bits that one axis gives to the offsets of a batch of shapes. They're the leading bits of its
 // place within the region, which are moved down by multiplying by tops / 2^16.
@@ -107,13 +130,21 @@ type Digit = Int where 0 <= it < 32
 
 const digit_bits = 5
 
-inline fn digit(digits: Digits, axis: Size) -> Digit { (digits >> (digit_bits * axis)) & 31 }
+inline fn digit(digits: Digits, axis: Size) -> Digit {
+  require axis < max_axes
+
+  claim never panics
+
+  (digits >> (digit_bits * axis)) & 31
+}
 
 // Returns how many leading bits of a place pick its node on a level. Levels 1 and 2 have two each.
 inline fn position_bits(level: Int) -> Int { level - Int(level > 1) }
 
 // Returns none unless each value is in range and clear of its axis's nodes. That's the usual case.
 pub inline fn Atlas.predict(self, setting: [F64]) -> F64? {
+  claim never panics
+
   if setting.size != @cuts.size { return none }
 
   // The slots are zeroed in every call, so there shouldn't be many to spare.
@@ -131,9 +162,12 @@ pub inline fn Atlas.predict(self, setting: [F64]) -> F64? {
 
 simd fn Atlas.predict_in<slots>(self, setting: [F64]) -> F64? {
   require not setting.is_empty(), @groups.size <= max_groups
+  proved require @last_prefix + run < slots
 
   var position = Position {}
   for index, group in @groups {
+    invariant 0 <= position.region < @regions.size
+
     shares = try group.scales.shares_between_nodes(row_of(setting, index))
     position.set(index, group, shares, shares)
   }
@@ -145,6 +179,8 @@ simd fn Atlas.predict_in<slots>(self, setting: [F64]) -> F64? {
 pub fn Atlas.interpolate(self, places: [F64]) -> F64 {
   require places.size == @cuts.size
 
+  claim never panics
+
   match @last_prefix + run {
     0..128 => @interpolate_in<128>(places)
     128..768 => @interpolate_in<768>(places)
@@ -154,10 +190,13 @@ pub fn Atlas.interpolate(self, places: [F64]) -> F64 {
 
 simd fn Atlas.interpolate_in<slots>(self, places: [F64]) -> F64 {
   require not places.is_empty(), @groups.size <= max_groups
+  proved require @last_prefix + run < slots
 
   // The upper end belongs to the last cell, and its hats are as high as the lower end's.
   var position = Position {}
   for index, group in @groups {
+    invariant 0 <= position.region < @regions.size
+
     row = row_of(places, index)
     shares = row_by(k => row[k] / F64(span))
     for_cells = row_by(k => if shares[k] < 1.0 { shares[k] } else { 1.0 - F64.epsilon() })
@@ -234,15 +273,35 @@ inline fn Atlas.sum_terms<slots>(
 inline fn Atlas.write_offsets(self, ticks: Ticks, edit offsets: [u16; max_shapes]) {
   require @groups.size <= max_groups
 
+  claim every shape, extent in @extents { offsets[shape] <= extent }
+
   var next = 0
   for batch in 0..@shapes.size.ceil_div(shape_lanes) {
+    invariant next == batch * @groups.size
+    invariant every shape in 0..batch * shape_lanes { offsets[shape] <= extent_of(@extents, shape) }
+
     var row = [u16(0); shape_lanes]
     for group in 0..@groups.size {
+      invariant next == batch * @groups.size + group and are_within(row, batch, @extents)
+
+      prove next < @fields.size and next / @groups.size == batch
       for lane in 0..lanes {
+        invariant are_within(row, batch, @extents)
+
         within = u16(ticks[group][lane] & 0xffff)
         fields = @fields[next][lane]
+        prove are_within(fields.masks, batch, @extents)
         for k in 0..shape_lanes {
-          row[k] |= u16((u32(within) * u32(fields.tops[k])) >> 16) & fields.masks[k]
+          invariant are_within(row, batch, @extents)
+
+          bits = u16((u32(within) * u32(fields.tops[k])) >> 16)
+          proof stays_within(
+            row[k],
+            bits,
+            fields.masks[k],
+            extent_of(@extents, shape_lanes * batch + k),
+          )
+          row[k] |= bits & fields.masks[k]
         }
       }
 

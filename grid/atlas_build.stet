@@ -15,6 +15,9 @@ type Listing { subgrid: u16, area: Area, block: u32 }
 
 // Returns none if the table is empty or doesn't fit.
 pub fn Atlas.of(table: Table, scales: [Scale]) -> Atlas? {
+  proved require table.axis_count == scales.size > 0
+  claim if result is some(atlas) { atlas.axis_count() == table.axis_count and atlas.is_begun() }
+
   if table.size() == 0 or table.axis_count > max_axes { return none }
 
   // This is the one sum that adding 0 does change.
@@ -46,16 +49,26 @@ pub fn Atlas.of(table: Table, scales: [Scale]) -> Atlas? {
 
 // Returns the subgrids in the order of their terms, without the center's.
 fn subgrids_of(table: Table) -> List<Subgrid>? {
+  proved require table.axis_count <= max_axes
+  claim if result is some(subgrids) {
+    is_prefix_slot(max_hats + subgrids.size)
+      and every subgrid in subgrids { is_subgrid_of(table, subgrid.levels, subgrid.points) }
+  }
+
   var is_needed = List.filled_by(table.size(), id => table.surplus(Id(id)) != 0.0)
   for id in reverse 1..table.size() { is_needed[table.link(Id(id)).prefix] |= is_needed[id] }
 
   var levels = List.filled(table.size(), 0), points = Map<Digits, List<Id>>()
   for id in 1..table.size() {
+    invariant is_prefix_slot(max_hats + points.size) and every digits in levels { digits >= 0 }
+    invariant every digits, ids in points { is_subgrid_of(table, digits, ids) }
+
     if not is_needed[id] { continue }
     link = table.link(Id(id))
+    proof digit_is_set(levels[link.prefix], link.axis, nodes.level(link.node), link.axis)
     levels[id] = levels[link.prefix] | (nodes.level(link.node) << (digit_bits * Int(link.axis)))
     points.get_or_insert(levels[id], []).push(Id(id))
-    if max_hats + points.size + run >= max_slots { return none }
+    if not is_prefix_slot(max_hats + points.size) { return none }
   }
 
   var subgrids = points.map((digits, ids) => Subgrid { levels: digits, points: ids })
@@ -66,6 +79,11 @@ fn subgrids_of(table: Table) -> List<Subgrid>? {
 // Each cut goes where it divides the most subgrids. That finds the axis with a stall, whose fine
 // subgrids have points in few of its parts.
 fn choose_cuts(subgrids: [Subgrid], table: Table) -> List<Cut> {
+  proved require 1 <= table.axis_count <= max_axes
+  claim result.size == table.axis_count
+  claim 0 <= result.sum(cut => cut.bits) <= max_region_bits
+  claim every cut in result { cut.shift + cut.bits <= result.sum(it => it.bits) }
+
   var divided = List.filled(table.axis_count, [0; max_region_bits + 1])
   for subgrid in subgrids {
     for axis in 0..table.axis_count {
@@ -75,7 +93,9 @@ fn choose_cuts(subgrids: [Subgrid], table: Table) -> List<Cut> {
   }
 
   var bits = List.filled(table.axis_count, 0)
-  for _ in 0..region_bits(table) {
+  for done in 0..region_bits(table) {
+    invariant bits.sum() <= done and every count in bits { 0 <= count <= done }
+
     gains = List.filled_by(bits.size, axis => divided[axis][bits[axis]])
     best = gains.find_max_by(gain => gain) else panic("a grid has an axis")
     if gains[best] > 0 { bits[best] += 1 }
@@ -85,17 +105,41 @@ fn choose_cuts(subgrids: [Subgrid], table: Table) -> List<Cut> {
 }
 
 fn groups_of(subgrids: [Subgrid], cuts: [Cut], scales: [Scale]) -> List<Group>? {
+  spec bits = cuts.sum(cut => cut.bits)
+  proved require 1 <= cuts.size <= max_axes and scales.size == cuts.size
+  proved require 0 <= bits <= max_region_bits and every cut in cuts { is_cut_of(cut, 1 << bits) }
+  claim if result is some(groups) {
+    groups.size == cuts.size.ceil_div(lanes)
+      and lanes * groups.sum(group => group.depth) <= max_hats
+      and (every group in groups {
+        is_group_of(group, lanes * groups.sum(it => it.depth), 1 << bits)
+      })
+      and every subgrid in subgrids { has_hats_for(groups, subgrid.levels) }
+  }
+
   var groups = List<Group>(), first_hat = 0
-  for first_axis in 0..cuts.size by lanes {
-    var depth = 1
-    for subgrid in subgrids {
-      for k in 0..lanes { depth = max(depth, digit(subgrid.levels, first_axis + k)) }
+  for index in 0..cuts.size.ceil_div(lanes) {
+    invariant groups.size == index
+      and first_hat == lanes * groups.sum(group => group.depth) <= max_hats
+    invariant every group in groups { is_group_of(group, first_hat, 1 << bits) }
+    invariant every subgrid in subgrids { has_hats_for(groups, subgrid.levels) }
+
+    first_axis = lanes * index
+    var depth: Digit = 1
+    for done, subgrid in subgrids {
+      invariant depth >= 1
+      invariant every i in 0..done {
+        every axis in first_axis..first_axis + lanes { digit(subgrids[i].levels, axis) <= depth }
+      }
+
+      row = row_by(k => digit(subgrid.levels, first_axis + k))
+      depth = max(depth, max(max(row[0], row[1]), max(row[2], row[3])))
     }
 
     if first_hat + lanes * depth > max_hats { return none }
     row = row_by(k => cuts.get(first_axis + k) else Cut { bits: 0, shift: 0 })
     groups.push(Group {
-      scales: ScaleRow.new(scales, groups.size),
+      scales: ScaleRow.new(scales, index),
       ticks: row_by(k => F64(1 << (16 + row[k].bits))),
       last_parts: row_by(k => u64((1 << row[k].bits) - 1)),
       shifts: row_by(k => row[k].shift),
@@ -126,6 +170,9 @@ type Area { first: u8 = 0, fixed: u8 = 0 }
 
 // Returns the area's next region after one of its own, in order of their numbers.
 inline fn Area.region_after(self, region: Size, region_count: Size) -> Size? {
+  proved require is_region_count(region_count) and region < region_count
+  claim if result is some(next) { region < next < region_count }
+
   // Setting the fixed bits makes the carry pass over them.
   varied = (region | Int(@fixed)) + 1
   if varied >= region_count { return none }
@@ -143,6 +190,11 @@ type Spot {
 
 // Returns a point's spot, given its prefix's, or none if its block would be too large.
 inline fn Atlas.spot_after(self, prefix: Spot, link: Link) -> Spot? {
+  proved require is_spot_in(prefix, @regions.size)
+    and link.axis < @cuts.size
+    and link.node != nodes.center
+  claim if result is some(spot) { is_spot_in(spot, @regions.size) }
+
   cut = @cuts[link.axis]
   bits = position_bits(nodes.level(link.node))
   position = Int(min(link.node, span - 1)) >> (max_level - bits)
@@ -152,6 +204,10 @@ inline fn Atlas.spot_after(self, prefix: Spot, link: Link) -> Spot? {
   if block_bits > max_block_bits { return none }
 
   shift = cut.shift + cut.bits - coarse
+  proof digit_adds_bits(prefix.shape, link.axis, fine, max_axes)
+  proof position_fits(position, coarse, fine, shift, @regions.size)
+  proof union_is_a_region(prefix.area.first, (position >> fine) << shift, @regions.size)
+  proof offset_fits(prefix.offset, prefix.block_bits, position, fine)
   Spot {
     area: Area {
       first: prefix.area.first | u8((position >> fine) << shift),
@@ -165,6 +221,12 @@ inline fn Atlas.spot_after(self, prefix: Spot, link: Link) -> Spot? {
 
 // Makes an empty block, and returns it in the form that a term holds.
 fn Atlas.new_block(edit self, spot: Spot, budget: Int) -> u32? {
+  proved require is_spot_in(spot, @regions.size) and budget <= max_cells
+  claim (old @extents).is_prefix_of(@extents) and @cells.size >= old @cells.size
+  claim if result is some(block) {
+    is_block_in(block, @extents, @cells.size) and @cells.size > old @cells.size
+  }
+
   start = @cells.size
   size = 1 << Int(spot.block_bits)
   if start + size > budget { return none }
@@ -174,6 +236,11 @@ fn Atlas.new_block(edit self, spot: Spot, budget: Int) -> u32? {
 }
 
 fn Atlas.new_shape(edit self, digits: Digits) -> u8? {
+  proved require not @shapes.has(digits) and bits_in(digits, max_axes) <= max_block_bits
+  claim (old @extents).is_prefix_of(@extents)
+  claim (result is none) == (old @shapes.size == max_shapes)
+  claim if result is some(shape) { shape == old @shapes.size and @shapes.get(digits) == shape }
+
   shape = try u8.of(@shapes.size)
   lane = Int(shape) % shape_lanes
   if lane == 0 {
@@ -183,11 +250,22 @@ fn Atlas.new_shape(edit self, digits: Digits) -> u8? {
     )
   }
 
-  edit batch = @fields.last_items(@groups.size)
+  proof bits_only_grow(digits, @cuts.size, max_axes)
+  spec extent = u16((1 << bits_in(digits, @cuts.size)) - 1)
+  @extents = proof_only(@extents + [extent])
+  first = @fields.size - @groups.size
+  prove every i in first..@fields.size { i / @groups.size == shape / shape_lanes }
   var bottom = 0
   for axis in reverse 0..@cuts.size {
+    invariant bottom == bits_in(digits, @cuts.size) - bits_in(digits, axis)
+    invariant every i, item in @fields {
+      every k in 0..lanes { are_within(item[k].masks, i / @groups.size, @extents) }
+    }
+
     top = bottom + digit(digits, axis)
-    edit fields = batch[axis / lanes][axis % lanes]
+    proof bits_only_grow(digits, axis + 1, @cuts.size)
+    proof mask_fits(bottom, top, bits_in(digits, @cuts.size))
+    edit fields = @fields[first + axis / lanes][axis % lanes]
     fields.tops[lane] = u16(1 << top)
     fields.masks[lane] = u16((1 << top) - (1 << bottom))
     bottom = top
@@ -199,11 +277,26 @@ fn Atlas.new_shape(edit self, digits: Digits) -> u8? {
 
 // Puts each point's surplus in a block, and returns the blocks in the order of their terms.
 fn Atlas.fill_blocks(edit self, table: Table, subgrids: [Subgrid]) -> List<Listing>? {
+  proved require @is_for(table, subgrids)
+  claim @is_begun()
+  claim if result is some(listings) {
+    listings.size < @cells.size
+      and every listing in listings { @has_listing(listing, subgrids.size) }
+  }
+
   // A prefix's subgrid is an earlier one, so its spot is known by the time that it's needed.
   var spots = List.filled(table.size(), Spot {}), listings = List<Listing>()
   var latest = List<Listing?>.filled(@regions.size, none)
   for index, subgrid in subgrids {
+    invariant @is_begun() and every spot in spots { is_spot_in(spot, @regions.size) }
+    invariant listings.size < @cells.size
+      and every listing in listings { @has_listing(listing, subgrids.size) }
+
     for id in subgrid.points {
+      invariant @is_begun() and every spot in spots { is_spot_in(spot, @regions.size) }
+      invariant listings.size < @cells.size
+        and every listing in listings { @has_listing(listing, subgrids.size) }
+
       link = table.link(id)
       spot = try @spot_after(spots[link.prefix], link)
       spots[id] = spot
@@ -231,12 +324,22 @@ inline fn Atlas.set_cell(edit self, cell: Size, surplus: F64) -> ()? {
 }
 
 fn Atlas.hat_slot(self, link: Link) -> Int {
+  proved require link.axis < @cuts.size
+    and 1 <= nodes.level(link.node) <= @groups[link.axis / lanes].depth
+  claim 0 <= result < @center_slot
+
   axis = Int(link.axis)
   Int(@groups[axis / lanes].first_hat) + lanes * (nodes.level(link.node) - 1) + axis % lanes
 }
 
 // For each subgrid, returns its hat, and its prefix's subgrid. The center's comes after the rest.
 fn Atlas.factors_by_subgrid(self, table: Table, subgrids: [Subgrid]) -> List<u32> {
+  proved require @is_for(table, subgrids)
+  claim result.size == subgrids.size
+  claim every factors in result {
+    prefix_in(factors) <= subgrids.size and hat_in(factors) < @center_slot
+  }
+
   subgrids.map(subgrid => {
     link = table.link(subgrid.points[0])
     levels = subgrid.levels & ((1 << (digit_bits * Int(link.axis))) - 1)
@@ -253,10 +356,16 @@ fn Atlas.factors_by_subgrid(self, table: Table, subgrids: [Subgrid]) -> List<u32
 // Returns each region's terms. Each names its subgrid in place of its factors, since its prefix has
 // a different slot in each region.
 fn terms_by_region(listings: [Listing], region_count: Size) -> List<List<Term>> {
+  proved require is_region_count(region_count)
+    and every listing in listings { listing.area.first < region_count }
+  claim result.size == region_count and are_listed(result, listings)
+
   var sizes = List.filled(region_count, 0)
   for listing in listings {
     var next: Size? = Size(listing.area.first)
     while next is some(region) {
+      invariant if next is some(at) { at < region_count }
+
       sizes[region] += 1
       next = listing.area.region_after(region, region_count)
     }
@@ -265,8 +374,12 @@ fn terms_by_region(listings: [Listing], region_count: Size) -> List<List<Term>> 
   var regions = List.filled(region_count, List<Term>())
   for region, size in sizes { regions[region].reserve_exact(size.round_up(run)) }
   for listing in listings {
+    invariant are_listed(regions, listings)
+
     var next: Size? = Size(listing.area.first)
     while next is some(region) {
+      invariant are_listed(regions, listings) and if next is some(at) { at < region_count }
+
       regions[region].push(Term { factors: u32(listing.subgrid), block: listing.block })
       next = listing.area.region_after(region, region_count)
     }
@@ -276,13 +389,32 @@ fn terms_by_region(listings: [Listing], region_count: Size) -> List<List<Term>> 
 }
 
 fn Atlas.list_terms(edit self, table: Table, subgrids: [Subgrid], listings: [Listing]) -> ()? {
+  proved require @is_for(table, subgrids)
+  proved require every listing in listings { @has_listing(listing, subgrids.size) }
+  claim @regions.size == old @regions.size
+
   factors = @factors_by_subgrid(table, subgrids)
   var regions = terms_by_region(listings, @regions.size)
   if regions.any(terms => terms.size > subgrids.size) { return none }
 
   var slots = List.filled(subgrids.size + 1, u16(@center_slot)), last_prefix = @center_slot
-  for edit terms in regions {
+  spec listed = regions
+  for region, edit terms in regions {
+    invariant @center_slot <= last_prefix <= @center_slot + subgrids.size
+    invariant every slot in slots { slot <= @center_slot + subgrids.size }
+    invariant every done in 0..region {
+      every term in regions[done] { is_term_in(term, last_prefix, @extents, @cells.size) }
+    }
+
+    invariant every later in region..regions.size { regions[later] == listed[later] }
+
+    spec reached = last_prefix
     for i, edit term in terms {
+      invariant reached <= last_prefix <= @center_slot + subgrids.size
+      invariant every slot in slots { slot <= @center_slot + subgrids.size }
+      invariant every j in 0..i { is_term_in(terms[j], last_prefix, @extents, @cells.size) }
+      invariant every j in i..terms.size { terms[j] == listed[region][j] }
+
       subgrid = term.factors
       slots[subgrid] = u16(@center_slot + 1 + i)
       prefix = slots[prefix_in(factors[subgrid])]

@@ -5,6 +5,9 @@ part of atlas
 // Takes in the point that was last added to the table. If that doesn't fit, this returns false, and
 // the atlas has to be dropped.
 pub fn Atlas.add(edit self, table: Table, id: Id) -> Bool {
+  proved require @is_begun() and @axis_count() == table.axis_count and id < table.keys.size
+  claim @is_begun()
+
   if table.surplus(id) == 0.0 { return true }
   cell = @cell_for(table, id) else return false
   @set_cell(cell, table.surplus(id)) is not none
@@ -12,8 +15,17 @@ pub fn Atlas.add(edit self, table: Table, id: Id) -> Bool {
 
 // Returns a point's cell, after making any block that it or one of its prefixes lacks.
 fn Atlas.cell_for(edit self, table: Table, id: Id) -> Size? {
+  proved require @is_begun() and @axis_count() == table.axis_count and id < table.keys.size
+  claim @is_begun() and @regions.size == old @regions.size
+
   var links = [table.link(id); max_axes], first = max_axes, rest = id
   while rest != 0 {
+    invariant 0 <= first <= max_axes and rest < table.keys.size
+    invariant rest == 0 or table.link_of(rest).axis < first
+    invariant every i in first..max_axes {
+      links[i].axis < @cuts.size and links[i].node != nodes.center
+    }
+
     first -= 1
     links[first] = table.link(rest)
     rest = links[first].prefix
@@ -21,6 +33,11 @@ fn Atlas.cell_for(edit self, table: Table, id: Id) -> Size? {
 
   var spots = [Spot {}; max_axes], hats = [0; max_axes], spot = Spot {}
   for i in first..max_axes {
+    invariant is_spot_in(spot, @regions.size)
+    invariant every j in first..i {
+      is_spot_in(spots[j], @regions.size) and 0 <= hats[j] < @center_slot
+    }
+
     if nodes.level(links[i].node) > @groups[Int(links[i].axis) / lanes].depth { return none }
     spot = try @spot_after(spot, links[i])
     (spots[i], hats[i]) = (spot, @hat_slot(links[i]))
@@ -30,6 +47,8 @@ fn Atlas.cell_for(edit self, table: Table, id: Id) -> Size? {
   region = Int(spot.area.first)
   var slot = @center_slot, block: u32 = 0
   for i in first..max_axes {
+    invariant @is_begun() and @regions.size == old @regions.size
+
     if not is_prefix_slot(slot) { return none }
     factors = factors_of(slot, hats[i])
     at = @position_of(region, factors)
@@ -46,9 +65,15 @@ fn Atlas.cell_for(edit self, table: Table, id: Id) -> Size? {
 // Makes a block, and gives it a term in each of its regions, where its prefix already has one.
 // Returns none if there's no room.
 fn Atlas.list_block(edit self, spot: Spot, hats: [Int], budget: Int) -> ()? {
+  proved require @is_begun() and is_spot_in(spot, @regions.size) and budget <= max_cells
+  proved require hats.size > 0 and every hat in hats { 0 <= hat < @center_slot }
+  claim @is_begun() and @regions.size == old @regions.size
+
   block = try @new_block(spot, budget)
   var next: Size? = Size(spot.area.first)
   while next is some(region) {
+    invariant @regions.size == old @regions.size and if next is some(at) { at < @regions.size }
+
     prefix = try @slot_of(region, hats[..hats.size - 1])
 
     // The new term may move the last prefix on a slot.
@@ -88,6 +113,12 @@ inline fn Atlas.rank_of(self, factors: u32) -> Int {
 }
 
 simd fn Atlas.insert_term(edit self, region: Int, at: Int, term: Term) {
+  proved require @is_begun() and region < @regions.size and 0 <= at <= @regions[region].size
+  proved require is_prefix_slot(max(prefix_in(term.factors), @last_prefix + 1))
+  proved require hat_in(term.factors) < @center_slot
+    and is_block_in(term.block, @extents, @cells.size)
+  claim @regions.size == old @regions.size
+
   edit terms = @regions[region]
   if terms.last() != padding {
     terms.reserve_exact(run)
@@ -100,7 +131,24 @@ simd fn Atlas.insert_term(edit self, region: Int, at: Int, term: Term) {
   // The later terms have each moved on a slot.
   first_moved = factors_of(@center_slot + 1 + at, 0)
   var largest = term.factors
-  for edit later in terms[at + 1..] {
+  spec moved = terms
+  prove every j, other in moved {
+    j == at or is_term_in(other, @last_prefix, @extents, @cells.size)
+  }
+
+  for i in at + 1..terms.size {
+    invariant terms.size == moved.size
+      and is_prefix_slot(prefix_in(largest))
+      and largest >= term.factors
+    invariant every j in 0..terms.size {
+      if at < j < i {
+        is_term_in(terms[j], max(@last_prefix, prefix_in(largest)), @extents, @cells.size)
+      } else {
+        terms[j] == moved[j]
+      }
+    }
+
+    edit later = terms[i]
     later.factors += if later.factors >= first_moved { max_hats } else { 0 }
     largest = max(largest, later.factors)
   }

@@ -83,7 +83,20 @@ pub fn Table.size(self) -> Size { @entries.size }
 
 pub fn Table.surplus(self, id: Id) -> F64 { @entries[id].surplus }
 
-pub fn Table.link(self, id: Id) -> Link { @entries[id].link }
+pub spec fn Table.link_of(self, id: Int) -> Link {
+  if @entries.get(id) is some(entry) { entry.link } else { center_link }
+}
+
+pub fn Table.link(self, id: Id) -> Link {
+  claim id < @keys.size and result == @link_of(id)
+  claim if id > 0 {
+    result.prefix < id and result.axis < @axis_count and result.node != center
+  }
+
+  claim if id > 0 and result.prefix > 0 { @link_of(result.prefix).axis < result.axis }
+
+  @entries[id].link
+}
 
 pub fn Table.key(self, id: Id) -> List<Node> {
   require id < @size()
