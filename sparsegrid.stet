@@ -185,6 +185,8 @@ fn Grid.add(edit self, setting: [F64], drag: F64) -> ignorable F64 fails Problem
 
 // Returns the interpolated drag at any setting within the ranges.
 pub fn Grid.predict(self, setting: [F64]) -> F64 fails Problem {
+  claim never panics
+
   if @atlas is some(atlas) and atlas.predict(setting) is some(drag) { return drag }
   if @size() == 0 { fail :nothing_measured }
   places = places_of(@scales, setting)

@@ -16,6 +16,7 @@ type Listing { subgrid: u16, area: Area, block: u32 }
 // Returns none if the table is empty or doesn't fit.
 pub fn Atlas.of(table: Table, scales: [Scale]) -> Atlas? {
   proved require table.axis_count == scales.size > 0
+  claim never panics
   claim if result is some(atlas) { atlas.axis_count() == table.axis_count and atlas.is_begun() }
 
   if table.size() == 0 or table.axis_count > max_axes { return none }
@@ -85,10 +86,23 @@ fn choose_cuts(subgrids: [Subgrid], table: Table) -> List<Cut> {
   claim every cut in result { cut.shift + cut.bits <= result.sum(it => it.bits) }
 
   var divided = List.filled(table.axis_count, [0; max_region_bits + 1])
-  for subgrid in subgrids {
+  for done, subgrid in subgrids {
+    invariant every counts in divided {
+      every count in counts { count <= done }
+    }
+
     for axis in 0..table.axis_count {
+      invariant every i, counts in divided {
+        every count in counts { count <= done + Int(i < axis) }
+      }
+
       level = digit(subgrid.levels, axis)
-      for bit in 0..=max_region_bits { divided[axis][bit] += Int(bit < position_bits(level)) }
+      edit row = divided[axis]
+      for bit in 0..row.size {
+        invariant every i, count in row { count <= done + Int(i < bit) }
+
+        row[bit] += Int(bit < position_bits(level))
+      }
     }
   }
 
@@ -154,6 +168,8 @@ fn groups_of(subgrids: [Subgrid], cuts: [Cut], scales: [Scale]) -> List<Group>? 
 }
 
 fn hat_ranks_of(groups: [Group]) -> [u16; max_hats] {
+  proved require every group in groups { group.first_hat + lanes * group.depth <= max_hats }
+
   var ranks = [u16(0); max_hats]
   for group in groups {
     for hat in 0..lanes * group.depth {
@@ -361,10 +377,13 @@ fn terms_by_region(listings: [Listing], region_count: Size) -> List<List<Term>> 
   claim result.size == region_count and are_listed(result, listings)
 
   var sizes = List.filled(region_count, 0)
-  for listing in listings {
+  for done, listing in listings {
+    invariant every size in sizes { 0 <= size <= done }
+
     var next: Size? = Size(listing.area.first)
     while next is some(region) {
       invariant if next is some(at) { at < region_count }
+      invariant every i, size in sizes { 0 <= size <= done + Int(i < (next else region_count)) }
 
       sizes[region] += 1
       next = listing.area.region_after(region, region_count)

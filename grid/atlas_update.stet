@@ -6,6 +6,7 @@ part of atlas
 // the atlas has to be dropped.
 pub fn Atlas.add(edit self, table: Table, id: Id) -> Bool {
   proved require @is_begun() and @axis_count() == table.axis_count and id < table.keys.size
+  claim never panics
   claim @is_begun()
 
   if table.surplus(id) == 0.0 { return true }
@@ -47,7 +48,7 @@ fn Atlas.cell_for(edit self, table: Table, id: Id) -> Size? {
   region = Int(spot.area.first)
   var slot = @center_slot, block: u32 = 0
   for i in first..max_axes {
-    invariant @is_begun() and @regions.size == old @regions.size
+    invariant @is_begun() and @regions.size == old @regions.size and slot >= 0
 
     if not is_prefix_slot(slot) { return none }
     factors = factors_of(slot, hats[i])
@@ -88,6 +89,9 @@ fn Atlas.list_block(edit self, spot: Spot, hats: [Int], budget: Int) -> ()? {
 
 // Returns the slot of a region's term whose weight is the product of these hats.
 inline fn Atlas.slot_of(self, region: Size, hats: [Int]) -> Int? {
+  proved require region < @regions.size and every hat in hats { 0 <= hat < max_hats }
+  claim if result is some(slot) { slot >= 0 }
+
   // Prefixes come early, so a scan finds them sooner than a binary search would.
   terms = @regions[region][..]
   var passed = 0
@@ -128,8 +132,8 @@ simd fn Atlas.insert_term(edit self, region: Int, at: Int, term: Term) {
   terms.copy_items(at, at + 1, terms.size - 1 - at)
   terms[at] = term
 
-  // The later terms have each moved on a slot.
-  first_moved = factors_of(@center_slot + 1 + at, 0)
+  // The later terms have each moved on a slot. Those past the last slot are nobody's prefix.
+  first_moved = factors_of(min(@center_slot + 1 + at, max_slots), 0)
   var largest = term.factors
   spec moved = terms
   prove every j, other in moved {

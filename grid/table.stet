@@ -51,7 +51,7 @@ pub type Table {
   // Each entry's whole key. The claims treat the table as just this list.
   pub readonly keys: ProofOnly<List<List<Node>>> = proof_only([]),
 }
-  claim @keys.size == @entries.size <= vacant
+  claim @axis_count <= u32.max_value() and @keys.size == @entries.size <= vacant
   claim every key in @keys { key.size == @axis_count }
 
   // No point is in the table twice.
@@ -66,6 +66,8 @@ pub type Table {
   claim is_indexed(@slots, @entries, @entries.size)
 
 pub fn Table.new(axis_count: Size) -> Table {
+  require axis_count <= u32.max_value()
+
   claim result.axis_count == axis_count and result.keys.size == 0
 
   Table { axis_count, entries: [], slots: List.filled(initial_slots, vacant) }
