@@ -190,7 +190,10 @@ pub fn Grid.predict(self, setting: [F64]) -> F64 fails Problem {
   if @atlas is some(atlas) and atlas.predict(setting) is some(drag) { return drag }
   if @size() == 0 { fail :nothing_measured }
   places = places_of(@scales, setting)
-  if @atlas is some(atlas) { atlas.interpolate(places) } else { @table.interpolate(places) }
+
+  // At a measured setting the table's walk is short, since it only meets that point's ancestors.
+  if @atlas is some(atlas) and not @table.has_point_at(places) { return atlas.interpolate(places) }
+  @table.interpolate(places)
 }
 
 // Returns up to `count` settings to measure next, starting with those that follow up the largest

@@ -103,6 +103,8 @@ pub proof fn is_child_of_its_parent(node: Node) {
   }
 }
 
+pub inline fn at_or_below(place: F64) -> Node { u32(place.to_int_clamped(0, span)) }
+
 pub inline fn side_of(node: Node, place: F64) -> Side {
   if place > F64(node) { :upper } else { :lower }
 }

@@ -63,7 +63,7 @@ pub type Table {
   claim is_in_order(@keys)
 
   claim every id, entry in @entries { describes(@keys, entry.link, entry.hash, id, @keys[id]) }
-  claim is_indexed(@slots, @entries, @entries.size)
+  claim is_indexed(@slots, @entries, @entries.size) and @entries.size < @slots.size
 
 pub fn Table.new(axis_count: Size) -> Table {
   require axis_count <= u32.max_value()
@@ -146,6 +146,14 @@ pub fn Table.has(self, key: [Node]) -> Bool {
   claim result == @keys.has(key)
 
   @find(key, digest_of(key)) is not none
+}
+
+// Whether the table has a point that's exactly at a place on each axis.
+pub fn Table.has_point_at(self, places: [F64]) -> Bool {
+  require places.size == @axis_count
+
+  if places.any(place => F64(nodes.at_or_below(place)) != place) { return false }
+  @has(places.map(nodes.at_or_below))
 }
 
 // A point has one parent for each axis that it isn't at the center of. Returns the key of the first
@@ -385,12 +393,12 @@ fn Table.find(self, key: [Node], digest: Digest) -> Id? {
   claim if result is some(id) { id < @keys.size and @keys[id] == key } else { not @keys.has(key) }
 
   var slot = home_slot(@slots, digest.hash)
-  for _ in 0..@slots.size {
+  spec home = slot
+  for probes in 0..@slots.size {
     invariant 0 <= slot < @slots.size
+    invariant probes == @slots.size or probes == distance(home, slot, @slots.size)
     invariant every passed, id in @slots {
-      if is_between(home_slot(@slots, digest.hash), passed, slot) {
-        id != vacant and @keys[id] != key
-      }
+      if distance(home, passed, @slots.size) < probes { id != vacant and @keys[id] != key }
     }
 
     if @slots[slot] == vacant { return none }
@@ -398,6 +406,7 @@ fn Table.find(self, key: [Node], digest: Digest) -> Id? {
     slot = next_slot(@slots, slot)
   }
 
+  prove @slots.count(held => held != vacant) == @slots.size
   panic("most slots are vacant")
 }
 
@@ -448,10 +457,11 @@ fn index(edit slots: [Id], entries: [Entry], id: Id) {
 fn grow_index(edit slots: List<Id>, entries: [Entry], entry_count: Size) {
   proved require entries.size <= vacant and is_indexed(slots, entries, entries.size)
   claim is_indexed(slots, entries, entries.size)
+  claim slots.size >= max(old slots.size, entry_count * slots_per_entry)
 
   var size = slots.size
   while size < entry_count * slots_per_entry {
-    invariant size.is_power_of_two()
+    invariant size.is_power_of_two() and size >= slots.size
 
     size *= 2
   }

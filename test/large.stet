@@ -30,6 +30,13 @@ fn run_campaign(axis_count: Size, size: Size, batch_size: Size, skipped_share: F
     if not grid.predict(measurement.setting).is_near(drag_at(measurement.setting), 1e-14) {
       panic("a measurement wasn't reproduced")
     }
+
+    // The atlas isn't asked about a measured setting, but it is about one that's a hair away.
+    var beside = copy measurement.setting
+    beside[1] += if beside[1] < 0.3 { 1e-14 } else { -1e-14 }
+    if not grid.predict(beside).is_near(measurement.drag, 1e-13) {
+      panic("the prediction jumps at a measurement")
+    }
   }
 }
 

@@ -7,8 +7,8 @@ const regions = 256
 // Each region's blocks down to this level have 2^16 cells in all.
 const deepest = 24
 
-fn expect_reproduced(grid: Grid, setting: [F64], drag: F64) {
-  if grid.predict(setting) != drag { panic("a measurement wasn't reproduced") }
+fn expect_drag(grid: Grid, setting: [F64], drag: F64) {
+  if grid.predict(setting) != drag { panic("a prediction is wrong") }
 }
 
 // Records every position of one axis, down to a level. None of them is a surprise.
@@ -31,8 +31,11 @@ fn expect_all_reproduced(grid: Grid) {
   resumed = Grid.resume(grid.axes(), grid.measurements(), [])
   for region in 0..regions {
     for level in 9..=deepest {
-      expect_reproduced(grid, setting_in(region, level, 0.5), F64(region + level))
-      expect_reproduced(resumed, setting_in(region, level, 0.5), F64(region + level))
+      // The atlas answers the second, which isn't measured but has the same drag.
+      for other in [0.5, 0.75] {
+        expect_drag(grid, setting_in(region, level, other), F64(region + level))
+        expect_drag(resumed, setting_in(region, level, other), F64(region + level))
+      }
     }
   }
 }
@@ -53,7 +56,11 @@ fn main() {
   grid.record([0.0, 0.0], 0.0)
   for level in 2..=deepest {
     grid.record(setting_in(0, level, 0.0), -F64(level))
-    expect_reproduced(grid, setting_in(0, level, 0.0), -F64(level))
+    expect_drag(grid, setting_in(0, level, 0.0), -F64(level))
+
+    // This is halfway between the two lines.
+    mean = (F64(if level >= 9 { level } else { 0 }) - F64(level)) / 2.0
+    expect_drag(grid, setting_in(0, level, 0.25), mean)
   }
 
   expect_all_reproduced(grid)

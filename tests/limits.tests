@@ -22,18 +22,28 @@ fn highest_on(level: Int) -> Position {
   if level == 0 { middle } else { Position { level, index: max((1 << level) - 1, 2) } }
 }
 
-// Records a point, and makes a prediction just beside it, where its own hat counts.
+// The atlas isn't asked about a measured setting, so this predicts just beside one, where the
+// point's own hat still counts.
+fn predict_beside(trial: Trial, point: Point, edit rng: random.Rng) {
+  trial.predict(point.map(position => {
+    nudge = (F64(rng.between(-7, 6)) + 0.5) / F64(16 << position.level)
+    (position.share() + nudge).clamp(0.0, 1.0)
+  }))
+}
+
 fn record_and_predict(edit trial: Trial, point: Point, edit rng: random.Rng) {
   expect trial.record(point, F64(rng.between(1, 100))) is none
-  trial.predict(point.map(position => {
-    (position.share() + F64(rng.between(-7, 7)) / F64(16 << position.level)).abs().clamp(0.0, 1.0)
-  }))
+  predict_beside(trial, point, edit rng)
 }
 
 fn expect_all_back_when_resumed(edit trial: Trial) {
   trial.expect_every_measurement_back()
   trial.resume()
   trial.expect_every_measurement_back()
+  var rng = random.new(1)
+  for point in trial.model.surpluses.keys().last_items(200) {
+    predict_beside(trial, point, edit rng)
+  }
 }
 
 fn sample_of(level: Int, sum_of_levels: Int) -> List<Position> {

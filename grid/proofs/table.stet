@@ -144,6 +144,10 @@ spec fn is_between(from: Int, slot: Int, to: Int) -> Bool {
   if from <= to { from <= slot < to } else { slot >= from or slot < to }
 }
 
+spec fn distance(from: Int, slot: Int, slot_count: Int) -> Int {
+  if slot >= from { slot - from } else { slot + slot_count - from }
+}
+
 // Whether a probe for a hash gets to a slot without meeting a vacant one.
 spec fn is_reachable(slots: [Id], hash: u32, slot: Int) -> Bool {
   every passed, id in slots {
@@ -156,6 +160,7 @@ spec fn is_indexed(slots: [Id], entries: [Entry], count: Int) -> Bool {
   0 <= count <= entries.size
     and slots.size <= 1 << 56
     and slots.size.is_power_of_two()
+    and slots.count(held => held != vacant) == count
     and (every slot, id in slots {
       id == vacant or (id < count and is_reachable(slots, entries[id].hash, slot))
     })
