@@ -71,6 +71,15 @@ pub spec fn row(key: [Node], axis: Int, level: Int) -> [List<Node>] {
   lineage(key, axis).map(point => point.with_item_at(axis, nodes.ancestor(key[axis], level)))
 }
 
+// The axes after a key's last refined one add nothing.
+pub proof fn lineage_ends(key: [Node], axes: Int) {
+  require 0 <= axes <= key.size, is_head(key, key, axes)
+
+  claim lineage(key, key.size) == lineage(key, axes)
+
+  prove every more in axes..=key.size { lineage(key, more) == lineage(key, axes) }
+}
+
 // A lineage leaves nothing out.
 pub proof fn is_in_lineage(point: [Node], key: [Node], axes: Int) {
   require 0 <= axes <= key.size, leads_to(point, key), is_head(point, point, axes)

@@ -11,7 +11,7 @@
 // For evaluation, the entries also form a tree. Each hangs from its parent on the last axis that
 // it's refined on, so a walk that takes the axes in order reaches each point just once.
 
-part proofs/table
+part proofs/table, proofs/table_sums
 
 import ./lineage as lineages { has_parents, is_head, is_in_order, lineage, lineage_to, row }
 import ./node as nodes { Node, Side, center }
@@ -50,6 +50,8 @@ pub type Table {
   slots: List<Id>,
   // Each entry's whole key. The claims treat the table as just this list.
   pub readonly keys: ProofOnly<List<List<Node>>> = proof_only([]),
+  // What each entry's ancestors predicted for it when it was added.
+  pub readonly predictions: ProofOnly<List<F64>> = proof_only([]),
 }
   claim @axis_count <= u32.max_value() and @keys.size == @entries.size <= vacant
   claim every key in @keys { key.size == @axis_count }
@@ -61,6 +63,12 @@ pub type Table {
 
   // Each point was added after all its parents.
   claim is_in_order(@keys)
+
+  // They still predict the same, whatever has been added since.
+  claim @predictions.size == @keys.size
+  claim every id, key in @keys {
+    identical(@predictions[id], prediction_for(@keys, @entries, key))
+  }
 
   claim every id, entry in @entries { describes(@keys, entry.link, entry.hash, id, @keys[id]) }
   claim is_indexed(@slots, @entries, @entries.size) and @entries.size < @slots.size
@@ -84,6 +92,8 @@ pub fn Table.reserve(edit self, more: Size) {
 pub fn Table.size(self) -> Size { @entries.size }
 
 pub fn Table.surplus(self, id: Id) -> F64 { @entries[id].surplus }
+
+pub spec fn Table.surpluses(self) -> [F64] { @entries.map(entry => entry.surplus) }
 
 pub spec fn Table.link_of(self, id: Int) -> Link {
   if @entries.get(id) is some(entry) { entry.link } else { center_link }
@@ -194,6 +204,7 @@ pub spec fn Table.is_open(self, opening: Opening) -> Bool {
   opening.id == @keys.size < vacant
     and @can_add(opening.key)
     and describes(@keys, opening.link, opening.hash, opening.id, opening.key)
+    and identical(opening.predicted, prediction_for(@keys, @entries, opening.key))
 }
 
 // A point that a walk has found.
@@ -223,6 +234,7 @@ pub fn Table.opening_at(self, key: [Node]) -> Opening? {
   proof if is_head(key, key, 0) { centers_add_nothing(key, 0, key.size) }
   last_axis = key.find_last_where(node => node != center) else {
     prove if @size() > 0 { @keys[0] == key }
+    proof lineages.lineage_ends(key, 0)
     if @size() > 0 { return none }
     return Opening {
       predicted: 0.0,
@@ -237,16 +249,15 @@ pub fn Table.opening_at(self, key: [Node]) -> Opening? {
   var sum = (try @entries.first()).surplus, parent: Id = 0, prefixes = List<Reached>()
   prefixes.reserve(usual_ancestors)
   prefixes.push(reached_center)
-  proof centers_add_nothing(@keys[0], 0, key.size)
-  prove lineage(key, 0) == [@keys[0]]
+  proof @walk_begins(key)
   for axis, node in key[..last_axis + 1] {
-    invariant @has_walked(lineage(key, axis), prefixes)
+    invariant @has_walked(key, lineage(key, axis), prefixes, sum)
     invariant axis > last_axis or prefixes.size == lineage(key, axis).size
 
     if node == center { continue }
     count = prefixes.size
     for level in 1..=nodes.level(node) {
-      invariant @has_walked(lineage_to(key, axis, level - 1), prefixes)
+      invariant @has_walked(key, lineage_to(key, axis, level - 1), prefixes, sum)
       invariant prefixes.size
         == if axis < last_axis { lineage_to(key, axis, level - 1).size } else { count }
 
@@ -257,7 +268,7 @@ pub fn Table.opening_at(self, key: [Node]) -> Opening? {
       spec earlier = lineage_to(key, axis, level - 1)
       spec wanted = row(key, axis, level)
       for i in 0..count {
-        invariant @has_walked(earlier + wanted[..i], prefixes)
+        invariant @has_walked(key, earlier + wanted[..i], prefixes, sum)
         invariant prefixes.size == if axis < last_axis { earlier.size + i } else { count }
 
         prefix = prefixes[i]
@@ -278,6 +289,7 @@ pub fn Table.opening_at(self, key: [Node]) -> Opening? {
           }
         }
 
+        proof @sum_moves(earlier + wanted[..i], key, prefix, id, axis, coarser)
         weight = prefix.weight * hat
         sum += weight * @entries[id].surplus
         if axis < last_axis { prefixes.push(Reached { id, hash, weight }) }
@@ -297,6 +309,8 @@ pub fn Table.add(edit self, opening: Opening, surplus: F64) -> Id {
   proved require @is_open(opening)
 
   claim @keys == old @keys + [opening.key] and result == old @keys.size
+  claim identical(@predictions, old @predictions + [opening.predicted])
+  claim identical(@surpluses(), (old self).surpluses() + [surplus])
 
   grow_index(edit @slots, @entries, @entries.size + 1)
   link = opening.link
@@ -307,6 +321,13 @@ pub fn Table.add(edit self, opening: Opening, surplus: F64) -> Id {
 
   @entries.push(Entry { surplus, link, hash: opening.hash })
   @keys = proof_only(@keys + [opening.key])
+  @predictions = proof_only(@predictions + [opening.predicted])
+  prove every key in @keys {
+    identical(prediction_for(@keys, @entries, key), prediction_for(old @keys, old @entries, key))
+  } by {
+    prediction_stays(old @keys, old @entries, @keys, @entries, key)
+  }
+
   index(edit @slots, @entries, opening.id)
   opening.id
 }

@@ -17,15 +17,37 @@ spec fn describes(keys: [List<Node>], link: Link, hash: u32, id: Int, key: [Node
     }
 }
 
-// Whether the points are all in the table, and a walk has the right record of the first few.
-spec fn Table.has_walked(self, points: [List<Node>], records: [Reached]) -> Bool {
+// Whether a walk toward a key has the right record of a point.
+spec fn Table.is_record_of(self, record: Reached, point: [Node], key: [Node]) -> Bool {
+  record.id < @keys.size
+    and @keys[record.id] == point
+    and record.hash == @entries[record.id].hash
+    and identical(record.weight, weight_of(point, key, key.size))
+}
+
+// Whether the points are all in the table, and a walk has their sum and records of the first few.
+spec fn Table.has_walked(
+  self,
+  key: [Node],
+  points: [List<Node>],
+  records: [Reached],
+  sum: F64,
+) -> Bool {
   (every point in points { @keys.has(point) })
+    and identical(sum, sum_over(@keys, @entries, points, key))
     and records.size <= points.size
-    and every i, record in records {
-      record.id < @keys.size
-        and @keys[record.id] == points[i]
-        and record.hash == @entries[record.id].hash
-    }
+    and every i, record in records { @is_record_of(record, points[i], key) }
+}
+
+proof fn Table.walk_begins(self, key: [Node]) {
+  require @keys.size > 0, key.size == @axis_count
+
+  claim lineage(key, 0) == [@keys[0]] and @is_record_of(reached_center, @keys[0], key)
+  claim identical(sum_over(@keys, @entries, lineage(key, 0), key), @entries[0].surplus)
+
+  centers_add_nothing(@keys[0], 0, key.size)
+  center_weighs_one(@keys[0], key, key.size)
+  prove lineage(key, 0)[0] == @keys[0]
 }
 
 // A point can be added just if the first point of its lineage that's missing is the point itself.
@@ -50,6 +72,10 @@ proof fn Table.first_gap_decides(
     axis == last_axis and level == nodes.level(key[axis]) and i == lineage(key, axis).size - 1
   claim @can_add(key) == is_last
   claim if is_last { row(key, axis, level)[i] == key }
+  claim if is_last {
+    lineage(key, key.size)
+      == (lineage_to(key, axis, level - 1) + row(key, axis, level)[..i]) + [key]
+  }
 
   points = lineage_to(key, axis, level)
   at = lineage_to(key, axis, level - 1).size + i
@@ -57,6 +83,7 @@ proof fn Table.first_gap_decides(
   prove (points[at] == key) == is_last
   if is_last {
     lineages.parents_are_in_lineage(key, axis + 1)
+    lineages.lineage_ends(key, axis + 1)
     prove every j, point in points { j == at or @keys.has(point) }
   } else if has_parents(@keys, key) {
     lineages.has_ancestor(@keys, key, points[at])
