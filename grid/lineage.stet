@@ -7,6 +7,10 @@ pub spec fn is_on_grid(finest: [Level], key: [Node]) -> Bool {
   key.size == finest.size and every axis, node in key { nodes.level(node) <= finest[axis] }
 }
 
+pub spec fn is_at(places: [F64], key: [Node]) -> Bool {
+  places.size == key.size and every axis, node in key { identical(places[axis], F64(node)) }
+}
+
 // A point has one parent for each axis that it isn't at the center of.
 pub spec fn has_parents(keys: [List<Node>], key: [Node]) -> Bool {
   every axis, node in key {
@@ -78,6 +82,28 @@ pub proof fn lineage_ends(key: [Node], axes: Int) {
   claim lineage(key, key.size) == lineage(key, axes)
 
   prove every more in axes..=key.size { lineage(key, more) == lineage(key, axes) }
+}
+
+pub proof fn parent_ends_level_above(key: [Node], axis: Int) {
+  require 0 <= axis < key.size, is_head(key, key, axis + 1), key[axis] != center
+
+  claim nodes.parent(key[axis]) is some(coarser)
+    and lineage_to(key, axis, nodes.level(key[axis]) - 1).last() == key.with_item_at(axis, coarser)
+
+  if nodes.parent(key[axis]) is some(coarser) {
+    prove nodes.leads_to(coarser, key[axis])
+    points = lineage_to(key, axis, nodes.level(coarser))
+    prove points[points.size - 1] == key.with_item_at(axis, coarser)
+  }
+}
+
+// A lineage ends with the row of its finest node, even if that's the center.
+pub proof fn ends_with_row(key: [Node], axis: Int, node: Node, i: Int) {
+  require 0 <= axis < key.size, nodes.leads_to(node, key[axis]), 0 <= i < lineage(key, axis).size
+
+  spec points = lineage_to(key, axis, nodes.level(node))
+  claim points[points.size - lineage(key, axis).size + i]
+    == lineage(key, axis)[i].with_item_at(axis, node)
 }
 
 // A lineage leaves nothing out.

@@ -105,12 +105,49 @@ pub proof fn is_child_of_its_parent(node: Node) {
 
 pub inline fn at_or_below(place: F64) -> Node { u32(place.to_int_clamped(0, span)) }
 
+// From one of a node's ancestors, the child on that node's side is the next.
+pub proof fn child_leads_on(coarse: Node, node: Node) {
+  require leads_to(coarse, node)
+
+  claim (F64(coarse) == F64(node)) == (level(coarse) == level(node))
+  claim if coarse != node {
+    child(coarse, side_of(coarse, F64(node))) == ancestor(node, level(coarse) + 1)
+  }
+
+  if coarse != node {
+    finer = ancestor(node, level(coarse) + 1)
+    prove leads_to(finer, node)
+    parent_leads_on(finer, node)
+    is_child_of_its_parent(finer)
+    stays_on_side(node, level(coarse))
+  }
+}
+
+proof fn stays_on_side(node: Node, on_level: Level) {
+  require on_level < level(node)
+
+  spec coarse = if on_level == 0 { center } else { ancestor(node, on_level) }
+  claim (ancestor(node, on_level + 1) > coarse) == (node > coarse) by { cases on_level }
+}
+
+pub proof fn parent_leads_on(finer: Node, node: Node) {
+  require leads_to(finer, node)
+  decreases level(node)
+
+  claim if parent(finer) is some(coarse) { leads_to(coarse, node) and coarse != node }
+
+  if finer != node and parent(node) is some(next) { parent_leads_on(finer, next) }
+}
+
 pub inline fn side_of(node: Node, place: F64) -> Side {
   if place > F64(node) { :upper } else { :lower }
 }
 
 // Returns the height of a node's hat at a place on the axis, which is in the same units as nodes.
 pub inline fn hat(node: Node, place: F64) -> F64 {
+  claim if place == F64(node) { identical(result, 1.0) }
+
+  prove reach(node) > 0
   if node == center { return 1.0 }
   max(0.0, 1.0 - (place - F64(node)).abs() / F64(reach(node)))
 }

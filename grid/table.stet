@@ -13,7 +13,7 @@
 
 part proofs/table, proofs/table_sums
 
-import ./lineage as lineages { has_parents, is_head, is_in_order, lineage, lineage_to, row }
+import ./lineage as lineages { has_parents, is_at, is_head, is_in_order, lineage, lineage_to, row }
 import ./node as nodes { Node, Side, center }
 
 // An entry's position in the order that they were added. The center's is 0.
@@ -71,6 +71,7 @@ pub type Table {
   }
 
   claim every id, entry in @entries { describes(@keys, entry.link, entry.hash, id, @keys[id]) }
+  claim every id in 1..@entries.size { is_hung(@keys, @entries, id) }
   claim is_indexed(@slots, @entries, @entries.size) and @entries.size < @slots.size
 
 pub fn Table.new(axis_count: Size) -> Table {
@@ -204,6 +205,7 @@ pub spec fn Table.is_open(self, opening: Opening) -> Bool {
   opening.id == @keys.size < vacant
     and @can_add(opening.key)
     and describes(@keys, opening.link, opening.hash, opening.id, opening.key)
+    and (opening.id == 0 or hangs_from(@keys, opening.parent, opening.key, opening.link))
     and identical(opening.predicted, prediction_for(@keys, @entries, opening.key))
 }
 
@@ -253,6 +255,7 @@ pub fn Table.opening_at(self, key: [Node]) -> Opening? {
   for axis, node in key[..last_axis + 1] {
     invariant @has_walked(key, lineage(key, axis), prefixes, sum)
     invariant axis > last_axis or prefixes.size == lineage(key, axis).size
+    invariant @keys.get(parent) == lineage(key, axis).last()
 
     if node == center { continue }
     count = prefixes.size
@@ -260,6 +263,7 @@ pub fn Table.opening_at(self, key: [Node]) -> Opening? {
       invariant @has_walked(key, lineage_to(key, axis, level - 1), prefixes, sum)
       invariant prefixes.size
         == if axis < last_axis { lineage_to(key, axis, level - 1).size } else { count }
+      invariant @keys.get(parent) == lineage_to(key, axis, level - 1).last()
 
       coarser = nodes.ancestor(node, level)
       hat = nodes.hat(coarser, F64(node))
@@ -270,6 +274,7 @@ pub fn Table.opening_at(self, key: [Node]) -> Opening? {
       for i in 0..count {
         invariant @has_walked(key, earlier + wanted[..i], prefixes, sum)
         invariant prefixes.size == if axis < last_axis { earlier.size + i } else { count }
+        invariant @keys.get(id) == (earlier + wanted[..i]).last()
 
         prefix = prefixes[i]
         link = Link { prefix: prefix.id, axis: u32(axis), node: coarser }
@@ -316,6 +321,8 @@ pub fn Table.add(edit self, opening: Opening, surplus: F64) -> Id {
   link = opening.link
   if nodes.parent(link.node) is some(coarser) {
     side = nodes.side_of(coarser, F64(link.node))
+    proof bit_is_added(@entries[opening.parent].children, link)
+    prove child_bit(link.axis, side) == bit_for(link)
     @entries[opening.parent].children |= child_bit(link.axis, side)
   }
 
@@ -326,6 +333,11 @@ pub fn Table.add(edit self, opening: Opening, surplus: F64) -> Id {
     identical(prediction_for(@keys, @entries, key), prediction_for(old @keys, old @entries, key))
   } by {
     prediction_stays(old @keys, old @entries, @keys, @entries, key)
+  }
+
+  prove every id in 1..opening.id { is_hung(@keys, @entries, id) } by {
+    prove is_hung(old @keys, old @entries, id)
+    prove not hangs_from(@keys, opening.id, @keys[id], @entries[id].link)
   }
 
   index(edit @slots, @entries, opening.id)
@@ -346,16 +358,32 @@ const usual_branches = 48
 pub fn Table.interpolate(self, places: [F64]) -> F64 {
   require places.size == @axis_count
 
+  // At a point, that's what was predicted for the point when it was added, plus its surplus.
+  claim every id, key in @keys {
+    if is_at(places, key) {
+      identical(result, if id == 0 { @surpluses()[0] } else { @predictions[id] + @surpluses()[id] })
+    }
+  }
+
+  spec key = places.map(nodes.at_or_below)
+  spec is_point = is_at(places, key) and @keys.has(key)
   root = @entries.first() else return 0.0
   var sum = root.surplus, branches = List<Branch>()
   branches.reserve(usual_branches)
   branches.push(Branch { children: root.children, point: reached_center, prefix: reached_center })
+  proof @walk_begins(key)
   for axis, place in places {
+    invariant if is_point { @has_branched(key, lineage(key, axis), branches, sum) }
+
     var node = center, from = 0
 
     // On a node, the hats of all finer levels are 0.
     while from < branches.size and place != F64(node) {
+      invariant 0 <= from <= branches.size
+      invariant if is_point { @is_on_level(key, axis, node, branches, from, sum) }
+
       side = nodes.side_of(node, place)
+      proof if is_point { nodes.child_leads_on(node, key[axis]) }
       child = nodes.child(node, side) else break
       hat = nodes.hat(child, place)
       share = hash_share(axis, child)
@@ -363,25 +391,37 @@ pub fn Table.interpolate(self, places: [F64]) -> F64 {
 
       to = branches.size
       for i in from..to {
+        invariant to <= branches.size
+        invariant if is_point { @is_in_row(key, axis, child, branches, from, to, i, sum) }
+
+        proof if is_point {
+          @branch_leads_on(key, axis, node, child, branches, from, to, i, sum)
+        }
+
         if (branches[i].children & bit) == 0 { continue }
         prefix = if node == center { branches[i].point } else { branches[i].prefix }
         hash = prefix.hash ^ share
         link = Link { prefix: prefix.id, axis: u32(axis), node: child }
+        proof if is_point { @row_is_present(key, axis, child, i - from, prefix) }
         id = @find_linked(link, hash) else continue
         entry = @entries[id]
         weight = prefix.weight * hat
-        sum += weight * entry.surplus
-        if entry.children != 0 {
-          branches.push(Branch {
-            children: entry.children,
-            point: Reached { id, hash, weight },
-            prefix,
-          })
+        branch = Branch { children: entry.children, point: Reached { id, hash, weight }, prefix }
+        proof if is_point {
+          @step_keeps_row(key, axis, child, branches, from, to, i, sum, branch)
         }
+
+        sum += weight * entry.surplus
+        if entry.children != 0 { branches.push(branch) }
       }
 
       (node, from) = (child, to)
     }
+  }
+
+  proof if @keys.find(key) is some(id) { @last_term_is_surplus(id) }
+  prove every other in @keys {
+    if is_at(places, other) { other == key }
   }
 
   sum

@@ -17,6 +17,36 @@ spec fn describes(keys: [List<Node>], link: Link, hash: u32, id: Int, key: [Node
     }
 }
 
+// Whether entry `parent` is a key's parent on the last axis that the key is refined on.
+spec fn hangs_from(keys: [List<Node>], parent: Int, key: [Node], link: Link) -> Bool {
+  0 <= parent < keys.size
+    and link.axis < key.size
+    and nodes.parent(link.node) is some(coarser)
+    and keys[parent] == key.with_item_at(link.axis, coarser)
+}
+
+spec fn bit_for(link: Link) -> u64 {
+  opaque
+
+  child_bit(link.axis, nodes.side_of(nodes.parent(link.node) else center, F64(link.node)))
+}
+
+// Whether the entry that another hangs from has that one's bit.
+spec fn is_hung(keys: [List<Node>], entries: [Entry], id: Int) -> Bool {
+  0 <= id < entries.size == keys.size and every parent, entry in entries {
+    if hangs_from(keys, parent, keys[id], entries[id].link) {
+      entry.children & bit_for(entries[id].link) != 0
+    }
+  }
+}
+
+proof fn bit_is_added(children: u64, link: Link) {
+  claim (children | bit_for(link)) & bit_for(link) != 0
+  claim every bit: u64 {
+    if children & bit != 0 { (children | bit_for(link)) & bit != 0 }
+  }
+}
+
 // Whether a walk toward a key has the right record of a point.
 spec fn Table.is_record_of(self, record: Reached, point: [Node], key: [Node]) -> Bool {
   record.id < @keys.size
@@ -77,6 +107,11 @@ proof fn Table.first_gap_decides(
       == (lineage_to(key, axis, level - 1) + row(key, axis, level)[..i]) + [key]
   }
 
+  claim if is_last {
+    nodes.parent(key[axis]) is some(coarser)
+      and lineage_to(key, axis, level - 1).last() == key.with_item_at(axis, coarser)
+  }
+
   points = lineage_to(key, axis, level)
   at = lineage_to(key, axis, level - 1).size + i
   prove points[at] == row(key, axis, level)[i]
@@ -84,6 +119,7 @@ proof fn Table.first_gap_decides(
   if is_last {
     lineages.parents_are_in_lineage(key, axis + 1)
     lineages.lineage_ends(key, axis + 1)
+    lineages.parent_ends_level_above(key, axis)
     prove every j, point in points { j == at or @keys.has(point) }
   } else if has_parents(@keys, key) {
     lineages.has_ancestor(@keys, key, points[at])

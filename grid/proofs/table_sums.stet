@@ -133,3 +133,272 @@ proof fn prediction_stays(
 
   sum_stays(keys, entries, more_keys, more_entries, points[..points.size - 1], key)
 }
+
+// Whether evaluation at a key has the sum of these points, and has kept a branch for each of them
+// unless it has got to the key.
+spec fn Table.has_branched(
+  self,
+  key: [Node],
+  points: [List<Node>],
+  branches: [Branch],
+  sum: F64,
+) -> Bool {
+  identical(sum, sum_over(@keys, @entries, points, key))
+    and (points.last() == key
+      or (branches.size == points.size and @are_branches(key, points, branches, points.size)))
+}
+
+spec fn Table.are_branches(
+  self,
+  key: [Node],
+  points: [List<Node>],
+  branches: [Branch],
+  count: Int,
+) -> Bool {
+  count <= min(points.size, branches.size) and every i in 0..count {
+    @is_record_of(branches[i].point, points[i], key)
+      and branches[i].children == @entries[branches[i].point.id].children
+  }
+}
+
+// Whether the branches from `from` on have the first few points of an axis's lineage as prefixes.
+spec fn Table.have_prefixes(
+  self,
+  key: [Node],
+  axis: Int,
+  branches: [Branch],
+  from: Int,
+  count: Int,
+) -> Bool {
+  0 <= axis < key.size
+    and 0 <= from
+    and from + count <= branches.size
+    and count <= lineage(key, axis).size
+    and every i in from..from + count {
+      @is_record_of(branches[i].prefix, lineage(key, axis)[i - from], key)
+    }
+}
+
+// Whether evaluation at a key has finished the level of `node`, whose branches start at `from`.
+spec fn Table.is_on_level(
+  self,
+  key: [Node],
+  axis: Int,
+  node: Node,
+  branches: [Branch],
+  from: Int,
+  sum: F64,
+) -> Bool {
+  if not (0 <= axis < key.size and nodes.leads_to(node, key[axis])) { return false }
+  points = lineage_to(key, axis, nodes.level(node))
+  count = lineage(key, axis).size
+  @has_branched(key, points, branches, sum)
+    and (node == key[axis]
+      or (from == points.size - count
+        and (node == center or @have_prefixes(key, axis, branches, from, count))))
+}
+
+// Whether it has stepped from the branches in `from..at` to the level of `child`.
+spec fn Table.is_in_row(
+  self,
+  key: [Node],
+  axis: Int,
+  child: Node,
+  branches: [Branch],
+  from: Int,
+  to: Int,
+  at: Int,
+  sum: F64,
+) -> Bool {
+  level = nodes.level(child)
+  if not (0 <= axis < key.size and child != center and nodes.leads_to(child, key[axis])) {
+    return false
+  }
+
+  earlier = lineage_to(key, axis, level - 1)
+  count = lineage(key, axis).size
+  if not (to == earlier.size and from == to - count and from <= at <= to) { return false }
+  points = earlier + row(key, axis, level)[..at - from]
+  is_last_row = child == key[axis] and is_head(key, key, axis + 1)
+  identical(sum, sum_over(@keys, @entries, points, key))
+    and @are_branches(key, points, branches, if is_last_row { to } else { points.size })
+    and (level == 1 or @have_prefixes(key, axis, branches, from, count))
+    and (is_last_row
+      or (branches.size == points.size and @have_prefixes(key, axis, branches, to, at - from)))
+}
+
+// An ancestor of one of the table's points has the bit for its next step toward that point.
+proof fn Table.has_bit_toward(self, key: [Node], id: Id, axis: Size) {
+  require @keys.has(key), id < @keys.size, axis < key.size, lineages.leads_to(@keys[id], key)
+  require is_head(@keys[id], @keys[id], axis + 1), @keys[id][axis] != key[axis]
+
+  claim @entries[id].children & child_bit(axis, nodes.side_of(@keys[id][axis], F64(key[axis]))) != 0
+
+  node = @keys[id][axis]
+  nodes.child_leads_on(node, key[axis])
+  child = nodes.ancestor(key[axis], nodes.level(node) + 1)
+  next = @keys[id].with_item_at(axis, child)
+  @has_ancestor(key, next)
+  if @keys.find(next) is some(found) {
+    link = @entries[found].link
+    prove found > 0 and link.axis == axis and link.node == child
+    prove nodes.parent(child) == node and next.with_item_at(axis, node) == @keys[id]
+    prove hangs_from(@keys, id, next, link)
+    prove nodes.side_of(node, F64(child)) == nodes.side_of(node, F64(key[axis]))
+    prove bit_for(link) == child_bit(axis, nodes.side_of(node, F64(key[axis])))
+  }
+}
+
+proof fn Table.has_ancestor(self, key: [Node], point: [Node]) {
+  require @keys.has(key), lineages.leads_to(point, key)
+
+  claim @keys.has(point)
+
+  if point != key { lineages.has_ancestor(@keys, key, point) }
+}
+
+// An ancestor of one of the table's points has children, unless it has no step left to take.
+proof fn Table.has_children(self, key: [Node], id: Id, axis: Size) {
+  require @keys.has(key), id < @keys.size, axis < key.size, lineages.leads_to(@keys[id], key)
+  require is_head(@keys[id], @keys[id], axis + 1)
+
+  claim @entries[id].children != 0 or (@keys[id][axis] == key[axis] and is_head(key, key, axis + 1))
+
+  prove every later in axis..key.size {
+    if @keys[id][later] != key[later] { @entries[id].children != 0 }
+  } by {
+    @has_bit_toward(key, id, later)
+  }
+}
+
+// At one of the table's points, each branch has the bit for its next step, and the table has the
+// point that it leads to.
+proof fn Table.branch_leads_on(
+  self,
+  key: [Node],
+  axis: Size,
+  node: Node,
+  child: Node,
+  branches: [Branch],
+  from: Int,
+  to: Int,
+  at: Int,
+  sum: F64,
+) {
+  require @keys.has(key), @is_in_row(key, axis, child, branches, from, to, at, sum), at < to
+  require nodes.parent(child) == node
+
+  spec prefix = if node == center { branches[at].point } else { branches[at].prefix }
+  claim branches[at].children & child_bit(axis, nodes.side_of(node, F64(key[axis]))) != 0
+  claim @is_record_of(prefix, lineage(key, axis)[at - from], key)
+
+  nodes.parent_leads_on(child, key[axis])
+  lineages.ends_with_row(key, axis, node, at - from)
+  base = lineage(key, axis)[at - from]
+  id = branches[at].point.id
+  prove @is_record_of(branches[at].point, lineage_to(key, axis, nodes.level(node))[at], key)
+  prove @keys[id] == base.with_item_at(axis, node)
+    and branches[at].children == @entries[id].children
+  prove node != center or @keys[id] == base
+  @has_bit_toward(key, id, axis)
+}
+
+proof fn Table.row_is_present(self, key: [Node], axis: Size, child: Node, i: Int, prefix: Reached) {
+  require @keys.has(key), axis < key.size, child != center, nodes.leads_to(child, key[axis])
+  require 0 <= i < lineage(key, axis).size, @is_record_of(prefix, lineage(key, axis)[i], key)
+
+  spec link = Link { prefix: prefix.id, axis: u32(axis), node: child }
+  spec hash = prefix.hash ^ hash_share(axis, child)
+  spec next = row(key, axis, nodes.level(child))[i]
+  claim any entry in @entries { entry.link == link and entry.hash == hash }
+  claim every id, entry in @entries {
+    if entry.link == link { @keys[id] == next and entry.hash == hash }
+  }
+
+  prove next == lineage(key, axis)[i].with_item_at(axis, child)
+  @link_stands_for(link, hash, next)
+  @has_ancestor(key, next)
+}
+
+// Taking that step keeps the evaluation in step with the lineage.
+proof fn Table.step_keeps_row(
+  self,
+  key: [Node],
+  axis: Size,
+  child: Node,
+  branches: [Branch],
+  from: Int,
+  to: Int,
+  at: Int,
+  sum: F64,
+  next: Branch,
+) {
+  require @keys.has(key), @is_in_row(key, axis, child, branches, from, to, at, sum), at < to
+  require @is_record_of(next.prefix, lineage(key, axis)[at - from], key)
+  require next.point.id < @keys.size
+  require @keys[next.point.id] == row(key, axis, nodes.level(child))[at - from]
+
+  spec entry = @entries[next.point.id]
+
+  require next.point.hash == entry.hash, next.children == entry.children
+  require identical(next.point.weight, next.prefix.weight * nodes.hat(child, F64(key[axis])))
+
+  spec more = if next.children != 0 { branches + [next] } else { branches }
+  claim @is_in_row(
+    key,
+    axis,
+    child,
+    more,
+    from,
+    to,
+    at + 1,
+    sum + next.point.weight * entry.surplus,
+  )
+
+  earlier = lineage_to(key, axis, nodes.level(child) - 1)
+  wanted = row(key, axis, nodes.level(child))
+  i = at - from
+  points = earlier + wanted[..i]
+  prove wanted[i] == lineage(key, axis)[i].with_item_at(axis, child)
+  prove earlier + wanted[..i + 1] == points + [wanted[i]]
+  @sum_moves(points, key, next.prefix, next.point.id, axis, child)
+  @has_children(key, next.point.id, axis)
+  prove @is_record_of(next.point, wanted[i], key)
+  prove @are_branches(key, points + [wanted[i]], more, to)
+  prove nodes.level(child) == 1 or @have_prefixes(key, axis, more, from, wanted.size)
+  if not (child == key[axis] and is_head(key, key, axis + 1)) {
+    prove @are_branches(key, points + [wanted[i]], more, points.size + 1)
+    prove @have_prefixes(key, axis, more, to, i + 1)
+  }
+}
+
+proof fn own_hat_is_one(node: Node) { claim identical(hat_at(node, node), 1.0) }
+
+proof fn own_weight_is_one(key: [Node], axes: Int) {
+  claim identical(weight_of(key, key, axes), 1.0)
+
+  if 0 < axes <= key.size {
+    own_weight_is_one(key, axes - 1)
+    own_hat_is_one(key[axes - 1])
+    prove weight_of(key, key, axes) == 1.0
+  }
+}
+
+proof fn Table.last_term_is_surplus(self, id: Int) {
+  require 0 <= id < @keys.size
+
+  spec key = @keys[id]
+  claim identical(
+    sum_over(@keys, @entries, lineage(key, key.size), key),
+    if id == 0 { @entries[0].surplus } else { @predictions[id] + @entries[id].surplus },
+  )
+
+  own_weight_is_one(key, key.size)
+  points = lineage(key, key.size)
+  prove points[points.size - 1] == key
+  prove @keys.find(key) == id
+  lineages.is_in_lineage(@keys[0], key, key.size)
+  if id == 0 { lineages.lineage_ends(key, 0) }
+  prove (points.size == 1) == (id == 0)
+  prove identical(1.0 * @entries[id].surplus, @entries[id].surplus)
+}
