@@ -8,7 +8,7 @@ pub module
 part proofs/sparsegrid
 
 import ./grid/atlas { Atlas }
-import ./grid/lineage { is_on_grid }
+import ./grid/lineage { is_at, is_on_grid }
 import ./grid/node { Node, center, span }
 import ./grid/planner { Planner }
 import ./grid/problem
@@ -38,9 +38,15 @@ pub type Grid {
   claim every group, row in @scale_rows { row.is_for(@scales, group) }
   claim @table.axis_count == @scales.size and @drags.size == @table.keys.size
   claim if @atlas is some(atlas) { atlas.axis_count() == @scales.size and atlas.is_begun() }
+  claim if @atlas is some(atlas) { atlas.has_first_scale(@scales[0]) }
   claim @planner.finest == @scales.map(scale => scale.finest)
   claim every key in @table.keys { is_on_grid(@planner.finest, key) }
   claim every key in @planner.suggested { is_on_grid(@planner.finest, key) }
+
+  // A surplus is its measurement, less what the coarser points predicted.
+  claim every id, drag in @drags {
+    identical(@table.surpluses()[id], drag - @table.predictions[id])
+  }
 
   // The ranges stay as they were supplied.
   claim every pub method { identical(@scales, old @scales) }
@@ -49,6 +55,14 @@ pub type Grid {
   claim every pub method {
     every setting: List<F64> {
       if (old self).has_used(setting) { @has_used(setting) }
+    }
+  }
+
+  // Nor is what was measured there.
+  claim every pub method {
+    (old @table.keys).is_prefix_of(@table.keys) and every id, drag in old @drags {
+      identical(@drags[id], drag)
+        and identical(@table.surpluses()[id], (old @table).surpluses()[id])
     }
   }
 
@@ -83,6 +97,12 @@ pub fn Grid.resume(axes: [Axis], measurements: [Measurement], pending: [List<F64
     every setting in pending { result.has_suggested(setting) }
   }
 
+  claim if succeeds {
+    result.drags.size == measurements.size and every id, measurement in measurements {
+      result.holds(measurement.setting, measurement.drag, result.table.surpluses()[id])
+    }
+  }
+
   var grid = Grid.new(axes)
 
   // The lists have a little to spare, or the next measurement would double them all.
@@ -92,6 +112,7 @@ pub fn Grid.resume(axes: [Axis], measurements: [Measurement], pending: [List<F64
   grid.drags.reserve(room)
   for done, measurement in measurements {
     invariant grid.table.keys.size == done
+    invariant every id in 0..done { identical(grid.drags[id], measurements[id].drag) }
     invariant every id in 0..done {
       stands_for(grid.scales, measurements[id].setting, grid.table.keys[id])
     }
@@ -137,6 +158,7 @@ pub fn Grid.measurements(self) -> List<Measurement> {
 pub fn Grid.record(edit self, setting: [F64], drag: F64) -> ignorable F64 fails Problem {
   claim if fails { identical(self, old self) }
   claim if succeeds { (old self).is_ready_for(setting) and @has_measured(setting) }
+  claim if succeeds { @holds(setting, drag, result) }
   claim if @is_ordinary() and (old self).is_ready_for(setting) { succeeds or fails :bad_drag }
 
   surplus = @add(setting, drag)
@@ -161,6 +183,11 @@ fn Grid.build_atlas(edit self) {
 fn Grid.add(edit self, setting: [F64], drag: F64) -> ignorable F64 fails Problem {
   claim if fails { identical(self, old self) }
   claim if succeeds { @has_added(setting, old self) }
+  claim if succeeds {
+    identical(@drags, old @drags + [drag])
+      and identical(@table.surpluses(), (old @table).surpluses() + [result])
+  }
+
   claim if @is_ordinary() and (old self).is_ready_for(setting) { succeeds or fails :bad_drag }
 
   key = @key_of(setting)
@@ -186,6 +213,27 @@ fn Grid.add(edit self, setting: [F64], drag: F64) -> ignorable F64 fails Problem
 // Returns the interpolated drag at any setting within the ranges.
 pub fn Grid.predict(self, setting: [F64]) -> F64 fails Problem {
   claim never panics
+
+  // A setting that has been measured gives its measurement back, but for two roundings.
+  claim every drag: F64 {
+    every surplus: F64 {
+      if @is_ordinary() and @holds(setting, drag, surplus) {
+        succeeds and is_within_rounding(result, drag, surplus)
+      }
+    }
+  }
+
+  prove every id, drag in @drags {
+    is_within_rounding(@table.value_at(id), drag, @table.surpluses()[id])
+  } by {
+    adding_back_rounds_twice(@table.predictions[id], drag)
+  }
+
+  prove every key in @table.keys {
+    if @is_ordinary() and stands_for(@scales, setting, key) {
+      @scales[0].is_surely_on_node(setting[0])
+    }
+  }
 
   if @atlas is some(atlas) and atlas.predict(setting) is some(drag) { return drag }
   if @size() == 0 { fail :nothing_measured }
@@ -258,7 +306,7 @@ fn places_of(axis_scales: [Scale], setting: [F64]) -> List<F64> fails Problem {
 
   claim every key: List<Node> {
     if are_ordinary(axis_scales) and stands_for(axis_scales, setting, key) {
-      succeeds and every axis, node in key { result[axis] == F64(node) }
+      succeeds and is_at(result, key)
     }
   }
 
@@ -340,6 +388,15 @@ pub spec fn Grid.has_measured(self, setting: [F64]) -> Bool {
   any key in @table.keys { stands_for(@scales, setting, key) }
 }
 
+// Whether this drag was recorded for a setting, and had this surplus.
+pub spec fn Grid.holds(self, setting: [F64], drag: F64, surplus: F64) -> Bool {
+  any id, key in @table.keys {
+    stands_for(@scales, setting, key)
+      and identical(@drags[id], drag)
+      and identical(@table.surpluses()[id], surplus)
+  }
+}
+
 pub spec fn Grid.has_suggested(self, setting: [F64]) -> Bool {
   any key in @planner.suggested { stands_for(@scales, setting, key) }
 }
@@ -360,4 +417,15 @@ spec fn Grid.has_added(self, setting: [F64], before: Grid) -> Bool {
     and stands_for(@scales, setting, key)
     and before.table.can_add(key)
     and @planner.suggested == before.planner.suggested
+}
+
+// Whether a prediction is within a 10^15th of the larger of a drag and its surplus. The prover only
+// follows rounding in numbers of moderate size, so this says nothing if either is over 1e50.
+pub spec fn is_within_rounding(prediction: F64, drag: F64, surplus: F64) -> Bool {
+  size = max(max(drag.abs(), surplus.abs()), 1e-50)
+  if drag.abs() <= 1e50 and surplus.abs() <= 1e50 {
+    (prediction - drag).abs() <= 1e-15 * size
+  } else {
+    true
+  }
 }

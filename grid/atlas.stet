@@ -116,6 +116,16 @@ pub type Atlas {
 
 pub spec fn Atlas.axis_count(self) -> Int { @cuts.size }
 
+pub spec fn Atlas.has_first_scale(self, scale: Scale) -> Bool {
+  @groups[0].scales.has_in_lane(0, scale)
+}
+
+pub spec fn Atlas.starts_on_node(self, setting: [F64]) -> Bool {
+  setting.size > 0 and any scale: Scale {
+    @has_first_scale(scale) and scale.is_surely_on_node(setting[0])
+  }
+}
+
 // Whether the padding's shape has been made, which is the first thing that a new atlas needs.
 pub spec fn Atlas.is_begun(self) -> Bool { @extents.first() == 0 }
 
@@ -144,6 +154,7 @@ inline fn position_bits(level: Int) -> Int { level - Int(level > 1) }
 // Returns none unless each value is in range and clear of its axis's nodes. That's the usual case.
 pub inline fn Atlas.predict(self, setting: [F64]) -> F64? {
   claim never panics
+  claim if @starts_on_node(setting) { result is none }
 
   if setting.size != @cuts.size { return none }
 
@@ -163,10 +174,12 @@ pub inline fn Atlas.predict(self, setting: [F64]) -> F64? {
 simd fn Atlas.predict_in<slots>(self, setting: [F64]) -> F64? {
   require not setting.is_empty(), @groups.size <= max_groups
   proved require @last_prefix + run < slots
+  claim if @starts_on_node(setting) { result is none }
 
   var position = Position {}
   for index, group in @groups {
     invariant 0 <= position.region < @regions.size
+    invariant index == 0 or not @starts_on_node(setting)
 
     shares = try group.scales.shares_between_nodes(row_of(setting, index))
     position.set(index, group, shares, shares)

@@ -18,6 +18,7 @@ pub fn Atlas.of(table: Table, scales: [Scale]) -> Atlas? {
   proved require table.axis_count == scales.size > 0
   claim never panics
   claim if result is some(atlas) { atlas.axis_count() == table.axis_count and atlas.is_begun() }
+  claim if result is some(atlas) { atlas.has_first_scale(scales[0]) }
 
   if table.size() == 0 or table.axis_count > max_axes { return none }
 
@@ -124,6 +125,7 @@ fn groups_of(subgrids: [Subgrid], cuts: [Cut], scales: [Scale]) -> List<Group>? 
   proved require 0 <= bits <= max_region_bits and every cut in cuts { is_cut_of(cut, 1 << bits) }
   claim if result is some(groups) {
     groups.size == cuts.size.ceil_div(lanes)
+      and groups[0].scales.is_for(scales, 0)
       and lanes * groups.sum(group => group.depth) <= max_hats
       and (every group in groups {
         is_group_of(group, lanes * groups.sum(it => it.depth), 1 << bits)
@@ -135,6 +137,7 @@ fn groups_of(subgrids: [Subgrid], cuts: [Cut], scales: [Scale]) -> List<Group>? 
   for index in 0..cuts.size.ceil_div(lanes) {
     invariant groups.size == index
       and first_hat == lanes * groups.sum(group => group.depth) <= max_hats
+    invariant index == 0 or groups[0].scales.is_for(scales, 0)
     invariant every group in groups { is_group_of(group, first_hat, 1 << bits) }
     invariant every subgrid in subgrids { has_hats_for(groups, subgrid.levels) }
 

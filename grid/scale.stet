@@ -77,6 +77,10 @@ pub spec fn Scale.stands_for(self, value: F64, node: Node) -> Bool {
   nodes.level(node) <= @finest and @is_near(value, node)
 }
 
+pub spec fn Scale.is_surely_on_node(self, value: F64) -> Bool {
+  @is_ordinary() and any node: Node { @stands_for(value, node) }
+}
+
 pub inline fn Scale.is_near(self, value: F64, node: Node) -> Bool {
   (value - @value_of(node)).abs() <= @slack
 }
@@ -101,7 +105,9 @@ pub inline fn Scale.place_of(self, value: F64) -> F64? {
   claim terminates
   claim if result is some(place) { 0.0 <= place <= F64(span) }
   claim every node: Node {
-    if @is_ordinary() and @stands_for(value, node) { result == F64(node) }
+    if @is_ordinary() and @stands_for(value, node) {
+      result is some(place) and identical(place, F64(node))
+    }
   }
 
   prove every node: Node {
@@ -177,6 +183,9 @@ pub inline fn row_of(setting: [F64], group: Size) -> Row {
   row_by(lane => setting[min(lanes * group + lane, setting.size - 1)])
 }
 
+// One is the slack itself, and the rest cover the worst case of each rounding on the way.
+const margin_slacks = 5.0
+
 // The scales of a group of axes, for converting the usual values with vector instructions. Where
 // it returns none, the scales themselves have to decide.
 pub type ScaleRow {
@@ -207,8 +216,7 @@ pub fn ScaleRow.new(scales: [Scale], group: Size) -> ScaleRow {
     slack: row_by(k => row[k].slack),
     steps,
     masks: row_by(k => 0 -% (span >> row[k].finest)),
-    // The roundings in a share and in value_of add up to just over one more slack.
-    margin: row_by(k => 3.0 * row[k].slack / width[k] * steps[k]),
+    margin: row_by(k => margin_slacks * row[k].slack / width[k] * steps[k]),
   }
 }
 
@@ -224,21 +232,43 @@ pub spec fn ScaleRow.has_in_lane(self, k: Int, scale: Scale) -> Bool {
     and identical(@high[k], scale.axis.high)
     and identical(@width[k], scale.axis.high - scale.axis.low)
     and identical(@slack[k], scale.slack)
+    and identical(@steps[k], (1.0).ldexp(scale.finest))
+    and identical(@margin[k], margin_slacks * scale.slack / @width[k] * @steps[k])
     and @masks[k] == 0 -% (span >> scale.finest)
 }
 
 // Returns each value's place over span, if they're all in range and well clear of every node.
 pub inline fn ScaleRow.shares_between_nodes(self, values: Row) -> Row? {
+  // One lane is enough to show that a measured setting never gets an answer here.
+  claim every scale: Scale {
+    if @has_in_lane(0, scale) and scale.is_surely_on_node(values[0]) { result is none }
+  }
+
+  prove every scale: Scale {
+    every node: Node {
+      if @has_in_lane(0, scale) and scale.is_ordinary() and scale.stands_for(values[0], node) {
+        not @is_clear(0, (values[0] - @low[0]) / @width[0])
+      }
+    }
+  } by {
+    @node_is_not_clear(scale, values[0], node)
+  }
+
   var shares = [0.0; lanes], clear: u32 = 0
   for k in 0..lanes { shares[k] = (values[k] - @low[k]) / @width[k] }
   for k in 0..lanes {
-    steps = shares[k] * @steps[k]
-    is_clear =
-      ((steps - steps.round_half_even()).abs() > @margin[k]) & ((shares[k] - 0.5).abs() < 0.5)
-    clear |= if is_clear { u32(1) << k } else { 0 }
+    invariant clear & 1 == 0 or @is_clear(0, shares[0])
+
+    clear |= if @is_clear(k, shares[k]) { u32(1) << k } else { 0 }
   }
 
   if clear == (1 << lanes) - 1 { shares } else { none }
+}
+
+inline fn ScaleRow.is_clear(self, k: Size, share: F64) -> Bool {
+  steps = share * @steps[k]
+  nearest = F64(i32((steps + 0.5).to_int_clamped(0, span)))
+  ((steps - nearest).abs() > @margin[k]) & ((share - 0.5).abs() < 0.5)
 }
 
 // Returns the node that each value counts as, if they all count as one.

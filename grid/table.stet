@@ -65,7 +65,7 @@ pub type Table {
   claim is_in_order(@keys)
 
   // They still predict the same, whatever has been added since.
-  claim @predictions.size == @keys.size
+  claim @predictions.size == @keys.size and (@keys.size == 0 or identical(@predictions[0], 0.0))
   claim every id, key in @keys {
     identical(@predictions[id], prediction_for(@keys, @entries, key))
   }
@@ -84,7 +84,7 @@ pub fn Table.new(axis_count: Size) -> Table {
 
 // Makes room for more entries.
 pub fn Table.reserve(edit self, more: Size) {
-  claim @keys == old @keys
+  claim @keys == old @keys and identical(@surpluses(), (old self).surpluses())
 
   @entries.reserve(more)
   grow_index(edit @slots, @entries, @entries.size + more)
@@ -95,6 +95,13 @@ pub fn Table.size(self) -> Size { @entries.size }
 pub fn Table.surplus(self, id: Id) -> F64 { @entries[id].surplus }
 
 pub spec fn Table.surpluses(self) -> [F64] { @entries.map(entry => entry.surplus) }
+
+// What was predicted for a point when it was added, plus its surplus.
+pub spec fn Table.value_at(self, id: Int) -> F64 {
+  require 0 <= id < @keys.size
+
+  if id == 0 { @surpluses()[0] } else { @predictions[id] + @surpluses()[id] }
+}
 
 pub spec fn Table.link_of(self, id: Int) -> Link {
   if @entries.get(id) is some(entry) { entry.link } else { center_link }
@@ -163,6 +170,14 @@ pub fn Table.has(self, key: [Node]) -> Bool {
 pub fn Table.has_point_at(self, places: [F64]) -> Bool {
   require places.size == @axis_count
 
+  claim every key in @keys {
+    if is_at(places, key) { result }
+  }
+
+  prove every key in @keys {
+    if is_at(places, key) { places.map(nodes.at_or_below) == key }
+  }
+
   if places.any(place => F64(nodes.at_or_below(place)) != place) { return false }
   @has(places.map(nodes.at_or_below))
 }
@@ -206,6 +221,7 @@ pub spec fn Table.is_open(self, opening: Opening) -> Bool {
     and @can_add(opening.key)
     and describes(@keys, opening.link, opening.hash, opening.id, opening.key)
     and (opening.id == 0 or hangs_from(@keys, opening.parent, opening.key, opening.link))
+    and (opening.id > 0 or identical(opening.predicted, 0.0))
     and identical(opening.predicted, prediction_for(@keys, @entries, opening.key))
 }
 
@@ -358,11 +374,8 @@ const usual_branches = 48
 pub fn Table.interpolate(self, places: [F64]) -> F64 {
   require places.size == @axis_count
 
-  // At a point, that's what was predicted for the point when it was added, plus its surplus.
   claim every id, key in @keys {
-    if is_at(places, key) {
-      identical(result, if id == 0 { @surpluses()[0] } else { @predictions[id] + @surpluses()[id] })
-    }
+    if is_at(places, key) { identical(result, @value_at(id)) }
   }
 
   spec key = places.map(nodes.at_or_below)

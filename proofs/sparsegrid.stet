@@ -23,6 +23,31 @@ proof fn values_stand_for(axis_scales: [Scale], setting: [F64], key: [Node]) {
   claim stands_for(axis_scales, setting, key)
 }
 
+proof fn adding_back_rounds_twice(predicted: F64, drag: F64) {
+  spec surplus = drag - predicted
+  claim is_within_rounding(predicted + surplus, drag, surplus)
+  claim is_within_rounding(drag - 0.0, drag, drag - 0.0)
+
+  if drag.abs() <= 1e50 and surplus.abs() <= 1e50 {
+    roundings_are_small(predicted, drag, max(max(drag.abs(), surplus.abs()), 1e-50))
+  }
+}
+
+proof fn roundings_are_small(predicted: F64, drag: F64, size: F64) {
+  require -1e50 <= drag <= 1e50, 1e-50 <= size <= 1e50
+  require -size <= drag <= size, -size <= drag - predicted <= size
+
+  spec sum = predicted + (drag - predicted)
+  claim (sum - drag).abs() <= 1e-15 * size
+
+  prove -1e51 <= predicted <= 1e51
+  prove (sum - drag).abs() <= 1e-15 * size by {
+    cases drag - predicted >= 0.0
+    cases sum >= 0.0
+    cases sum - drag >= 0.0
+  }
+}
+
 // Resuming a grid from its own lists forgets nothing that it has measured or suggested.
 pub proof fn Grid.is_remembered_by(
   self,

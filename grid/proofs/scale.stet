@@ -16,7 +16,7 @@ spec fn is_at_most(value: F64, magnitude: F64) -> Bool {
 
 // Whether a slack is worth several roundings of any number up to a magnitude.
 spec fn is_enough(slack: F64, magnitude: F64) -> Bool {
-  1e-51 <= magnitude <= 1e50 and 1e-70 <= slack <= 1e40 and slack >= 8e-16 * magnitude
+  1e-51 <= magnitude <= 1e50 and 1e-70 <= slack <= 1e40 and slack >= 8.8e-16 * magnitude
 }
 
 // Whether a place is within a quarter of a step of a node.
@@ -38,31 +38,50 @@ spec fn Scale.is_found_by(self, value: F64, node: Node) -> Bool {
     and @is_close(@raw_place(value), node)
 }
 
-// This follows the error through each line of place_of.
+// This follows the error through the first steps of place_of.
+proof fn Scale.offset_is_close(self, value: F64, node: Node) {
+  require @is_ordinary(), @is_near(value, node)
+
+  spec inside = value.clamp(@axis.low, @axis.high)
+  spec width = @axis.high - @axis.low
+  spec share = F64(node) / F64(span)
+  claim (value - inside).abs() <= @slack
+  claim -2.0 * @slack <= (inside - @axis.low) - width * share <= 2.0 * @slack
+  claim 0.0 <= inside - @axis.low <= width <= 1e51 and 1e-70 <= @slack <= 1e40
+  claim @slack >= 4.3e-16 * width
+
+  Axis { low, high, .. } = @axis
+  magnitude = max(low.abs(), high.abs())
+  slack_is_enough(@axis)
+  prove (share < 1.0) == (node < span) and 0.0 <= share <= 1.0
+  clamping_moves_closer(low, high, @slack, @value_of(node), value)
+  product_is_in_range(low, high, magnitude, share)
+  slack_covers_width(@slack, magnitude, width)
+  if node < span and low + width * share <= high {
+    offset_is_close_inside(low, magnitude, @slack, width * share, inside)
+  } else {
+    offset_is_close_at_end(low, high, magnitude, @slack, width * share, inside)
+  }
+}
+
 proof fn Scale.place_is_close(self, value: F64, node: Node) {
   require @is_ordinary(), @stands_for(value, node)
 
   claim @is_found_by(value, node)
 
-  inside = value.clamp(@axis.low, @axis.high)
+  offset = value.clamp(@axis.low, @axis.high) - @axis.low
   width = @axis.high - @axis.low
-  Axis { low, high, .. } = @axis
-  magnitude = max(low.abs(), high.abs())
-  slack_is_enough(@axis)
-  share = F64(node) / F64(span)
   gap = (1.0).ldexp(-@finest)
   prove gap == F64(span >> @finest) / F64(span) and 1e-10 <= gap <= 0.5
-  prove (share < 1.0) == (node < span) and 0.0 <= share <= 1.0
-  clamping_moves_closer(low, high, @slack, @value_of(node), value)
-  product_is_in_range(low, high, magnitude, share)
-  if node < span and low + width * share <= high {
-    offset_is_close(low, magnitude, @slack, width * share, inside)
-  } else {
-    offset_is_close_at_end(low, high, magnitude, @slack, width * share, inside)
-  }
+  @offset_is_close(value, node)
+  share_is_close(offset, width, @slack, F64(node) / F64(span), gap)
+  scaling_keeps_close(offset / width, node, span >> @finest)
+}
 
-  share_is_close(inside - low, width, @slack, share, gap)
-  scaling_keeps_close((inside - low) / width, node, span >> @finest)
+proof fn slack_covers_width(slack: F64, magnitude: F64, width: F64) {
+  require is_enough(slack, magnitude), 0.0 <= width <= 1e51, width <= 2.01 * magnitude
+
+  claim slack >= 4.3e-16 * width
 }
 
 proof fn slack_is_enough(axis: Axis) {
@@ -96,16 +115,16 @@ proof fn product_is_in_range(low: F64, high: F64, magnitude: F64, share: F64) {
   require 0.0 <= share <= 1.0, high - low >= 1e-50
 
   spec product = (high - low) * share
-  claim 0.0 <= product <= high - low <= 2.1 * magnitude
+  claim 0.0 <= product <= high - low <= 2.01 * magnitude
   claim low + product >= low and (share < 1.0 or product == high - low)
 }
 
-proof fn offset_is_close(low: F64, magnitude: F64, slack: F64, product: F64, inside: F64) {
+proof fn offset_is_close_inside(low: F64, magnitude: F64, slack: F64, product: F64, inside: F64) {
   require is_enough(slack, magnitude), is_at_most(low, magnitude), is_at_most(inside, magnitude)
-  require 0.0 <= product <= 1e51, product <= 2.1 * magnitude
+  require 0.0 <= product <= 1e51, product <= 2.01 * magnitude
   require low <= inside, (inside - (low + product)).abs() <= slack
 
-  claim ((inside - low) - product).abs() <= 3.0 * slack by {
+  claim -2.0 * slack <= (inside - low) - product <= 2.0 * slack by {
     cases low + product >= 0.0
     cases inside - (low + product) >= 0.0
     cases (inside - low) - product >= 0.0
@@ -125,20 +144,28 @@ proof fn offset_is_close_at_end(
   require 0.0 <= product <= 1e51, product <= high - low
   require product == high - low or low + product > high
 
-  claim ((inside - low) - product).abs() <= 3.0 * slack by {
+  claim -2.0 * slack <= (inside - low) - product <= 2.0 * slack
+
+  prove ((inside - low) - product).abs() <= 2.0 * slack by {
     cases low + product >= 0.0
     cases (inside - low) - product >= 0.0
   }
+
+  size_bounds_both_ways((inside - low) - product, 2.0 * slack)
+}
+
+proof fn size_bounds_both_ways(value: F64, bound: F64) {
+  require value.abs() <= bound
+
+  claim -bound <= value <= bound
 }
 
 proof fn share_is_close(offset: F64, width: F64, slack: F64, share: F64, gap: F64) {
   require 0.0 <= offset <= 1e51, 1e-50 <= width <= 1e51, 1e-70 <= slack <= 1e40, 0.0 <= share <= 1.0
   require 1e-10 <= gap <= 0.5, width * gap >= 16.0 * slack
-  require (offset - width * share).abs() <= 3.0 * slack
+  require -2.0 * slack <= offset - width * share <= 2.0 * slack
 
   claim -0.2 * gap <= offset / width - share <= 0.2 * gap
-
-  prove -3.0 * slack <= offset - width * share <= 3.0 * slack
 }
 
 proof fn scaling_keeps_close(share: F64, node: Node, step: u32) {
@@ -178,4 +205,120 @@ proof fn ScaleRow.lane_agrees(self, k: Size, value: F64, node: Node) {
   prove every finest in 1..=max_level {
     if node & (0 -% (span >> finest)) == node { nodes.level(node) <= finest }
   }
+}
+
+// A value that counts as a node is within the margin of a whole number of steps.
+proof fn ScaleRow.node_is_not_clear(self, scale: Scale, value: F64, node: Node) {
+  require @has_in_lane(0, scale), scale.is_ordinary(), scale.stands_for(value, node)
+
+  claim not @is_clear(0, (value - @low[0]) / @width[0])
+
+  Axis { low, high, .. } = scale.axis
+  if low <= value <= high {
+    share = (value - low) / (high - low)
+    exact = F64(node) / F64(span)
+    margin = margin_slacks * scale.slack / (high - low)
+    gap = F64(span >> scale.finest) / F64(span)
+    count = node >> (max_level - scale.finest)
+    scale.offset_is_close(value, node)
+    prove value.clamp(low, high) == value
+    steps_are_whole(node, scale.finest)
+    margin_is_small(high - low, scale.slack, gap)
+    share_is_within_margin(value - low, high - low, scale.slack, exact, margin)
+    steps_are_within_margin(share, exact, margin, @steps[0], gap, F64(count))
+    rounding_finds_count(share * @steps[0], count, margin * @steps[0])
+  } else {
+    outside_is_not_clear(low, high, value)
+  }
+}
+
+proof fn outside_is_not_clear(low: F64, high: F64, value: F64) {
+  require -1e50 <= low < high <= 1e50, not (low <= value <= high)
+
+  claim not (((value - low) / (high - low) - 0.5).abs() < 0.5)
+
+  if value > high {
+    prove value - low >= high - low and (value - low) / (high - low) >= 1.0
+  }
+
+  if value < low { prove (value - low) / (high - low) <= 0.0 }
+}
+
+proof fn steps_are_whole(node: Node, finest: Level) {
+  require finest > 0, nodes.level(node) <= finest
+
+  spec steps = (1.0).ldexp(finest)
+  spec gap = F64(span >> finest) / F64(span)
+  spec count = node >> (max_level - finest)
+  claim gap == (1.0).ldexp(-finest) and 1e-10 <= gap <= 0.5
+  claim 2.0 <= steps <= 2e9 and steps * gap == 1.0 and 0.0 <= F64(node) / F64(span) <= 1.0
+  claim is_about(F64(count), F64(node) / F64(span), steps)
+
+  prove steps == F64(1 << finest)
+  prove F64(1 << finest) * gap == 1.0 by { cases finest }
+  prove node == count << (max_level - finest)
+  count_is_about(node, count, finest)
+}
+
+proof fn count_is_about(node: Node, count: u32, finest: Int) {
+  require 1 <= finest <= max_level, count <= 1 << finest, node == count << (max_level - finest)
+
+  spec error = F64(node) / F64(span) * F64(1 << finest) - F64(count)
+  claim -7e-16 * F64(1 << finest) <= error <= 7e-16 * F64(1 << finest) by {
+    cases finest
+    cases error >= 0.0
+  }
+}
+
+spec fn is_about(count: F64, share: F64, steps: F64) -> Bool {
+  0.0 <= count <= 2e9 and -7e-16 * steps <= share * steps - count <= 7e-16 * steps
+}
+
+proof fn margin_is_small(width: F64, slack: F64, gap: F64) {
+  require 1e-50 <= width <= 1e51, 1e-70 <= slack <= 1e40, 1e-10 <= gap <= 0.5
+  require width * gap >= 16.0 * slack, slack >= 4.3e-16 * width
+
+  claim 2.1e-15 <= margin_slacks * slack / width <= 0.32 * gap
+  claim width * (margin_slacks * slack / width) >= 4.99 * slack
+}
+
+proof fn share_is_within_margin(offset: F64, width: F64, slack: F64, exact: F64, margin: F64) {
+  require 0.0 <= offset <= 1e51, 1e-50 <= width <= 1e51, 1e-70 <= slack <= 1e40, 0.0 <= exact <= 1.0
+  require 2.1e-15 <= margin <= 1.0, width * margin >= 4.99 * slack
+  require -2.0 * slack <= offset - width * exact <= 2.0 * slack
+
+  claim -0.53 * margin <= offset / width - exact <= 0.53 * margin by {
+    cases offset - width * exact >= 0.0
+    cases offset / width - exact >= 0.0
+  }
+}
+
+proof fn steps_are_within_margin(
+  share: F64,
+  exact: F64,
+  margin: F64,
+  steps: F64,
+  gap: F64,
+  count: F64,
+) {
+  require 0.0 <= share <= 1.0, 0.0 <= exact <= 1.0, 2.1e-15 <= margin <= 0.32 * gap
+  require 2.0 <= steps <= 2e9, 1e-10 <= gap <= 0.5, steps * gap == 1.0
+  require -0.53 * margin <= share - exact <= 0.53 * margin, is_about(count, exact, steps)
+
+  claim -(margin * steps) <= share * steps - count <= margin * steps by {
+    cases share - exact >= 0.0
+    cases exact * steps - count >= 0.0
+    cases share * steps - count >= 0.0
+  }
+
+  claim margin * steps <= 0.4
+  claim 0.0 <= share * steps <= 2e9
+}
+
+proof fn rounding_finds_count(steps: F64, count: u32, margin: F64) {
+  require 0.0 <= steps <= 2e9, count <= span, -margin <= steps - F64(count) <= margin <= 0.4
+
+  claim (steps + 0.5).to_int_clamped(0, span) == count
+
+  prove F64(count) <= steps + 0.5 < F64(count) + 1.0
 }
