@@ -1,4 +1,4 @@
-import sparsegrid { Axis, Grid, Measurement }
+import sparsegrid { Axis, Grid, Measurement, Problem }
 
 fn height_and_yaw() -> Grid {
   Grid.new([Axis { low: 20.0, high: 60.0, min_step: 5.0 }, Axis { low: -8.0, high: 8.0 }])
@@ -55,6 +55,22 @@ test "drags that would add up to infinity in a corner are refused" {
   grid.record([60.0, 0.0], 8e307)
   expect grid.record([40.0, 8.0], 1e308) fails :bad_drag
   expect grid.predict([60.0, 8.0]) == 8e307
+}
+
+test "so are drags that only add up to infinity together, whichever their sign" {
+  sign = each(1.0, -1.0)
+  var grid = Grid.new(List.filled(3, Axis { low: 0.0, high: 1.0 }))
+  grid.record([0.5, 0.5, 0.5], 0.0)
+  grid.record([1.0, 0.5, 0.5], sign * 7e307)
+  expect grid.record([0.5, 1.0, 0.5], sign * 7e307) fails :bad_drag
+  expect grid.record([0.5, 0.5, 1.0], sign * 7e307) fails :bad_drag
+  expect grid.predict([1.0, 1.0, 1.0]) == sign * 7e307
+}
+
+test "a refusal's message names the axis or the setting at fault" {
+  expect "{Problem.out_of_range(1)}" == "the value for axis 1 is outside its range"
+  expect "{Problem.missing_parent([40.0, 0.5])}"
+    == "the coarser setting [40, 0.5] has to be measured first"
 }
 
 test "a setting that's typed in decimal is the same as the computed one" {

@@ -1,4 +1,6 @@
+import sim
 import sparsegrid { Axis, Grid }
+import tasks
 
 fn unit_square(min_step: F64 = 0.0) -> Grid {
   Grid.new(List.filled(2, Axis { low: 0.0, high: 1.0, min_step }))
@@ -82,4 +84,13 @@ test "a feature that surprises no measured point is missed until a point in it i
   run_to_end(edit grid, 0.01, symmetric_stall)
   expect grid.record([21.0], symmetric_stall([21.0])).is_near(-0.148, 0.001)
   expect grid.suggest(9, min_surprise: 0.01) == [[20.5], [21.5]]
+}
+
+test "a negative or NaN min_surprise is the caller's bug" {
+  min_surprise = each(-1.0, F64.nan())
+  sim.allow_panics(1)
+  expect tasks.isolated(() => {
+    var grid = unit_square()
+    grid.suggest(1, min_surprise)
+  }) fails tasks.StopReport { .. }
 }
