@@ -27,6 +27,7 @@ fn make_calls(edit grid: Grid, calls: [Call]) {
   claim if (old grid).is_ordinary() { remembers(grid, old grid) }
 
   for call in calls {
+    // Each kind of call remembers what came before it, so the whole sequence does.
     invariant if (old grid).is_ordinary() { remembers(grid, old grid) }
 
     match call {
@@ -101,7 +102,6 @@ pub fn record_then_predict(
 
   surplus = grid.record(measurement.setting, measurement.drag)
   for (count, other) in later {
-    invariant grid.is_ordinary() == (old grid).is_ordinary()
     invariant grid.holds(measurement.setting, measurement.drag, surplus)
 
     _ = grid.suggest(count)

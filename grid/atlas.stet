@@ -305,8 +305,6 @@ inline fn Atlas.write_offsets(self, ticks: Ticks, edit offsets: [u16; max_shapes
         fields = @fields[next][lane]
         prove are_within(fields.masks, batch, @extents)
         for k in 0..shape_lanes {
-          invariant are_within(row, batch, @extents)
-
           bits = u16((u32(within) * u32(fields.tops[k])) >> 16)
           proof stays_within(
             row[k],

@@ -137,9 +137,7 @@ fn groups_of(subgrids: [Subgrid], cuts: [Cut], scales: [Scale]) -> List<Group>? 
   for index in 0..cuts.size.ceil_div(lanes) {
     invariant groups.size == index
       and first_hat == lanes * groups.sum(group => group.depth) <= max_hats
-    invariant index == 0 or groups[0].scales.is_for(scales, 0)
     invariant every group in groups { is_group_of(group, first_hat, 1 << bits) }
-    invariant every subgrid in subgrids { has_hats_for(groups, subgrid.levels) }
 
     first_axis = lanes * index
     var depth: Digit = 1
@@ -308,11 +306,8 @@ fn Atlas.fill_blocks(edit self, table: Table, subgrids: [Subgrid]) -> List<Listi
   var latest = List<Listing?>.filled(@regions.size, none)
   for index, subgrid in subgrids {
     invariant @is_begun() and every spot in spots { is_spot_in(spot, @regions.size) }
-    invariant listings.size < @cells.size
-      and every listing in listings { @has_listing(listing, subgrids.size) }
 
     for id in subgrid.points {
-      invariant @is_begun() and every spot in spots { is_spot_in(spot, @regions.size) }
       invariant listings.size < @cells.size
         and every listing in listings { @has_listing(listing, subgrids.size) }
 
@@ -385,7 +380,6 @@ fn terms_by_region(listings: [Listing], region_count: Size) -> List<List<Term>> 
 
     var next: Size? = Size(listing.area.first)
     while next is some(region) {
-      invariant if next is some(at) { at < region_count }
       invariant every i, size in sizes { 0 <= size <= done + Int(i < (next else region_count)) }
 
       sizes[region] += 1
@@ -396,12 +390,8 @@ fn terms_by_region(listings: [Listing], region_count: Size) -> List<List<Term>> 
   var regions = List.filled(region_count, List<Term>())
   for region, size in sizes { regions[region].reserve_exact(size.round_up(run)) }
   for listing in listings {
-    invariant are_listed(regions, listings)
-
     var next: Size? = Size(listing.area.first)
     while next is some(region) {
-      invariant are_listed(regions, listings) and if next is some(at) { at < region_count }
-
       regions[region].push(Term { factors: u32(listing.subgrid), block: listing.block })
       next = listing.area.region_after(region, region_count)
     }
@@ -423,11 +413,6 @@ fn Atlas.list_terms(edit self, table: Table, subgrids: [Subgrid], listings: [Lis
   spec listed = regions
   for region, edit terms in regions {
     invariant @center_slot <= last_prefix <= @center_slot + subgrids.size
-    invariant every slot in slots { slot <= @center_slot + subgrids.size }
-    invariant every done in 0..region {
-      every term in regions[done] { is_term_in(term, last_prefix, @extents, @cells.size) }
-    }
-
     invariant every later in region..regions.size { regions[later] == listed[later] }
 
     spec reached = last_prefix

@@ -21,7 +21,6 @@ fn Atlas.cell_for(edit self, table: Table, id: Id) -> Size? {
 
   var links = [table.link(id); max_axes], first = max_axes, rest = id
   while rest != 0 {
-    invariant 0 <= first <= max_axes and rest < table.keys.size
     invariant rest == 0 or table.link_of(rest).axis < first
     invariant every i in first..max_axes {
       links[i].axis < @cuts.size and links[i].node != nodes.center
@@ -34,7 +33,6 @@ fn Atlas.cell_for(edit self, table: Table, id: Id) -> Size? {
 
   var spots = [Spot {}; max_axes], hats = [0; max_axes], spot = Spot {}
   for i in first..max_axes {
-    invariant is_spot_in(spot, @regions.size)
     invariant every j in first..i {
       is_spot_in(spots[j], @regions.size) and 0 <= hats[j] < @center_slot
     }
@@ -48,8 +46,6 @@ fn Atlas.cell_for(edit self, table: Table, id: Id) -> Size? {
   region = Int(spot.area.first)
   var slot = @center_slot, block: u32 = 0
   for i in first..max_axes {
-    invariant @is_begun() and @regions.size == old @regions.size and slot >= 0
-
     if not is_prefix_slot(slot) { return none }
     factors = factors_of(slot, hats[i])
     at = @position_of(region, factors)

@@ -113,14 +113,10 @@ pub proof fn is_in_lineage(point: [Node], key: [Node], axes: Int) {
 
   claim lineage(key, axes).has(point)
 
-  if axes == 0 {
-    prove point == lineage(key, 0)[0]
-  } else {
+  if axes > 0 {
     axis = axes - 1
     prefix = point.with_item_at(axis, center)
     is_in_lineage(prefix, key, axis)
-    prove if point[axis] == center { prefix == point }
-    prove if point[axis] != center { prefix.with_item_at(axis, point[axis]) == point }
     prove if point[axis] != center { row(key, axis, nodes.level(point[axis])).has(point) }
     prove every level in nodes.level(point[axis])..=nodes.level(key[axis]) {
       lineage_to(key, axis, level).has(point)

@@ -66,9 +66,7 @@ pub inline fn ancestor(node: Node, on_level: Level) -> Node {
 proof fn parent_has_same_ancestors(node: Node, on_level: Level) {
   require 1 <= on_level < level(node)
 
-  claim parent(node) is some(next) and ancestor(next, on_level) == ancestor(node, on_level) by {
-    cases on_level
-  }
+  claim parent(node) is some(next) and ancestor(next, on_level) == ancestor(node, on_level)
 }
 
 // Whether `coarse` is the node itself, its parent, its parent's parent or so on.
@@ -117,7 +115,6 @@ pub proof fn child_leads_on(coarse: Node, node: Node) {
   if coarse != node {
     finer = ancestor(node, level(coarse) + 1)
     prove leads_to(finer, node)
-    parent_leads_on(finer, node)
     is_child_of_its_parent(finer)
     stays_on_side(node, level(coarse))
   }
@@ -147,7 +144,6 @@ pub inline fn side_of(node: Node, place: F64) -> Side {
 pub inline fn hat(node: Node, place: F64) -> F64 {
   claim if place == F64(node) { identical(result, 1.0) }
 
-  prove reach(node) > 0
   if node == center { return 1.0 }
   max(0.0, 1.0 - (place - F64(node)).abs() / F64(reach(node)))
 }

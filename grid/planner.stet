@@ -166,11 +166,8 @@ fn find_ready(table: Table, edit key: [Node], first_axis: Size, edit steps: Step
 
   var is_ready = true
   for axis in 0..key.size {
+    // Each pass borrows the key to name a parent, and puts it back.
     invariant key == old key
-    invariant every found in steps.keys {
-      (old steps.keys).has(found) or is_step_toward(table, found, key)
-    }
-
     invariant if is_ready {
       every done in 0..axis {
         if nodes.parent(key[done]) is some(parent) {

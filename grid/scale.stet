@@ -55,8 +55,6 @@ fn finest_of(axis: Axis) -> Level {
   slack = slack_of(axis)
   var finest: Level = 0
   while finest < max_level {
-    invariant keeps_nodes_apart(axis, finest)
-
     share = (1.0).ldexp(-(finest + 1))
     step = (axis.high - axis.low) * share
     if step < min_slacks_apart * slack or step + slack * share < axis.min_step { break }
@@ -284,17 +282,11 @@ pub inline fn ScaleRow.nodes_at(self, values: Row) -> [Node; lanes]? {
   // Nothing is proved about the guesses, since the second loop checks them.
   var guesses = [nodes.center; lanes], is_near = [false; lanes]
   for k in 0..lanes {
-    invariant every j in 0..k { guesses[j] & @masks[j] == guesses[j] }
-
     share = ((values[k] - @low[k]) / @width[k] * @steps[k]).round_half_even() / @steps[k]
     guesses[k] = u32((share * F64(span)).to_int_clamped(0, span)) & @masks[k]
   }
 
-  for k in 0..lanes {
-    invariant every j in 0..k { is_near[j] == @is_near(j, values[j], guesses[j]) }
-
-    is_near[k] = @is_near(k, values[k], guesses[k])
-  }
+  for k in 0..lanes { is_near[k] = @is_near(k, values[k], guesses[k]) }
 
   prove every k in 0..lanes {
     every scale: Scale {

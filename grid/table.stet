@@ -189,8 +189,6 @@ pub fn Table.missing_parent(self, key: [Node]) -> List<Node>? {
 
   var parent_key = copy key
   for axis, node in key {
-    invariant parent_key == key
-
     parent_key[axis] = nodes.parent(node) else continue
     if not @has(parent_key) { return parent_key }
     parent_key[axis] = node
@@ -494,7 +492,6 @@ inline fn Table.has_key_at(self, id: Id, key: [Node], refined: Int) -> Bool {
   var links = 0, is_same = true, at = id
   spec var done = @axis_count
   while at != 0 {
-    invariant at < @keys.size and 0 <= done <= @axis_count
     invariant is_head(@keys[at], @keys[id], done)
     invariant links == refined_in(@keys[id], key.size) - refined_in(@keys[id], done)
     invariant is_same
@@ -542,11 +539,7 @@ fn grow_index(edit slots: List<Id>, entries: [Entry], entry_count: Size) {
 
   if size == slots.size { return }
   slots = List.filled(size, vacant)
-  for id in 0..entries.size {
-    invariant is_indexed(slots, entries, id)
-
-    index(edit slots, entries, Id(id))
-  }
+  for id in 0..entries.size { index(edit slots, entries, Id(id)) }
 }
 
 inline fn home_slot(slots: [Id], hash: u32) -> Int { Int(hash) & (slots.size - 1) }
@@ -571,8 +564,6 @@ fn digest_of(key: [Node]) -> Digest {
 
   var digest = Digest {}
   for axis, node in key {
-    invariant digest.hash == hash_of(key, axis) and digest.refined == refined_in(key, axis)
-
     digest.hash ^= hash_share(axis, node)
     digest.refined += Int(node != center)
   }

@@ -44,7 +44,6 @@ proof fn roundings_are_small(predicted: F64, drag: F64, size: F64) {
   prove (sum - drag).abs() <= 1e-15 * size by {
     cases drag - predicted >= 0.0
     cases sum >= 0.0
-    cases sum - drag >= 0.0
   }
 }
 
@@ -65,16 +64,7 @@ pub proof fn Grid.is_remembered_by(
     if @has_used(setting) { resumed.has_used(setting) }
   }
 
-  prove resumed.scales.size == @scales.size
-  prove every axis, scale in @scales { identical(resumed.scales[axis], scale) } by {
-    prove identical(resumed.axes()[axis], @axes()[axis])
-  }
-
   prove identical(resumed.scales, @scales)
-  prove every key in @table.keys { resumed.table.keys.has(key) }
-  prove every key in @planner.suggested {
-    @table.keys.has(key) or resumed.planner.suggested.has(key)
-  }
 }
 
 pub spec fn Grid.is_listed_in(self, measurements: [Measurement], pending: [List<F64>]) -> Bool {

@@ -75,9 +75,7 @@ proof fn digit_is_set(digits: Digits, axis: Size, value: Digit, other: Size) {
 
   spec wider = digits | (value << (digit_bits * axis))
   claim digit(wider, other)
-      == if other == axis { digit(digits, axis) | value } else { digit(digits, other) } by {
-    cases axis
-  }
+    == if other == axis { digit(digits, axis) | value } else { digit(digits, other) }
 }
 
 spec fn is_spot_in(spot: Spot, region_count: Int) -> Bool {

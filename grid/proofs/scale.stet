@@ -53,7 +53,6 @@ proof fn Scale.offset_is_close(self, value: F64, node: Node) {
   Axis { low, high, .. } = @axis
   magnitude = max(low.abs(), high.abs())
   slack_is_enough(@axis)
-  prove (share < 1.0) == (node < span) and 0.0 <= share <= 1.0
   clamping_moves_closer(low, high, @slack, @value_of(node), value)
   product_is_in_range(low, high, magnitude, share)
   slack_covers_width(@slack, magnitude, width)
@@ -72,7 +71,7 @@ proof fn Scale.place_is_close(self, value: F64, node: Node) {
   offset = value.clamp(@axis.low, @axis.high) - @axis.low
   width = @axis.high - @axis.low
   gap = (1.0).ldexp(-@finest)
-  prove gap == F64(span >> @finest) / F64(span) and 1e-10 <= gap <= 0.5
+  steps_are_whole(node, @finest)
   @offset_is_close(value, node)
   share_is_close(offset, width, @slack, F64(node) / F64(span), gap)
   scaling_keeps_close(offset / width, node, span >> @finest)
@@ -319,6 +318,4 @@ proof fn rounding_finds_count(steps: F64, count: u32, margin: F64) {
   require 0.0 <= steps <= 2e9, count <= span, -margin <= steps - F64(count) <= margin <= 0.4
 
   claim (steps + 0.5).to_int_clamped(0, span) == count
-
-  prove F64(count) <= steps + 0.5 < F64(count) + 1.0
 }

@@ -77,7 +77,6 @@ proof fn Table.walk_begins(self, key: [Node]) {
 
   centers_add_nothing(@keys[0], 0, key.size)
   center_weighs_one(@keys[0], key, key.size)
-  prove lineage(key, 0)[0] == @keys[0]
 }
 
 // A point can be added just if the first point of its lineage that's missing is the point itself.
@@ -159,8 +158,6 @@ proof fn hash_moves(key: [Node], axis: Size, node: Node, axes: Int) {
   if axes > 0 {
     hash_moves(key, axis, node, axes - 1)
     xor_swaps(hash_of(key, axes - 1), hash_share(axis, node), hash_share(axes - 1, key[axes - 1]))
-    prove key.with_item_at(axis, node)[axes - 1]
-      == if axes - 1 == axis { node } else { key[axes - 1] }
     if axes - 1 == axis { prove hash_of(key, axes) == hash_of(key, axes - 1) }
   }
 }
@@ -187,8 +184,6 @@ proof fn Table.link_stands_for(self, link: Link, hash: u32, key: [Node]) {
   prove every id, entry in @entries {
     if @keys[id] == key { entry.link == link }
   } by {
-    prove id != 0
-    prove entry.link.axis == link.axis
     prove @keys[entry.link.prefix] == @keys[link.prefix]
   }
 }

@@ -76,8 +76,6 @@ proof fn Table.sum_moves(
   )
 
   weight_moves(@keys[prefix.id], key, axis, node, key.size)
-  prove @keys.find(@keys[id]) == id
-  prove (points + [@keys[id]])[..points.size] == points
 }
 
 // Whether the second table has all of the first's points and surpluses, and perhaps more.
@@ -109,7 +107,6 @@ proof fn sum_stays(
   )
 
   if points.last() is some(last) {
-    prove more_keys.find(last) == keys.find(last)
     sum_stays(keys, entries, more_keys, more_entries, points[..points.size - 1], key)
   }
 }
@@ -243,8 +240,6 @@ proof fn Table.has_bit_toward(self, key: [Node], id: Id, axis: Size) {
     link = @entries[found].link
     prove found > 0 and link.axis == axis and link.node == child
     prove nodes.parent(child) == node and next.with_item_at(axis, node) == @keys[id]
-    prove hangs_from(@keys, id, next, link)
-    prove nodes.side_of(node, F64(child)) == nodes.side_of(node, F64(key[axis]))
     prove bit_for(link) == child_bit(axis, nodes.side_of(node, F64(key[axis])))
   }
 }
@@ -294,12 +289,8 @@ proof fn Table.branch_leads_on(
 
   nodes.parent_leads_on(child, key[axis])
   lineages.ends_with_row(key, axis, node, at - from)
-  base = lineage(key, axis)[at - from]
   id = branches[at].point.id
   prove @is_record_of(branches[at].point, lineage_to(key, axis, nodes.level(node))[at], key)
-  prove @keys[id] == base.with_item_at(axis, node)
-    and branches[at].children == @entries[id].children
-  prove node != center or @keys[id] == base
   @has_bit_toward(key, id, axis)
 }
 
@@ -315,7 +306,6 @@ proof fn Table.row_is_present(self, key: [Node], axis: Size, child: Node, i: Int
     if entry.link == link { @keys[id] == next and entry.hash == hash }
   }
 
-  prove next == lineage(key, axis)[i].with_item_at(axis, child)
   @link_stands_for(link, hash, next)
   @has_ancestor(key, next)
 }
@@ -360,26 +350,15 @@ proof fn Table.step_keeps_row(
   i = at - from
   points = earlier + wanted[..i]
   prove wanted[i] == lineage(key, axis)[i].with_item_at(axis, child)
-  prove earlier + wanted[..i + 1] == points + [wanted[i]]
   @sum_moves(points, key, next.prefix, next.point.id, axis, child)
   @has_children(key, next.point.id, axis)
-  prove @is_record_of(next.point, wanted[i], key)
-  prove @are_branches(key, points + [wanted[i]], more, to)
-  prove nodes.level(child) == 1 or @have_prefixes(key, axis, more, from, wanted.size)
-  if not (child == key[axis] and is_head(key, key, axis + 1)) {
-    prove @are_branches(key, points + [wanted[i]], more, points.size + 1)
-    prove @have_prefixes(key, axis, more, to, i + 1)
-  }
 }
-
-proof fn own_hat_is_one(node: Node) { claim identical(hat_at(node, node), 1.0) }
 
 proof fn own_weight_is_one(key: [Node], axes: Int) {
   claim identical(weight_of(key, key, axes), 1.0)
 
   if 0 < axes <= key.size {
     own_weight_is_one(key, axes - 1)
-    own_hat_is_one(key[axes - 1])
     prove weight_of(key, key, axes) == 1.0
   }
 }
@@ -396,9 +375,7 @@ proof fn Table.last_term_is_surplus(self, id: Int) {
   own_weight_is_one(key, key.size)
   points = lineage(key, key.size)
   prove points[points.size - 1] == key
-  prove @keys.find(key) == id
   lineages.is_in_lineage(@keys[0], key, key.size)
   if id == 0 { lineages.lineage_ends(key, 0) }
-  prove (points.size == 1) == (id == 0)
   prove identical(1.0 * @entries[id].surplus, @entries[id].surplus)
 }
