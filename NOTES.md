@@ -4,6 +4,7 @@
 - **Should a surprise count for less when it covers less of the range?** The spec says "the largest surprises", so they're ranked by size alone. A jump in drag, such as a wing's stall, or noise in the balance never gets less surprising, so it draws tests until the axis's `min_step` stops it.
 - **What if a setting is measured twice?** The second measurement is refused, since both couldn't be reproduced.
 - **What if a suggested test is never run?** It's never suggested again, and the finer points that depend on it wait until it's recorded.
+- **Within the rounding of what?** A measurement comes back within the rounding of the larger of its drag and its surplus. So a drag of 1 beside a mistyped 1e20 comes back as 0, until the mistake is corrected.
 - **May a prediction's last bits change, for speed?** They're kept as they are, so its terms are added one at a time and in a fixed order. That chain of additions is now over half of a prediction's time on eight axes, and only adding in another order would shorten it.
 
 ## Rules that must always hold

@@ -47,7 +47,7 @@ A call that's refused fails with a `Problem`, such as `:out_of_range(axis)` or `
 ## How it works
 A point's key has a 32-bit word for each axis, which holds its level and position. A flat, open-addressed table stores its surplus, and a prediction is the sum of the surpluses times piecewise-linear hat functions. Only one hat of each level covers a value, so evaluation probes one position for each combination of levels.
 
-To save searching for those, the grid keeps an *atlas* of the table. It cuts the ranges into as many as 256 regions, and lists for each the combinations that have a point there, so a prediction is one short loop. A grid with more than 12 axes has no atlas, and nor does one that's too varied or too deep for it, as after a jump has been chased with no `min_step`. It walks the table, where each entry marks which of its children exist. That's several times slower, and gives the same answer to the last bit.
+To save searching for those, the grid keeps an *atlas* of the table. It cuts the ranges into as many as 256 regions, and lists for each the combinations that have a point there, so a prediction is one short loop. A grid with more than 12 axes has no atlas, and nor does one that's too varied or too deep for it, as after a jump has been chased with no `min_step`. It walks the table, where each entry marks which of its children exist. That's several times slower, and gives the same answer to the last bit. Every grid walks the table for a setting that has been measured, since that walk only meets the point's ancestors.
 
 These times are from bench/main.stet, on one core of an AMD EPYC.
 
@@ -62,19 +62,27 @@ These times are from bench/main.stet, on one core of an AMD EPYC.
 bench/load.stet times two campaigns and a lap simulator. There a prediction takes 80 ns from 500 measurements on four axes, and 250 ns from 5,000 on eight. bench/unusual.stet times the inputs that miss the fast paths.
 
 ## What's proved and what's tested
+The prover only follows rounding in numbers of moderate size. So a line marked † is proved when every range's ends are within 10^50 of zero and at least 10^-50 apart, and is only tested for other ranges. proved.stet states the rules that span several calls.
+
 **Proved**
-- Every setting that `suggest` returns is within the supplied ranges, and there are at most `count` of them.
-- The planner never picks the same grid point twice, in one batch or in two. That different points have different settings, and that `resume` remembers the earlier suggestions, is only tested.
+- † `predict` at a measured setting gives the measurement back, whatever has been recorded since. The error is at most 10^-15 of the larger of the drag and its surplus, or 10^-65 if that's more. Nothing is proved if either is over 10^50.
+- A point is added only if it's new and all its parents are present.
+- Every setting that `suggest` returns is within the supplied ranges, and there are at most `count` of them. Each is a point that's unmeasured and has all its parents.
+- † No setting is suggested twice, or after it has been measured. That holds within a batch, between batches, and across any number of `resume`s from the grid's own lists.
+- † `record` accepts a suggested setting whatever other points are recorded first, unless it refuses the drag. Which drags it refuses is only tested.
 - A measurement that's refused leaves the grid as it was.
-- Along an axis, every position but the center has a parent that's one level coarser, and is a child of that parent.
+- `predict` never panics, on any grid or setting. Nor does building or updating the atlas.
 
 **Checked on every call**
-- A point is added only if it's new and all its parents are in the table. The lookups that decide this are only tested.
+- As the atlas is built or updated, it checks that each term and cell is where it looks for it, and that no region has too many terms. If not it gives up, and the grid rebuilds it or does without, so the proof that it never panics rests on those checks. That they pass, and that a usual grid has an atlas, is only tested.
+- `min_surprise` isn't negative or NaN.
 
 **Only tested**
-- Interpolation reproduces every accepted measurement, within the rounding of the surpluses that add up to it. The tests go up to 200,000 points, 100 axes and the deepest level.
-- Evaluation gives the same answer as a sum over all the points, within rounding, and uses none that has no influence.
-- The atlas gives the same answers as the table, and the vector code converts settings as the plain code does.
-- Suggestions come in order of surprise, are never already measured, and can be recorded in any order.
+- A prediction between the measurements is the sum of the surpluses times their hats, within rounding, and uses no point that has no influence.
+- The atlas gives the same answers as the table, up to and past each of its limits.
+- Suggestions come in order of surprise, and a batch is only short when nothing else can be suggested.
+- The positions are evenly spaced, and no closer than `min_step`.
+- `resume` accepts a grid's own lists, and the grid then predicts and suggests just as it would have.
+- Every call ends, and the calls other than `predict` don't panic. The tests go up to a million points, 100 axes and the deepest level.
 
-tests/model.tests compares the package with a slow, plain sparse grid that shares no code with it. tests/unchanged.tests compares it with its own untuned version in tests/plain, to the last bit.
+tests/model.tests and tests/limits.tests compare the package with a slow, plain sparse grid in tests/reference.tests, which shares no code with it. They go up to 34 axes and all 30 levels. tests/unchanged.tests compares it with its own untuned version in tests/plain, to the last bit.
