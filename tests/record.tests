@@ -80,3 +80,11 @@ test "a setting that's typed in decimal is the same as the computed one" {
   expect grid.predict([0.3]) == 7.0
   expect grid.record([0.1 + 0.2], 7.0) fails :already_measured
 }
+
+// Many instruments report an overload as 9.9e37.
+test "one wild reading doesn't spoil the measurements beside it" {
+  var grid = Grid.new([Axis { low: 0.0, high: 8.0 }])
+  grid.record([4.0], each(9.9e37, 1e20, 1e15))
+  for (value, drag) in [(8.0, 0.31), (6.0, 0.32), (7.0, 0.33)] { grid.record([value], drag) }
+  expect [8.0, 6.0, 7.0].map(value => grid.predict([value])) == [0.31, 0.32, 0.33]
+}
