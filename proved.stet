@@ -1,7 +1,7 @@
 // Rules about whole campaigns. Each function makes the calls that its claim is about. This file is
 // only here for its proofs, and the package's users can't import it.
 
-import ./sparsegrid { Grid, Measurement, is_within_rounding }
+import ./sparsegrid { Grid, Measurement }
 
 // Everything that can change a grid.
 pub type Call = suggest(Size, F64) | record(Measurement) | resume
@@ -89,25 +89,25 @@ pub fn record_then_suggest(
   grid.suggest(count, min_surprise)
 }
 
-// A measurement is given back, whatever has been suggested and recorded since. This returns its
-// surplus and the prediction.
+// A measurement is given back, whatever has been suggested and recorded since. This returns the
+// prediction, or none if that's refused.
 pub fn record_then_predict(
   edit grid: Grid,
   measurement: Measurement,
   later: [(Size, Measurement)],
-) -> (F64, F64?) {
+) -> F64? {
   claim if succeeds and (old grid).is_ordinary() {
-    result.1 is some(prediction) and is_within_rounding(prediction, measurement.drag, result.0)
+    result is some(prediction) and identical(prediction, measurement.drag)
   }
 
-  surplus = grid.record(measurement.setting, measurement.drag)
+  grid.record(measurement.setting, measurement.drag)
   for (count, other) in later {
-    invariant grid.holds(measurement.setting, measurement.drag, surplus)
+    invariant any surplus: F64 { grid.holds(measurement.setting, measurement.drag, surplus) }
 
     _ = grid.suggest(count)
     _ = grid.record(other.setting, other.drag) catch _ { continue }
   }
 
-  prediction = grid.predict(measurement.setting) catch _ { return (surplus, none) }
-  (surplus, prediction)
+  prediction = grid.predict(measurement.setting) catch _ { return none }
+  prediction
 }

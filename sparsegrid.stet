@@ -214,12 +214,10 @@ fn Grid.add(edit self, setting: [F64], drag: F64) -> ignorable F64 fails Problem
 pub fn Grid.predict(self, setting: [F64]) -> F64 fails Problem {
   claim never panics
 
-  // A setting that has been measured gives its measurement back, but for two roundings.
+  // A setting that has been measured gives its measurement back, whatever its neighbors' are.
   claim every drag: F64 {
     every surplus: F64 {
-      if @is_ordinary() and @holds(setting, drag, surplus) {
-        succeeds and is_within_rounding(result, drag, surplus)
-      }
+      if @is_ordinary() and @holds(setting, drag, surplus) { succeeds and identical(result, drag) }
     }
   }
 

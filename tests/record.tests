@@ -1,3 +1,4 @@
+import random
 import sparsegrid { Axis, Grid, Measurement, Problem }
 
 fn height_and_yaw() -> Grid {
@@ -87,4 +88,32 @@ test "one wild reading doesn't spoil the measurements beside it" {
   grid.record([4.0], each(9.9e37, 1e20, 1e15))
   for (value, drag) in [(8.0, 0.31), (6.0, 0.32), (7.0, 0.33)] { grid.record([value], drag) }
   expect [8.0, 6.0, 7.0].map(value => grid.predict([value])) == [0.31, 0.32, 0.33]
+}
+
+// The proof leaves out ranges that are huge or tiny, so this has some of each.
+const odd_ranges = [
+  Axis { low: 0.1, high: 0.7 },
+  Axis { low: 1e12, high: 1e12 + 1.0 },
+  Axis { low: 0.0, high: 1e-305 },
+  Axis { low: -8e307, high: 9e307 },
+]
+
+test "drags of any mix of sizes all come back" (axis_count: u8, seed: u16) {
+  var rng = random.new(seed), accepted = List<Measurement>()
+  axes = List.filled_by(1 + axis_count % 14, _ => odd_ranges[rng.below(odd_ranges.size)])
+  var grid = Grid.new(axes)
+  for _ in 0..12 {
+    for setting in grid.suggest(5) {
+      drag = (rng.float() - 0.5).ldexp(rng.between(-1074, 1000))
+      grid.record(setting, drag)
+      accepted.push(Measurement { setting, drag })
+    }
+  }
+
+  resumed = Grid.resume(axes, accepted, [])
+  expect accepted.size > 20
+  for measurement in accepted {
+    expect grid.predict(measurement.setting) == measurement.drag
+    expect resumed.predict(measurement.setting) == measurement.drag
+  }
 }
