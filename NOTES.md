@@ -4,11 +4,11 @@
 - **Should a surprise count for less when it covers less of the range?** The spec says "the largest surprises", so they're ranked by size alone. A jump in drag, such as a wing's stall, or noise in the balance never gets less surprising, so it draws tests until the axis's `min_step` stops it.
 - **What if a setting is measured twice?** The second measurement is refused, since both couldn't be reproduced.
 - **What if a suggested test is never run?** It's never suggested again, and the finer points that depend on it wait until it's recorded.
-- **Within the rounding of what?** A measurement comes back within the rounding of the larger of its drag and its surplus. So a drag of 1 beside a mistyped 1e20 comes back as 0, until the mistake is corrected.
+- **Should a wild reading be refused?** The spec gives no range for drag, so an overload code such as 9.9e37 is accepted. Every measurement still comes back exactly, but predictions between them are off by about 1e-16 of the wild one wherever its hat reaches, which for the center is everywhere. That lasts until it's corrected by `resume`. The alternative is a range of drags, given to `Grid.new`.
 - **May a prediction's last bits change, for speed?** They're kept as they are, so its terms are added one at a time and in a fixed order. That chain of additions is now over half of a prediction's time on eight axes, and only adding in another order would shorten it.
 
 ## Rules that must always hold
-1. Asking for the drag at a setting that I measured gives my measurement back, within rounding, whatever I've recorded since.
+1. Asking for the drag at a setting that I measured gives exactly my measurement back, whatever else I've recorded.
 2. A point is added only after all its coarser parents are present.
 3. I'm never asked to test the same setting twice, or one that I've already measured.
 4. I'm never asked to test a setting outside the ranges that I supplied.

@@ -31,7 +31,7 @@ demo/main.stet maps four axes, whose 1.25 million settings take it 219 runs. Bui
 | `Grid.new(axes)` | Makes an empty grid, with any number of axes. A setting is a list of one value for each. |
 | `suggest(count, min_surprise)` | Returns up to `count` new settings, following up the largest surprises first. It ignores surprises under `min_surprise`, which is 0 by default. |
 | `record(setting, drag)` | Adds a measurement, and returns its surplus: how far it is above what the coarser points predicted. Its surprise is the size of that. |
-| `predict(setting)` | Returns the interpolated drag anywhere within the ranges. |
+| `predict(setting)` | Returns the interpolated drag anywhere within the ranges, which at a measured setting is its measurement. |
 | `pending()` | Lists the settings that have been suggested and not yet recorded. |
 | `axes()`, `measurements()`, `size()` | Return the axes, what has been recorded, and how many measurements that is. |
 | `Grid.resume(axes, measurements, pending)` | Rebuilds a grid from those three lists, which you can save as JSON. Use it to correct a mistyped drag too. |
@@ -47,7 +47,7 @@ A call that's refused fails with a `Problem`, such as `:out_of_range(axis)` or `
 ## How it works
 A point's key has a 32-bit word for each axis, which holds its level and position. A flat, open-addressed table stores its surplus, and a prediction is the sum of the surpluses times piecewise-linear hat functions. Only one hat of each level covers a value, so evaluation probes one position for each combination of levels.
 
-To save searching for those, the grid keeps an *atlas* of the table. It cuts the ranges into as many as 256 regions, and lists for each the combinations that have a point there, so a prediction is one short loop. A grid with more than 12 axes has no atlas, and nor does one that's too varied or too deep for it, as after a jump has been chased with no `min_step`. It walks the table, where each entry marks which of its children exist. That's several times slower, and gives the same answer to the last bit. Every grid walks the table for a setting that has been measured, since that walk only meets the point's ancestors.
+To save searching for those, the grid keeps an *atlas* of the table. It cuts the ranges into as many as 256 regions, and lists for each the combinations that have a point there, so a prediction is one short loop. A grid with more than 12 axes has no atlas, and nor does one that's too varied or too deep for it, as after a jump has been chased with no `min_step`. It walks the table, where each entry marks which of its children exist. That's several times slower, and gives the same answer to the last bit. A setting that has been measured is just looked up.
 
 These times are from bench/main.stet, on one core of an AMD EPYC.
 
@@ -65,7 +65,8 @@ bench/load.stet times two campaigns and a lap simulator. There a prediction take
 The prover only follows rounding in numbers of moderate size. So a line marked † is proved when every range's ends are within 10^50 of zero and at least 10^-50 apart, and is only tested for other ranges. proved.stet states the rules that span several calls.
 
 **Proved**
-- † `predict` at a measured setting gives the measurement back, whatever has been recorded since. The error is at most 10^-15 of the larger of the drag and its surplus, or 10^-65 if that's more. Nothing is proved if either is over 10^50.
+- † `predict` at a measured setting gives exactly that measurement back, whatever else has been recorded.
+- The table's sum, which interpolates between the measurements, passes through each of them too. It's off by at most 10^-15 of the larger of the drag and its surplus, or 10^-65 if that's more. Nothing is proved of it if either is over 10^50.
 - A point is added only if it's new and all its parents are present.
 - Every setting that `suggest` returns is within the supplied ranges, and there are at most `count` of them. Each is a point that's unmeasured and has all its parents.
 - † No setting is suggested twice, or after it has been measured. That holds within a batch, between batches, and across any number of `resume`s from the grid's own lists.

@@ -221,12 +221,6 @@ pub fn Grid.predict(self, setting: [F64]) -> F64 fails Problem {
     }
   }
 
-  prove every id, drag in @drags {
-    is_within_rounding(@table.value_at(id), drag, @table.surpluses()[id])
-  } by {
-    adding_back_rounds_twice(@table.predictions[id], drag)
-  }
-
   prove every key in @table.keys {
     if @is_ordinary() and stands_for(@scales, setting, key) {
       @scales[0].is_surely_on_node(setting[0])
@@ -237,8 +231,9 @@ pub fn Grid.predict(self, setting: [F64]) -> F64 fails Problem {
   if @size() == 0 { fail :nothing_measured }
   places = places_of(@scales, setting)
 
-  // At a measured setting the table's walk is short, since it only meets that point's ancestors.
-  if @atlas is some(atlas) and not @table.has_point_at(places) { return atlas.interpolate(places) }
+  // Adding up a point's terms would lose its drag beside a far larger one, whose surplus cancels.
+  if @table.point_at(places) is some(id) { return @drags[id] }
+  if @atlas is some(atlas) { return atlas.interpolate(places) }
   @table.interpolate(places)
 }
 
@@ -415,15 +410,4 @@ spec fn Grid.has_added(self, setting: [F64], before: Grid) -> Bool {
     and stands_for(@scales, setting, key)
     and before.table.can_add(key)
     and @planner.suggested == before.planner.suggested
-}
-
-// Whether a prediction is within a 10^15th of the larger of a drag and its surplus. The prover only
-// follows rounding in numbers of moderate size, so this says nothing if either is over 1e50.
-pub spec fn is_within_rounding(prediction: F64, drag: F64, surplus: F64) -> Bool {
-  size = max(max(drag.abs(), surplus.abs()), 1e-50)
-  if drag.abs() <= 1e50 and surplus.abs() <= 1e50 {
-    (prediction - drag).abs() <= 1e-15 * size
-  } else {
-    true
-  }
 }

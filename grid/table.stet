@@ -166,20 +166,25 @@ pub fn Table.has(self, key: [Node]) -> Bool {
   @find(key, digest_of(key)) is not none
 }
 
-// Whether the table has a point that's exactly at a place on each axis.
-pub fn Table.has_point_at(self, places: [F64]) -> Bool {
+// Returns the point that's exactly at a place on each axis, if the table has one.
+pub fn Table.point_at(self, places: [F64]) -> Id? {
   require places.size == @axis_count
 
-  claim every key in @keys {
-    if is_at(places, key) { result }
+  claim if result is some(id) {
+    id < @keys.size and every axis, node in @keys[id] { places[axis] == F64(node) }
+  }
+
+  claim every id, key in @keys {
+    if is_at(places, key) { result is some(found) and found == id }
   }
 
   prove every key in @keys {
     if is_at(places, key) { places.map(nodes.at_or_below) == key }
   }
 
-  if places.any(place => F64(nodes.at_or_below(place)) != place) { return false }
-  @has(places.map(nodes.at_or_below))
+  if places.any(place => F64(nodes.at_or_below(place)) != place) { return none }
+  point = places.map(nodes.at_or_below)
+  @find(point, digest_of(point))
 }
 
 // A point has one parent for each axis that it isn't at the center of. Returns the key of the first

@@ -34,10 +34,10 @@ test "every point is still found after the table has grown" {
 test "only places that are exactly a point's are taken for it" {
   (table, keys) = full_table(2)
   distance = each(0.5, 1.0, F64(span / 8))
-  for key in keys {
+  for id, key in keys {
     places = key.map(node => F64(node))
-    expect table.has_point_at(places)
-    expect not table.has_point_at([places[0], (places[1] - distance).abs()])
+    expect table.point_at(places) == Id(id)
+    expect table.point_at([places[0], (places[1] - distance).abs()]) is none
   }
 }
 

@@ -1,4 +1,4 @@
-// Carries what's proved of one axis's values over to whole settings.
+// Carries what's proved of one axis's values, and of the table's sums, over to the whole grid.
 
 part of sparsegrid
 
@@ -21,6 +21,27 @@ proof fn values_stand_for(axis_scales: [Scale], setting: [F64], key: [Node]) {
   require every axis, node in key { identical(setting[axis], axis_scales[axis].value_of(node)) }
 
   claim stands_for(axis_scales, setting, key)
+}
+
+// The surface that's interpolated between the measurements passes through each of them, but for two
+// roundings. So answering a measured setting with its own drag doesn't hide a wrong surplus.
+pub proof fn Grid.sum_meets_measurement(self, places: [F64], id: Size) {
+  require id < @drags.size, is_at(places, @table.keys[id])
+
+  claim is_within_rounding(@table.interpolate(places), @drags[id], @table.surpluses()[id])
+
+  adding_back_rounds_twice(@table.predictions[id], @drags[id])
+}
+
+// Whether a sum is within a 10^15th of the larger of a drag and its surplus. The prover only
+// follows rounding in numbers of moderate size, so this says nothing if either is over 1e50.
+spec fn is_within_rounding(sum: F64, drag: F64, surplus: F64) -> Bool {
+  size = max(max(drag.abs(), surplus.abs()), 1e-50)
+  if drag.abs() <= 1e50 and surplus.abs() <= 1e50 {
+    (sum - drag).abs() <= 1e-15 * size
+  } else {
+    true
+  }
 }
 
 proof fn adding_back_rounds_twice(predicted: F64, drag: F64) {

@@ -27,7 +27,7 @@ fn run_campaign(axis_count: Size, size: Size, batch_size: Size, skipped_share: F
 
   if grid.size() + grid.pending().size != seen.size { panic("a suggestion was lost") }
   for measurement in grid.measurements() {
-    if not grid.predict(measurement.setting).is_near(drag_at(measurement.setting), 1e-14) {
+    if grid.predict(measurement.setting) != drag_at(measurement.setting) {
       panic("a measurement wasn't reproduced")
     }
 

@@ -69,7 +69,9 @@ pub fn Grid.record(edit self, setting: [F64], drag: F64) -> ignorable F64 fails 
 
 pub fn Grid.predict(self, setting: [F64]) -> F64 fails Problem {
   if @size() == 0 { fail :nothing_measured }
-  @table.interpolate(places_of(@scales, setting))
+  places = places_of(@scales, setting)
+  key = key_of(@scales, setting) catch _ { return @table.interpolate(places) }
+  if @table.id_of(key) is some(id) { @drags[id] } else { @table.interpolate(places) }
 }
 
 pub fn Grid.suggest(edit self, count: Size, min_surprise: F64 = 0.0) -> List<List<F64>> {

@@ -58,7 +58,9 @@ pub fn Table.key(self, id: Id) -> [Node] {
 
 pub fn Table.surplus(self, id: Id) -> F64 { @entries[id].surplus }
 
-pub fn Table.has(self, key: [Node]) -> Bool { @find(key, hash_of(key)) is not none }
+pub fn Table.id_of(self, key: [Node]) -> Id? { @find(key, hash_of(key)) }
+
+pub fn Table.has(self, key: [Node]) -> Bool { @id_of(key) is not none }
 
 // A point has one parent for each axis that it isn't at the center of. Returns the key of the first
 // that's missing, if there is one.
