@@ -1,3 +1,4 @@
+import random
 import sim
 import sparsegrid { Axis, Grid }
 import tasks
@@ -93,4 +94,15 @@ test "a negative or NaN min_surprise is the caller's bug" {
     var grid = unit_square()
     grid.suggest(1, min_surprise)
   }) fails tasks.StopReport { .. }
+}
+
+// Noise surprises the most in the corners, whose children have thousands of missing ancestors.
+test "a noisy campaign on many axes stays quick, one test at a time" {
+  set_time_limit(30s)
+  var grid = Grid.new(List.filled(30, Axis { low: 0.0, high: 1.0 })), rng = random.new(1)
+  for _ in 0..10_000 {
+    for setting in grid.suggest(1) { grid.record(setting, 0.3 + 0.001 * rng.float()) }
+  }
+
+  expect grid.size() == 10_000
 }
