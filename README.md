@@ -57,7 +57,9 @@ These times are from bench/main.stet, on one core of an AMD EPYC.
 | 4 | 10,000 | 1.4 µs | 0.36 µs |
 | 4 | 1,000,000 | 3 to 4 µs | 4 to 12 µs |
 | 10 | 10,000 | 4 µs | 1.1 µs |
-| 100 | 10,000 | 1.7 µs | 12 µs |
+| 100 | 10,000 | 2.2 µs | 12 µs |
+
+Noise or a jump on many axes draws tests to the corners, where a point has thousands of ancestors, and it then takes about 10 µs on 30 axes.
 
 bench/load.stet times two campaigns and a lap simulator. There a prediction takes 80 ns from 500 measurements on four axes, and 250 ns from 5,000 on eight. bench/unusual.stet times the inputs that miss the fast paths.
 
@@ -83,6 +85,7 @@ The prover only follows rounding in numbers of moderate size. So a line marked �
 - The atlas gives the same answers as the table, up to and past each of its limits.
 - Suggestions come in order of surprise, and a batch is only short when nothing else can be suggested.
 - The positions are evenly spaced, and no closer than `min_step`.
+- A long campaign doesn't slow to a crawl, whatever the surface, the batch size and the tests that are skipped (test/effort.stet).
 - `resume` accepts a grid's own lists, and the grid then predicts and suggests just as it would have.
 - Every call ends, and the calls other than `predict` don't panic. The tests go up to a million points, 100 axes and the deepest level.
 

@@ -40,7 +40,7 @@ pub type Grid {
   claim if @atlas is some(atlas) { atlas.axis_count() == @scales.size and atlas.is_begun() }
   claim if @atlas is some(atlas) { atlas.has_first_scale(@scales[0]) }
   claim @planner.finest == @scales.map(scale => scale.finest)
-  claim every key in @table.keys { is_on_grid(@planner.finest, key) }
+  claim @planner.is_for(@table)
   claim every key in @planner.suggested { is_on_grid(@planner.finest, key) }
 
   // A surplus is its measurement, less what the coarser points predicted.

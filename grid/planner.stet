@@ -3,55 +3,101 @@
 // A measured point is a lead, and following it means measuring its children on every axis. Leads
 // are followed in order of surprise. If a child still lacks some of its other parents, the missing
 // ancestors are suggested in its place, so that dull neighbors can't hold up a large surprise.
+//
+// A child can have thousands of missing ancestors, which take many batches to measure. So they're
+// searched for once and remembered, and each is looked at again when one of its parents comes in.
 
-import ./lineage { is_on_grid }
+import ./lineage { has_parents, is_on_grid }
 import ./node as nodes { Level, Node, Side }
 import ./table { Id, Table }
 
-type Lead { surprise: F64, id: Id }
+// One child of a lead.
+type Goal {
+  surprise: F64,
+  lead: Id,
+  // A lead's children are numbered by axis, and then by side.
+  child: Size = 0,
+}
 
-fn lead_at(table: Table, id: Id) -> Lead {
+fn first_goal(table: Table, lead: Id) -> Goal {
   // Nothing predicted the center, so its surplus is just its drag. The ends of the ranges have to
   // be tried even if that happens to be small.
-  Lead { surprise: if id == 0 { F64.infinity() } else { table.surplus(id).abs() }, id }
+  Goal { surprise: if lead == 0 { F64.infinity() } else { table.surplus(lead).abs() }, lead }
 }
 
 // Ties go to the earlier measurement, so a featureless surface is refined evenly.
-fn is_more_urgent(a: Lead, b: Lead) -> Bool {
-  a.surprise > b.surprise or (a.surprise == b.surprise and a.id < b.id)
+fn is_more_urgent(a: Goal, b: Goal) -> Bool {
+  if a.surprise != b.surprise { return a.surprise > b.surprise }
+  if a.lead != b.lead { a.lead < b.lead } else { a.child < b.child }
+}
+
+// A point that has to be measured on the way to a goal.
+type Step { goal: Goal, key: List<Node> }
+
+// Of two steps toward the same goal, the one that's coarser on an earlier axis goes first.
+fn is_sooner(a: Step, b: Step) -> Bool {
+  if a.goal != b.goal { return is_more_urgent(a.goal, b.goal) }
+  for axis, node in a.key {
+    if node != b.key[axis] { return nodes.level(node) < nodes.level(b.key[axis]) }
+  }
+
+  false
 }
 
 pub type Planner {
   // The deepest level of each axis.
   pub readonly finest: List<Level>,
-  // A measured point with a child that's neither measured nor suggested is in one of these two.
-  // It's parked while it needs results that aren't in yet, so tests that are never run cost no
-  // time.
-  leads: Heap<Lead>,
-  parked: Set<Id> = Set(),
-  // For a suggested key, the leads to look at again once it has been measured.
-  waiting: Map<List<Node>, Set<Id>> = Map(),
+  // The next goal of each lead that hasn't been followed to its last child.
+  goals: Heap<Goal>,
+  // The unmeasured points that a goal has had to wait for, each with its most urgent goal.
+  wanted: Map<List<Node>, Goal> = Map(),
+  // Each wanted point is in here once it has all its parents, until it's suggested. A point may be
+  // here more than once, or after it has been measured.
+  steps: Heap<Step>,
   // Every key that has ever been suggested, in order.
   pub readonly suggested: Set<List<Node>>,
 }
+  claim every key, _ in @wanted { is_on_grid(@finest, key) }
+  claim every step in @steps.items() { is_on_grid(@finest, step.key) }
+
   // A suggestion is never forgotten.
   claim every pub method {
     every key in old @suggested { @suggested.has(key) }
   }
 
+// Whether the table is one of this planner's grid, and has the parents of all its steps.
+pub spec fn Planner.is_for(self, table: Table) -> Bool {
+  @finest.size == table.axis_count
+    and (every key in table.keys { is_on_grid(@finest, key) })
+    and every step in @steps.items() { has_parents(table.keys, step.key) }
+}
+
 pub fn Planner.new(take finest: List<Level>) -> Planner {
-  Planner { finest, leads: Heap(), suggested: Set() }
+  Planner { finest, goals: Heap(), steps: Heap(), suggested: Set() }
 }
 
 // Makes room for more measurements.
-pub fn Planner.reserve(edit self, more: Size) { @leads.reserve(more) }
+pub fn Planner.reserve(edit self, more: Size) { @goals.reserve(more) }
 
 pub fn Planner.note_measured(edit self, table: Table, id: Id) {
-  @leads.push(lead_at(table, id), is_more_urgent)
-  if @waiting.is_empty() { return }
-  waiters = @waiting.swap_remove(table.key(id)) else return
-  for waiter in waiters {
-    if @parked.swap_remove(waiter) { @leads.push(lead_at(table, waiter), is_more_urgent) }
+  proved require @is_for(table)
+  claim @is_for(table)
+
+  @goals.push(first_goal(table, id), is_more_urgent)
+  if @wanted.is_empty() { return }
+
+  // If a point wasn't wanted, then nor are its children.
+  var key = table.key(id)
+  if @wanted.swap_remove(key) is none { return }
+  for axis in 0..key.size {
+    node = key[axis]
+    for side in Side.all {
+      key[axis] = nodes.child(node, side) else continue
+      goal = @wanted.get(key) else continue
+      if table.missing_parent(key) is none { @steps.push(Step { goal, key }, is_sooner) }
+    }
+
+    key[axis] = node
   }
 }
 
@@ -63,8 +109,8 @@ pub fn Planner.next_batch(
   count: Size,
   min_surprise: F64,
 ) -> List<List<Node>> {
-  proved require @finest.size == table.axis_count
-  proved require every key in table.keys { is_on_grid(@finest, key) }
+  proved require @is_for(table)
+  claim @is_for(table)
 
   // No point is suggested twice, in one batch or in two.
   claim is_fresh(result, old @suggested, @suggested)
@@ -72,22 +118,17 @@ pub fn Planner.next_batch(
   claim result.size <= count
 
   var batch = List<List<Node>>()
-  if table.size() == 0 {
-    _ = offer([List.filled(table.axis_count, nodes.center)], count, edit @suggested, edit batch)
+  if table.size() == 0 and count > 0 {
+    center = List.filled(table.axis_count, nodes.center)
+    if @suggested.add(center) { batch.push(center) }
   }
 
-  while batch.size < count and @leads.peek() is some(top) and top.surprise >= min_surprise {
+  while batch.size < count {
     invariant is_fresh(batch, old @suggested, @suggested) and batch.size <= count
-    invariant are_ready(table, @finest, batch)
+    invariant @is_for(table) and are_ready(table, @finest, batch)
 
-    lead = @leads.pop(is_more_urgent) else panic("there was a lead on top")
-    steps = next_steps(table, @finest, table.key(lead.id))
-    if not offer(steps.keys, count, edit @suggested, edit batch) {
-      @leads.push(lead, is_more_urgent)
-    } else if steps.is_blocked {
-      _ = @parked.add(lead.id)
-      for key in steps.keys { _ = @waiting.get_or_insert(key, Set()).add(lead.id) }
-    }
+    key = @next_ready(table, min_surprise) else break
+    if @suggested.add(key) { batch.push(key) }
   }
 
   batch
@@ -107,67 +148,72 @@ spec fn are_ready(table: Table, finest: [Level], keys: [List<Node>]) -> Bool {
   every key in keys { table.can_add(key) and is_on_grid(finest, key) }
 }
 
-// Adds the keys that have never been suggested to the batch. Returns false if it ran out of room.
-fn offer(
-  keys: [List<Node>],
-  count: Size,
-  edit suggested: Set<List<Node>>,
-  edit batch: List<List<Node>>,
-) -> Bool {
-  for key in keys {
-    if suggested.has(key) { continue }
-    if batch.size >= count { return false }
-    _ = suggested.add(key)
-    batch.push(key)
+// Returns the next point, in order of urgency, that could be measured now. It may have been
+// suggested already.
+fn Planner.next_ready(edit self, table: Table, min_surprise: F64) -> List<Node>? {
+  proved require @is_for(table)
+  claim @is_for(table)
+  claim if result is some(key) { table.can_add(key) and is_on_grid(@finest, key) }
+
+  loop {
+    if @is_step_next() {
+      if (try @steps.peek()).goal.surprise < min_surprise { return none }
+      step = try @steps.pop(is_sooner)
+      if not table.has(step.key) { return step.key }
+    } else {
+      if (try @goals.peek()).surprise < min_surprise { return none }
+      var (goal, key) = @take_goal(table) else continue
+      if table.missing_parent(key) is none { return key }
+      @want(table, edit key, goal)
+    }
   }
-
-  true
 }
 
-// What can be measured now to follow a lead.
-type Steps {
-  // These are unmeasured, and have all their parents. The same key may appear more than once.
-  keys: List<List<Node>> = [],
-  // Whether some child has to wait for its other parents.
-  is_blocked: Bool = false,
+fn Planner.is_step_next(self) -> Bool {
+  step = @steps.peek() else return false
+  goal = @goals.peek() else return true
+  is_more_urgent(step.goal, goal)
 }
 
-fn next_steps(table: Table, finest: [Level], lead_key: [Node]) -> Steps {
-  proved require is_on_grid(finest, lead_key) and finest.size == table.axis_count
-  claim are_ready(table, finest, result.keys)
+// Moves the most urgent lead on past its next unmeasured child, and returns that child. If it has
+// none left, the lead is dropped.
+fn Planner.take_goal(edit self, table: Table) -> (Goal, List<Node>)? {
+  proved require @is_for(table)
+  claim @is_for(table)
+  claim if result is some((_, key)) { not table.keys.has(key) and is_on_grid(@finest, key) }
 
-  var steps = Steps {}, key = copy lead_key
-  for axis, node in lead_key {
-    invariant key == lead_key and are_ready(table, finest, steps.keys)
-
-    if nodes.level(node) >= finest[axis] { continue }
-    for side in Side.all {
-      invariant key.size == lead_key.size and key.with_item_at(axis, node) == lead_key
-      invariant are_ready(table, finest, steps.keys)
-
-      key[axis] = nodes.child(node, side) else continue
-      if not table.has(key) { find_ready(table, edit key, 0, edit steps) }
+  goal = try @goals.peek()
+  var key = table.key(goal.lead)
+  for child in goal.child..2 * key.size {
+    axis = child / 2
+    node = key[axis]
+    if nodes.level(node) >= @finest[axis] { continue }
+    key[axis] = nodes.child(node, Side.all[child % 2]) else continue
+    if not table.has(key) {
+      @goals.replace_first(Goal { ..goal, child: child + 1 }, is_more_urgent)
+      return (Goal { ..goal, child }, key)
     }
 
     key[axis] = node
   }
 
-  steps
+  @goals.pop(is_more_urgent)
+  none
 }
 
-// Adds an unmeasured point to the steps if it has all its parents, or else those of its missing
-// ancestors that do. The search never goes back to an earlier axis, so it meets each ancestor once.
-fn find_ready(table: Table, edit key: [Node], first_axis: Size, edit steps: Steps) {
-  proved require key.size == table.axis_count and not table.keys.has(key)
-  claim key == old key
-  claim every found in steps.keys {
-    (old steps.keys).has(found) or is_step_toward(table, found, key)
-  }
+// Notes that a goal needs an unmeasured point, and so all of that point's missing ancestors.
+fn Planner.want(edit self, table: Table, edit key: [Node], goal: Goal) {
+  proved require @is_for(table) and is_on_grid(@finest, key)
+  claim @is_for(table) and key == old key
+
+  // The ancestors of a wanted point are wanted at least as urgently, so the search can stop there.
+  if @wanted.get(key) is some(other) and not is_more_urgent(goal, other) { return }
+  @wanted[key] = goal
 
   var is_ready = true
   for axis in 0..key.size {
     // Each pass borrows the key to name a parent, and puts it back.
-    invariant key == old key
+    invariant @is_for(table) and key == old key
     invariant if is_ready {
       every done in 0..axis {
         if nodes.parent(key[done]) is some(parent) {
@@ -182,17 +228,11 @@ fn find_ready(table: Table, edit key: [Node], first_axis: Size, edit steps: Step
       is_ready = false
 
       // allow(may-not-terminate): each call is one level coarser than its caller.
-      if axis >= first_axis { find_ready(table, edit key, axis, edit steps) }
+      @want(table, edit key, goal)
     }
 
     key[axis] = node
   }
 
-  if is_ready { steps.keys.push(copy key) } else { steps.is_blocked = true }
-}
-
-spec fn is_step_toward(table: Table, step: [Node], goal: [Node]) -> Bool {
-  table.can_add(step)
-    and step.size == goal.size
-    and every axis, node in step { nodes.level(node) <= nodes.level(goal[axis]) }
+  if is_ready { @steps.push(Step { goal, key }, is_sooner) }
 }
