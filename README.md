@@ -40,9 +40,10 @@ A call that's refused fails with a `Problem`, such as `:out_of_range(axis)` or `
 
 ## Planning a campaign
 - **Where the points are.** Each axis starts at its center, then its ends, then its quarters, its eighths and so on. `min_step` stops the halving. If the rig only has fixed notches, choose a range that's 2, 4, 8, 16â€¦ notches wide, so that every point lands on one.
+- **Check a reading before you record it.** A wild one, such as an overload code of 9.9e37, is accepted. The other measurements still come back, but the predictions between them are spoiled until you correct it.
 - **A batch can be short.** It only has settings that can be recorded now, in any order, so the first is just the center. The campaign is over when the batch and `pending()` are both empty.
 - **Set `min_surprise` above the balance's noise, and `min_step` to what the rig can do.** Noise and jumps never get less surprising, so they would draw ever finer tests.
-- **`min_surprise` isn't a bound on the error.** A feature can hide between points, or around one that happens to be predicted well. You can record any point whose parents are measured without its being suggested, and a surprise there is followed up like any other.
+- **`min_surprise` isn't a bound on the error.** A feature can hide between points, or around one that happens to be predicted well. So can an effect that needs two axes to be off center at once, if neither surprises by itself. You can record any point whose parents are measured without its being suggested, and a surprise there is followed up like any other.
 
 ## How it works
 A point's key has a 32-bit word for each axis, which holds its level and position. A flat, open-addressed table stores its surplus, and a prediction is the sum of the surpluses times piecewise-linear hat functions. Only one hat of each level covers a value, so evaluation probes one position for each combination of levels.
@@ -81,10 +82,10 @@ The prover only follows rounding in numbers of moderate size. So a line marked â
 - `min_surprise` isn't negative or NaN.
 
 **Only tested**
-- A prediction between the measurements is the sum of the surpluses times their hats, within rounding, and uses no point that has no influence.
+- `predict` answers at every setting in range, once the center is recorded. Between the measurements its answer is the sum of the surpluses times their hats, within rounding, and uses no point that has no influence.
 - The atlas gives the same answers as the table, up to and past each of its limits.
 - Suggestions come in order of surprise, and a batch is only short when nothing else can be suggested.
-- The positions are evenly spaced, and no closer than `min_step`.
+- The positions are evenly spaced, and no closer than `min_step`. A position's parent is its nearest on the next coarser level.
 - A long campaign doesn't slow to a crawl, whatever the surface, the batch size and the tests that are skipped (test/effort.stet).
 - `resume` accepts a grid's own lists, and the grid then predicts and suggests just as it would have.
 - Every call ends, and the calls other than `predict` don't panic. The tests go up to a million points, 100 axes and the deepest level.
