@@ -221,6 +221,7 @@ pub fn Grid.predict(self, setting: [F64]) -> F64 fails Problem {
     }
   }
 
+  // A measured setting is on a node, so the atlas's quick path never answers it.
   prove every key in @table.keys {
     if @is_ordinary() and stands_for(@scales, setting, key) {
       @scales[0].is_surely_on_node(setting[0])

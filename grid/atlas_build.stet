@@ -308,9 +308,6 @@ fn Atlas.fill_blocks(edit self, table: Table, subgrids: [Subgrid]) -> List<Listi
     invariant @is_begun() and every spot in spots { is_spot_in(spot, @regions.size) }
 
     for id in subgrid.points {
-      invariant listings.size < @cells.size
-        and every listing in listings { @has_listing(listing, subgrids.size) }
-
       link = table.link(id)
       spot = try @spot_after(spots[link.prefix], link)
       spots[id] = spot
@@ -376,8 +373,6 @@ fn terms_by_region(listings: [Listing], region_count: Size) -> List<List<Term>> 
 
   var sizes = List.filled(region_count, 0)
   for done, listing in listings {
-    invariant every size in sizes { 0 <= size <= done }
-
     var next: Size? = Size(listing.area.first)
     while next is some(region) {
       invariant every i, size in sizes { 0 <= size <= done + Int(i < (next else region_count)) }

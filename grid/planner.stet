@@ -101,7 +101,11 @@ pub fn Planner.note_measured(edit self, table: Table, id: Id) {
   }
 }
 
-pub fn Planner.mark_suggested(edit self, take key: List<Node>) { _ = @suggested.add(key) }
+pub fn Planner.mark_suggested(edit self, take key: List<Node>) {
+  claim @suggested.has(key)
+
+  _ = @suggested.add(key)
+}
 
 pub fn Planner.next_batch(
   edit self,

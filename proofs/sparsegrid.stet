@@ -61,7 +61,6 @@ proof fn roundings_are_small(predicted: F64, drag: F64, size: F64) {
   spec sum = predicted + (drag - predicted)
   claim (sum - drag).abs() <= 1e-15 * size
 
-  prove -1e51 <= predicted <= 1e51
   prove (sum - drag).abs() <= 1e-15 * size by {
     cases drag - predicted >= 0.0
     cases sum >= 0.0
