@@ -5,7 +5,7 @@
 - **Should a campaign test anywhere that has shown no surprise?** It doesn't, beyond the ends of each range. So with a `min_surprise` of 0.001, a drag of 0.3 + 0.001·x·y over ±8 on both axes ends after five runs, and is predicted 0.064 wrong in the corners. The alternative is always to test the corners of each pair of axes, which costs 24 runs on four axes.
 - **What if a setting is measured twice?** The second measurement is refused, since both couldn't be reproduced.
 - **What if a suggested test is never run?** It's never suggested again, and the finer points that depend on it wait until it's recorded. One end of one range can hold up nearly half of the grid, and only `pending()` shows it. The alternative is a call that gives such a test up, and takes its predicted drag.
-- **Should a wild reading be refused?** The spec gives no range for drag, so an overload code such as 9.9e37 is accepted. Every measurement still comes back exactly, but predictions between them are off by about 1e-16 of the wild one wherever its hat reaches, which for the center is everywhere. That lasts until it's corrected by `resume`. The alternative is a range of drags, given to `Grid.new`.
+- **Should a wild reading be refused?** The spec gives no range for drag, so an overload code such as 9.9e37 is accepted. Every measurement still comes back exactly, but the predictions around it are wild too. Even those between two good measurements can be off by about 1e-16 of it, wherever its hat reaches, which for the center is everywhere. That lasts until it's corrected by `resume`. The alternative is a range of drags, given to `Grid.new`.
 - **May a prediction's last bits change, for speed?** They're kept as they are, so its terms are added one at a time and in a fixed order. That chain of additions is now over half of a prediction's time on eight axes, and only adding in another order would shorten it.
 
 ## Rules that must always hold
