@@ -1,28 +1,34 @@
 # Notes
 
 ## Open questions about the spec
-- **Should a surprise count for less when it covers less of the range?** The spec says "the largest surprises", so they're ranked by size alone. A jump in drag, such as a wing's stall, or noise in the balance never gets less surprising, so it draws tests until the axis's `min_step` stops it.
-- **Should a campaign test anywhere that has shown no surprise?** It doesn't, beyond the ends of each range. So with a `min_surprise` of 0.001, a drag of 0.3 + 0.001·x·y over ±8 on both axes ends after five runs, and is predicted 0.064 wrong in the corners. The alternative is always to test the corners of each pair of axes, which costs 24 runs on four axes.
-- **What if a setting is measured twice?** The second measurement is refused, since both couldn't be reproduced.
-- **What if a suggested test is never run?** It's never suggested again, and the finer points that depend on it wait until it's recorded. One end of one range can hold up nearly half of the grid, and only `pending()` shows it. The alternative is a call that gives such a test up, and takes its predicted drag.
-- **Should a wild reading be refused?** The spec gives no range for drag, so an overload code such as 9.9e37 is accepted. Every measurement still comes back exactly, but the predictions around it are wild too. Even those between two good measurements can be off by about 1e-16 of it, wherever its hat reaches, which for the center is everywhere. That lasts until it's corrected by `resume`. The alternative is a range of drags, given to `Grid.new`.
-- **May a prediction's last bits change, for speed?** They're kept as they are, so its terms are added one at a time and in a fixed order. That chain of additions is now over half of a prediction's time on eight axes, and only adding in another order would shorten it.
+- **Is "a few roundings" measured by the notch, or by its axis?** By the axis's largest magnitude, as on a plain axis, so that -10 + 103 × 0.1 counts as the notch 0.3. The price is that a list which spans 14 orders of magnitude, such as 0, 1e-15, 1, is refused as too close.
+- **May `Problem` gain cases for a bad list of notches?** It hasn't, since a program that matches every case would stop building. So the three refusals of an axis cover notches too, and their messages now mention them. One kind of old program can't be spared: a pattern that names all of `Axis`'s fields needs a `..`, now that there's a fourth.
 
 ## Rules that must always hold
-1. Asking for the drag at a setting that I measured gives exactly my measurement back, whatever else I've recorded.
-2. A point is added only after all its coarser parents are present.
-3. I'm never asked to test the same setting twice, or one that I've already measured.
+1. Asking for the drag at a setting that I measured gives exactly my measurement back, whatever else I've recorded, on any mix of axes.
+2. A point is added only after all its coarser parents are present, on any mix of axes.
+3. I'm never asked to test the same setting twice, or one that I've already measured, even across a resume.
 4. I'm never asked to test a setting outside the ranges that I supplied.
 5. The next tests go where the surprises were largest, and I can record them in any order.
 6. A measurement that's refused changes nothing.
+7. On a notched axis I'm only ever asked for one of my notches, and every notch can be reached.
 
 ## Other rules
-- A value within a few roundings of a grid position or of a range's end counts as that position, so 0.3 is the center of 0.1 to 0.5. Any other value can be predicted if it's in range, but can't be recorded.
-- An axis is halved at most 30 times, which is what a key's 32 bits hold, and fewer if its range is so narrow that floats couldn't keep the positions apart.
-- An axis is refused if its ends are equal or reversed, if its width isn't finite, or if it can't be halved even once.
+- A value within a few roundings of a grid position, a notch or a range's end counts as that position, so 0.3 is the center of 0.1 to 0.5. Any other value can be predicted if it's in range, but can't be recorded.
+- A plain axis is halved at most 30 times, which is what a key's 32 bits hold, and fewer if its range is so narrow that floats couldn't keep the positions apart.
+- A plain axis is refused if its ends are equal or reversed, if its width isn't finite, or if it can't be halved even once.
+- A list of notches is refused as `:bad_range` unless it has two or more finite values that rise, its width is finite, and its first and last are the axis's `low` and `high`. With a `min_step` other than 0 it's `:bad_min_step`. It's `:too_narrow` if two notches are too close, or if there are over 2^30 + 1, which is what a key holds.
+- The middle of some notches is the middle one by count, or the lower of two. The center is the middle of the list, and the ends are its children. Each gap between placed notches then gets the middle of those inside it, whose parent is the bound that was placed later.
+- A notch's hat falls in a straight line, in the axis's own units, to the bounds of the gap that it was placed in. An end's falls to the center.
 - The ends of every range are suggested after the center, whatever the center's drag and `min_surprise` are.
+- Surprises rank by size alone, however little of the range they cover.
+- Nothing beyond the ends of each range is tested unless a surprise leads there, not even the corners.
 - Equal surprises are followed up in the order that they were recorded.
 - If a surprising point's child lacks another parent, the missing ancestors are suggested with the same urgency.
+- A suggested test that's never run stays pending, and the finer points that depend on it wait.
+- A second measurement of a setting is refused.
+- A wild reading, such as 9.9e37, is accepted. Even predictions between two good measurements can then be off by about 1e-16 of it, wherever its hat reaches.
+- Predictions keep their last bits from one version to the next, so their terms are added one at a time and in a fixed order.
 - A drag is refused if it isn't finite, or if the sizes of all the surpluses would then add up to over 9e307, so that a prediction could overflow. After a reading nearly that large, this can refuse an ordinary drag.
 - `predict` fails until the center has been recorded.
 - A negative or NaN `min_surprise` is the caller's bug, and panics.
