@@ -1,0 +1,104 @@
+// The positions of an axis that can only be set to certain values.
+//
+// The notches take the nodes of a plain axis by count, so they have those nodes' levels and
+// parents. A slot for each node, in order, holds its notch. Here are the notches 0, 2, 5, 9, 14 and
+// 20:
+//
+//   level 0                   5
+//   level 1   0                               20
+//   level 2           2               9
+//   level 3       -       -       -       14
+//   slots     0   0   2   2   5   5   9   14  20
+//
+// A gap with no notch inside it leaves a node of the deepest level vacant. That node's slot repeats
+// its neighbor's, so the slots stay in order.
+
+must only panic explicitly
+
+import ./node as nodes { Level, Node, center, max_level, span }
+
+// There are no more nodes than this.
+pub const max_notches = Int(span) + 1
+
+pub type Notches {
+  // The deepest level that has a notch.
+  pub readonly finest: Level,
+  slots: List<F64>,
+} where finest >= 1 and slots.size == (1 << finest) + 1
+
+pub fn Notches.new(values: [F64]) -> Notches {
+  require 2 <= values.size <= max_notches
+
+  // The first round places the center and the ends.
+  var placed = with_middles([0, values.size - 1]), finest: Level = 1
+  while placed.size < values.size {
+    placed = with_middles(placed)
+    finest += 1
+  }
+
+  Notches { finest, slots: placed.map(index => values[index]) }
+}
+
+// Puts in each gap the middle of the indexes inside it, or its lower bound if there are none.
+fn with_middles(placed: [Int]) -> List<Int> {
+  require not placed.is_empty()
+
+  List.filled_by(2 * placed.size - 1, i => (placed[i / 2] + placed[(i + 1) / 2]) / 2)
+}
+
+inline fn Notches.slot_of(self, node: Node) -> Size { Int(node) >> (max_level - @finest) }
+
+inline fn Notches.node_of(self, slot: Size) -> Node {
+  require slot < @slots.size
+
+  u32(slot << (max_level - @finest))
+}
+
+// Whether a node has a notch of its own.
+pub fn Notches.has(self, node: Node) -> Bool {
+  nodes.level(node) <= @finest and @owner_of(@slot_of(node)) == node
+}
+
+// Returns the node whose notch is in a slot.
+inline fn Notches.owner_of(self, slot: Size) -> Node {
+  require slot < @slots.size
+
+  // Only an even slot and the one after it can be the same, and the coarser of those is the owner.
+  even = slot - slot % 2
+  if even + 1 == @slots.size or @slots[even] != @slots[even + 1] { return @node_of(slot) }
+  if @finest == 1 { center } else { @node_of(even) }
+}
+
+pub inline fn Notches.value_of(self, node: Node) -> F64 { @slots[@slot_of(node)] }
+
+// Returns the node of the notch that a value in range is within `slack` of. Any other value gets a
+// place just past a node. That says which hats cover it, and the value itself says how high they
+// are.
+pub inline fn Notches.place_of(self, value: F64, slack: F64) -> F64 {
+  below = @slot_below(value)
+  if (value - @slots[below]).abs() <= slack { return F64(@owner_of(below)) }
+  if (value - @slots[below + 1]).abs() <= slack { return F64(@owner_of(below + 1)) }
+  F64(@node_of(below)) + 0.5
+}
+
+// Returns the last slot that isn't above a value, but always one that has a slot after it.
+inline fn Notches.slot_below(self, value: F64) -> Size {
+  var below: Size = 0, step: Size = @slots.size - 1
+  while step > 1 {
+    step /= 2
+    below += if @slots[below + step] <= value { step } else { 0 }
+  }
+
+  below
+}
+
+// Returns the height of a node's hat at a value that it covers, given that value's place.
+pub inline fn Notches.hat(self, node: Node, place: F64, value: F64) -> F64 {
+  if node == center or place == F64(node) { return 1.0 }
+
+  // A value that counts as a notch has that notch's hats.
+  below = nodes.at_or_below(place)
+  exact = if F64(below) == place { @value_of(below) } else { value }
+  bound = @value_of(nodes.neighbor(node, nodes.side_of(node, place)))
+  (exact - bound) / (@value_of(node) - bound)
+}
