@@ -81,7 +81,7 @@ pub fn Grid.new(axes: [Axis]) -> Grid fails Problem {
   for index, axis in axes { axis_scales.push(Scale.new(axis, index)) }
   planner = Planner.new(axis_scales.map(scale => scale.finest))
   scale_rows = List.filled_by(axes.size.ceil_div(lanes), group => ScaleRow.new(axis_scales, group))
-  Grid { scales: axis_scales, scale_rows, table: Table.new(axes.size), planner }
+  Grid { scales: axis_scales, scale_rows, table: Table.new(List.filled(axes.size, none)), planner }
 }
 
 // Rebuilds a grid from what its `axes`, `measurements` and `pending` returned, so that a campaign
@@ -235,7 +235,7 @@ pub fn Grid.predict(self, setting: [F64]) -> F64 fails Problem {
   // Adding up a point's terms would lose its drag beside a far larger one, whose surplus cancels.
   if @table.point_at(places) is some(id) { return @drags[id] }
   if @atlas is some(atlas) { return atlas.interpolate(places) }
-  @table.interpolate(places)
+  @table.interpolate(places, setting)
 }
 
 // Returns up to `count` settings to measure next, starting with those that follow up the largest

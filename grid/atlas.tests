@@ -2,12 +2,17 @@ import random
 import ./node { Side, center }
 import ./scale { Axis }
 
+fn plain_table(axis_count: Size) -> Table { Table.new(List.filled(axis_count, none)) }
+
+// This is for plain axes, whose values are taken to be their places.
+fn sum_at(table: Table, places: [F64]) -> F64 { table.interpolate(places, places) }
+
 fn unit_scales(count: Size) -> List<Scale> {
   List.filled_by(count, axis => Scale.new(Axis { low: 0.0, high: 1.0 }, axis))
 }
 
 fn table_with_center(axis_count: Size, drag: F64) -> Table {
-  var table = Table.new(axis_count)
+  var table = plain_table(axis_count)
   _ = table.add(table.opening_at(List.filled(axis_count, center)) else panic("it's empty"), drag)
   table
 }
@@ -32,13 +37,13 @@ fn expect_same_answers(atlas: Atlas, table: Table, count: Int, edit rng: random.
     })
 
     drag = atlas.predict(setting) else panic("the setting is clear of the nodes")
-    expect drag.bits() == table.interpolate(setting.map(share => share * F64(span))).bits()
+    expect drag.bits() == sum_at(table, setting.map(share => share * F64(span))).bits()
 
     places = setting.map(share => {
       F64(span) * if rng.chance(0.4) { F64(rng.below(17)) / 16.0 } else { share }
     })
 
-    expect atlas.interpolate(places).bits() == table.interpolate(places).bits()
+    expect atlas.interpolate(places).bits() == sum_at(table, places).bits()
   }
 }
 
@@ -91,7 +96,7 @@ fn corner_table(levels: [Int]) -> Table {
 fn expect_same_corner(atlas: Atlas, table: Table, edit rng: random.Rng) {
   corner = List.filled_by(table.axis_count, _ => rng.float() / 2.0)
   places = corner.map(share => share * F64(span))
-  drag = table.interpolate(places)
+  drag = sum_at(table, places)
   expect atlas.predict(corner) == drag and atlas.interpolate(places) == drag
 }
 
@@ -149,7 +154,7 @@ test "every number of slots gives the table's answers" {
 
 test "a table that doesn't fit has no atlas" {
   table = each(
-    Table.new(2),
+    plain_table(2),
     table_with_center(max_axes + 1, 0.3),
     table_with_center(1, -0.0),
     corner_table([30]),
@@ -180,7 +185,7 @@ test "a point whose hat doesn't cover the place is never read" {
   }
 
   atlas = Atlas.of(table, unit_scales(2)) else panic("the table should fit")
-  expect atlas.interpolate(places) == full.interpolate(places)
+  expect atlas.interpolate(places) == sum_at(full, places)
 }
 
 // Adds the points that lead down to the low end of one axis, with the others at their centers.
@@ -207,7 +212,7 @@ fn add_dull_points(edit table: Table, axis: Size, levels: Int) {
 fn expect_same_depths(atlas: Atlas, table: Table, edit rng: random.Rng) {
   for depth in 0..=max_level {
     places = List.filled_by(table.axis_count, _ => rng.float() * F64(span >> depth))
-    expect atlas.interpolate(places).bits() == table.interpolate(places).bits()
+    expect atlas.interpolate(places).bits() == sum_at(table, places).bits()
   }
 }
 

@@ -40,8 +40,8 @@ inline fn reach(node: Node) -> u32 {
   if is_end(node) { center } else { node & (0 -% node) }
 }
 
-// Returns the nearest coarser node on one side, where a hat falls to 0. Past an end there's just that
-// end.
+// Returns the nearest coarser node on one side, where a hat falls to 0. Past an end there's just
+// that end.
 pub inline fn neighbor(node: Node, side: Side) -> Node {
   match side {
     :lower => if node == 0 { 0 } else { node - reach(node) }

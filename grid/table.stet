@@ -15,6 +15,7 @@ part proofs/table, proofs/table_sums
 
 import ./lineage as lineages { has_parents, is_at, is_head, is_in_order, lineage, lineage_to, row }
 import ./node as nodes { Node, Side, center }
+import ./notches { Notches }
 
 // An entry's position in the order that they were added. The center's is 0.
 pub type Id = u32
@@ -45,6 +46,8 @@ inline fn child_bit(axis: Size, side: Side) -> u64 { u64(1) << ((2 * axis + Int(
 
 pub type Table {
   pub readonly axis_count: Size,
+  // A notched axis's notches give its hats their shapes. A plain one has none.
+  pub readonly notches: List<Notches?>,
   entries: List<Entry>,
   // Its size is a power of two.
   slots: List<Id>,
@@ -54,7 +57,7 @@ pub type Table {
   pub readonly predictions: ProofOnly<List<F64>> = proof_only([]),
 }
   claim @axis_count <= u32.max_value() and @keys.size == @entries.size <= vacant
-  claim every key in @keys { key.size == @axis_count }
+  claim @notches.size == @axis_count and every key in @keys { key.size == @axis_count }
 
   // No point is in the table twice.
   claim every j in 0..@keys.size {
@@ -67,19 +70,25 @@ pub type Table {
   // They still predict the same, whatever has been added since.
   claim @predictions.size == @keys.size and (@keys.size == 0 or identical(@predictions[0], 0.0))
   claim every id, key in @keys {
-    identical(@predictions[id], prediction_for(@keys, @entries, key))
+    identical(@predictions[id], prediction_for(@notches, @keys, @entries, key))
   }
 
   claim every id, entry in @entries { describes(@keys, entry.link, entry.hash, id, @keys[id]) }
   claim every id in 1..@entries.size { is_hung(@keys, @entries, id) }
   claim is_indexed(@slots, @entries, @entries.size) and @entries.size < @slots.size
 
-pub fn Table.new(axis_count: Size) -> Table {
-  require axis_count <= u32.max_value()
+// The list has an item for each axis.
+pub fn Table.new(take notches: List<Notches?>) -> Table {
+  require notches.size <= u32.max_value()
 
-  claim result.axis_count == axis_count and result.keys.size == 0
+  claim result.axis_count == notches.size and result.keys.size == 0
 
-  Table { axis_count, entries: [], slots: List.filled(initial_slots, vacant) }
+  Table {
+    axis_count: notches.size,
+    notches,
+    entries: [],
+    slots: List.filled(initial_slots, vacant),
+  }
 }
 
 // Makes room for more entries.
@@ -225,7 +234,7 @@ pub spec fn Table.is_open(self, opening: Opening) -> Bool {
     and describes(@keys, opening.link, opening.hash, opening.id, opening.key)
     and (opening.id == 0 or hangs_from(@keys, opening.parent, opening.key, opening.link))
     and (opening.id > 0 or identical(opening.predicted, 0.0))
-    and identical(opening.predicted, prediction_for(@keys, @entries, opening.key))
+    and identical(opening.predicted, prediction_for(@notches, @keys, @entries, opening.key))
 }
 
 // A point that a walk has found.
@@ -285,7 +294,7 @@ pub fn Table.opening_at(self, key: [Node]) -> Opening? {
       invariant @keys.get(parent) == lineage_to(key, axis, level - 1).last()
 
       coarser = nodes.ancestor(node, level)
-      hat = nodes.hat(coarser, F64(node))
+      hat = hat_at_node(@notches[axis], coarser, node)
       share = hash_share(axis, coarser)
       var id = parent
       spec earlier = lineage_to(key, axis, level - 1)
@@ -349,9 +358,12 @@ pub fn Table.add(edit self, opening: Opening, surplus: F64) -> Id {
   @keys = proof_only(@keys + [opening.key])
   @predictions = proof_only(@predictions + [opening.predicted])
   prove every key in @keys {
-    identical(prediction_for(@keys, @entries, key), prediction_for(old @keys, old @entries, key))
+    identical(
+      prediction_for(@notches, @keys, @entries, key),
+      prediction_for(@notches, old @keys, old @entries, key),
+    )
   } by {
-    prediction_stays(old @keys, old @entries, @keys, @entries, key)
+    prediction_stays(@notches, old @keys, old @entries, @keys, @entries, key)
   }
 
   prove every id in 1..opening.id { is_hung(@keys, @entries, id) } by {
@@ -369,13 +381,14 @@ type Branch { children: u64, point: Reached, prefix: Reached }
 // This is enough for a few hundred measurements, so evaluating such a grid never grows the list.
 const usual_branches = 48
 
-// Returns the sum of every point's surplus times its hats, at a place on each axis.
+// Returns the sum of every point's surplus times its hats at a setting, given its place on each
+// axis.
 //
 // Only one node of each level has a hat that covers a place. So for each axis and level, this works
 // out that node and its hat once, and then steps to it from each point found on the level above.
 // Those lookups don't depend on each other, so the processor overlaps them.
-pub fn Table.interpolate(self, places: [F64]) -> F64 {
-  require places.size == @axis_count
+pub fn Table.interpolate(self, places: [F64], setting: [F64]) -> F64 {
+  require places.size == setting.size == @axis_count
 
   claim every id, key in @keys {
     if is_at(places, key) { identical(result, @value_at(id)) }
@@ -401,7 +414,7 @@ pub fn Table.interpolate(self, places: [F64]) -> F64 {
       side = nodes.side_of(node, place)
       proof if is_point { nodes.child_leads_on(node, key[axis]) }
       child = nodes.child(node, side) else break
-      hat = nodes.hat(child, place)
+      hat = hat_of(@notches[axis], child, place, setting[axis])
       share = hash_share(axis, child)
       bit = child_bit(axis, side)
 
@@ -441,6 +454,15 @@ pub fn Table.interpolate(self, places: [F64]) -> F64 {
   }
 
   sum
+}
+
+inline fn hat_of(notches: Notches?, node: Node, place: F64, value: F64) -> F64 {
+  if notches is some(notched) { notched.hat(node, place, value) } else { nodes.hat(node, place) }
+}
+
+// On a node, the place says everything, so the value isn't used.
+inline fn hat_at_node(notches: Notches?, node: Node, at: Node) -> F64 {
+  hat_of(notches, node, F64(at), 0.0)
 }
 
 inline fn Table.find_linked(self, link: Link, hash: u32) -> Id? {

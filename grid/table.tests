@@ -1,6 +1,11 @@
 import random
 import ./node { span }
 
+fn plain_table(axis_count: Size) -> Table { Table.new(List.filled(axis_count, none)) }
+
+// This is for plain axes, whose values are taken to be their places.
+fn sum_at(table: Table, places: [F64]) -> F64 { table.interpolate(places, places) }
+
 fn Table.add_key(edit self, key: [Node], surplus: F64) -> Id {
   @add(@opening_at(key) else panic("the point can't be added"), surplus)
 }
@@ -10,7 +15,7 @@ fn Table.add_key(edit self, key: [Node], surplus: F64) -> Id {
 fn full_table(levels: Int) -> (Table, List<List<Node>>) {
   steps = u32(1) << levels
   line = List.filled_by(Int(steps) + 1, i => Node(u32(i) * (span / steps))).sorted_by(nodes.level)
-  var table = Table.new(2), keys = List<List<Node>>()
+  var table = plain_table(2), keys = List<List<Node>>()
   for a in line {
     for b in line {
       expect not table.has([a, b])
@@ -49,7 +54,7 @@ test "the hash spreads a regular grid as well as chance would" {
 }
 
 test "a point needs its parent on every axis" {
-  var table = Table.new(2)
+  var table = plain_table(2)
   expect table.missing_parent([center, center]) is none
   expect table.missing_parent([center, 0]) == [center, center]
   _ = table.add_key([center, center], 1.0)
@@ -74,7 +79,7 @@ fn plain_sum(table: Table, places: [F64]) -> F64 {
 
 // Grows a lopsided table, by refining random points on the given axes wherever that's allowed.
 fn random_table(axis_count: Size, axes: [Int], edit rng: random.Rng) -> Table {
-  var table = Table.new(axis_count)
+  var table = plain_table(axis_count)
   _ = table.add_key(List.filled(axis_count, center), 1.0)
   for _ in 0..1500 {
     var key = copy table.key(Id(rng.below(table.size())))
@@ -83,7 +88,7 @@ fn random_table(axis_count: Size, axes: [Int], edit rng: random.Rng) -> Table {
     opening = table.opening_at(key)
     expect (opening is not none) == (not table.has(key) and table.missing_parent(key) is none)
     if opening is some(found) {
-      expect found.predicted == table.interpolate(key.map(node => F64(node)))
+      expect found.predicted == sum_at(table, key.map(node => F64(node)))
       _ = table.add(found, rng.float() - 0.5)
     }
   }
@@ -107,19 +112,32 @@ test "interpolation agrees with a sum over every entry" {
       share * F64(span)
     })
 
-    expect table.interpolate(places).is_near(plain_sum(table, places), 1e-12)
+    expect sum_at(table, places).is_near(plain_sum(table, places), 1e-12)
   }
 }
 
 test "a point whose hat doesn't cover the place is never read" {
   (full, keys) = full_table(4)
   places = [each(0.0, 0.3, 0.5, 0.625) * F64(span), each(0.25, 0.9, 1.0) * F64(span)]
-  var table = Table.new(2)
+  var table = plain_table(2)
   for id, key in keys {
     // A NaN would spoil the sum even with a weight of 0.
     has_influence = nodes.hat(key[0], places[0]) * nodes.hat(key[1], places[1]) > 0.0
     _ = table.add_key(key, if has_influence { F64(id) } else { F64.nan() })
   }
 
-  expect table.interpolate(places).is_near(plain_sum(full, places), 1e-9)
+  expect sum_at(table, places).is_near(plain_sum(full, places), 1e-9)
+}
+
+test "a notched axis's hats are straight in its own units" {
+  wing = Notches.new([0.0, 2.0, 5.0, 9.0, 14.0, 20.0])
+  var table = Table.new([none, wing])
+  for (angle, surplus) in [(5.0, 25.0), (20.0, 375.0), (9.0, -44.0), (14.0, -30.0)] {
+    key = [center, nodes.at_or_below(wing.place_of(angle, 0.0))]
+    opening = table.opening_at(key) else panic("parents come first")
+    expect (opening.predicted + surplus).is_near(angle * angle, 1e-12)
+    _ = table.add(opening, surplus)
+  }
+
+  expect table.interpolate([0.0, wing.place_of(11.5, 0.0)], [0.0, 11.5]).is_near(138.5, 1e-12)
 }

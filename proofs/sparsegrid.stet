@@ -25,10 +25,10 @@ proof fn values_stand_for(axis_scales: [Scale], setting: [F64], key: [Node]) {
 
 // The surface that's interpolated between the measurements passes through each of them, but for two
 // roundings. So answering a measured setting with its own drag doesn't hide a wrong surplus.
-pub proof fn Grid.sum_meets_measurement(self, places: [F64], id: Size) {
-  require id < @drags.size, is_at(places, @table.keys[id])
+pub proof fn Grid.sum_meets_measurement(self, places: [F64], setting: [F64], id: Size) {
+  require id < @drags.size, is_at(places, @table.keys[id]), setting.size == places.size
 
-  claim is_within_rounding(@table.interpolate(places), @drags[id], @table.surpluses()[id])
+  claim is_within_rounding(@table.interpolate(places, setting), @drags[id], @table.surpluses()[id])
 
   adding_back_rounds_twice(@table.predictions[id], @drags[id])
 }

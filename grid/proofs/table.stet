@@ -52,7 +52,7 @@ spec fn Table.is_record_of(self, record: Reached, point: [Node], key: [Node]) ->
   record.id < @keys.size
     and @keys[record.id] == point
     and record.hash == @entries[record.id].hash
-    and identical(record.weight, weight_of(point, key, key.size))
+    and identical(record.weight, weight_of(@notches, point, key, key.size))
 }
 
 // Whether the points are all in the table, and a walk has their sum and records of the first few.
@@ -64,7 +64,7 @@ spec fn Table.has_walked(
   sum: F64,
 ) -> Bool {
   (every point in points { @keys.has(point) })
-    and identical(sum, sum_over(@keys, @entries, points, key))
+    and identical(sum, sum_over(@notches, @keys, @entries, points, key))
     and records.size <= points.size
     and every i, record in records { @is_record_of(record, points[i], key) }
 }
@@ -73,10 +73,10 @@ proof fn Table.walk_begins(self, key: [Node]) {
   require @keys.size > 0, key.size == @axis_count
 
   claim lineage(key, 0) == [@keys[0]] and @is_record_of(reached_center, @keys[0], key)
-  claim identical(sum_over(@keys, @entries, lineage(key, 0), key), @entries[0].surplus)
+  claim identical(sum_over(@notches, @keys, @entries, lineage(key, 0), key), @entries[0].surplus)
 
   centers_add_nothing(@keys[0], 0, key.size)
-  center_weighs_one(@keys[0], key, key.size)
+  center_weighs_one(@notches, @keys[0], key, key.size)
 }
 
 // A point can be added just if the first point of its lineage that's missing is the point itself.

@@ -4,16 +4,20 @@
 part of table
 
 // The product of a point's hats at a key, on the first few axes.
-spec fn weight_of(point: [Node], key: [Node], axes: Int) -> F64 {
+spec fn weight_of(notches: [Notches?], point: [Node], key: [Node], axes: Int) -> F64 {
   if not (0 < axes <= min(point.size, key.size)) { return 1.0 }
-  earlier = weight_of(point, key, axes - 1)
-  if point[axes - 1] == center { earlier } else { earlier * hat_at(point[axes - 1], key[axes - 1]) }
+  earlier = weight_of(notches, point, key, axes - 1)
+  if point[axes - 1] == center {
+    earlier
+  } else {
+    earlier * hat_at(notches, axes - 1, point[axes - 1], key[axes - 1])
+  }
 }
 
-spec fn hat_at(node: Node, place: Node) -> F64 {
+spec fn hat_at(notches: [Notches?], axis: Int, node: Node, place: Node) -> F64 {
   opaque
 
-  nodes.hat(node, F64(place))
+  if 0 <= axis < notches.size { hat_at_node(notches[axis], node, place) } else { 1.0 }
 }
 
 spec fn surplus_of(keys: [List<Node>], entries: [Entry], point: [Node]) -> F64 {
@@ -21,36 +25,54 @@ spec fn surplus_of(keys: [List<Node>], entries: [Entry], point: [Node]) -> F64 {
 }
 
 // Adds up some points' terms at a key, in order. The first is the center, whose weight is 1.
-spec fn sum_over(keys: [List<Node>], entries: [Entry], points: [List<Node>], key: [Node]) -> F64 {
+spec fn sum_over(
+  notches: [Notches?],
+  keys: [List<Node>],
+  entries: [Entry],
+  points: [List<Node>],
+  key: [Node],
+) -> F64 {
   last = points.last() else return 0.0
   if points.size == 1 { return surplus_of(keys, entries, last) }
-  sum_over(keys, entries, points[..points.size - 1], key)
-    + weight_of(last, key, key.size) * surplus_of(keys, entries, last)
+  sum_over(notches, keys, entries, points[..points.size - 1], key)
+    + weight_of(notches, last, key, key.size) * surplus_of(keys, entries, last)
 }
 
 // What a point's ancestors predict for it.
-spec fn prediction_for(keys: [List<Node>], entries: [Entry], key: [Node]) -> F64 {
+spec fn prediction_for(
+  notches: [Notches?],
+  keys: [List<Node>],
+  entries: [Entry],
+  key: [Node],
+) -> F64 {
   points = lineage(key, key.size)
-  sum_over(keys, entries, points[..points.size - 1], key)
+  sum_over(notches, keys, entries, points[..points.size - 1], key)
 }
 
-proof fn center_weighs_one(point: [Node], key: [Node], axes: Int) {
+proof fn center_weighs_one(notches: [Notches?], point: [Node], key: [Node], axes: Int) {
   require is_head(point, point, 0)
 
-  claim identical(weight_of(point, key, axes), 1.0)
+  claim identical(weight_of(notches, point, key, axes), 1.0)
 }
 
-proof fn weight_moves(prefix: [Node], key: [Node], axis: Size, node: Node, axes: Int) {
+proof fn weight_moves(
+  notches: [Notches?],
+  prefix: [Node],
+  key: [Node],
+  axis: Size,
+  node: Node,
+  axes: Int,
+) {
   require axis < prefix.size == key.size, is_head(prefix, prefix, axis), node != center
   require 0 <= axes <= key.size
 
-  spec before = weight_of(prefix, key, axes)
+  spec before = weight_of(notches, prefix, key, axes)
   claim identical(
-    weight_of(prefix.with_item_at(axis, node), key, axes),
-    if axes > axis { before * hat_at(node, key[axis]) } else { before },
+    weight_of(notches, prefix.with_item_at(axis, node), key, axes),
+    if axes > axis { before * hat_at(notches, axis, node, key[axis]) } else { before },
   )
 
-  if axes > 0 { weight_moves(prefix, key, axis, node, axes - 1) }
+  if axes > 0 { weight_moves(notches, prefix, key, axis, node, axes - 1) }
 }
 
 // Says what a walk's sum is once it has met one more point.
@@ -65,17 +87,17 @@ proof fn Table.sum_moves(
 ) {
   require points.size > 0, axis < key.size == @axis_count, node != center
   require prefix.id < @keys.size, is_head(@keys[prefix.id], @keys[prefix.id], axis)
-  require identical(prefix.weight, weight_of(@keys[prefix.id], key, key.size))
+  require identical(prefix.weight, weight_of(@notches, @keys[prefix.id], key, key.size))
   require id < @keys.size, @keys[id] == @keys[prefix.id].with_item_at(axis, node)
 
-  spec weight = prefix.weight * nodes.hat(node, F64(key[axis]))
-  claim identical(weight, weight_of(@keys[id], key, key.size))
+  spec weight = prefix.weight * hat_at_node(@notches[axis], node, key[axis])
+  claim identical(weight, weight_of(@notches, @keys[id], key, key.size))
   claim identical(
-    sum_over(@keys, @entries, points + [@keys[id]], key),
-    sum_over(@keys, @entries, points, key) + weight * @entries[id].surplus,
+    sum_over(@notches, @keys, @entries, points + [@keys[id]], key),
+    sum_over(@notches, @keys, @entries, points, key) + weight * @entries[id].surplus,
   )
 
-  weight_moves(@keys[prefix.id], key, axis, node, key.size)
+  weight_moves(@notches, @keys[prefix.id], key, axis, node, key.size)
 }
 
 // Whether the second table has all of the first's points and surpluses, and perhaps more.
@@ -91,6 +113,7 @@ spec fn extends(
 }
 
 proof fn sum_stays(
+  notches: [Notches?],
   keys: [List<Node>],
   entries: [Entry],
   more_keys: [List<Node>],
@@ -102,17 +125,18 @@ proof fn sum_stays(
   decreases points.size
 
   claim identical(
-    sum_over(more_keys, more_entries, points, key),
-    sum_over(keys, entries, points, key),
+    sum_over(notches, more_keys, more_entries, points, key),
+    sum_over(notches, keys, entries, points, key),
   )
 
   if points.last() is some(last) {
-    sum_stays(keys, entries, more_keys, more_entries, points[..points.size - 1], key)
+    sum_stays(notches, keys, entries, more_keys, more_entries, points[..points.size - 1], key)
   }
 }
 
 // A later point never disturbs what was predicted for an earlier one.
 proof fn prediction_stays(
+  notches: [Notches?],
   keys: [List<Node>],
   entries: [Entry],
   more_keys: [List<Node>],
@@ -121,14 +145,17 @@ proof fn prediction_stays(
 ) {
   require extends(keys, entries, more_keys, more_entries), is_in_order(keys), has_parents(keys, key)
 
-  claim identical(prediction_for(more_keys, more_entries, key), prediction_for(keys, entries, key))
+  claim identical(
+    prediction_for(notches, more_keys, more_entries, key),
+    prediction_for(notches, keys, entries, key),
+  )
 
   points = lineage(key, key.size)
   prove every i in 0..points.size - 1 { keys.has(points[i]) } by {
     lineages.has_ancestor(keys, key, points[i])
   }
 
-  sum_stays(keys, entries, more_keys, more_entries, points[..points.size - 1], key)
+  sum_stays(notches, keys, entries, more_keys, more_entries, points[..points.size - 1], key)
 }
 
 // Whether evaluation at a key has the sum of these points, and has kept a branch for each of them
@@ -140,7 +167,7 @@ spec fn Table.has_branched(
   branches: [Branch],
   sum: F64,
 ) -> Bool {
-  identical(sum, sum_over(@keys, @entries, points, key))
+  identical(sum, sum_over(@notches, @keys, @entries, points, key))
     and (points.last() == key
       or (branches.size == points.size and @are_branches(key, points, branches, points.size)))
 }
@@ -217,7 +244,7 @@ spec fn Table.is_in_row(
   if not (to == earlier.size and from == to - count and from <= at <= to) { return false }
   points = earlier + row(key, axis, level)[..at - from]
   is_last_row = child == key[axis] and is_head(key, key, axis + 1)
-  identical(sum, sum_over(@keys, @entries, points, key))
+  identical(sum, sum_over(@notches, @keys, @entries, points, key))
     and @are_branches(key, points, branches, if is_last_row { to } else { points.size })
     and (level == 1 or @have_prefixes(key, axis, branches, from, count))
     and (is_last_row
@@ -331,7 +358,10 @@ proof fn Table.step_keeps_row(
   spec entry = @entries[next.point.id]
 
   require next.point.hash == entry.hash, next.children == entry.children
-  require identical(next.point.weight, next.prefix.weight * nodes.hat(child, F64(key[axis])))
+  require identical(
+    next.point.weight,
+    next.prefix.weight * hat_at_node(@notches[axis], child, key[axis]),
+  )
 
   spec more = if next.children != 0 { branches + [next] } else { branches }
   claim @is_in_row(
@@ -354,12 +384,12 @@ proof fn Table.step_keeps_row(
   @has_children(key, next.point.id, axis)
 }
 
-proof fn own_weight_is_one(key: [Node], axes: Int) {
-  claim identical(weight_of(key, key, axes), 1.0)
+proof fn own_weight_is_one(notches: [Notches?], key: [Node], axes: Int) {
+  claim identical(weight_of(notches, key, key, axes), 1.0)
 
   if 0 < axes <= key.size {
-    own_weight_is_one(key, axes - 1)
-    prove weight_of(key, key, axes) == 1.0
+    own_weight_is_one(notches, key, axes - 1)
+    prove weight_of(notches, key, key, axes) == 1.0
   }
 }
 
@@ -368,11 +398,11 @@ proof fn Table.last_term_is_surplus(self, id: Int) {
 
   spec key = @keys[id]
   claim identical(
-    sum_over(@keys, @entries, lineage(key, key.size), key),
+    sum_over(@notches, @keys, @entries, lineage(key, key.size), key),
     if id == 0 { @entries[0].surplus } else { @predictions[id] + @entries[id].surplus },
   )
 
-  own_weight_is_one(key, key.size)
+  own_weight_is_one(@notches, key, key.size)
   points = lineage(key, key.size)
   prove points[points.size - 1] == key
   lineages.is_in_lineage(@keys[0], key, key.size)
