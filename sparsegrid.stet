@@ -39,9 +39,9 @@ pub type Grid {
   claim @table.axis_count == @scales.size and @drags.size == @table.keys.size
   claim if @atlas is some(atlas) { atlas.axis_count() == @scales.size and atlas.is_begun() }
   claim if @atlas is some(atlas) { atlas.has_first_scale(@scales[0]) }
-  claim @planner.finest == @scales.map(scale => scale.finest)
+  claim identical(@planner.scales, @scales)
   claim @planner.is_for(@table)
-  claim every key in @planner.suggested { is_on_grid(@planner.finest, key) }
+  claim every key in @planner.suggested { is_on_grid(@planner.scales, key) }
 
   // A surplus is its measurement, less what the coarser points predicted.
   claim every id, drag in @drags {
@@ -79,9 +79,10 @@ pub fn Grid.new(axes: [Axis]) -> Grid fails Problem {
   if axes.is_empty() { fail :no_axes }
   var axis_scales = List<Scale>()
   for index, axis in axes { axis_scales.push(Scale.new(axis, index)) }
-  planner = Planner.new(axis_scales.map(scale => scale.finest))
+  planner = Planner.new(axis_scales)
   scale_rows = List.filled_by(axes.size.ceil_div(lanes), group => ScaleRow.new(axis_scales, group))
-  Grid { scales: axis_scales, scale_rows, table: Table.new(List.filled(axes.size, none)), planner }
+  table = Table.new(axis_scales.map(scale => scale.notches))
+  Grid { scales: axis_scales, scale_rows, table, planner }
 }
 
 // Rebuilds a grid from what its `axes`, `measurements` and `pending` returned, so that a campaign
@@ -337,8 +338,9 @@ fn plain_key_of(axis_scales: [Scale], setting: [F64]) -> List<Node> fails Proble
 
   var key = List<Node>()
   for axis, place in places_of(axis_scales, setting) {
-    node = axis_scales[axis].nearest_node(place)
-    if not axis_scales[axis].is_near(setting[axis], node) { fail :off_grid(axis) }
+    scale = axis_scales[axis]
+    node = scale.nearest_node(place)
+    if not (scale.has(node) and scale.is_near(setting[axis], node)) { fail :off_grid(axis) }
     key.push(node)
   }
 
@@ -349,9 +351,7 @@ fn setting_of(axis_scales: [Scale], key: [Node]) -> List<F64> {
   require key.size == axis_scales.size
 
   claim is_within(axis_scales, result)
-  claim if is_on_grid(axis_scales.map(scale => scale.finest), key) {
-    stands_for(axis_scales, result, key)
-  }
+  claim if is_on_grid(axis_scales, key) { stands_for(axis_scales, result, key) }
 
   List.filled_by(key.size, axis => axis_scales[axis].value_of(key[axis]))
 }

@@ -1,10 +1,11 @@
 // How points descend from each other. This is all for claims, so none of it is compiled.
 
-import ./node as nodes { Level, Node, center }
+import ./node as nodes { Node, center }
+import ./scale { Scale }
 
-// Whether a point is no finer on any axis than that axis's deepest level.
-pub spec fn is_on_grid(finest: [Level], key: [Node]) -> Bool {
-  key.size == finest.size and every axis, node in key { nodes.level(node) <= finest[axis] }
+// Whether each of a point's nodes is one that its axis has.
+pub spec fn is_on_grid(scales: [Scale], key: [Node]) -> Bool {
+  key.size == scales.size and every axis, node in key { scales[axis].has(node) }
 }
 
 pub spec fn is_at(places: [F64], key: [Node]) -> Bool {

@@ -1,8 +1,7 @@
 // The positions of an axis that can only be set to certain values.
 //
 // The notches take the nodes of a plain axis by count, so they have those nodes' levels and
-// parents. A slot for each node, in order, holds its notch. Here are the notches 0, 2, 5, 9, 14 and
-// 20:
+// parents. A slot for each node, in order, holds its notch. Here are six:
 //
 //   level 0                   5
 //   level 1   0                               20

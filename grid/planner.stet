@@ -8,7 +8,8 @@
 // searched for once and remembered, and each is looked at again when one of its parents comes in.
 
 import ./lineage { has_parents, is_on_grid }
-import ./node as nodes { Level, Node, Side }
+import ./node as nodes { Node, Side }
+import ./scale { Scale }
 import ./table { Id, Table }
 
 // One child of a lead.
@@ -45,8 +46,8 @@ fn is_sooner(a: Step, b: Step) -> Bool {
 }
 
 pub type Planner {
-  // The deepest level of each axis.
-  pub readonly finest: List<Level>,
+  // These say which nodes each axis has.
+  pub readonly scales: List<Scale>,
   // The next goal of each lead that hasn't been followed to its last child.
   goals: Heap<Goal>,
   // The unmeasured points that a goal has had to wait for, each with its most urgent goal.
@@ -57,8 +58,8 @@ pub type Planner {
   // Every key that has ever been suggested, in order.
   pub readonly suggested: Set<List<Node>>,
 }
-  claim every key, _ in @wanted { is_on_grid(@finest, key) }
-  claim every step in @steps.items() { is_on_grid(@finest, step.key) }
+  claim every key, _ in @wanted { is_on_grid(@scales, key) }
+  claim every step in @steps.items() { is_on_grid(@scales, step.key) }
 
   // A suggestion is never forgotten.
   claim every pub method {
@@ -67,13 +68,13 @@ pub type Planner {
 
 // Whether the table is one of this planner's grid, and has the parents of all its steps.
 pub spec fn Planner.is_for(self, table: Table) -> Bool {
-  @finest.size == table.axis_count
-    and (every key in table.keys { is_on_grid(@finest, key) })
+  @scales.size == table.axis_count
+    and (every key in table.keys { is_on_grid(@scales, key) })
     and every step in @steps.items() { has_parents(table.keys, step.key) }
 }
 
-pub fn Planner.new(take finest: List<Level>) -> Planner {
-  Planner { finest, goals: Heap(), steps: Heap(), suggested: Set() }
+pub fn Planner.new(take scales: List<Scale>) -> Planner {
+  Planner { scales, goals: Heap(), steps: Heap(), suggested: Set() }
 }
 
 // Makes room for more measurements.
@@ -118,7 +119,7 @@ pub fn Planner.next_batch(
 
   // No point is suggested twice, in one batch or in two.
   claim is_fresh(result, old @suggested, @suggested)
-  claim are_ready(table, @finest, result)
+  claim are_ready(table, @scales, result)
   claim result.size <= count
 
   var batch = List<List<Node>>()
@@ -129,7 +130,7 @@ pub fn Planner.next_batch(
 
   while batch.size < count {
     invariant is_fresh(batch, old @suggested, @suggested) and batch.size <= count
-    invariant @is_for(table) and are_ready(table, @finest, batch)
+    invariant @is_for(table) and are_ready(table, @scales, batch)
 
     key = @next_ready(table, min_surprise) else break
     if @suggested.add(key) { batch.push(key) }
@@ -147,9 +148,9 @@ spec fn is_fresh(batch: [List<Node>], before: Set<List<Node>>, after: Set<List<N
     }
 }
 
-// Whether each point is unmeasured, has all its parents, and isn't too fine for the rig.
-spec fn are_ready(table: Table, finest: [Level], keys: [List<Node>]) -> Bool {
-  every key in keys { table.can_add(key) and is_on_grid(finest, key) }
+// Whether each point is unmeasured, has all its parents, and is one that the rig can be set to.
+spec fn are_ready(table: Table, scales: [Scale], keys: [List<Node>]) -> Bool {
+  every key in keys { table.can_add(key) and is_on_grid(scales, key) }
 }
 
 // Returns the next point, in order of urgency, that could be measured now. It may have been
@@ -157,7 +158,7 @@ spec fn are_ready(table: Table, finest: [Level], keys: [List<Node>]) -> Bool {
 fn Planner.next_ready(edit self, table: Table, min_surprise: F64) -> List<Node>? {
   proved require @is_for(table)
   claim @is_for(table)
-  claim if result is some(key) { table.can_add(key) and is_on_grid(@finest, key) }
+  claim if result is some(key) { table.can_add(key) and is_on_grid(@scales, key) }
 
   loop {
     if @is_step_next() {
@@ -184,15 +185,16 @@ fn Planner.is_step_next(self) -> Bool {
 fn Planner.take_goal(edit self, table: Table) -> (Goal, List<Node>)? {
   proved require @is_for(table)
   claim @is_for(table)
-  claim if result is some((_, key)) { not table.keys.has(key) and is_on_grid(@finest, key) }
+  claim if result is some((_, key)) { not table.keys.has(key) and is_on_grid(@scales, key) }
 
   goal = try @goals.peek()
   var key = table.key(goal.lead)
   for child in goal.child..2 * key.size {
     axis = child / 2
     node = key[axis]
-    if nodes.level(node) >= @finest[axis] { continue }
-    key[axis] = nodes.child(node, Side.all[child % 2]) else continue
+    finer = nodes.child(node, Side.all[child % 2]) else continue
+    if not @scales[axis].has(finer) { continue }
+    key[axis] = finer
     if not table.has(key) {
       @goals.replace_first(Goal { ..goal, child: child + 1 }, is_more_urgent)
       return (Goal { ..goal, child }, key)
@@ -207,7 +209,7 @@ fn Planner.take_goal(edit self, table: Table) -> (Goal, List<Node>)? {
 
 // Notes that a goal needs an unmeasured point, and so all of that point's missing ancestors.
 fn Planner.want(edit self, table: Table, edit key: [Node], goal: Goal) {
-  proved require @is_for(table) and is_on_grid(@finest, key)
+  proved require @is_for(table) and is_on_grid(@scales, key)
   claim @is_for(table) and key == old key
 
   // The ancestors of a wanted point are wanted at least as urgently, so the search can stop there.

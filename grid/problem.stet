@@ -18,9 +18,10 @@ pub Problem is Shown {
   fn text(self) -> Text {
     match self {
       :no_axes => "a grid needs at least one axis"
-      :bad_range(axis) => "axis {axis} needs a range of finite width, with low below high"
-      :bad_min_step(axis) => "axis {axis} needs a min_step of 0 or more"
-      :too_narrow(axis) => "axis {axis} is too narrow to tell its center from its ends"
+      :bad_range(axis) => "axis {axis} needs a range of finite width, with low below high, and any notches have to rise from low to high"
+      :bad_min_step(axis) => "axis {axis} needs a min_step of 0 or more, or none if it has notches"
+      :too_narrow(axis) =>
+        "axis {axis} is too narrow to tell its center from its ends, or one notch from the next"
       :wrong_size => "a setting needs one value for each axis"
       :out_of_range(axis) => "the value for axis {axis} is outside its range"
       :off_grid(axis) => "the value for axis {axis} isn't one of the grid's positions"

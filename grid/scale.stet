@@ -5,6 +5,7 @@ must only panic explicitly
 part proofs/scale
 
 import ./node as nodes { Level, Node, max_level, span }
+import ./notches { Notches, max_notches }
 import ./problem { Problem }
 
 // One thing that the team can adjust, and its range, which includes both ends.
@@ -13,6 +14,14 @@ pub data Axis {
   high: F64,
   // The smallest change that the rig can make. The axis isn't divided into steps smaller than this.
   min_step: F64 = 0.0,
+  // The only values that the rig can be set to, if it's like that. `Axis.notched` fills this in.
+  notches: List<F64>? = none,
+}
+
+// Returns an axis that's only tested at these values, which have to rise. They're checked when a
+// grid is made, so that a refusal can name the axis.
+pub fn Axis.notched(notches: [F64]) -> Axis {
+  Axis { low: notches.first() else 0.0, high: notches.last() else 0.0, notches: copy notches }
 }
 
 pub type Scale {
@@ -21,6 +30,7 @@ pub type Scale {
   slack: F64,
   // The deepest level that the axis has.
   pub readonly finest: Level,
+  pub readonly notches: Notches? = none,
 } where axis.low < axis.high
   claim (@axis.high - @axis.low).is_finite()
 
@@ -36,11 +46,27 @@ pub fn Scale.new(axis: Axis, index: Int) -> Scale fails Problem {
 
   width = axis.high - axis.low
   if not (axis.low < axis.high and width.is_finite()) { fail :bad_range(index) }
+  if axis.notches is some(values) {
+    check_notches(axis, values, index)
+    notches = Notches.new(values)
+    return Scale { axis, slack: slack_of(axis), finest: notches.finest, notches }
+  }
+
   if not (axis.min_step >= 0.0) { fail :bad_min_step(index) }
 
   finest = finest_of(axis)
   if finest == 0 { fail :too_narrow(index) }
   Scale { axis, slack: slack_of(axis), finest }
+}
+
+fn check_notches(axis: Axis, values: [F64], index: Int) fails Problem {
+  if values.first() != axis.low or values.last() != axis.high { fail :bad_range(index) }
+  if not every i in 1..values.size { values[i - 1] < values[i] } { fail :bad_range(index) }
+  if axis.min_step != 0.0 { fail :bad_min_step(index) }
+
+  min_gap = min_slacks_apart * slack_of(axis)
+  if any i in 1..values.size { values[i] - values[i - 1] < min_gap } { fail :too_narrow(index) }
+  if values.size > max_notches { fail :too_narrow(index) }
 }
 
 // This covers the roundings in value_of, and those of a range and a value written in decimal.
@@ -70,9 +96,14 @@ pub spec fn Scale.is_ordinary(self) -> Bool {
   -1e50 <= @axis.low and @axis.high <= 1e50 and @axis.high - @axis.low >= 1e-50
 }
 
+// Whether a node is one of the axis's positions.
+pub inline fn Scale.has(self, node: Node) -> Bool {
+  if @notches is some(notches) { notches.has(node) } else { nodes.level(node) <= @finest }
+}
+
 // Whether a node is one of the axis's positions, and a value counts as that position.
 pub spec fn Scale.stands_for(self, value: F64, node: Node) -> Bool {
-  nodes.level(node) <= @finest and @is_near(value, node)
+  @has(node) and @is_near(value, node)
 }
 
 pub spec fn Scale.is_surely_on_node(self, value: F64) -> Bool {
@@ -87,6 +118,7 @@ pub inline fn Scale.is_near(self, value: F64, node: Node) -> Bool {
 pub inline fn Scale.value_of(self, node: Node) -> F64 {
   claim @axis.low <= result <= @axis.high
 
+  if @notches is some(notches) { return notches.value_of(node) }
   value_between(@axis.low, @axis.high, @axis.high - @axis.low, node)
 }
 
@@ -116,6 +148,7 @@ pub inline fn Scale.place_of(self, value: F64) -> F64? {
 
   inside = value.clamp(@axis.low, @axis.high)
   if not ((value - inside).abs() <= @slack) { return none }
+  if @notches is some(notches) { return notches.place_of(value, @slack) }
 
   place = (inside - @axis.low) / (@axis.high - @axis.low) * F64(span)
   node = @nearest_node(place)
@@ -197,6 +230,8 @@ pub type ScaleRow {
   masks: [u32; lanes],
   // A value that's this many steps from a node can't count as that node.
   margin: Row,
+  // A row with a notched axis always leaves it to the scales.
+  has_notches: Bool,
 }
 
 pub fn ScaleRow.new(scales: [Scale], group: Size) -> ScaleRow {
@@ -204,17 +239,18 @@ pub fn ScaleRow.new(scales: [Scale], group: Size) -> ScaleRow {
 
   claim result.is_for(scales, group)
 
-  row = row_by(lane => scales[min(lanes * group + lane, scales.size - 1)])
-  width = row_by(k => row[k].axis.high - row[k].axis.low)
-  steps = row_by(k => (1.0).ldexp(row[k].finest))
+  axes = row_by(lane => min(lanes * group + lane, scales.size - 1))
+  width = row_by(k => scales[axes[k]].axis.high - scales[axes[k]].axis.low)
+  steps = row_by(k => (1.0).ldexp(scales[axes[k]].finest))
   ScaleRow {
-    low: row_by(k => row[k].axis.low),
-    high: row_by(k => row[k].axis.high),
+    low: row_by(k => scales[axes[k]].axis.low),
+    high: row_by(k => scales[axes[k]].axis.high),
     width,
-    slack: row_by(k => row[k].slack),
+    slack: row_by(k => scales[axes[k]].slack),
     steps,
-    masks: row_by(k => 0 -% (span >> row[k].finest)),
-    margin: row_by(k => margin_slacks * row[k].slack / width[k] * steps[k]),
+    masks: row_by(k => 0 -% (span >> scales[axes[k]].finest)),
+    margin: row_by(k => margin_slacks * scales[axes[k]].slack / width[k] * steps[k]),
+    has_notches: axes.any(axis => scales[axis].notches is not none),
   }
 }
 
@@ -233,6 +269,7 @@ pub spec fn ScaleRow.has_in_lane(self, k: Int, scale: Scale) -> Bool {
     and identical(@steps[k], (1.0).ldexp(scale.finest))
     and identical(@margin[k], margin_slacks * scale.slack / @width[k] * @steps[k])
     and @masks[k] == 0 -% (span >> scale.finest)
+    and (@has_notches or scale.notches is none)
 }
 
 // Returns each value's place over span, if they're all in range and well clear of every node.
@@ -252,6 +289,7 @@ pub inline fn ScaleRow.shares_between_nodes(self, values: Row) -> Row? {
     @node_is_not_clear(scale, values[0], node)
   }
 
+  if @has_notches { return none }
   var shares = [0.0; lanes], clear: u32 = 0
   for k in 0..lanes { shares[k] = (values[k] - @low[k]) / @width[k] }
   for k in 0..lanes {
@@ -278,6 +316,8 @@ pub inline fn ScaleRow.nodes_at(self, values: Row) -> [Node; lanes]? {
       }
     }
   }
+
+  if @has_notches { return none }
 
   // Nothing is proved about the guesses, since the second loop checks them.
   var guesses = [nodes.center; lanes], is_near = [false; lanes]

@@ -17,7 +17,7 @@ proof fn stands_for_one(axis_scales: [Scale], setting: [F64], a: [Node], b: [Nod
 }
 
 proof fn values_stand_for(axis_scales: [Scale], setting: [F64], key: [Node]) {
-  require is_on_grid(axis_scales.map(scale => scale.finest), key), setting.size == key.size
+  require is_on_grid(axis_scales, key), setting.size == key.size
   require every axis, node in key { identical(setting[axis], axis_scales[axis].value_of(node)) }
 
   claim stands_for(axis_scales, setting, key)
