@@ -1,7 +1,7 @@
 // Compares the package with the slow, plain sparse grid in reference.tests.
 import random
 import sparsegrid { Axis }
-import ./reference { Dial, Point, Trial, position_at }
+import ./reference { Dial, Point, Trial, notched_dial, position_at }
 
 // These have 9, 5 and 3 positions, so a campaign can measure them all.
 const small_rig: List<Dial> = [
@@ -75,10 +75,14 @@ const dials = small_rig + [
 // Noise spreads the tests evenly, while a jump draws them down to the deepest level.
 type Surface = noise | jump | mostly_flat
 
-fn drag_at(surface: Surface, point: Point, edit rng: random.Rng) -> F64 {
+fn drag_at(surface: Surface, trial: Trial, point: Point, edit rng: random.Rng) -> F64 {
   match surface {
     :noise => F64(rng.between(-6, 6))
-    :jump => if point[point.size - 1].share() > 0.61 { 100.0 } else { F64(point[0].level) }
+    :jump => if trial.model.shares_of(point)[point.size - 1] > 0.61 {
+      100.0
+    } else {
+      F64(point[0].level)
+    }
     :mostly_flat => if rng.chance(0.05) { 3.0 } else { 0.0 }
   }
 }
@@ -99,8 +103,8 @@ fn run_campaign(rig: [Dial], surface: Surface, rounds: Int, edit rng: random.Rng
     points.push(stray_point(trial, edit rng))
     rng.shuffle(edit points)
     for point in points {
-      if trial.record(point, drag_at(surface, point, edit rng)) is some(parent) {
-        trial.record(parent, drag_at(surface, parent, edit rng))
+      if trial.record(point, drag_at(surface, trial, point, edit rng)) is some(parent) {
+        trial.record(parent, drag_at(surface, trial, parent, edit rng))
       }
     }
 
@@ -111,9 +115,10 @@ fn run_campaign(rig: [Dial], surface: Surface, rounds: Int, edit rng: random.Rng
     scattered = rig.map(_ => F64(rng.below(1 << 40)) / F64(1 << 40))
     trial.predict(scattered)
     near = stray_point(trial, edit rng)
+    shares = trial.model.shares_of(near)
     trial.predict(List.filled_by(rig.size, axis => {
       nudge = F64(rng.between(-15, 15)) / F64(16 << near[axis].level)
-      (near[axis].share() + nudge).clamp(0.0, 1.0)
+      (shares[axis] + nudge).clamp(0.0, 1.0)
     }))
   }
 
@@ -140,5 +145,47 @@ test "a campaign that chases a jump to the deepest level agrees with the model" 
 test "generated campaigns agree with the model" (surface: Surface, seed: u16) {
   var rng = random.new(seed)
   rig = List.filled_by(rng.between(1, 7), _ => dials[rng.below(dials.size)])
+  _ = run_campaign(rig, surface, 20, edit rng)
+}
+
+// The gaps differ by up to a hundredfold, and few of the values are short in binary.
+fn uneven_dial(count: Size, edit rng: random.Rng) -> Dial {
+  var values = [F64(rng.between(-50, 50)) / 10.0].map(it => it)
+  while values.size < count {
+    values.push(values[values.size - 1] + F64(rng.between(1, 100)) / 10.0)
+  }
+
+  notched_dial(values)
+}
+
+// At least one axis is notched, and it may be any of them.
+fn mixed_rig(axis_count: Size, edit rng: random.Rng) -> List<Dial> {
+  var rig = List.filled_by(axis_count, axis => {
+    if axis > 0 and rng.chance(0.4) { return copy dials[rng.below(dials.size)] }
+    uneven_dial(rng.between(2, if rng.chance(0.5) { 6 } else { 70 }), edit rng)
+  })
+
+  rng.shuffle(edit rig)
+  rig
+}
+
+test "a whole campaign on any number of notches agrees with the model" {
+  count = each(2..=35)
+  var rng = random.new(count)
+  rig = [uneven_dial(count, edit rng), uneven_dial(2 + count % 3, edit rng)]
+  expect run_campaign(rig, :noise, 60, edit rng).grid.size() == count * (2 + count % 3)
+}
+
+test "campaigns on any mix of notched and plain axes agree with the model" {
+  set_time_limit(120s)
+  axis_count = each(2, 4, 5, 9, 12, 13, 34)
+  var rng = random.new(axis_count)
+  rig = mixed_rig(axis_count, edit rng)
+  _ = run_campaign(rig, each(Surface.all), 40, edit rng)
+}
+
+test "generated campaigns on notches agree with the model" (surface: Surface, seed: u16) {
+  var rng = random.new(seed)
+  rig = mixed_rig(rng.between(1, 7), edit rng)
   _ = run_campaign(rig, surface, 20, edit rng)
 }

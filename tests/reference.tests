@@ -43,17 +43,101 @@ pub fn moved(point: [Position], axis: Int, to: Position) -> Point {
   result
 }
 
-fn parents(point: [Position]) -> List<Point> {
-  var found = List<Point>()
-  for axis, position in point {
-    if position.parent() is some(parent) { found.push(moved(point, axis, parent)) }
-  }
+// A notch, and the bounds of the gap that it was placed in. An end has the center for both.
+pub data Notch { value: F64, parent: Position?, below: F64, above: F64 }
 
-  found
+fn Notch.hat(self, value: F64) -> F64 {
+  if @parent is none or value == @value { return 1.0 }
+  bound = if value < @value { @below } else { @above }
+  max(0.0, 1.0 - (value - @value) / (bound - @value))
 }
 
-// An axis, and its deepest level as worked out by hand.
-pub data Dial { axis: Axis, finest: Int }
+// An axis, and its deepest level as worked out by hand, or else its notches. A notch's level is the
+// round that placed it, and its index is its place in the list, unless it's the center.
+pub data Dial { axis: Axis, finest: Int, notches: Map<Position, Notch> = Map() }
+
+fn middle_of(indexes: [Int]) -> Int? { indexes.get((indexes.size + 1) / 2 - 1) }
+
+pub fn notched_dial(values: [F64]) -> Dial {
+  indexes = List.filled_by(values.size, i => i)
+  center = middle_of(indexes) else panic("there are notches")
+  at_center = Notch {
+    value: values[center],
+    parent: none,
+    below: values[center],
+    above: values[center],
+  }
+
+  var placed = Map.of_pairs([(center, middle)]), notches = Map.of_pairs([(middle, at_center)])
+  for index in [0, values.size - 1].filter(end => end != center) {
+    placed[index] = Position { level: 1, index }
+    notches[placed[index]] = Notch { ..at_center, value: values[index], parent: middle }
+  }
+
+  var level = 1
+  while placed.size < values.size {
+    level += 1
+    bounds = placed.keys().sorted()
+    for i in 1..bounds.size {
+      (low, high) = (bounds[i - 1], bounds[i])
+      index = middle_of(indexes[low + 1..high]) else continue
+      parent = if placed[low].level > placed[high].level { placed[low] } else { placed[high] }
+      placed[index] = Position { level, index }
+      notches[placed[index]] = Notch {
+        value: values[index],
+        parent,
+        below: values[low],
+        above: values[high],
+      }
+    }
+  }
+
+  Dial { axis: Axis.notched(values), finest: level, notches }
+}
+
+fn Dial.is_plain(self) -> Bool { @notches.is_empty() }
+
+fn Dial.parent(self, position: Position) -> Position? {
+  if @is_plain() { position.parent() } else { @notches[position].parent }
+}
+
+fn Dial.children(self, position: Position) -> List<Position> {
+  if not @is_plain() {
+    return @notches.keys().filter(other => @parent(other) == position)
+  }
+
+  if position.level == @finest { [] } else { position.neighbors(position.level + 1) }
+}
+
+fn Dial.value_at(self, share: F64) -> F64 { @axis.low + share * (@axis.high - @axis.low) }
+
+fn Dial.value_of(self, position: Position) -> F64 {
+  if @is_plain() { @value_at(position.share()) } else { @notches[position].value }
+}
+
+fn Dial.share_of(self, position: Position) -> F64 {
+  if @is_plain() { return position.share() }
+  (@value_of(position) - @axis.low) / (@axis.high - @axis.low)
+}
+
+fn Dial.position_of(self, value: F64) -> Position {
+  expect @axis.low <= value <= @axis.high
+  if not @is_plain() {
+    for position, notch in @notches {
+      if notch.value.bits() == value.bits() { return position }
+    }
+
+    panic("{value} isn't one of the notches")
+  }
+
+  steps = (value - @axis.low) / (@axis.high - @axis.low) * F64(1 << @finest)
+  expect steps.is_near(steps.round(), 1e-12)
+  position_at(steps.round().to_int() else panic("not a number"), @finest)
+}
+
+fn Dial.hat(self, position: Position, share: F64, value: F64) -> F64 {
+  if @is_plain() { position.hat(share) } else { @notches[position].hat(value) }
+}
 
 pub type Model {
   pub readonly dials: List<Dial>,
@@ -64,40 +148,47 @@ pub type Model {
 
 pub fn Model.center(self) -> Point { List.filled(@dials.size, middle) }
 
-pub fn Model.children(self, point: [Position]) -> List<Point> {
+fn Model.parents(self, point: [Position]) -> List<Point> {
   var found = List<Point>()
   for axis, position in point {
-    if position.level == @dials[axis].finest { continue }
-    for child in position.neighbors(position.level + 1) { found.push(moved(point, axis, child)) }
+    if @dials[axis].parent(position) is some(parent) { found.push(moved(point, axis, parent)) }
   }
 
   found
 }
 
+pub fn Model.children(self, point: [Position]) -> List<Point> {
+  var found = List<Point>()
+  for axis, position in point {
+    for child in @dials[axis].children(position) { found.push(moved(point, axis, child)) }
+  }
+
+  found
+}
+
+pub fn Model.shares_of(self, point: [Position]) -> List<F64> {
+  List.filled_by(@dials.size, i => @dials[i].share_of(point[i]))
+}
+
 fn Model.setting_at(self, shares: [F64]) -> List<F64> {
-  List.filled_by(@dials.size, i => {
-    axis = @dials[i].axis
-    axis.low + shares[i] * (axis.high - axis.low)
-  })
+  List.filled_by(@dials.size, i => @dials[i].value_at(shares[i]))
+}
+
+fn Model.setting_of(self, point: [Position]) -> List<F64> {
+  List.filled_by(@dials.size, i => @dials[i].value_of(point[i]))
 }
 
 fn Model.point_of(self, setting: [F64]) -> Point {
   expect setting.size == @dials.size
-  List.filled_by(@dials.size, i => {
-    Dial { axis, finest } = @dials[i]
-    expect axis.low <= setting[i] <= axis.high
-    steps = (setting[i] - axis.low) / (axis.high - axis.low) * F64(1 << finest)
-    expect steps.is_near(steps.round(), 1e-12)
-    position_at(steps.round().to_int() else panic("not a number"), finest)
-  })
+  List.filled_by(@dials.size, i => @dials[i].position_of(setting[i]))
 }
 
-fn Model.predict(self, shares: [F64]) -> F64 {
+fn Model.predict(self, shares: [F64], setting: [F64]) -> F64 {
   var sum = 0.0
   for point, surplus in @surpluses {
     var term = surplus
     for axis, position in point {
-      term *= position.hat(shares[axis])
+      term *= @dials[axis].hat(position, shares[axis], setting[axis])
       if term == 0.0 { break }
     }
 
@@ -121,7 +212,7 @@ fn Model.candidates(self, count: Size, min_surprise: F64) -> Map<Point, Int> {
     var wanted = @children(lead.0)
     while wanted.pop() is some(point) {
       if @surpluses.has(point) or not seen.add(point) { continue }
-      missing = parents(point).filter(parent => not @surpluses.has(parent))
+      missing = @parents(point).filter(parent => not @surpluses.has(parent))
       if missing.is_empty() and not @suggested.has(point) { ranks[point] = rank }
       wanted.extend(missing)
     }
@@ -142,9 +233,8 @@ pub fn Trial.new(dials: [Dial]) -> Trial {
 
 // Returns the parent that the grid asked for, if it refused the point for the lack of one.
 pub fn Trial.record(edit self, point: Point, drag: F64) -> ignorable Point? {
-  shares = point.map(position => position.share())
-  setting = @model.setting_at(shares)
-  missing = parents(point).filter(parent => not @model.surpluses.has(parent))
+  setting = @model.setting_of(point)
+  missing = @model.parents(point).filter(parent => not @model.surpluses.has(parent))
   if @model.surpluses.has(point) {
     expect @grid.record(setting, drag) fails :already_measured
   } else if not missing.is_empty() {
@@ -155,9 +245,12 @@ pub fn Trial.record(edit self, point: Point, drag: F64) -> ignorable Point? {
 
     panic("a point was added before its parents")
   } else {
-    // The drags are whole and the hats are short binary fractions, so this arithmetic is exact.
-    surplus = drag - @model.predict(shares)
-    expect @grid.record(setting, drag) == surplus
+    // The drags are whole and plain hats are short binary fractions, so their arithmetic is exact.
+    // Notched ones round, so the model keeps the grid's surplus, and the two see the same ties.
+    expected = drag - @model.predict(@model.shares_of(point), setting)
+    surplus = @grid.record(setting, drag)
+    is_exact = @model.dials.all(dial => dial.is_plain())
+    expect if is_exact { surplus == expected } else { surplus.is_near(expected, 1e-11) }
     @model.surpluses[point] = surplus
     @accepted.push(Measurement { setting, drag })
   }
@@ -184,7 +277,7 @@ pub fn Trial.predict(self, shares: [F64]) {
   if @accepted.is_empty() {
     expect @grid.predict(setting) fails :nothing_measured
   } else {
-    expect @grid.predict(setting).is_near(@model.predict(shares), 1e-10)
+    expect @grid.predict(setting).is_near(@model.predict(shares, setting), 1e-10)
   }
 }
 
