@@ -235,7 +235,7 @@ pub fn Grid.predict(self, setting: [F64]) -> F64 fails Problem {
 
   // Adding up a point's terms would lose its drag beside a far larger one, whose surplus cancels.
   if @table.point_at(places) is some(id) { return @drags[id] }
-  if @atlas is some(atlas) { return atlas.interpolate(places) }
+  if @atlas is some(atlas) { return atlas.interpolate(@table.notches, places, setting) }
   @table.interpolate(places, setting)
 }
 

@@ -15,6 +15,7 @@
 part atlas_build, atlas_update, proofs/atlas
 
 import ./node as nodes { max_level, span }
+import ./notches { Notches }
 import ./scale { Row, Scale, ScaleRow, lanes, row_by, row_of }
 import ./table { Id, Link, Table }
 
@@ -151,7 +152,8 @@ inline fn digit(digits: Digits, axis: Size) -> Digit {
 // Returns how many leading bits of a place pick its node on a level. Levels 1 and 2 have two each.
 inline fn position_bits(level: Int) -> Int { level - Int(level > 1) }
 
-// Returns none unless each value is in range and clear of its axis's nodes. That's the usual case.
+// Returns none unless each axis is plain, and its value is in range and clear of its nodes. That's
+// the usual case.
 pub inline fn Atlas.predict(self, setting: [F64]) -> F64? {
   claim never panics
   claim if @starts_on_node(setting) { result is none }
@@ -185,23 +187,28 @@ simd fn Atlas.predict_in<slots>(self, setting: [F64]) -> F64? {
     position.set(index, group, shares, shares)
   }
 
-  @sum_terms<slots>(position, (_, cell) => cell)
+  @sum_terms<slots>(position, _ => {}, (_, cell) => cell)
 }
 
-// Returns what Table.interpolate does, for any places, including those on nodes.
-pub fn Atlas.interpolate(self, places: [F64]) -> F64 {
-  require places.size == @cuts.size
+// Returns what Table.interpolate does, for any places, including those on nodes or on notched axes.
+pub fn Atlas.interpolate(self, notches: [Notches?], places: [F64], setting: [F64]) -> F64 {
+  require notches.size == places.size == setting.size == @cuts.size
 
   claim never panics
 
   match @last_prefix + run {
-    0..128 => @interpolate_in<128>(places)
-    128..768 => @interpolate_in<768>(places)
-    else => @interpolate_in<max_slots>(places)
+    0..128 => @interpolate_in<128>(notches, places, setting)
+    128..768 => @interpolate_in<768>(notches, places, setting)
+    else => @interpolate_in<max_slots>(notches, places, setting)
   }
 }
 
-simd fn Atlas.interpolate_in<slots>(self, places: [F64]) -> F64 {
+simd fn Atlas.interpolate_in<slots>(
+  self,
+  notches: [Notches?],
+  places: [F64],
+  setting: [F64],
+) -> F64 {
   require not places.is_empty(), @groups.size <= max_groups
   proved require @last_prefix + run < slots
 
@@ -217,8 +224,31 @@ simd fn Atlas.interpolate_in<slots>(self, places: [F64]) -> F64 {
     position.set(index, group, for_cells, for_hats)
   }
 
-  // On a node, the finer points have no influence, so the empty cell is read in place of theirs.
-  @sum_terms<slots>(position, (weight, cell) => cell * Int(weight > 0.0))
+  @sum_terms<slots>(
+    position,
+    weights => @write_notched_hats(notches, places, setting, edit weights),
+    // On a node, the finer points have no influence, so the empty cell is read in place of theirs.
+    (weight, cell) => cell * Int(weight > 0.0),
+  )
+}
+
+// Replaces the plain hats of each notched axis. Its places pick the same cells as a plain axis's.
+inline fn Atlas.write_notched_hats(
+  self,
+  notches: [Notches?],
+  places: [F64],
+  setting: [F64],
+  edit weights: [F64],
+) {
+  for axis, item in notches {
+    notched = item else continue
+    group = @groups[axis / lanes]
+    at = notched.locate(places[axis], setting[axis])
+    for level in 1..=min(group.depth, notched.finest) {
+      slot = Int(group.first_hat) + lanes * (level - 1) + axis % lanes
+      weights[slot] = notched.hat_on(level, at)
+    }
+  }
 }
 
 // For each axis, the low 16 bits are its place within the region, and the next 8 are its part.
@@ -249,6 +279,7 @@ inline fn Position.set(edit self, index: Size, group: Group, for_cells: Row, for
 inline fn Atlas.sum_terms<slots>(
   self,
   position: Position,
+  replace_hats: fn(edit [F64]),
   cell_to_read: fn(F64, Int) -> Int,
 ) -> F64 {
   require @groups.size <= max_groups
@@ -260,6 +291,7 @@ inline fn Atlas.sum_terms<slots>(
     write_hats(position.shares[index], edit weights[first..first + lanes * group.depth])
   }
 
+  replace_hats(edit weights)
   @write_offsets(position.ticks, edit offsets)
 
   cells = @cells[..]

@@ -7,6 +7,10 @@ fn plain_table(axis_count: Size) -> Table { Table.new(List.filled(axis_count, no
 // This is for plain axes, whose values are taken to be their places.
 fn sum_at(table: Table, places: [F64]) -> F64 { table.interpolate(places, places) }
 
+fn atlas_sum_at(atlas: Atlas, table: Table, places: [F64]) -> F64 {
+  atlas.interpolate(table.notches, places, places)
+}
+
 fn unit_scales(count: Size) -> List<Scale> {
   List.filled_by(count, axis => Scale.new(Axis { low: 0.0, high: 1.0 }, axis))
 }
@@ -43,7 +47,7 @@ fn expect_same_answers(atlas: Atlas, table: Table, count: Int, edit rng: random.
       F64(span) * if rng.chance(0.4) { F64(rng.below(17)) / 16.0 } else { share }
     })
 
-    expect atlas.interpolate(places).bits() == sum_at(table, places).bits()
+    expect atlas_sum_at(atlas, table, places).bits() == sum_at(table, places).bits()
   }
 }
 
@@ -97,7 +101,7 @@ fn expect_same_corner(atlas: Atlas, table: Table, edit rng: random.Rng) {
   corner = List.filled_by(table.axis_count, _ => rng.float() / 2.0)
   places = corner.map(share => share * F64(span))
   drag = sum_at(table, places)
-  expect atlas.predict(corner) == drag and atlas.interpolate(places) == drag
+  expect atlas.predict(corner) == drag and atlas_sum_at(atlas, table, places) == drag
 }
 
 fn copy_point(from: Table, id: Id, edit to: Table) {
@@ -185,7 +189,7 @@ test "a point whose hat doesn't cover the place is never read" {
   }
 
   atlas = Atlas.of(table, unit_scales(2)) else panic("the table should fit")
-  expect atlas.interpolate(places) == sum_at(full, places)
+  expect atlas_sum_at(atlas, table, places) == sum_at(full, places)
 }
 
 // Adds the points that lead down to the low end of one axis, with the others at their centers.
@@ -212,7 +216,7 @@ fn add_dull_points(edit table: Table, axis: Size, levels: Int) {
 fn expect_same_depths(atlas: Atlas, table: Table, edit rng: random.Rng) {
   for depth in 0..=max_level {
     places = List.filled_by(table.axis_count, _ => rng.float() * F64(span >> depth))
-    expect atlas.interpolate(places).bits() == sum_at(table, places).bits()
+    expect atlas_sum_at(atlas, table, places).bits() == sum_at(table, places).bits()
   }
 }
 
@@ -281,4 +285,36 @@ test "blocks can have 256 shapes, and no more" {
   }
 
   expect atlas.shapes.size == 256 and atlas.cells.size + 16 < cell_budget(table)
+}
+
+test "the atlas gives the table's answers on notched axes too, to the last bit" {
+  var rng = random.new(each(0..20))
+  scales = List.filled_by(each(1, 3, 6), index => {
+    notches = List.filled_by(rng.between(2, 40), i => F64(i * i) + rng.float() / 2.0)
+    Scale.new(if index == 1 { Axis { low: 0.0, high: 1.0 } } else { Axis.notched(notches) }, index)
+  })
+
+  var table = Table.new(scales.map(scale => scale.notches))
+  _ = table.add(table.opening_at(scales.map(_ => center)) else panic("it's empty"), 0.3)
+  for _ in 0..2000 {
+    var key = table.key(Id(rng.below(table.size())))
+    axis = rng.below(key.size)
+    key[axis] = nodes.child(key[axis], Side.all[rng.below(2)]) else continue
+    if not scales[axis].has(key[axis]) or key.sum(nodes.level) > 11 { continue }
+    _ = table.add(table.opening_at(key) else continue, rng.float() - 0.5)
+  }
+
+  atlas = Atlas.of(table, scales) else panic("the table should fit")
+  for _ in 0..200 {
+    setting = scales.map(scale => {
+      if rng.chance(0.4) { return scale.value_of(u32(rng.below(65)) * (span / 64)) }
+      scale.axis.low + rng.float() * (scale.axis.high - scale.axis.low)
+    })
+
+    places = List.filled_by(scales.size, i => scales[i].place_of(setting[i]) else panic("in range"))
+    drag = table.interpolate(places, setting)
+    expect drag.is_finite()
+      and atlas.interpolate(table.notches, places, setting).bits() == drag.bits()
+    expect atlas.predict(setting) is none
+  }
 }

@@ -21,7 +21,6 @@ pub fn Atlas.of(table: Table, scales: [Scale]) -> Atlas? {
   claim if result is some(atlas) { atlas.has_first_scale(scales[0]) }
 
   if table.size() == 0 or table.axis_count > max_axes { return none }
-  if table.notches.any(notches => notches is not none) { return none }
 
   // This is the one sum that adding 0 does change.
   if table.surplus(0).bits() == (-0.0).bits() { return none }

@@ -40,15 +40,6 @@ inline fn reach(node: Node) -> u32 {
   if is_end(node) { center } else { node & (0 -% node) }
 }
 
-// Returns the nearest coarser node on one side, where a hat falls to 0. Past an end there's just
-// that end.
-pub inline fn neighbor(node: Node, side: Side) -> Node {
-  match side {
-    :lower => if node == 0 { 0 } else { node - reach(node) }
-    :upper => if node == span { span } else { node + reach(node) }
-  }
-}
-
 pub fn parent(node: Node) -> Node? {
   claim (result is none) == (node == center)
   claim if result is some(coarser) { level(coarser) == level(node) - 1 }
@@ -111,6 +102,16 @@ pub proof fn is_child_of_its_parent(node: Node) {
 }
 
 pub inline fn at_or_below(place: F64) -> Node { u32(place.to_int_clamped(0, span)) }
+
+// Returns the node of a level whose hat covers the places just past `below`, and the coarser node
+// that it falls to on their side. There's no branch on the side, which would be mispredicted.
+pub inline fn slope_past(below: Node, on_level: Level) -> (Node, Node) {
+  require below < span, on_level >= 1
+
+  if on_level == 1 { return ((below + center) & span, center) }
+  step = span >> on_level
+  ((below & ~(step - 1)) | step, (below + step) & ~(2 * step - 1))
+}
 
 // From one of a node's ancestors, the child on that node's side is the next.
 pub proof fn child_leads_on(coarse: Node, node: Node) {

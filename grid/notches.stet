@@ -94,10 +94,29 @@ inline fn Notches.slot_below(self, value: F64) -> Size {
 // Returns the height of a node's hat at a value that it covers, given that value's place.
 pub inline fn Notches.hat(self, node: Node, place: F64, value: F64) -> F64 {
   if node == center or place == F64(node) { return 1.0 }
+  @hat_on(nodes.level(node), @locate(place, value))
+}
+
+// What a value's hats depend on.
+pub type Location { below: Node, value: F64 } where below < span
+
+pub inline fn Notches.locate(self, place: F64, value: F64) -> Location {
+  below = nodes.at_or_below(place)
 
   // A value that counts as a notch has that notch's hats.
-  below = nodes.at_or_below(place)
-  exact = if F64(below) == place { @value_of(below) } else { value }
-  bound = @value_of(nodes.neighbor(node, nodes.side_of(node, place)))
-  (exact - bound) / (@value_of(node) - bound)
+  Location {
+    below: min(below, span - 1),
+    value: if F64(below) == place { @value_of(below) } else { value },
+  }
+}
+
+// Returns the height of the one hat of a level that can cover a location.
+pub inline fn Notches.hat_on(self, level: Level, at: Location) -> F64 {
+  require level >= 1
+
+  (peak, foot) = nodes.slope_past(at.below, level)
+  height = (at.value - @value_of(foot)) / (@value_of(peak) - @value_of(foot))
+
+  // A vacant node has no hat, and at its neighbor that's 0 over 0.
+  if height > 0.0 { height } else { 0.0 }
 }
