@@ -123,9 +123,14 @@ pub fn Grid.resume(axes: [Axis], measurements: [Measurement], pending: [List<F64
 
   for done, setting in pending {
     invariant every i in 0..done { grid.has_suggested(pending[i]) }
+    invariant identical(grid.planner.scales, grid.scales)
+    invariant every suggested in grid.planner.suggested {
+      is_on_grid(grid.planner.scales, suggested)
+    }
 
     key = grid.key_of(setting)
     grid.check_parents(key)
+    prove is_on_grid(grid.planner.scales, key)
     grid.planner.mark_suggested(key)
   }
 
@@ -141,6 +146,7 @@ pub fn Grid.size(self) -> Size { @table.size() }
 // Returns the measurements in the order that they were recorded.
 pub fn Grid.measurements(self) -> List<Measurement> {
   claim result.size == @table.keys.size
+  claim every measurement in result { is_on_notches(@scales, measurement.setting) }
   claim every id, key in @table.keys {
     stands_for(@scales, result[id].setting, key) and identical(result[id].drag, @drags[id])
   }
@@ -249,7 +255,9 @@ pub fn Grid.suggest(edit self, count: Size, min_surprise: F64 = 0.0) -> List<Lis
   require min_surprise >= 0.0
 
   claim result.size <= count
-  claim every setting in result { is_within(@scales, setting) }
+  claim every setting in result {
+    is_within(@scales, setting) and is_on_notches(@scales, setting)
+  }
 
   // Each one is unmeasured and has all its parents, so it can be recorded now.
   claim every setting in result { @is_ready_for(setting) and @has_suggested(setting) }
@@ -275,6 +283,7 @@ pub fn Grid.suggest(edit self, count: Size, min_surprise: F64 = 0.0) -> List<Lis
 
 // Returns the settings that have been suggested and not yet recorded, oldest first.
 pub fn Grid.pending(self) -> List<List<F64>> {
+  claim every setting in result { is_on_notches(@scales, setting) }
   claim every key in @planner.suggested {
     @table.keys.has(key) or any setting in result { stands_for(@scales, setting, key) }
   }
@@ -350,7 +359,7 @@ fn plain_key_of(axis_scales: [Scale], setting: [F64]) -> List<Node> fails Proble
 fn setting_of(axis_scales: [Scale], key: [Node]) -> List<F64> {
   require key.size == axis_scales.size
 
-  claim is_within(axis_scales, result)
+  claim is_within(axis_scales, result) and is_on_notches(axis_scales, result)
   claim if is_on_grid(axis_scales, key) { stands_for(axis_scales, result, key) }
 
   List.filled_by(key.size, axis => axis_scales[axis].value_of(key[axis]))
@@ -359,6 +368,15 @@ fn setting_of(axis_scales: [Scale], key: [Node]) -> List<F64> {
 spec fn is_within(axis_scales: [Scale], setting: [F64]) -> Bool {
   setting.size == axis_scales.size
     and every i, scale in axis_scales { scale.axis.low <= setting[i] <= scale.axis.high }
+}
+
+// Whether the value for each notched axis is one of the notches that were supplied, bit for bit.
+spec fn is_on_notches(axis_scales: [Scale], setting: [F64]) -> Bool {
+  setting.size == axis_scales.size and every i, scale in axis_scales {
+    if scale.axis.notches is some(notches) {
+      any notch in notches { identical(setting[i], notch) }
+    }
+  }
 }
 
 // Whether a key is a point of the grid, and a setting counts as that point.

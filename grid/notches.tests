@@ -18,7 +18,7 @@ fn Notches.rounds(self) -> List<List<Node>> {
 }
 
 fn values_by_round(values: [F64]) -> List<List<F64>> {
-  notches = Notches.new(values)
+  notches = Notches.new(values, 0.0)
   notches.rounds().map(round => round.map(node => notches.value_of(node)))
 }
 
@@ -32,22 +32,22 @@ test "the notches are placed from coarse to fine, by count" {
 test "every notch is reached once, and its value leads back to its node" {
   for count in List.filled_by(300, i => i + 2) + [1024, 1025, 1026, 100_000] {
     values = List.filled_by(count, i => F64(i * i))
-    notches = Notches.new(values)
+    notches = Notches.new(values, 0.02)
     reached = notches.rounds().flat_map(round => copy round).sorted()
     expect reached.map(node => notches.value_of(node)) == values
     for i, node in reached {
-      for error in [-0.1, 0.0, 0.1] { expect notches.place_of(values[i] + error, 0.2) == F64(node) }
+      for error in [-0.01, 0.0, 0.01] { expect notches.place_of(values[i] + error) == F64(node) }
       if i > 0 {
-        expect F64(reached[i - 1]) < notches.place_of(values[i] - 0.5, 0.2) < F64(node)
+        expect F64(reached[i - 1]) < notches.place_of(values[i] - 0.5) < F64(node)
       }
     }
   }
 }
 
 fn wing_hat(notch: F64, value: F64) -> F64 {
-  notches = Notches.new(wing)
-  node = nodes.at_or_below(notches.place_of(notch, 0.0))
-  notches.hat(node, notches.place_of(value, 0.01), value)
+  notches = Notches.new(wing, 0.01)
+  node = nodes.at_or_below(notches.place_of(notch))
+  notches.hat(node, notches.place_of(value), value)
 }
 
 test "a hat falls to the bounds of its gap, in the axis's own units" {

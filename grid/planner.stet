@@ -104,6 +104,10 @@ pub fn Planner.note_measured(edit self, table: Table, id: Id) {
 
 pub fn Planner.mark_suggested(edit self, take key: List<Node>) {
   claim @suggested.has(key)
+  claim if is_on_grid(@scales, key)
+      and (every other in old @suggested { is_on_grid(@scales, other) }) {
+    every other in @suggested { is_on_grid(@scales, other) }
+  }
 
   _ = @suggested.add(key)
 }

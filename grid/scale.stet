@@ -5,7 +5,7 @@ must only panic explicitly
 part proofs/scale
 
 import ./node as nodes { Level, Node, max_level, span }
-import ./notches { Notches, max_notches }
+import ./notches { Notches, are_apart, is_at_most, is_enough, max_notches, min_slacks_apart }
 import ./problem { Problem }
 
 // One thing that the team can adjust, and its range, which includes both ends.
@@ -35,10 +35,15 @@ pub type Scale {
   claim (@axis.high - @axis.low).is_finite()
 
   // A scale depends on nothing but its axis, so a resumed grid has the same ones.
-  claim identical(@slack, slack_of(@axis)) and @finest == finest_of(@axis) and @finest > 0
-
-// Nodes stay this many slacks apart, so that rounding can't make one be taken for its neighbor.
-const min_slacks_apart = 16.0
+  claim identical(@slack, slack_of(@axis)) and @finest > 0
+  claim if @axis.notches is some(values) {
+    are_good_notches(@axis, values)
+      and @notches is some(notches)
+      and identical(notches, Notches.new(values, @slack))
+      and @finest == notches.finest
+  } else {
+    @notches is none and @finest == finest_of(@axis)
+  }
 
 // The index is only for reporting a problem.
 pub fn Scale.new(axis: Axis, index: Int) -> Scale fails Problem {
@@ -48,7 +53,7 @@ pub fn Scale.new(axis: Axis, index: Int) -> Scale fails Problem {
   if not (axis.low < axis.high and width.is_finite()) { fail :bad_range(index) }
   if axis.notches is some(values) {
     check_notches(axis, values, index)
-    notches = Notches.new(values)
+    notches = Notches.new(values, slack_of(axis))
     return Scale { axis, slack: slack_of(axis), finest: notches.finest, notches }
   }
 
@@ -60,12 +65,18 @@ pub fn Scale.new(axis: Axis, index: Int) -> Scale fails Problem {
 }
 
 fn check_notches(axis: Axis, values: [F64], index: Int) fails Problem {
+  proved require axis.low < axis.high
+  claim if succeeds { are_good_notches(axis, values) }
+
   if values.first() != axis.low or values.last() != axis.high { fail :bad_range(index) }
   if not every i in 1..values.size { values[i - 1] < values[i] } { fail :bad_range(index) }
   if axis.min_step != 0.0 { fail :bad_min_step(index) }
 
-  min_gap = min_slacks_apart * slack_of(axis)
-  if any i in 1..values.size { values[i] - values[i - 1] < min_gap } { fail :too_narrow(index) }
+  slack = slack_of(axis)
+  if not every i in 1..values.size { are_apart(values[i - 1], values[i], slack) } {
+    fail :too_narrow(index)
+  }
+
   if values.size > max_notches { fail :too_narrow(index) }
 }
 
@@ -117,6 +128,9 @@ pub inline fn Scale.is_near(self, value: F64, node: Node) -> Bool {
 // Returns the value that the rig should be set to for a node.
 pub inline fn Scale.value_of(self, node: Node) -> F64 {
   claim @axis.low <= result <= @axis.high
+  claim if @axis.notches is some(values) {
+    any value in values { identical(result, value) }
+  }
 
   if @notches is some(notches) { return notches.value_of(node) }
   value_between(@axis.low, @axis.high, @axis.high - @axis.low, node)
@@ -143,12 +157,12 @@ pub inline fn Scale.place_of(self, value: F64) -> F64? {
   prove every node: Node {
     if @is_ordinary() and @stands_for(value, node) { @is_found_by(value, node) }
   } by {
-    @place_is_close(value, node)
+    if @notches is none { @place_is_close(value, node) } else { @notch_is_in_range(value, node) }
   }
 
   inside = value.clamp(@axis.low, @axis.high)
   if not ((value - inside).abs() <= @slack) { return none }
-  if @notches is some(notches) { return notches.place_of(value, @slack) }
+  if @notches is some(notches) { return notches.place_of(value) }
 
   place = (inside - @axis.low) / (@axis.high - @axis.low) * F64(span)
   node = @nearest_node(place)
@@ -183,6 +197,7 @@ pub inline fn Scale.nearest_node(self, place: F64) -> Node {
   }
 
   rounded = (place + 0.5 * F64(step)).to_int(0, 2 * Int(span)) else panic("not a place")
+  proof rounds_down_to_span(rounded, @finest)
   Node.of(u32(rounded) & (0 -% u32(step))) else panic("the place is past the end of its axis")
 }
 
@@ -192,10 +207,38 @@ pub proof fn Scale.stands_for_one(self, value: F64, a: Node, b: Node) {
 
   claim a == b
 
+  if @notches is some(notches) {
+    @notch_is_in_range(value, a)
+    prove F64(a) == notches.place_of(value) == F64(b)
+    return
+  }
+
   @place_is_close(value, a)
   @place_is_close(value, b)
   @closest_wins(@raw_place(value), a)
   @closest_wins(@raw_place(value), b)
+}
+
+// Every notch is the value of one of the axis's positions.
+pub proof fn Scale.has_every_notch(self, index: Size) {
+  claim if @axis.notches is some(values) and index < values.size {
+    any node: Node { @has(node) and identical(@value_of(node), values[index]) }
+  }
+
+  if @axis.notches is some(values) and index < values.size and @notches is some(notches) {
+    notches.has_node_for(values, index)
+  }
+}
+
+// Each position but the center is a child of a coarser one, so refinement can reach them all.
+pub proof fn Scale.reaches(self, node: Node) {
+  require @has(node), node != nodes.center
+
+  claim nodes.parent(node) is some(coarser)
+    and @has(coarser)
+    and nodes.child(coarser, nodes.side_of(coarser, F64(node))) == node
+
+  nodes.is_child_of_its_parent(node)
 }
 
 // How many axes are converted at once.
@@ -281,7 +324,10 @@ pub inline fn ScaleRow.shares_between_nodes(self, values: Row) -> Row? {
 
   prove every scale: Scale {
     every node: Node {
-      if @has_in_lane(0, scale) and scale.is_ordinary() and scale.stands_for(values[0], node) {
+      if @has_in_lane(0, scale)
+          and scale.notches is none
+          and scale.is_ordinary()
+          and scale.stands_for(values[0], node) {
         not @is_clear(0, (values[0] - @low[0]) / @width[0])
       }
     }

@@ -130,14 +130,14 @@ test "a point whose hat doesn't cover the place is never read" {
 }
 
 test "a notched axis's hats are straight in its own units" {
-  wing = Notches.new([0.0, 2.0, 5.0, 9.0, 14.0, 20.0])
+  wing = Notches.new([0.0, 2.0, 5.0, 9.0, 14.0, 20.0], 0.0)
   var table = Table.new([none, wing])
   for (angle, surplus) in [(5.0, 25.0), (20.0, 375.0), (9.0, -44.0), (14.0, -30.0)] {
-    key = [center, nodes.at_or_below(wing.place_of(angle, 0.0))]
+    key = [center, nodes.at_or_below(wing.place_of(angle))]
     opening = table.opening_at(key) else panic("parents come first")
     expect (opening.predicted + surplus).is_near(angle * angle, 1e-12)
     _ = table.add(opening, surplus)
   }
 
-  expect table.interpolate([0.0, wing.place_of(11.5, 0.0)], [0.0, 11.5]).is_near(138.5, 1e-12)
+  expect table.interpolate([0.0, wing.place_of(11.5)], [0.0, 11.5]).is_near(138.5, 1e-12)
 }

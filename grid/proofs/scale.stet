@@ -10,13 +10,12 @@ spec fn keeps_nodes_apart(axis: Axis, level: Level) -> Bool {
     or not ((axis.high - axis.low) * (1.0).ldexp(-level) < min_slacks_apart * slack_of(axis))
 }
 
-spec fn is_at_most(value: F64, magnitude: F64) -> Bool {
-  -1e50 <= value <= 1e50 and -magnitude <= value <= magnitude
-}
-
-// Whether a slack is worth several roundings of any number up to a magnitude.
-spec fn is_enough(slack: F64, magnitude: F64) -> Bool {
-  1e-51 <= magnitude <= 1e50 and 1e-70 <= slack <= 1e40 and slack >= 8.8e-16 * magnitude
+spec fn are_good_notches(axis: Axis, values: [F64]) -> Bool {
+  2 <= values.size <= max_notches
+    and values[0] == axis.low
+    and values[values.size - 1] == axis.high
+    and (every value in values { axis.low <= value <= axis.high })
+    and every i in 1..values.size { are_apart(values[i - 1], values[i], slack_of(axis)) }
 }
 
 // Whether a place is within a quarter of a step of a node.
@@ -35,12 +34,16 @@ spec fn Scale.raw_place(self, value: F64) -> F64 {
 
 spec fn Scale.is_found_by(self, value: F64, node: Node) -> Bool {
   (value - value.clamp(@axis.low, @axis.high)).abs() <= @slack
-    and @is_close(@raw_place(value), node)
+    and if @notches is some(notches) {
+      notches.is_ordinary()
+    } else {
+      @is_close(@raw_place(value), node)
+    }
 }
 
 // This follows the error through the first steps of place_of.
 proof fn Scale.offset_is_close(self, value: F64, node: Node) {
-  require @is_ordinary(), @is_near(value, node)
+  require @notches is none, @is_ordinary(), @is_near(value, node)
 
   spec inside = value.clamp(@axis.low, @axis.high)
   spec width = @axis.high - @axis.low
@@ -64,7 +67,7 @@ proof fn Scale.offset_is_close(self, value: F64, node: Node) {
 }
 
 proof fn Scale.place_is_close(self, value: F64, node: Node) {
-  require @is_ordinary(), @stands_for(value, node)
+  require @notches is none, @is_ordinary(), @stands_for(value, node)
 
   claim @is_found_by(value, node)
 
@@ -75,6 +78,18 @@ proof fn Scale.place_is_close(self, value: F64, node: Node) {
   @offset_is_close(value, node)
   share_is_close(offset, width, @slack, F64(node) / F64(span), gap)
   scaling_keeps_close(offset / width, node, span >> @finest)
+}
+
+proof fn Scale.notch_is_in_range(self, value: F64, node: Node) {
+  require @notches is not none, @is_ordinary(), @is_near(value, node)
+
+  claim @is_found_by(value, node)
+
+  slack_is_enough(@axis)
+  clamping_moves_closer(@axis.low, @axis.high, @slack, @value_of(node), value)
+  if @notches is some(notches) and @axis.notches is some(values) {
+    notches.is_ordinary_within(values, @axis.low, @axis.high)
+  }
 }
 
 proof fn slack_covers_width(slack: F64, magnitude: F64, width: F64) {
@@ -183,6 +198,14 @@ spec fn rounds_to(place: F64, node: Node, step: Int) -> Bool {
     and rounded & -step == node
 }
 
+proof fn rounds_down_to_span(whole: Int, finest: Level) {
+  spec step = Int(span) >> finest
+
+  require finest >= 1, 0 <= whole < span + step
+
+  claim u32(whole) & (0 -% u32(step)) <= span by { cases finest }
+}
+
 proof fn Scale.closest_wins(self, place: F64, node: Node) {
   require @is_close(place, node)
 
@@ -195,7 +218,7 @@ proof fn Scale.closest_wins(self, place: F64, node: Node) {
 }
 
 proof fn ScaleRow.lane_agrees(self, k: Size, value: F64, node: Node) {
-  require k < lanes, node & @masks[k] == node
+  require not @has_notches, k < lanes, node & @masks[k] == node
 
   claim every scale: Scale {
     if @has_in_lane(k, scale) and @is_near(k, value, node) { scale.stands_for(value, node) }
@@ -208,7 +231,10 @@ proof fn ScaleRow.lane_agrees(self, k: Size, value: F64, node: Node) {
 
 // A value that counts as a node is within the margin of a whole number of steps.
 proof fn ScaleRow.node_is_not_clear(self, scale: Scale, value: F64, node: Node) {
-  require @has_in_lane(0, scale), scale.is_ordinary(), scale.stands_for(value, node)
+  require @has_in_lane(0, scale),
+    scale.notches is none,
+    scale.is_ordinary(),
+    scale.stands_for(value, node)
 
   claim not @is_clear(0, (value - @low[0]) / @width[0])
 
