@@ -160,6 +160,8 @@ inline fn Notches.slot_below(self, value: F64) -> Size {
   var below: Size = 0, step: Size = @slots.size - 1
   while step > 1 {
     invariant step.is_power_of_two() and below + step < @slots.size
+
+    // The value is between the two slots, unless it's beyond that end of the list.
     invariant below == 0 or @slots[below] <= value
     invariant below + step == @slots.size - 1 or not (@slots[below + step] <= value)
 

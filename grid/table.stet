@@ -350,7 +350,6 @@ pub fn Table.add(edit self, opening: Opening, surplus: F64) -> Id {
   if nodes.parent(link.node) is some(coarser) {
     side = nodes.side_of(coarser, F64(link.node))
     proof bit_is_added(@entries[opening.parent].children, link)
-    prove child_bit(link.axis, side) == bit_for(link)
     @entries[opening.parent].children |= child_bit(link.axis, side)
   }
 

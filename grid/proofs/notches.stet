@@ -74,6 +74,8 @@ proof fn Notches.search_finds(self, below: Size, value: F64, node: Node) {
 
   slot = @slot_of(node)
   if slot < below { nearer_is_near(@slots[slot], @slots[below], value, @slack) }
+
+  // The same goes for a notch above the gap that the search found.
   if slot > below + 1 {
     nearer_is_near(@slots[slot], @slots[below + 1], value, @slack)
   }
@@ -125,7 +127,6 @@ proof fn between_is_near(first: F64, between: F64, last: F64, value: F64, slack:
 
   claim -1e51 <= value <= 1e51 and -slack <= value - between <= slack
 
-  prove -1e51 <= value <= 1e51
   prove value - last <= value - between <= value - first
 }
 
@@ -148,8 +149,5 @@ pub proof fn Notches.is_ordinary_within(self, values: [F64], low: F64, high: F64
 
   claim @is_ordinary()
 
-  prove @slots[0] == low and @slots[@slots.size - 1] == high
-  prove @slots[0].abs() == low.abs() and @slots[@slots.size - 1].abs() == high.abs()
-  prove identical(@magnitude(), magnitude)
   prove every slot in @slots { low <= slot <= high }
 }

@@ -203,7 +203,7 @@ proof fn rounds_down_to_span(whole: Int, finest: Level) {
 
   require finest >= 1, 0 <= whole < span + step
 
-  claim u32(whole) & (0 -% u32(step)) <= span by { cases finest }
+  claim u32(whole) & (0 -% u32(step)) <= span
 }
 
 proof fn Scale.closest_wins(self, place: F64, node: Node) {
