@@ -184,3 +184,46 @@ test "a campaign that was saved before there were notches is resumed, and saved 
   var grid = load(text)
   expect save(grid) == text and grid.suggest(100) == [[4.0]]
 }
+
+// Runs a whole campaign, which is saved and resumed after every batch.
+fn expect_each_notch_once(notches: [F64]) {
+  var grid = Grid.new([Axis.notched(notches)]), asked = List<F64>()
+  while grid.size() < notches.size {
+    batch = grid.suggest(3)
+    expect not batch.is_empty()
+    grid = load(save(grid))
+    expect grid.pending() == batch
+    for setting in batch {
+      grid.record(setting, F64(asked.size).sin())
+      asked.push(setting[0])
+    }
+  }
+
+  expect grid.suggest(1).is_empty()
+  expect asked.sorted().map(value => value.bits()) == notches.map(value => value.bits())
+  for i, value in asked { expect grid.predict([value]) == F64(i).sin() }
+  for i in 1..notches.size {
+    (low, high) = (notches[i - 1], notches[i])
+    between = low + (high - low) / 3.0
+    share = (between - low) / (high - low)
+    expect_near(
+      grid.predict([between]),
+      (1.0 - share) * grid.predict([low]) + share * grid.predict([high]),
+    )
+  }
+}
+
+test "any list is refused, or has each of its notches tested once" (values: List<F64>) {
+  var notches = values.sorted()
+  notches.dedup()
+  _ = Grid.new([Axis.notched(notches)]) catch _ { return }
+  expect_each_notch_once(notches)
+}
+
+test "that holds for lists of every size, with notches nearly as close as they may be" {
+  for exponent in -970..=1020 by 10 {
+    gap = 130.0 * F64.epsilon()
+    notches = [-1.9, -1.9 + gap, -gap, -0.0, gap, 0.3, 1.1, 1.1 + gap, 1.1 + 2.0 * gap]
+    expect_each_notch_once(notches.map(value => value.ldexp(exponent)))
+  }
+}
