@@ -1,6 +1,6 @@
 # sparsegrid
 
-An adaptive sparse grid for wind tunnel testing. Give it the range of each thing that you can adjust, such as ride height, yaw, wing angle and vent opening. It suggests which settings to measure next, and interpolates drag at all the others.
+An adaptive sparse grid for wind tunnel testing. Give it the range or the notches of each thing that you can adjust, such as ride height, yaw, wing angle and vent opening. It suggests which settings to measure next, and interpolates drag at all the others.
 
 Add it to a Stet program with `stet add DIR local/sparsegrid`, where DIR is this folder.
 
@@ -29,6 +29,7 @@ demo/main.stet maps four axes, whose 1.25 million settings take it 219 runs. Bui
 | Call | What it does |
 |-|-|
 | `Grid.new(axes)` | Makes an empty grid, with any number of axes. A setting is a list of one value for each. |
+| `Axis.notched(values)` | Makes an axis that's only tested at those values. |
 | `suggest(count, min_surprise)` | Returns up to `count` new settings, following up the largest surprises first. It ignores surprises under `min_surprise`, which is 0 by default. |
 | `record(setting, drag)` | Adds a measurement, and returns its surplus: how far it is above what the coarser points predicted. Its surprise is the size of that. |
 | `predict(setting)` | Returns the interpolated drag anywhere within the ranges, which at a measured setting is its measurement. |
@@ -38,15 +39,45 @@ demo/main.stet maps four axes, whose 1.25 million settings take it 219 runs. Bui
 
 A call that's refused fails with a `Problem`, such as `:out_of_range(axis)` or `:missing_parent(setting)`.
 
+## A rig with notches
+If a part is set by shims or bolt holes, list its notches, evenly spaced or not. A grid can mix those axes with plain ones.
+
+```stet
+import local/sparsegrid { Axis, Grid }
+
+fn measure(setting: [F64]) -> F64 { 0.3 + 0.0001 * setting[0] * setting[0] + 0.0002 * setting[1] }
+
+fn main() {
+  wing = Axis.notched([0.0, 2.0, 5.0, 9.0, 14.0, 20.0])
+  vent = Axis.notched([0.0, 100.0])
+  yaw = Axis { low: -8.0, high: 8.0, min_step: 0.5 }
+  var grid = Grid.new([wing, vent, yaw])
+  loop {
+    batch = grid.suggest(10, min_surprise: 0.0001)
+    if batch.is_empty() { break }
+    for setting in batch { grid.record(setting, measure(setting)) }
+  }
+
+  Console.print(grid.predict([7.0, 50.0, 1.0]).to_fixed(4))  // Prints 0.3153
+}
+```
+
+- **The list** has two or more finite values that rise, and its first and last are the range. `Grid.new` refuses any other, or one whose width isn't finite, as `:bad_range(axis)`. It refuses a `min_step` beside notches as `:bad_min_step(axis)`.
+- **Two notches are too close** if they're less than 2^-46 (about 1.4e-14) of the list's largest magnitude apart, or less than 2^-1018 (about 3.6e-307). That's refused as `:too_narrow(axis)`.
+- **The order** is the middle notch by count, or the lower of two, then the ends, and then the middle notch of each gap. The wing above goes 5; then 0 and 20; then 2 and 9; then 14.
+- **Values** come back exactly as you supplied them. A value counts as a notch if it's off by no more than a sixteenth of that least distance, which is a few roundings. Any other value in range can be predicted, but recording it is refused as `:off_grid(axis)`.
+- **Predictions** are linear between notches, in the axis's own units.
+- **Saving** needs nothing new, since `axes()` has each list in the field `notches`. A plain axis's JSON leaves that out.
+
 ## Planning a campaign
-- **Where the points are.** Each axis starts at its center, then its ends, then its quarters, its eighths and so on. `min_step` stops the halving. If the rig only has fixed notches, choose a range that's 2, 4, 8, 16… notches wide, so that every point lands on one.
+- **Where the points are.** A plain axis starts at its center, then its ends, then its quarters, its eighths and so on. `min_step` stops the halving.
 - **Check a reading before you record it.** A wild one, such as an overload code of 9.9e37, is accepted. The other measurements still come back, but the predictions between them are spoiled until you correct it.
 - **A batch can be short.** It only has settings that can be recorded now, in any order, so the first is just the center. The campaign is over when the batch and `pending()` are both empty.
 - **Set `min_surprise` above the balance's noise, and `min_step` to what the rig can do.** Noise and jumps never get less surprising, so they would draw ever finer tests.
 - **`min_surprise` isn't a bound on the error.** A feature can hide between points, or around one that happens to be predicted well. So can an effect that needs two axes to be off center at once, if neither surprises by itself. You can record any point whose parents are measured without its being suggested, and a surprise there is followed up like any other.
 
 ## How it works
-A point's key has a 32-bit word for each axis, which holds its level and position. A flat, open-addressed table stores its surplus, and a prediction is the sum of the surpluses times piecewise-linear hat functions. Only one hat of each level covers a value, so evaluation probes one position for each combination of levels.
+A point's key has a 32-bit word for each axis, which holds its level and position. A flat, open-addressed table stores its surplus, and a prediction is the sum of the surpluses times piecewise-linear hat functions. Only one hat of each level covers a value, so evaluation probes one position for each combination of levels. A notched axis gives its notches the same levels and positions by count, and only the slopes of its hats differ.
 
 To save searching for those, the grid keeps an *atlas* of the table. It cuts the ranges into as many as 256 regions, and lists for each the combinations that have a point there, so a prediction is one short loop. A grid with more than 12 axes has no atlas, and nor does one that's too varied or too deep for it, as after a jump has been chased with no `min_step`. It walks the table, where each entry marks which of its children exist. That's several times slower, and gives the same answer to the last bit. A setting that has been measured is just looked up.
 
@@ -64,14 +95,18 @@ Noise or a jump on many axes draws tests to the corners, where a point has thous
 
 bench/load.stet times two campaigns and a lap simulator. There a prediction takes 80 ns from 500 measurements on four axes, and 250 ns from 5,000 on eight. bench/unusual.stet times the inputs that miss the fast paths.
 
+bench/notched.stet times a rig with 46, 21, 26 and 11 notches. A prediction from 260 measurements takes 150 ns there, against 70 ns on plain axes. It's about twice as long on larger grids too, and about three times on the very smallest.
+
 ## What's proved and what's tested
-The prover only follows rounding in numbers of moderate size. So a line marked † is proved when every range's ends are within 10^50 of zero and at least 10^-50 apart, and is only tested for other ranges. proved.stet states the rules that span several calls.
+The prover only follows rounding in numbers of moderate size. So a line marked † is proved when every range's ends are within 10^50 of zero and at least 10^-50 apart, and is only tested for other ranges. Every line covers any mix of plain and notched axes, unless it names one kind. proved.stet states the rules that span several calls.
 
 **Proved**
 - † `predict` at a measured setting gives exactly that measurement back, whatever else has been recorded.
 - The table's sum, which interpolates between the measurements, passes through each of them too. It's off by at most 10^-15 of the larger of the drag and its surplus, or 10^-65 if that's more. Nothing is proved of it if either is over 10^50.
 - A point is added only if it's new and all its parents are present.
 - Every setting that `suggest` returns is within the supplied ranges, and there are at most `count` of them. Each is a point that's unmeasured and has all its parents.
+- On a notched axis, every value that `suggest`, `pending` or `measurements` returns is one of your notches, bit for bit.
+- Every notch is a position of its axis, and each position but the center is a child of a coarser one. That a campaign goes on to suggest them all is only tested.
 - † No setting is suggested twice, or after it has been measured. That holds within a batch, between batches, and across any number of `resume`s from the grid's own lists.
 - † `record` accepts a suggested setting whatever other points are recorded first, unless it refuses the drag. Which drags it refuses is only tested.
 - A measurement that's refused leaves the grid as it was.
@@ -85,9 +120,12 @@ The prover only follows rounding in numbers of moderate size. So a line marked �
 - `predict` answers at every setting in range, once the center is recorded. Between the measurements its answer is the sum of the surpluses times their hats, within rounding, and uses no point that has no influence.
 - The atlas gives the same answers as the table, up to and past each of its limits.
 - Suggestions come in order of surprise, and a batch is only short when nothing else can be suggested.
-- The positions are evenly spaced, and no closer than `min_step`. A position's parent is its nearest on the next coarser level.
+- On a notched axis, the notches have the order and parents given above, their hats are straight in the axis's own units, and a campaign with no `min_surprise` asks for every combination. The tests go up to 100,000 notches.
+- Which lists of notches are refused, which values count as a notch, and that a campaign comes back from JSON.
+- A prediction on the notched rig above takes at most 3.5 times as long as a plain one (test/notched.stet).
+- A plain axis's positions are evenly spaced, and no closer than `min_step`. A position's parent is its nearest on the next coarser level.
 - A long campaign doesn't slow to a crawl, whatever the surface, the batch size and the tests that are skipped (test/effort.stet).
 - `resume` accepts a grid's own lists, and the grid then predicts and suggests just as it would have.
 - Every call ends, and the calls other than `predict` don't panic. The tests go up to a million points, 100 axes and the deepest level.
 
-tests/model.tests and tests/limits.tests compare the package with a slow, plain sparse grid in tests/reference.tests, which shares no code with it. They go up to 34 axes and all 30 levels. tests/unchanged.tests compares it with its own untuned version in tests/plain, to the last bit.
+tests/model.tests and tests/limits.tests compare the package with a slow, plain sparse grid in tests/reference.tests, which shares no code with it. They go up to 34 axes, with and without notches, and all 30 levels of a plain axis. tests/unchanged.tests compares it on plain axes with its own untuned version in tests/plain, to the last bit.
