@@ -1,20 +1,22 @@
 # Notes
 
 ## Open questions about the spec
-- **Is "a few roundings" measured by the notch, or by its axis?** By the axis's largest magnitude, as on a plain axis, so that -10 + 103 × 0.1 counts as the notch 0.3. The price is that a list which spans 14 orders of magnitude, such as 0, 1e-15, 1, is refused as too close.
-- **May `Problem` gain cases for a bad list of notches?** It hasn't, since a program that matches every case would stop building. So the three refusals of an axis cover notches too, and their messages now mention them. One kind of old program can't be spared: a pattern that names all of `Axis`'s fields needs a `..`, now that there's a fourth.
+- **May a program that drops tests be asked to save a fourth list?** The ticket doesn't mention resuming. But a dropped test is neither measured nor pending, so the three saved lists lose it, and a resumed grid would suggest it again, against rule 3. So `dropped()` lists those tests, and `resume` takes that list last. It's optional, so that older programs and saves still work, and so nothing stops a program that drops tests from leaving it out.
 
 ## Rules that must always hold
 1. Asking for the drag at a setting that I measured gives exactly my measurement back, whatever else I've recorded, on any mix of axes.
 2. A point is added only after all its coarser parents are present, on any mix of axes.
-3. I'm never asked to test the same setting twice, or one that I've already measured, even across a resume.
+3. I'm never asked to test the same setting twice, or one that I've already measured, even across a resume, and even if I dropped it.
 4. I'm never asked to test a setting outside the ranges that I supplied.
 5. The next tests go where the surprises were largest, and I can record them in any order.
 6. A measurement that's refused changes nothing.
 7. On a notched axis I'm only ever asked for one of my notches, and every notch can be reached.
+8. Dropping a test takes that one off the pending list, and no other.
+9. Dropping a test changes no measurement and no prediction.
+10. A drop that's refused changes nothing.
 
 ## Other rules
-- A value within a few roundings of a grid position, a notch or a range's end counts as that position, so 0.3 is the center of 0.1 to 0.5. Any other value can be predicted if it's in range, but can't be recorded.
+- A value within a few roundings of a grid position, a notch or a range's end counts as that position, so 0.3 is the center of 0.1 to 0.5. The roundings are those of the axis's largest magnitude. Any other value can be predicted if it's in range, but can't be recorded or dropped.
 - A plain axis is halved at most 30 times, which is what a key's 32 bits hold, and fewer if its range is so narrow that floats couldn't keep the positions apart.
 - A plain axis is refused if its ends are equal or reversed, if its width isn't finite, or if it can't be halved even once.
 - A list of notches is refused as `:bad_range` unless it has two or more finite values that rise, its width is finite, and its first and last are the axis's `low` and `high`. With a `min_step` other than 0 it's `:bad_min_step`. It's `:too_narrow` if two notches are too close, or if there are over 2^30 + 1, which is what a key holds.
@@ -25,7 +27,10 @@
 - Nothing beyond the ends of each range is tested unless a surprise leads there, not even the corners.
 - Equal surprises are followed up in the order that they were recorded.
 - If a surprising point's child lacks another parent, the missing ancestors are suggested with the same urgency.
-- A suggested test that's never run stays pending, and the finer points that depend on it wait.
+- A suggested test stays pending until it's recorded or dropped. The finer points that depend on it wait until it's recorded, even if it was dropped.
+- A drop is refused as `:wrong_size`, `:out_of_range` or `:off_grid` just as a measurement is. Any other setting that isn't pending is `:not_pending`, even one that lacks a parent.
+- A dropped test can still be recorded, and then it's no longer listed as dropped.
+- `resume` checks a dropped setting as it does a pending one. A setting that's in several of its lists counts as measured before dropped, and as dropped before pending.
 - A second measurement of a setting is refused.
 - A wild reading, such as 9.9e37, is accepted. Even predictions between two good measurements can then be off by about 1e-16 of it, wherever its hat reaches.
 - Predictions keep their last bits from one version to the next, so their terms are added one at a time and in a fixed order.
