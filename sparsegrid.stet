@@ -29,6 +29,9 @@ pub type Grid {
   // The size at which the atlas is next built afresh, with regions that suit the newer points.
   atlas_due: Int = 1,
   planner: Planner,
+  // Every key that has been dropped, in order. It's still one of the planner's suggestions, so it
+  // isn't suggested again, and it may have been measured since.
+  dropped_keys: Set<List<Node>> = Set(),
   // What was measured for each of the table's entries.
   drags: List<F64> = [],
   // The sum of the surpluses' sizes. No hat is higher than 1, so no prediction is larger than this.
@@ -281,7 +284,7 @@ pub fn Grid.suggest(edit self, count: Size, min_surprise: F64 = 0.0) -> List<Lis
   settings
 }
 
-// Returns the settings that have been suggested and not yet recorded, oldest first.
+// Returns the settings that have been suggested and not yet recorded or dropped, oldest first.
 pub fn Grid.pending(self) -> List<List<F64>> {
   claim every setting in result { is_on_notches(@scales, setting) }
   claim every key in @planner.suggested {
@@ -290,10 +293,22 @@ pub fn Grid.pending(self) -> List<List<F64>> {
 
   var settings = List<List<F64>>()
   for key in @planner.suggested {
-    if not @table.has(key) { settings.push(setting_of(@scales, key)) }
+    if @is_pending(key) { settings.push(setting_of(@scales, key)) }
   }
 
   settings
+}
+
+// Takes a test that can't be run off the pending list. It isn't suggested again, and the finer
+// points that depend on it still wait. If it's run after all, it can be recorded as usual.
+pub fn Grid.drop(edit self, setting: [F64]) fails Problem {
+  key = @key_of(setting)
+  if not @is_pending(key) { fail :not_pending }
+  @dropped_keys.put(key)
+}
+
+fn Grid.is_pending(self, key: [Node]) -> Bool {
+  not @table.has(key) and not @dropped_keys.has(key) and @planner.suggested.has(key)
 }
 
 fn Grid.check_parents(self, key: [Node]) fails Problem {

@@ -13,6 +13,7 @@ pub type Problem =
   | already_measured
   | bad_drag
   | nothing_measured
+  | not_pending
 
 pub Problem is Shown {
   fn text(self) -> Text {
@@ -29,6 +30,7 @@ pub Problem is Shown {
       :already_measured => "that setting has already been measured"
       :bad_drag => "the drag isn't finite, or is so large that a prediction could overflow"
       :nothing_measured => "nothing has been measured yet"
+      :not_pending => "that setting isn't pending"
     }
   }
 }
