@@ -88,10 +88,15 @@ pub fn Grid.new(axes: [Axis]) -> Grid fails Problem {
   Grid { scales: axis_scales, scale_rows, table, planner }
 }
 
-// Rebuilds a grid from what its `axes`, `measurements` and `pending` returned, so that a campaign
-// can carry on in another run of the program without any setting being suggested again.
-pub fn Grid.resume(axes: [Axis], measurements: [Measurement], pending: [List<F64>]) -> Grid
-    fails Problem {
+// Rebuilds a grid from what its `axes`, `measurements`, `pending` and `dropped` returned, so that a
+// campaign can carry on in another run of the program without any setting being suggested again.
+// Leave out `dropped` only if no test has been dropped.
+pub fn Grid.resume(
+  axes: [Axis],
+  measurements: [Measurement],
+  pending: [List<F64>],
+  dropped: [List<F64>] = [],
+) -> Grid fails Problem {
   claim if succeeds { identical(result.axes(), axes) }
   claim if succeeds {
     every measurement in measurements { result.has_measured(measurement.setting) }
@@ -135,6 +140,13 @@ pub fn Grid.resume(axes: [Axis], measurements: [Measurement], pending: [List<F64
     grid.check_parents(key)
     prove is_on_grid(grid.planner.scales, key)
     grid.planner.mark_suggested(key)
+  }
+
+  for setting in dropped {
+    key = grid.key_of(setting)
+    grid.check_parents(key)
+    grid.planner.mark_suggested(key)
+    grid.dropped_keys.put(key)
   }
 
   grid.build_atlas()
@@ -301,10 +313,22 @@ pub fn Grid.pending(self) -> List<List<F64>> {
 
 // Takes a test that can't be run off the pending list. It isn't suggested again, and the finer
 // points that depend on it still wait. If it's run after all, it can be recorded as usual.
+//
+// To resume the campaign later, save `dropped` beside its other lists.
 pub fn Grid.drop(edit self, setting: [F64]) fails Problem {
   key = @key_of(setting)
   if not @is_pending(key) { fail :not_pending }
   @dropped_keys.put(key)
+}
+
+// Returns the settings that have been dropped and not recorded since, in the order of dropping.
+pub fn Grid.dropped(self) -> List<List<F64>> {
+  var settings = List<List<F64>>()
+  for key in @dropped_keys {
+    if not @table.has(key) { settings.push(setting_of(@scales, key)) }
+  }
+
+  settings
 }
 
 fn Grid.is_pending(self, key: [Node]) -> Bool {

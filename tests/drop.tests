@@ -1,4 +1,5 @@
 // Dropping a test that can't be run.
+import json { Json }
 import sparsegrid { Axis, Grid, Measurement, Problem }
 
 const wing = Axis.notched([0.0, 2.0, 5.0, 9.0, 14.0, 20.0])
@@ -102,4 +103,69 @@ test "a test is dropped by its values on every axis" {
   expect grid.pending() == [[100.0, 0.0], [0.0, 8.0]]
   expect grid.drop([0.0, 4.0]) fails :off_grid(1)
   expect grid.drop([100.0, 8.0]) fails :not_pending
+}
+
+test "dropped tests are listed at their own notches, until they're recorded" {
+  var grid = wing_without_20()
+  grid.drop([1e-16])
+  expect grid.dropped() == [[20.0], [0.0]]
+  grid.record([20.0], 400.0)
+  expect grid.dropped() == [[0.0]] and grid.pending().is_empty()
+  expect grid.drop([20.0]) fails :not_pending
+}
+
+data Campaign is Json {
+  axes: List<Axis>,
+  measurements: List<Measurement>,
+  pending: List<List<F64>>,
+  // A campaign that was saved before tests could be dropped has no such list.
+  dropped: List<List<F64>> = [],
+}
+
+fn save(grid: Grid) -> Text {
+  json.encode(Campaign {
+    axes: grid.axes(),
+    measurements: grid.measurements(),
+    pending: grid.pending(),
+    dropped: grid.dropped(),
+  })
+}
+
+fn load(text: Str) -> Grid {
+  saved = json.decode<Campaign>(text)
+  Grid.resume(saved.axes, saved.measurements, saved.pending, saved.dropped)
+}
+
+test "a dropped test stays dropped across resumes, and can still be recorded" {
+  var grid = load(save(load(save(wing_without_20()))))
+  expect grid.pending() == [[0.0]] and grid.dropped() == [[20.0]] and grid.suggest(100).is_empty()
+  expect grid.drop([20.0]) fails :not_pending
+  grid.record([20.0], 400.0)
+  expect grid.suggest(100) == [[9.0]]
+}
+
+test "so does a dropped center" {
+  var grid = Grid.new([wing])
+  grid.drop(grid.suggest(100)[0])
+  grid = load(save(grid))
+  expect grid.suggest(100).is_empty() and grid.pending().is_empty() and grid.dropped() == [[5.0]]
+}
+
+test "a test can be dropped from a campaign that was saved before there were drops" {
+  var grid = load(
+    `{"axes":[{"low":0,"high":4,"min_step":1}],"measurements":[{"setting":[2],"drag":0.3}],"pending":[[0]]}`
+  )
+
+  grid.drop([0.0])
+  expect grid.suggest(100) == [[4.0]] and grid.pending() == [[4.0]]
+}
+
+test "the dropped tests that are resumed are checked like the pending ones" {
+  center = Measurement { setting: [5.0], drag: 25.0 }
+  expect Grid.resume([wing], [center], [], [[9.0]]) fails :missing_parent(_)
+  expect Grid.resume([wing], [center], [], [[3.0]]) fails :off_grid(0)
+  expect Grid.resume([wing], [center], [], [[21.0]]) fails :out_of_range(0)
+  expect Grid.resume([wing], [center], [], [[0.0, 0.0]]) fails :wrong_size
+  grid = Grid.resume([wing], [center], [[0.0], [20.0]], [[5.0], [20.0], [20.0]])
+  expect grid.pending() == [[0.0]] and grid.dropped() == [[20.0]] and grid.size() == 1
 }
