@@ -20,6 +20,8 @@ type Step =
   | suggest(Small, Small)
   | record_pending(Small, i8)
   | record_any(u8, i8)
+  | drop_pending(Small)
+  | drop_any(u8)
   | predict(u8, u8, u8)
   | resume
 
@@ -27,10 +29,15 @@ fn take_step(edit trial: Trial, step: Step) {
   match step {
     :suggest(count, min_surprise) => trial.suggest(count, F64(min_surprise))
     :record_pending(pick, drag) => {
-      pending = trial.pending()
+      pending = trial.pending
       if not pending.is_empty() { trial.record(pending[pick % pending.size], F64(drag)) }
     }
     :record_any(pick, drag) => { trial.record(small_point(Int(pick) % 135), F64(drag)) }
+    :drop_pending(pick) => {
+      pending = trial.pending
+      if not pending.is_empty() { trial.drop(pending[pick % pending.size]) }
+    }
+    :drop_any(pick) => trial.drop(small_point(Int(pick) % 135))
     :predict(a, b, c) => trial.predict([a, b, c].map(n => F64(n) / 255.0))
     :resume => trial.resume()
   }
@@ -94,12 +101,35 @@ fn stray_point(trial: Trial, edit rng: random.Rng) -> Point {
   point
 }
 
+// Drops some pending tests, tries to drop a few others, and runs a dropped one after all.
+fn drop_some(edit trial: Trial, surface: Surface, edit rng: random.Rng) {
+  var points = trial.pending.filter(_ => rng.chance(0.2))
+  points.push(stray_point(trial, edit rng))
+  if rng.choice(trial.dropped) is some(again) { points.push(again) }
+  rng.shuffle(edit points)
+  for point in points {
+    trial.drop(point)
+    trial.expect_same_lists()
+  }
+
+  if rng.chance(0.4) and rng.choice(trial.dropped) is some(point) {
+    expect trial.record(point, drag_at(surface, trial, point, edit rng)) is none
+  }
+}
+
 // Runs a campaign that skips some tests, adds some of its own and is resumed now and then.
-fn run_campaign(rig: [Dial], surface: Surface, rounds: Int, edit rng: random.Rng) -> Trial {
+fn run_campaign(
+  rig: [Dial],
+  surface: Surface,
+  rounds: Int,
+  edit rng: random.Rng,
+  has_drops: Bool = false,
+) -> Trial {
   var trial = Trial.new(rig)
   for _ in 0..rounds {
     trial.suggest(rng.below(12), if rng.chance(0.2) { F64(rng.below(4)) } else { 0.0 })
-    var points = trial.pending().filter(_ => rng.chance(0.8))
+    if has_drops { drop_some(edit trial, surface, edit rng) }
+    var points = trial.pending.filter(_ => rng.chance(0.8))
     points.push(stray_point(trial, edit rng))
     rng.shuffle(edit points)
     for point in points {
@@ -188,4 +218,19 @@ test "generated campaigns on notches agree with the model" (surface: Surface, se
   var rng = random.new(seed)
   rig = mixed_rig(rng.between(1, 7), edit rng)
   _ = run_campaign(rig, surface, 20, edit rng)
+}
+
+test "campaigns that drop tests agree with the model" {
+  set_time_limit(120s)
+  axis_count = each(2, 4, 5, 13)
+  var rng = random.new(axis_count)
+  trial =
+    run_campaign(mixed_rig(axis_count, edit rng), each(Surface.all), 60, edit rng, has_drops: true)
+  expect trial.grid.size() > 20 and not trial.dropped.is_empty()
+}
+
+test "generated campaigns that drop tests agree with the model" (surface: Surface, seed: u16) {
+  var rng = random.new(seed)
+  rig = mixed_rig(rng.between(1, 7), edit rng)
+  _ = run_campaign(rig, surface, 20, edit rng, has_drops: true)
 }

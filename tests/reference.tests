@@ -225,6 +225,9 @@ pub type Trial {
   pub readonly grid: Grid,
   pub readonly model: Model,
   accepted: List<Measurement> = [],
+  // The crew's run sheet, and the tests that were struck off it and haven't been run since.
+  pub readonly pending: List<Point> = [],
+  pub readonly dropped: List<Point> = [],
 }
 
 pub fn Trial.new(dials: [Dial]) -> Trial {
@@ -253,6 +256,8 @@ pub fn Trial.record(edit self, point: Point, drag: F64) -> ignorable Point? {
     expect if is_exact { surplus == expected } else { surplus.is_near(expected, 1e-11) }
     @model.surpluses[point] = surplus
     @accepted.push(Measurement { setting, drag })
+    @pending.retain(other => other != point)
+    @dropped.retain(other => other != point)
   }
 
   expect @grid.size() == @accepted.size
@@ -266,9 +271,21 @@ pub fn Trial.suggest(edit self, count: Size, min_surprise: F64) {
     point = @model.point_of(setting)
     expect candidates.has(point) and @model.suggested.add(point)
     ranks.push(candidates.get(point) else panic("not a candidate"))
+    @pending.push(point)
   }
 
   expect ranks == candidates.values().first_items(count)
+}
+
+// The model's measurements and candidates take no notice of a drop, so the grid's mustn't either.
+pub fn Trial.drop(edit self, point: Point) {
+  setting = @model.setting_of(point)
+  if @pending.find(point) is some(at) {
+    @grid.drop(setting)
+    @dropped.push(@pending.remove(at))
+  } else {
+    expect @grid.drop(setting) fails :not_pending
+  }
 }
 
 // Each share says how far along its axis the setting is, from 0 to 1.
@@ -283,16 +300,13 @@ pub fn Trial.predict(self, shares: [F64]) {
 
 // The model carries on as it was, so the grid has to as well.
 pub fn Trial.resume(edit self) {
-  @grid = Grid.resume(@grid.axes(), @grid.measurements(), @grid.pending())
-}
-
-pub fn Trial.pending(self) -> List<Point> {
-  @model.suggested.keys().filter(point => not @model.surpluses.has(point))
+  @grid = Grid.resume(@grid.axes(), @grid.measurements(), @grid.pending(), @grid.dropped())
 }
 
 pub fn Trial.expect_same_lists(self) {
   expect @grid.size() == @accepted.size
-  expect @grid.pending().map(setting => @model.point_of(setting)) == @pending()
+  expect @grid.pending().map(setting => @model.point_of(setting)) == @pending
+  expect @grid.dropped().map(setting => @model.point_of(setting)) == @dropped
 }
 
 pub fn Trial.expect_every_measurement_back(self) {
