@@ -4,15 +4,16 @@
 import ./sparsegrid { Grid, Measurement }
 
 // Everything that can change a grid.
-pub type Call = suggest(Size, F64) | record(Measurement) | resume
+pub type Call = suggest(Size, F64) | record(Measurement) | drop(List<F64>) | resume
 
 fn resumed(grid: Grid) -> Grid {
   claim if succeeds and grid.is_ordinary() { remembers(result, grid) }
 
   measurements = grid.measurements()
   pending = grid.pending()
-  again = Grid.resume(grid.axes(), measurements, pending)
-  proof if grid.is_ordinary() { grid.is_remembered_by(again, measurements, pending) }
+  dropped = grid.dropped()
+  again = Grid.resume(grid.axes(), measurements, pending, dropped)
+  proof if grid.is_ordinary() { grid.is_remembered_by(again, measurements, pending, dropped) }
   again
 }
 
@@ -35,6 +36,7 @@ fn make_calls(edit grid: Grid, calls: [Call]) {
       :record(measurement) => _ = grid.record(measurement.setting, measurement.drag) catch _ {
         continue
       }
+      :drop(setting) => grid.drop(setting) catch _ { continue }
       :resume => grid = resumed(grid) catch _ { continue }
     }
   }

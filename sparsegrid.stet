@@ -45,6 +45,7 @@ pub type Grid {
   claim identical(@planner.scales, @scales)
   claim @planner.is_for(@table)
   claim every key in @planner.suggested { is_on_grid(@planner.scales, key) }
+  claim every key in @dropped_keys { @planner.suggested.has(key) }
 
   // A surplus is its measurement, less what the coarser points predicted.
   claim every id, drag in @drags {
@@ -103,7 +104,8 @@ pub fn Grid.resume(
   }
 
   claim if succeeds {
-    every setting in pending { result.has_suggested(setting) }
+    (every setting in pending { result.has_suggested(setting) })
+      and every setting in dropped { result.has_dropped(setting) }
   }
 
   claim if succeeds {
@@ -142,9 +144,17 @@ pub fn Grid.resume(
     grid.planner.mark_suggested(key)
   }
 
-  for setting in dropped {
+  for done, setting in dropped {
+    invariant every i in 0..pending.size { grid.has_suggested(pending[i]) }
+    invariant every i in 0..done { grid.has_dropped(dropped[i]) }
+    invariant identical(grid.planner.scales, grid.scales)
+    invariant every suggested in grid.planner.suggested {
+      is_on_grid(grid.planner.scales, suggested)
+    }
+
     key = grid.key_of(setting)
     grid.check_parents(key)
+    prove is_on_grid(grid.planner.scales, key)
     grid.planner.mark_suggested(key)
     grid.dropped_keys.put(key)
   }
@@ -300,7 +310,9 @@ pub fn Grid.suggest(edit self, count: Size, min_surprise: F64 = 0.0) -> List<Lis
 pub fn Grid.pending(self) -> List<List<F64>> {
   claim every setting in result { is_on_notches(@scales, setting) }
   claim every key in @planner.suggested {
-    @table.keys.has(key) or any setting in result { stands_for(@scales, setting, key) }
+    @table.keys.has(key)
+      or @dropped_keys.has(key)
+      or any setting in result { stands_for(@scales, setting, key) }
   }
 
   var settings = List<List<F64>>()
@@ -316,6 +328,11 @@ pub fn Grid.pending(self) -> List<List<F64>> {
 //
 // To resume the campaign later, save `dropped` beside its other lists.
 pub fn Grid.drop(edit self, setting: [F64]) fails Problem {
+  claim if fails { identical(self, old self) }
+  claim identical(self, Grid { ..old self, dropped_keys: @dropped_keys })
+  claim if succeeds { (old self).has_pending(setting) and @has_dropped(setting) }
+  claim if @is_ordinary() and (old self).has_pending(setting) { succeeds }
+
   key = @key_of(setting)
   if not @is_pending(key) { fail :not_pending }
   @dropped_keys.put(key)
@@ -323,6 +340,11 @@ pub fn Grid.drop(edit self, setting: [F64]) fails Problem {
 
 // Returns the settings that have been dropped and not recorded since, in the order of dropping.
 pub fn Grid.dropped(self) -> List<List<F64>> {
+  claim every setting in result { is_on_notches(@scales, setting) }
+  claim every key in @dropped_keys {
+    @table.keys.has(key) or any setting in result { stands_for(@scales, setting, key) }
+  }
+
   var settings = List<List<F64>>()
   for key in @dropped_keys {
     if not @table.has(key) { settings.push(setting_of(@scales, key)) }
@@ -450,6 +472,16 @@ pub spec fn Grid.holds(self, setting: [F64], drag: F64, surplus: F64) -> Bool {
 
 pub spec fn Grid.has_suggested(self, setting: [F64]) -> Bool {
   any key in @planner.suggested { stands_for(@scales, setting, key) }
+}
+
+pub spec fn Grid.has_dropped(self, setting: [F64]) -> Bool {
+  any key in @dropped_keys { stands_for(@scales, setting, key) }
+}
+
+pub spec fn Grid.has_pending(self, setting: [F64]) -> Bool {
+  any key in @planner.suggested {
+    stands_for(@scales, setting, key) and not @table.keys.has(key) and not @dropped_keys.has(key)
+  }
 }
 
 pub spec fn Grid.has_used(self, setting: [F64]) -> Bool {

@@ -73,11 +73,13 @@ pub proof fn Grid.is_remembered_by(
   resumed: Grid,
   measurements: [Measurement],
   pending: [List<F64>],
+  dropped: [List<F64>],
 ) {
   require @is_ordinary(), identical(resumed.axes(), @axes())
-  require @is_listed_in(measurements, pending)
+  require @is_listed_in(measurements, pending, dropped)
   require every measurement in measurements { resumed.has_measured(measurement.setting) }
   require every setting in pending { resumed.has_suggested(setting) }
+  require every setting in dropped { resumed.has_dropped(setting) }
 
   claim resumed.is_ordinary()
   claim every setting: List<F64> {
@@ -87,11 +89,18 @@ pub proof fn Grid.is_remembered_by(
   prove identical(resumed.scales, @scales)
 }
 
-pub spec fn Grid.is_listed_in(self, measurements: [Measurement], pending: [List<F64>]) -> Bool {
+pub spec fn Grid.is_listed_in(
+  self,
+  measurements: [Measurement],
+  pending: [List<F64>],
+  dropped: [List<F64>],
+) -> Bool {
   measurements.size == @table.keys.size
     and (every id, key in @table.keys { stands_for(@scales, measurements[id].setting, key) })
     and every key in @planner.suggested {
-      @table.keys.has(key) or any setting in pending { stands_for(@scales, setting, key) }
+      @table.keys.has(key)
+        or (any setting in pending { stands_for(@scales, setting, key) })
+        or any setting in dropped { stands_for(@scales, setting, key) }
     }
 }
 
