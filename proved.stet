@@ -113,3 +113,45 @@ pub fn record_then_predict(
   prediction = grid.predict(measurement.setting) catch _ { return none }
   prediction
 }
+
+// A drop changes no measurement, whether or not it's refused. This returns them before and after.
+pub fn measurements_around_drop(
+  edit grid: Grid,
+  setting: [F64],
+) -> (List<Measurement>, List<Measurement>) {
+  claim identical(result.0, result.1)
+
+  before = grid.measurements()
+  grid.drop(setting) catch _ {}
+  (before, grid.measurements())
+}
+
+// Nor does it change a prediction, or whether there is one.
+pub fn predictions_around_drop(edit grid: Grid, setting: [F64], at: [F64]) -> (F64?, F64?) {
+  claim identical(result.0, result.1)
+
+  before = prediction_at(grid, at)
+  grid.drop(setting) catch _ {}
+  (before, prediction_at(grid, at))
+}
+
+fn prediction_at(grid: Grid, setting: [F64]) -> F64? {
+  prediction = grid.predict(setting) catch _ { return none }
+  prediction
+}
+
+// A drop takes that test off the pending list, and leaves the others as they were, in their order.
+pub fn pending_around_drop(edit grid: Grid, setting: [F64]) -> (List<List<F64>>, List<List<F64>>) {
+  claim if succeeds {
+    any at, listed in result.0 {
+      grid.is_same_point(listed, setting)
+        and identical(result.1, result.0[..at] + result.0[at + 1..])
+    }
+  }
+
+  before = grid.pending()
+  grid.drop(setting)
+  after = grid.pending()
+  proof grid.lists_one_fewer(old grid, setting, before, after)
+  (before, after)
+}

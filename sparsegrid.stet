@@ -308,6 +308,7 @@ pub fn Grid.suggest(edit self, count: Size, min_surprise: F64 = 0.0) -> List<Lis
 
 // Returns the settings that have been suggested and not yet recorded or dropped, oldest first.
 pub fn Grid.pending(self) -> List<List<F64>> {
+  claim @is_pending_list(result)
   claim every setting in result { is_on_notches(@scales, setting) }
   claim every key in @planner.suggested {
     @table.keys.has(key)
@@ -330,12 +331,15 @@ pub fn Grid.pending(self) -> List<List<F64>> {
 pub fn Grid.drop(edit self, setting: [F64]) fails Problem {
   claim if fails { identical(self, old self) }
   claim identical(self, Grid { ..old self, dropped_keys: @dropped_keys })
+  claim if succeeds { @has_struck_off(setting, old self) }
   claim if succeeds { (old self).has_pending(setting) and @has_dropped(setting) }
   claim if @is_ordinary() and (old self).has_pending(setting) { succeeds }
 
   key = @key_of(setting)
   if not @is_pending(key) { fail :not_pending }
-  @dropped_keys.put(key)
+  spec before = self
+  @dropped_keys.add(key)
+  proof @strikes_off(before, key)
 }
 
 // Returns the settings that have been dropped and not recorded since, in the order of dropping.
@@ -422,8 +426,14 @@ fn setting_of(axis_scales: [Scale], key: [Node]) -> List<F64> {
 
   claim is_within(axis_scales, result) and is_on_notches(axis_scales, result)
   claim if is_on_grid(axis_scales, key) { stands_for(axis_scales, result, key) }
+  claim is_setting_of(axis_scales, result, key)
 
   List.filled_by(key.size, axis => axis_scales[axis].value_of(key[axis]))
+}
+
+spec fn is_setting_of(axis_scales: [Scale], setting: [F64], key: [Node]) -> Bool {
+  setting.size == key.size == axis_scales.size
+    and every axis, node in key { identical(setting[axis], axis_scales[axis].value_of(node)) }
 }
 
 spec fn is_within(axis_scales: [Scale], setting: [F64]) -> Bool {
@@ -479,8 +489,25 @@ pub spec fn Grid.has_dropped(self, setting: [F64]) -> Bool {
 }
 
 pub spec fn Grid.has_pending(self, setting: [F64]) -> Bool {
-  any key in @planner.suggested {
-    stands_for(@scales, setting, key) and not @table.keys.has(key) and not @dropped_keys.has(key)
+  any key in @pending_keys() { stands_for(@scales, setting, key) }
+}
+
+spec fn Grid.pending_keys(self) -> [List<Node>] { @pending_among(@planner.suggested.keys()) }
+
+spec fn Grid.pending_among(self, keys: [List<Node>]) -> [List<Node>] {
+  keys.filter(key => not @table.keys.has(key) and not @dropped_keys.has(key))
+}
+
+pub spec fn Grid.is_pending_list(self, settings: [List<F64>]) -> Bool {
+  settings.size == @pending_keys().size
+    and every i, key in @pending_keys() { is_setting_of(@scales, settings[i], key) }
+}
+
+// Whether the pending tests are those from before, in their order, but for this setting's.
+pub spec fn Grid.has_struck_off(self, setting: [F64], before: Grid) -> Bool {
+  keys = before.pending_keys()
+  identical(@scales, before.scales) and any at, key in keys {
+    stands_for(@scales, setting, key) and @pending_keys() == keys[..at] + keys[at + 1..]
   }
 }
 
@@ -500,4 +527,8 @@ spec fn Grid.has_added(self, setting: [F64], before: Grid) -> Bool {
     and stands_for(@scales, setting, key)
     and before.table.can_add(key)
     and @planner.suggested == before.planner.suggested
+}
+
+pub spec fn Grid.is_same_point(self, a: [F64], b: [F64]) -> Bool {
+  any key: List<Node> { stands_for(@scales, a, key) and stands_for(@scales, b, key) }
 }

@@ -112,3 +112,73 @@ pub proof fn Grid.uses_equal_settings(self, a: [F64], b: [F64]) {
     if a == b and stands_for(@scales, a, key) { stands_for(@scales, b, key) }
   }
 }
+
+// A key is only once among the suggestions, so those on either side of it stay pending.
+proof fn Grid.strikes_off(self, before: Grid, key: List<Node>) {
+  require identical(@planner.suggested, before.planner.suggested), @table.keys == before.table.keys
+  require @planner.suggested.has(key), not @table.keys.has(key), not before.dropped_keys.has(key)
+  require every other: List<Node> {
+    @dropped_keys.has(other) == (other == key or before.dropped_keys.has(other))
+  }
+
+  spec keys = before.pending_keys()
+  claim any at, other in keys {
+    other == key and @pending_keys() == keys[..at] + keys[at + 1..]
+  }
+
+  all = @planner.suggested.keys()
+  if all.find(key) is some(i) {
+    prove all == all[..i] + [key] + all[i + 1..]
+    prove not all[..i].has(key) and not all[i + 1..].has(key)
+    earlier = before.pending_among(all[..i])
+    later = before.pending_among(all[i + 1..])
+    prove keys == earlier + [key] + later
+    @agrees_on_pending(before, all[..i])
+    @agrees_on_pending(before, all[i + 1..])
+    prove @pending_keys() == earlier + later
+    prove keys[earlier.size] == key
+      and keys[..earlier.size] == earlier
+      and keys[earlier.size + 1..] == later
+  }
+}
+
+proof fn Grid.agrees_on_pending(self, other: Grid, keys: [List<Node>]) {
+  require @table.keys == other.table.keys
+  require every key in keys { @dropped_keys.has(key) == other.dropped_keys.has(key) }
+
+  claim @pending_among(keys) == other.pending_among(keys)
+
+  filter_same(
+    keys,
+    key => not @table.keys.has(key) and not @dropped_keys.has(key),
+    key => not other.table.keys.has(key) and not other.dropped_keys.has(key),
+  )
+}
+
+// What holds of the pending keys holds of the settings that are listed for them.
+pub proof fn Grid.lists_one_fewer(
+  self,
+  before: Grid,
+  setting: [F64],
+  was: [List<F64>],
+  now: [List<F64>],
+) {
+  require @has_struck_off(setting, before), before.is_pending_list(was), @is_pending_list(now)
+
+  claim any at, listed in was {
+    @is_same_point(listed, setting) and identical(now, was[..at] + was[at + 1..])
+  }
+
+  keys = before.pending_keys()
+  prove every at, key in keys {
+    if stands_for(@scales, setting, key) and @pending_keys() == keys[..at] + keys[at + 1..] {
+      @is_same_point(was[at], setting) and identical(now, was[..at] + was[at + 1..])
+    }
+  } by {
+    if stands_for(@scales, setting, key) and @pending_keys() == keys[..at] + keys[at + 1..] {
+      values_stand_for(@scales, was[at], key)
+      prove every i in 0..at { identical(now[i], was[i]) }
+      prove every i in at..now.size { identical(now[i], was[i + 1]) }
+    }
+  }
+}
