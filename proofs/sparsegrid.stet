@@ -135,7 +135,6 @@ proof fn Grid.strikes_off(self, before: Grid, key: List<Node>) {
     prove keys == earlier + [key] + later
     @agrees_on_pending(before, all[..i])
     @agrees_on_pending(before, all[i + 1..])
-    prove @pending_keys() == earlier + later
     prove keys[earlier.size] == key
       and keys[..earlier.size] == earlier
       and keys[earlier.size + 1..] == later
@@ -147,12 +146,6 @@ proof fn Grid.agrees_on_pending(self, other: Grid, keys: [List<Node>]) {
   require every key in keys { @dropped_keys.has(key) == other.dropped_keys.has(key) }
 
   claim @pending_among(keys) == other.pending_among(keys)
-
-  filter_same(
-    keys,
-    key => not @table.keys.has(key) and not @dropped_keys.has(key),
-    key => not other.table.keys.has(key) and not other.dropped_keys.has(key),
-  )
 }
 
 // What holds of the pending keys holds of the settings that are listed for them.
