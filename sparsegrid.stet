@@ -318,7 +318,7 @@ pub fn Grid.pending(self) -> List<List<F64>> {
 
   var settings = List<List<F64>>()
   for key in @planner.suggested {
-    if @is_pending(key) { settings.push(setting_of(@scales, key)) }
+    if not @is_settled(key) { settings.push(setting_of(@scales, key)) }
   }
 
   settings
@@ -336,7 +336,7 @@ pub fn Grid.drop(edit self, setting: [F64]) fails Problem {
   claim if @is_ordinary() and (old self).has_pending(setting) { succeeds }
 
   key = @key_of(setting)
-  if not @is_pending(key) { fail :not_pending }
+  if @is_settled(key) or not @planner.suggested.has(key) { fail :not_pending }
   spec before = self
   @dropped_keys.add(key)
   proof @strikes_off(before, key)
@@ -357,9 +357,7 @@ pub fn Grid.dropped(self) -> List<List<F64>> {
   settings
 }
 
-fn Grid.is_pending(self, key: [Node]) -> Bool {
-  not @table.has(key) and not @dropped_keys.has(key) and @planner.suggested.has(key)
-}
+inline fn Grid.is_settled(self, key: [Node]) -> Bool { @table.has(key) or @dropped_keys.has(key) }
 
 fn Grid.check_parents(self, key: [Node]) fails Problem {
   if @table.missing_parent(key) is some(parent) {
