@@ -33,9 +33,11 @@ demo/main.stet maps four axes, whose 1.25 million settings take it 219 runs. Bui
 | `suggest(count, min_surprise)` | Returns up to `count` new settings, following up the largest surprises first. It ignores surprises under `min_surprise`, which is 0 by default. |
 | `record(setting, drag)` | Adds a measurement, and returns its surplus: how far it is above what the coarser points predicted. Its surprise is the size of that. |
 | `predict(setting)` | Returns the interpolated drag anywhere within the ranges, which at a measured setting is its measurement. |
-| `pending()` | Lists the settings that have been suggested and not yet recorded. |
+| `pending()` | Lists the settings that have been suggested and not yet recorded or dropped. |
+| `drop(setting)` | Takes a test that can't be run off the pending list. |
+| `dropped()` | Lists the settings that have been dropped and not recorded since. |
 | `axes()`, `measurements()`, `size()` | Return the axes, what has been recorded, and how many measurements that is. |
-| `Grid.resume(axes, measurements, pending)` | Rebuilds a grid from those three lists, which you can save as JSON. Use it to correct a mistyped drag too. |
+| `Grid.resume(axes, measurements, pending, dropped)` | Rebuilds a grid from those four lists, which you can save as JSON. Leave out the last only if no test has been dropped. Use it to correct a mistyped drag too. |
 
 A call that's refused fails with a `Problem`, such as `:out_of_range(axis)` or `:missing_parent(setting)`.
 
@@ -68,6 +70,36 @@ fn main() {
 - **Values** come back exactly as you supplied them. A value counts as a notch if it's off by no more than a sixteenth of that least distance, which is a few roundings. Any other value in range can be predicted, but recording it is refused as `:off_grid(axis)`.
 - **Predictions** are linear between notches, in the axis's own units.
 - **Saving** needs nothing new, since `axes()` has each list in the field `notches`. A plain axis's JSON leaves that out.
+
+## A test that can't be run
+Drop it by its setting. It leaves the pending list and isn't suggested again, so the campaign can end without it.
+
+```stet
+import local/sparsegrid { Axis, Grid }
+
+fn main() {
+  var grid = Grid.new([Axis.notched([0.0, 2.0, 5.0, 9.0, 14.0, 20.0])])
+  loop {
+    batch = grid.suggest(10)
+    if batch.is_empty() { break }
+    for setting in batch {
+      angle = setting[0]
+      if angle == 20.0 { grid.drop(setting) } else { grid.record(setting, angle * angle) }
+    }
+
+    // To carry on another day, save all four lists.
+    grid = Grid.resume(grid.axes(), grid.measurements(), grid.pending(), grid.dropped())
+  }
+
+  Console.print("{grid.pending()} {grid.dropped()}")  // Prints [] [[20]]
+  Console.print(grid.predict([12.5]).to_fixed(1))  // Prints 25.0, though the drag there is 156.25
+}
+```
+
+- **The map stays coarse around a dropped test.** No drag is made up for it, and the finer tests that depend on it wait, even those that could be run. Above, 9 and 14 are never suggested, so everything past 5 is predicted as 5's drag. Dropping the center holds up the whole campaign.
+- **Save `dropped()` with the other lists.** A grid that's resumed without it doesn't know of those tests, and suggests them again.
+- **If you manage to run it after all,** `record` it like any other setting, and its surprise is followed up as usual.
+- **The setting** is read as `record` reads it, and refused in the same way as `:wrong_size`, `:out_of_range(axis)` or `:off_grid(axis)`. Any other that isn't pending is refused as `:not_pending`, whether it was never suggested, has been measured or was already dropped.
 
 ## Planning a campaign
 - **Where the points are.** A plain axis starts at its center, then its ends, then its quarters, its eighths and so on. `min_step` stops the halving.
@@ -105,11 +137,14 @@ The prover only follows rounding in numbers of moderate size. So a line marked �
 - The table's sum, which interpolates between the measurements, passes through each of them too. It's off by at most 10^-15 of the larger of the drag and its surplus, or 10^-65 if that's more. Nothing is proved of it if either is over 10^50.
 - A point is added only if it's new and all its parents are present.
 - Every setting that `suggest` returns is within the supplied ranges, and there are at most `count` of them. Each is a point that's unmeasured and has all its parents.
-- On a notched axis, every value that `suggest`, `pending` or `measurements` returns is one of your notches, bit for bit.
+- On a notched axis, every value that `suggest`, `pending`, `dropped` or `measurements` returns is one of your notches, bit for bit.
 - Every notch is a position of its axis, and each position but the center is a child of a coarser one. That a campaign goes on to suggest them all is only tested.
-- † No setting is suggested twice, or after it has been measured. That holds within a batch, between batches, and across any number of `resume`s from the grid's own lists.
-- † `record` accepts a suggested setting whatever other points are recorded first, unless it refuses the drag. Which drags it refuses is only tested.
-- A measurement that's refused leaves the grid as it was.
+- † No setting is suggested twice, or after it has been measured. That holds within a batch, between batches, and across any number of drops, and of `resume`s from all four of the grid's own lists.
+- † `record` accepts a suggested setting whatever other points are recorded first, and even if it has been dropped, unless it refuses the drag. Which drags it refuses is only tested.
+- A measurement or a drop that's refused leaves the grid as it was.
+- A drop that's accepted takes that test off `pending()`, and leaves the others there in their order.
+- A drop changes no measurement and no prediction.
+- † `drop` accepts any pending setting. Which refusal it gives for another is only tested.
 - `predict` never panics, on any grid or setting. Nor does building or updating the atlas.
 
 **Checked on every call**
@@ -124,8 +159,9 @@ The prover only follows rounding in numbers of moderate size. So a line marked �
 - Which lists of notches are refused, which values count as a notch, and that a campaign comes back from JSON.
 - A prediction on the notched rig above takes at most 3.5 times as long as a plain one (test/notched.stet).
 - A plain axis's positions are evenly spaced, and no closer than `min_step`. A position's parent is its nearest on the next coarser level.
+- After a drop, the rest of the campaign carries on, and `dropped()` lists just the tests that are still unmeasured, in the order that they were dropped. The tests go up to 6,000 drops (test/dropped.stet).
 - A long campaign doesn't slow to a crawl, whatever the surface, the batch size and the tests that are skipped (test/effort.stet).
-- `resume` accepts a grid's own lists, and the grid then predicts and suggests just as it would have.
+- `resume` accepts a grid's own lists, and the grid then predicts, suggests and lists its pending and dropped tests just as it would have.
 - Every call ends, and the calls other than `predict` don't panic. The tests go up to a million points, 100 axes and the deepest level.
 
-tests/model.tests and tests/limits.tests compare the package with a slow, plain sparse grid in tests/reference.tests, which shares no code with it. They go up to 34 axes, with and without notches, and all 30 levels of a plain axis. tests/unchanged.tests compares it on plain axes with its own untuned version in tests/plain, to the last bit.
+tests/model.tests and tests/limits.tests compare the package with a slow, plain sparse grid in tests/reference.tests, which shares no code with it. They go up to 34 axes, with and without notches, and all 30 levels of a plain axis. Those that drop tests go up to 13 axes. tests/unchanged.tests compares it on plain axes with its own untuned version in tests/plain, to the last bit.
