@@ -130,21 +130,21 @@ bench/load.stet times two campaigns and a lap simulator. There a prediction take
 bench/notched.stet times a rig with 46, 21, 26 and 11 notches. A prediction from 260 measurements takes 150 ns there, against 70 ns on plain axes. It's about twice as long on larger grids too, and about three times on the very smallest.
 
 ## What's proved and what's tested
-The prover only follows rounding in numbers of moderate size. So a line marked † is proved when every range's ends are within 10^50 of zero and at least 10^-50 apart, and is only tested for other ranges. Every line covers any mix of plain and notched axes, unless it names one kind. proved.stet states the rules that span several calls.
+Every line covers any mix of plain and notched axes, unless it names one kind. A line marked † is proved when every range's ends are within 10^50 of zero and at least 10^-50 apart, and is only tested for other ranges. proved.stet states the rules that span several calls.
 
 **Proved**
-- † `predict` at a measured setting gives exactly that measurement back, whatever else has been recorded.
-- The table's sum, which interpolates between the measurements, passes through each of them too. It's off by at most 10^-15 of the larger of the drag and its surplus, or 10^-65 if that's more. Nothing is proved of it if either is over 10^50.
-- A point is added only if it's new and all its parents are present.
-- Every setting that `suggest` returns is within the supplied ranges, and there are at most `count` of them. Each is a point that's unmeasured and has all its parents.
+- † `predict` at a measured setting gives exactly that measurement back, whatever else has been recorded. Its answers between the measurements are only tested.
+- The surpluses at a measured setting, each times its hat, add up to that measurement too. The sum is off by at most 10^-15 of the larger of the drag and its surplus, or 10^-65 if that's more. This isn't proved if either is over 10^50.
+- A measurement is accepted only if its setting is new, and all its coarser parents have been measured.
+- `suggest` returns at most `count` settings. Each is within your ranges, is unmeasured, and has all its parents measured.
 - On a notched axis, every value that `suggest`, `pending`, `dropped` or `measurements` returns is one of your notches, bit for bit.
-- Every notch is a position of its axis, and each position but the center is a child of a coarser one. That a campaign goes on to suggest them all is only tested.
-- † No setting is suggested twice, or after it has been measured. That holds within a batch, between batches, and across any number of drops, and of `resume`s from all four of the grid's own lists.
-- † `record` accepts a suggested setting whatever other points are recorded first, and even if it has been dropped, unless it refuses the drag. Which drags it refuses is only tested.
+- Every notch can be reached from the center, by going from parent to child. That a campaign goes on to suggest them all is only tested.
+- † No setting is suggested twice, or after it has been measured. That holds within a batch, between batches and after drops. It holds after a `resume` too, if you give that all four of the grid's own lists.
+- † You can record suggested settings in any order, even those that you dropped. Only a bad drag is refused, and which drags count as bad is only tested.
 - A measurement or a drop that's refused leaves the grid as it was.
-- A drop that's accepted takes that test off `pending()`, and leaves the others there in their order.
+- † `drop` accepts any pending setting, and no other. Which refusal it gives is only tested.
+- A drop takes that test off `pending()`, and leaves the others there in their order. That it stays off through later calls is only tested.
 - A drop changes no measurement and no prediction.
-- † `drop` accepts any pending setting. Which refusal it gives for another is only tested.
 - `predict` never panics, on any grid or setting. Nor does building or updating the atlas.
 
 **Checked on every call**
@@ -161,7 +161,7 @@ The prover only follows rounding in numbers of moderate size. So a line marked �
 - A plain axis's positions are evenly spaced, and no closer than `min_step`. A position's parent is its nearest on the next coarser level.
 - After a drop, the rest of the campaign carries on, and `dropped()` lists just the tests that are still unmeasured, in the order that they were dropped. The tests go up to 6,000 drops (test/dropped.stet).
 - A long campaign doesn't slow to a crawl, whatever the surface, the batch size and the tests that are skipped (test/effort.stet).
-- `resume` accepts a grid's own lists, and the grid then predicts, suggests and lists its pending and dropped tests just as it would have.
+- `resume` accepts a grid's own lists, and the grid then carries on just as it would have: it predicts and suggests the same, lists the same pending and dropped tests, and lets you record them.
 - Every call ends, and the calls other than `predict` don't panic. The tests go up to a million points, 100 axes and the deepest level.
 
 tests/model.tests and tests/limits.tests compare the package with a slow, plain sparse grid in tests/reference.tests, which shares no code with it. They go up to 34 axes, with and without notches, and all 30 levels of a plain axis. Those that drop tests go up to 13 axes. tests/unchanged.tests compares it on plain axes with its own untuned version in tests/plain, to the last bit.
