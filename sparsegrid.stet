@@ -276,8 +276,13 @@ pub fn Grid.predict(self, setting: [F64]) -> F64 fails Problem {
 // Each setting can be recorded straight away, in any order, and is never suggested again. So a
 // batch is short if the rest would depend on results that aren't in yet, and the first is just the
 // center.
-pub fn Grid.suggest(edit self, count: Size, min_surprise: F64 = 0.0) -> List<List<F64>> {
-  require min_surprise >= 0.0
+pub fn Grid.suggest(
+  edit self,
+  count: Size,
+  min_surprise: F64 = 0.0,
+  noise: F64 = 0.0,
+) -> List<List<F64>> {
+  require min_surprise >= 0.0, noise >= 0.0
 
   claim result.size <= count
   claim every setting in result {

@@ -22,3 +22,23 @@ test "a few hundred runs predict the whole range to about the smallest surprise 
     expect grid.predict(setting).is_near(run_tunnel(setting), 0.002)
   }
 }
+
+// Gives up at a thousand runs, which is far too many.
+fn runs_needed(noise: F64, seed: Int) -> Size {
+  var grid = Grid.new(axes), rng = random.new(seed)
+  while grid.size() < 1000 {
+    batch = grid.suggest(24, min_surprise: 0.001, noise: noise)
+    if batch.is_empty() { break }
+    for setting in batch {
+      grid.record(setting, run_tunnel(setting) + noise * (2.0 * rng.float() - 1.0))
+    }
+  }
+
+  grid.size()
+}
+
+expect runs_needed(0.0, 1) == 219
+
+test "a noisy balance takes a few hundred runs too, once its noise is stated" {
+  expect runs_needed(0.0005, each(0..50)) < 400
+}

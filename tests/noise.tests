@@ -1,0 +1,60 @@
+// Stating the balance's noise when asking for a batch.
+import random
+import sim
+import sparsegrid { Axis, Grid }
+import tasks
+
+test "noise on eight axes draws nothing past the center and the ends" {
+  var grid = Grid.new(List.filled(8, Axis { low: 0.0, high: 1.0 })), rng = random.new(each(0..20))
+  for size in [1, 16, 0] {
+    batch = grid.suggest(100, noise: 0.0005)
+    expect batch.size == size
+    for setting in batch { grid.record(setting, 0.3 + 0.001 * (rng.float() - 0.5)) }
+  }
+}
+
+fn square_with_a_corner() -> Grid {
+  var grid = Grid.new(List.filled(2, Axis { low: 0.0, high: 8.0, min_step: 2.0 }))
+  for setting in [[4.0, 4.0], [0.0, 4.0], [4.0, 0.0]] { grid.record(setting, 10.0) }
+  grid.record([8.0, 4.0], 12.0)
+  grid.record([4.0, 8.0], 11.0)
+  expect grid.suggest(100, noise: 1.0) == [[6.0, 4.0], [8.0, 0.0], [8.0, 8.0]]
+  expect grid.record([6.0, 4.0], 11.0) == 0.0
+  expect grid.record([8.0, 0.0], 12.0) == 0.0
+  expect grid.record([8.0, 8.0], 16.0) == 3.0
+  expect grid.suggest(100, noise: 1.0).is_empty()
+  grid
+}
+
+fn Grid.batch(edit self, resumes: Bool, min_surprise: F64, noise: F64) -> List<List<F64>> {
+  if resumes {
+    self = Grid.resume(@axes(), @measurements(), @pending(), @dropped())
+  }
+
+  @suggest(100, min_surprise, noise)
+}
+
+test "a surprise that was passed over is followed up by a batch with less noise" {
+  var grid = square_with_a_corner()
+  resumes = each(false, true)
+  expect grid.batch(resumes, 3.5, 0.75).is_empty()
+  expect grid.batch(resumes, 0.0, 0.75) == [[6.0, 8.0], [4.0, 6.0]]
+  expect grid.batch(resumes, 0.0, 0.5) == [[0.0, 8.0]]
+}
+
+test "the ends follow the center, whatever the noise" {
+  var grid = Grid.new([Axis { low: 0.0, high: 8.0 }, Axis.notched([0.0, 2.0, 5.0])])
+  noise = each(1.0, F64.max_value(), F64.infinity())
+  expect grid.suggest(100, noise: noise) == [[4.0, 2.0]]
+  grid.record([4.0, 2.0], 0.0)
+  expect grid.suggest(100, noise: noise) == [[0.0, 2.0], [8.0, 2.0], [4.0, 0.0], [4.0, 5.0]]
+}
+
+test "a negative or NaN noise is the caller's bug" {
+  noise = each(-1.0, F64.nan())
+  sim.allow_panics(1)
+  expect tasks.isolated(() => {
+    var grid = Grid.new([Axis { low: 0.0, high: 8.0 }])
+    grid.suggest(1, noise: noise)
+  }) fails tasks.StopReport { .. }
+}
