@@ -18,6 +18,7 @@ type Small = Int where 0 <= it < 8
 
 type Step =
   | suggest(Small, Small)
+  | suggest_with_noise(Small, Small, Small)
   | record_pending(Small, i8)
   | record_any(u8, i8)
   | drop_pending(Small)
@@ -28,6 +29,8 @@ type Step =
 fn take_step(edit trial: Trial, step: Step) {
   match step {
     :suggest(count, min_surprise) => trial.suggest(count, F64(min_surprise))
+    :suggest_with_noise(count, min_surprise, noise) =>
+      trial.suggest(count, F64(min_surprise), F64(noise) / 2.0)
     :record_pending(pick, drag) => {
       pending = trial.pending
       if not pending.is_empty() { trial.record(pending[pick % pending.size], F64(drag)) }
@@ -124,10 +127,13 @@ fn run_campaign(
   rounds: Int,
   edit rng: random.Rng,
   has_drops: Bool = false,
+  has_noise: Bool = false,
 ) -> Trial {
   var trial = Trial.new(rig)
   for _ in 0..rounds {
-    trial.suggest(rng.below(12), if rng.chance(0.2) { F64(rng.below(4)) } else { 0.0 })
+    // A surprise often counts in one batch and not in the next, while its tests are still waiting.
+    noise = if has_noise { [0.0, 0.0, 0.5, 1.0, 1.5, 2.0, 3.0][rng.below(7)] } else { 0.0 }
+    trial.suggest(rng.below(12), if rng.chance(0.2) { F64(rng.below(4)) } else { 0.0 }, noise)
     if has_drops { drop_some(edit trial, surface, edit rng) }
     var points = trial.pending.filter(_ => rng.chance(0.8))
     points.push(stray_point(trial, edit rng))
@@ -233,4 +239,18 @@ test "generated campaigns that drop tests agree with the model" (surface: Surfac
   var rng = random.new(seed)
   rig = mixed_rig(rng.between(1, 7), edit rng)
   _ = run_campaign(rig, surface, 20, edit rng, has_drops: true)
+}
+
+test "campaigns whose stated noise changes from batch to batch agree with the model" {
+  set_time_limit(120s)
+  axis_count = each(2, 3, 4, 5, 13)
+  var rng = random.new(axis_count + 100 * each(0..3))
+  rig = mixed_rig(axis_count, edit rng)
+  _ = run_campaign(rig, each(Surface.all), 60, edit rng, each(false, true), has_noise: true)
+}
+
+test "generated campaigns with stated noise agree with the model" (surface: Surface, seed: u16) {
+  var rng = random.new(seed)
+  rig = mixed_rig(rng.between(1, 7), edit rng)
+  _ = run_campaign(rig, surface, 20, edit rng, rng.chance(0.5), has_noise: true)
 }

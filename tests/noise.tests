@@ -58,3 +58,32 @@ test "a negative or NaN noise is the caller's bug" {
     grid.suggest(1, noise: noise)
   }) fails tasks.StopReport { .. }
 }
+
+// The gaps between notches differ by up to a hundredfold.
+fn any_axis(edit rng: random.Rng) -> Axis {
+  if rng.chance(0.5) { return Axis { low: -0.3, high: 0.1 + rng.float() } }
+  var notches: List<F64> = [-1.0]
+  for i in 0..rng.between(1, 20) { notches.push(notches[i] + F64(rng.between(1, 100)) / 10.0) }
+  Axis.notched(notches)
+}
+
+// Returns whichever reading would surprise the grid the most.
+fn worst_reading(grid: Grid, setting: [F64], drag: F64, error: F64) -> F64 {
+  predicted = grid.predict(setting) catch :nothing_measured { drag }
+  if predicted > drag { drag - error } else { drag + error }
+}
+
+test "noise alone never draws a test, wherever the crew has measured" (seed: u16) {
+  var rng = random.new(seed)
+  var grid = Grid.new(List.filled_by(rng.between(1, 8), _ => any_axis(edit rng)))
+  noise = (10.0).powi(rng.between(-6, 2))
+
+  // These batches state no noise, so they chase it into the corners.
+  for batch in 0..rng.between(2, 30) {
+    for setting in grid.suggest(if batch < 2 { 100 } else { rng.below(20) }) {
+      grid.record(setting, worst_reading(grid, setting, 0.3, 0.999 * noise))
+    }
+  }
+
+  expect grid.suggest(100, noise: noise).is_empty()
+}

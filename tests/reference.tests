@@ -198,9 +198,18 @@ fn Model.predict(self, shares: [F64], setting: [F64]) -> F64 {
   sum
 }
 
+fn noise_bar(point: [Position], noise: F64) -> F64 {
+  var bar = noise
+  for position in point {
+    if position != middle { bar *= 2.0 }
+  }
+
+  bar
+}
+
 // Returns points that may be suggested, each with the rank of the largest surprise that it would
 // help follow up. It stops at the first surprise that brings the number up to `count`.
-fn Model.candidates(self, count: Size, min_surprise: F64) -> Map<Point, Int> {
+fn Model.candidates(self, count: Size, min_surprise: F64, noise: F64) -> Map<Point, Int> {
   var ranks = Map<Point, Int>(), seen = Set<Point>()
   if @surpluses.is_empty() and not @suggested.has(@center()) { ranks[@center()] = 0 }
 
@@ -209,6 +218,7 @@ fn Model.candidates(self, count: Size, min_surprise: F64) -> Map<Point, Int> {
   if not leads.is_empty() { leads[0].1 = F64.infinity() }
   for rank, lead in leads.sorted_by(lead => -lead.1) {
     if lead.1 < min_surprise or ranks.size >= count { break }
+    if lead.1 < noise_bar(lead.0, noise) { continue }
     var wanted = @children(lead.0)
     while wanted.pop() is some(point) {
       if @surpluses.has(point) or not seen.add(point) { continue }
@@ -264,10 +274,10 @@ pub fn Trial.record(edit self, point: Point, drag: F64) -> ignorable Point? {
   none
 }
 
-pub fn Trial.suggest(edit self, count: Size, min_surprise: F64) {
-  candidates = @model.candidates(count, min_surprise)
+pub fn Trial.suggest(edit self, count: Size, min_surprise: F64, noise: F64 = 0.0) {
+  candidates = @model.candidates(count, min_surprise, noise)
   var ranks = List<Int>()
-  for setting in @grid.suggest(count, min_surprise) {
+  for setting in @grid.suggest(count, min_surprise, noise) {
     point = @model.point_of(setting)
     expect candidates.has(point) and @model.suggested.add(point)
     ranks.push(candidates.get(point) else panic("not a candidate"))
