@@ -30,7 +30,7 @@ demo/main.stet maps four axes, whose 1.25 million settings take it 219 runs. Bui
 |-|-|
 | `Grid.new(axes)` | Makes an empty grid, with any number of axes. A setting is a list of one value for each. |
 | `Axis.notched(values)` | Makes an axis that's only tested at those values. |
-| `suggest(count, min_surprise)` | Returns up to `count` new settings, following up the largest surprises first. It ignores surprises under `min_surprise`, which is 0 by default. |
+| `suggest(count, min_surprise, noise)` | Returns up to `count` new settings, following up the largest surprises first. It passes over surprises under `min_surprise`, and those that the balance's `noise` could cause. Both are 0 by default. |
 | `record(setting, drag)` | Adds a measurement, and returns its surplus: how far it is above what the coarser points predicted. Its surprise is the size of that. |
 | `predict(setting)` | Returns the interpolated drag anywhere within the ranges, which at a measured setting is its measurement. |
 | `pending()` | Lists the settings that have been suggested and not yet recorded or dropped. |
@@ -105,7 +105,9 @@ fn main() {
 - **Where the points are.** A plain axis starts at its center, then its ends, then its quarters, its eighths and so on. `min_step` stops the halving.
 - **Check a reading before you record it.** A wild one, such as an overload code of 9.9e37, is accepted. The other measurements still come back, but the predictions between them are spoiled until you correct it.
 - **A batch can be short.** It only has settings that can be recorded now, in any order, so the first is just the center. The campaign is over when the batch and `pending()` are both empty.
-- **Set `min_surprise` above the balance's noise, and `min_step` to what the rig can do.** Noise and jumps never get less surprising, so they would draw ever finer tests.
+- **State the balance's noise,** as a size that every reading's error stays under, as in `suggest(24, min_surprise: 0.001, noise: 0.0005)`. Noise never gets less surprising, so it would draw ever finer tests, and a `min_surprise` above it isn't enough to stop that. At a setting that's off center on k axes, the errors can add up to 2^k times the noise, so a surprise there is followed up only if it's at least that, and at least `min_surprise`. One that's passed over isn't forgotten, and a later batch with less noise follows it up.
+- **A real effect under that bar is missed,** since the readings can't tell it from noise. **A noise that's stated too low can still run away,** so give the largest error and not a typical one.
+- **Set `min_step` to what the rig can do.** A jump never gets less surprising either.
 - **`min_surprise` isn't a bound on the error.** A feature can hide between points, or around one that happens to be predicted well. So can an effect that needs two axes to be off center at once, if neither surprises by itself. You can record any point whose parents are measured without its being suggested, and a surprise there is followed up like any other.
 
 ## How it works
@@ -149,7 +151,7 @@ Every line covers any mix of plain and notched axes, unless it names one kind. A
 
 **Checked on every call**
 - As the atlas is built or updated, it checks that each term and cell is where it looks for it, and that no region has too many terms. If not it gives up, and the grid rebuilds it or does without, so the proof that it never panics rests on those checks. That they pass, and that a usual grid has an atlas, is only tested.
-- `min_surprise` isn't negative or NaN.
+- `min_surprise` and `noise` aren't negative or NaN.
 
 **Only tested**
 - `predict` answers at every setting in range, once the center is recorded. Between the measurements its answer is the sum of the surpluses times their hats, within rounding, and uses no point that has no influence.

@@ -119,7 +119,6 @@ pub fn Grid.resume(
   // The lists have a little to spare, or the next measurement would double them all.
   room = measurements.size + measurements.size / 16
   grid.table.reserve(room)
-  grid.planner.reserve(room)
   grid.drags.reserve(room)
   for done, measurement in measurements {
     invariant grid.table.keys.size == done
@@ -273,6 +272,10 @@ pub fn Grid.predict(self, setting: [F64]) -> F64 fails Problem {
 // Returns up to `count` settings to measure next, starting with those that follow up the largest
 // surprises. A surprise is the size of a surplus, and one under `min_surprise` isn't followed up.
 //
+// `noise` is a size that every reading's error stays under. At a setting that's off center on k
+// axes, those errors can add up to 2^k times that, so a smaller surprise there isn't followed up
+// either. One that's passed over can still be followed up by a later batch.
+//
 // Each setting can be recorded straight away, in any order, and is never suggested again. So a
 // batch is short if the rest would depend on results that aren't in yet, and the first is just the
 // center.
@@ -299,7 +302,7 @@ pub fn Grid.suggest(
     }
   }
 
-  keys = @planner.next_batch(@table, count, min_surprise)
+  keys = @planner.next_batch(@table, count, min_surprise, noise)
   settings = keys.map(key => setting_of(@scales, key))
   prove every i, key in keys { stands_for(@scales, settings[i], key) }
   prove every j in 0..keys.size {

@@ -19,7 +19,8 @@ fn run_tunnel(setting: [F64]) -> F64 {
 fn main() {
   var grid = Grid.new(axes), batch_count = 0
   loop {
-    // Surprises that are smaller than the balance can resolve aren't worth following up.
+    // Smaller surprises aren't worth a run. These readings are exact, but a real balance's noise
+    // has to be stated too.
     batch = grid.suggest(24, min_surprise: 0.001)
     if batch.is_empty() { break }
     batch_count += 1

@@ -6,6 +6,10 @@
 //
 // A child can have thousands of missing ancestors, which take many batches to measure. So they're
 // searched for once and remembered, and each is looked at again when one of its parents comes in.
+//
+// Noise can rule out a large surprise that's off center on many axes, and leave a smaller one
+// that's off center on few. So leads are kept in tiers by that number. Whatever noise a batch
+// states, the leads that count are at the front of their tiers, and the rest just stay queued.
 
 import ./lineage { has_parents, is_on_grid }
 import ./node as nodes { Node, Side }
@@ -45,61 +49,61 @@ fn is_sooner(a: Step, b: Step) -> Bool {
   false
 }
 
-pub type Planner {
-  // These say which nodes each axis has.
-  pub readonly scales: List<Scale>,
+// The leads that are off center on the same number of axes, and the work on the way to their goals.
+type Tier {
   // The next goal of each lead that hasn't been followed to its last child.
-  goals: Heap<Goal>,
+  goals: Heap<Goal> = Heap(),
   // The unmeasured points that a goal has had to wait for, each with its most urgent goal.
   wanted: Map<List<Node>, Goal> = Map(),
   // Each wanted point is in here once it has all its parents, until it's suggested. A point may be
   // here more than once, or after it has been measured.
-  steps: Heap<Step>,
+  steps: Heap<Step> = Heap(),
+}
+
+// Whether the tier's points are all on the grid, and the table has the parents of all its steps.
+spec fn Tier.is_for(self, scales: [Scale], table: Table) -> Bool {
+  (every key, _ in @wanted { is_on_grid(scales, key) }) and every step in @steps.items() {
+    is_on_grid(scales, step.key) and has_parents(table.keys, step.key)
+  }
+}
+
+spec fn is_table_of(scales: [Scale], table: Table) -> Bool {
+  scales.size == table.axis_count and every key in table.keys { is_on_grid(scales, key) }
+}
+
+pub type Planner {
+  // These say which nodes each axis has.
+  pub readonly scales: List<Scale>,
+  // A tier's index is how many axes its leads are off center on. A point that's off center on k
+  // axes has 2^k - 1 ancestors or more, so there are few tiers.
+  tiers: List<Tier>,
   // Every key that has ever been suggested, in order.
   pub readonly suggested: Set<List<Node>>,
 }
-  claim every key, _ in @wanted { is_on_grid(@scales, key) }
-  claim every step in @steps.items() { is_on_grid(@scales, step.key) }
-
   // A suggestion is never forgotten.
   claim every pub method {
     every key in old @suggested { @suggested.has(key) }
   }
 
-// Whether the table is one of this planner's grid, and has the parents of all its steps.
 pub spec fn Planner.is_for(self, table: Table) -> Bool {
-  @scales.size == table.axis_count
-    and (every key in table.keys { is_on_grid(@scales, key) })
-    and every step in @steps.items() { has_parents(table.keys, step.key) }
+  is_table_of(@scales, table) and every tier in @tiers { tier.is_for(@scales, table) }
 }
 
 pub fn Planner.new(take scales: List<Scale>) -> Planner {
-  Planner { scales, goals: Heap(), steps: Heap(), suggested: Set() }
+  Planner { scales, tiers: [], suggested: Set() }
 }
-
-// Makes room for more measurements.
-pub fn Planner.reserve(edit self, more: Size) { @goals.reserve(more) }
 
 pub fn Planner.note_measured(edit self, table: Table, id: Id) {
   proved require @is_for(table)
   claim @is_for(table)
 
-  @goals.push(first_goal(table, id), is_more_urgent)
-  if @wanted.is_empty() { return }
+  off_center = table.axes_off_center(id)
+  @tiers.grow_to(off_center + 1, Tier {})
+  @tiers[off_center].goals.push(first_goal(table, id), is_more_urgent)
+  if @tiers.all(tier => tier.wanted.is_empty()) { return }
 
-  // If a point wasn't wanted, then nor are its children.
   var key = table.key(id)
-  if @wanted.swap_remove(key) is none { return }
-  for axis in 0..key.size {
-    node = key[axis]
-    for side in Side.all {
-      key[axis] = nodes.child(node, side) else continue
-      goal = @wanted.get(key) else continue
-      if table.missing_parent(key) is none { @steps.push(Step { goal, key }, is_sooner) }
-    }
-
-    key[axis] = node
-  }
+  for edit tier in @tiers { tier.note_measured(@scales, table, edit key) }
 }
 
 pub fn Planner.mark_suggested(edit self, take key: List<Node>) {
@@ -117,6 +121,7 @@ pub fn Planner.next_batch(
   table: Table,
   count: Size,
   min_surprise: F64,
+  noise: F64,
 ) -> List<List<Node>> {
   proved require @is_for(table)
   claim @is_for(table)
@@ -136,7 +141,7 @@ pub fn Planner.next_batch(
     invariant is_fresh(batch, old @suggested, @suggested) and batch.size <= count
     invariant @is_for(table) and are_ready(table, @scales, batch)
 
-    key = @next_ready(table, min_surprise) else break
+    key = @next_ready(table, min_surprise, noise) else break
     if @suggested.add(key) { batch.push(key) }
   }
 
@@ -159,37 +164,67 @@ spec fn are_ready(table: Table, scales: [Scale], keys: [List<Node>]) -> Bool {
 
 // Returns the next point, in order of urgency, that could be measured now. It may have been
 // suggested already.
-fn Planner.next_ready(edit self, table: Table, min_surprise: F64) -> List<Node>? {
+fn Planner.next_ready(edit self, table: Table, min_surprise: F64, noise: F64) -> List<Node>? {
   proved require @is_for(table)
   claim @is_for(table)
   claim if result is some(key) { table.can_add(key) and is_on_grid(@scales, key) }
 
   loop {
-    if @is_step_next() {
-      if (try @steps.peek()).goal.surprise < min_surprise { return none }
-      step = try @steps.pop(is_sooner)
-      if not table.has(step.key) { return step.key }
-    } else {
-      if (try @goals.peek()).surprise < min_surprise { return none }
-      var (goal, key) = @take_goal(table) else continue
-      if table.missing_parent(key) is none { return key }
-      @want(table, edit key, goal)
-    }
+    at = try @most_urgent_tier(min_surprise, noise)
+    if @tiers[at].advance(@scales, table) is some(key) { return key }
   }
 }
 
-fn Planner.is_step_next(self) -> Bool {
+// Returns none if no surprise is left that's worth following up.
+fn Planner.most_urgent_tier(self, min_surprise: F64, noise: F64) -> Size? {
+  var best: (Size, Goal)? = none
+  for off_center, tier in @tiers {
+    goal = tier.next_goal() else continue
+
+    // On each axis that it's off center on, a surplus takes a weighted mean of other readings from
+    // its own, which can double the error.
+    if goal.surprise < min_surprise or goal.surprise < noise.ldexp(off_center) { continue }
+    if best is some((_, other)) and is_more_urgent(other, goal) { continue }
+    best = (off_center, goal)
+  }
+
+  (try best).0
+}
+
+inline fn Tier.next_goal(self) -> Goal? {
+  if @is_step_next() { (try @steps.peek()).goal } else { try @goals.peek() }
+}
+
+inline fn Tier.is_step_next(self) -> Bool {
   step = @steps.peek() else return false
   goal = @goals.peek() else return true
   is_more_urgent(step.goal, goal)
 }
 
+// Does the next piece of work toward the most urgent goal. If that turns up a point that could be
+// measured now, this returns it.
+fn Tier.advance(edit self, scales: [Scale], table: Table) -> List<Node>? {
+  proved require is_table_of(scales, table) and @is_for(scales, table)
+  claim @is_for(scales, table)
+  claim if result is some(key) { table.can_add(key) and is_on_grid(scales, key) }
+
+  if @is_step_next() {
+    step = try @steps.pop(is_sooner)
+    return if table.has(step.key) { none } else { step.key }
+  }
+
+  var (goal, key) = try @take_goal(scales, table)
+  if table.missing_parent(key) is none { return key }
+  @want(scales, table, edit key, goal)
+  none
+}
+
 // Moves the most urgent lead on past its next unmeasured child, and returns that child. If it has
 // none left, the lead is dropped.
-fn Planner.take_goal(edit self, table: Table) -> (Goal, List<Node>)? {
-  proved require @is_for(table)
-  claim @is_for(table)
-  claim if result is some((_, key)) { not table.keys.has(key) and is_on_grid(@scales, key) }
+fn Tier.take_goal(edit self, scales: [Scale], table: Table) -> (Goal, List<Node>)? {
+  proved require is_table_of(scales, table) and @is_for(scales, table)
+  claim @is_for(scales, table)
+  claim if result is some((_, key)) { not table.keys.has(key) and is_on_grid(scales, key) }
 
   goal = try @goals.peek()
   var key = table.key(goal.lead)
@@ -197,7 +232,7 @@ fn Planner.take_goal(edit self, table: Table) -> (Goal, List<Node>)? {
     axis = child / 2
     node = key[axis]
     finer = nodes.child(node, Side.all[child % 2]) else continue
-    if not @scales[axis].has(finer) { continue }
+    if not scales[axis].has(finer) { continue }
     key[axis] = finer
     if not table.has(key) {
       @goals.replace_first(Goal { ..goal, child: child + 1 }, is_more_urgent)
@@ -212,9 +247,9 @@ fn Planner.take_goal(edit self, table: Table) -> (Goal, List<Node>)? {
 }
 
 // Notes that a goal needs an unmeasured point, and so all of that point's missing ancestors.
-fn Planner.want(edit self, table: Table, edit key: [Node], goal: Goal) {
-  proved require @is_for(table) and is_on_grid(@scales, key)
-  claim @is_for(table) and key == old key
+fn Tier.want(edit self, scales: [Scale], table: Table, edit key: [Node], goal: Goal) {
+  proved require is_table_of(scales, table) and @is_for(scales, table) and is_on_grid(scales, key)
+  claim @is_for(scales, table) and key == old key
 
   // The ancestors of a wanted point are wanted at least as urgently, so the search can stop there.
   if @wanted.get(key) is some(other) and not is_more_urgent(goal, other) { return }
@@ -223,7 +258,7 @@ fn Planner.want(edit self, table: Table, edit key: [Node], goal: Goal) {
   var is_ready = true
   for axis in 0..key.size {
     // Each pass borrows the key to name a parent, and puts it back.
-    invariant @is_for(table) and key == old key
+    invariant @is_for(scales, table) and key == old key
     invariant if is_ready {
       every done in 0..axis {
         if nodes.parent(key[done]) is some(parent) {
@@ -238,11 +273,30 @@ fn Planner.want(edit self, table: Table, edit key: [Node], goal: Goal) {
       is_ready = false
 
       // allow(may-not-terminate): each call is one level coarser than its caller.
-      @want(table, edit key, goal)
+      @want(scales, table, edit key, goal)
     }
 
     key[axis] = node
   }
 
   if is_ready { @steps.push(Step { goal, key }, is_sooner) }
+}
+
+// Queues each wanted point whose last missing parent was this one.
+fn Tier.note_measured(edit self, scales: [Scale], table: Table, edit key: [Node]) {
+  proved require is_table_of(scales, table) and @is_for(scales, table)
+  claim @is_for(scales, table)
+
+  // If a point wasn't wanted, then nor are its children.
+  if @wanted.is_empty() or @wanted.swap_remove(key) is none { return }
+  for axis in 0..key.size {
+    node = key[axis]
+    for side in Side.all {
+      key[axis] = nodes.child(node, side) else continue
+      goal = @wanted.get(key) else continue
+      if table.missing_parent(key) is none { @steps.push(Step { goal, key }, is_sooner) }
+    }
+
+    key[axis] = node
+  }
 }

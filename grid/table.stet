@@ -137,6 +137,17 @@ pub fn Table.key(self, id: Id) -> List<Node> {
   key
 }
 
+// Returns how many of a point's nodes aren't the center.
+pub fn Table.axes_off_center(self, id: Id) -> Size {
+  var count: Size = 0, at = id
+  while at != 0 {
+    count += 1
+    at = @entries[at].link.prefix
+  }
+
+  count
+}
+
 // Writes an item for each axis that a point is refined on, and leaves the rest of the row alone.
 pub inline fn Table.write_refined<T: Plain>(
   self,
