@@ -42,3 +42,16 @@ expect runs_needed(0.0, 1) == 219
 test "a noisy balance takes a few hundred runs too, once its noise is stated" {
   expect runs_needed(0.0005, each(0..50)) < 400
 }
+
+test "the measurements can be resumed after a spreadsheet has sorted them" {
+  var grid = Grid.new(axes)
+  for _ in 0..50 {
+    for setting in grid.suggest(24, min_surprise: 0.001) {
+      grid.record(setting, run_tunnel(setting))
+    }
+  }
+
+  var resumed = Grid.resume(axes, grid.measurements().sorted_by(it => it.setting), [])
+  expect resumed.size() == 219 and resumed.suggest(24, min_surprise: 0.001).is_empty()
+  expect resumed.predict([35.0, 2.5, 12.0, 40.0]) == grid.predict([35.0, 2.5, 12.0, 40.0])
+}

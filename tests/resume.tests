@@ -65,3 +65,43 @@ test "what's resumed is checked like anything that's recorded" {
   expect Grid.resume(line, [middle], [[5.0]]) fails :out_of_range(0)
   expect Grid.resume(line, [middle], [[2.0], [4.0], [4.0]]).pending() == [[4.0]]
 }
+
+const zero_to_8 = [Axis { low: 0.0, high: 8.0, min_step: 1.0 }]
+
+fn resume_squares(values: [F64]) -> Grid {
+  Grid.resume(
+    zero_to_8,
+    values.map(value => Measurement { setting: [value], drag: value * value }),
+    [],
+  )
+}
+
+test "sorted measurements count as recorded by taking the earliest whose parents are in" {
+  var grid = resume_squares([0.0, 2.0, 4.0, 6.0, 8.0])
+  expect grid.measurements().map(it => it.setting[0]) == [4.0, 0.0, 2.0, 8.0, 6.0]
+  expect grid.predict([3.0]) == 10.0
+  expect grid.suggest(100) == [[1.0], [3.0], [5.0], [7.0]]
+}
+
+fn parent_asked_for(values: [F64]) -> List<F64>? {
+  _ = resume_squares(values) catch :missing_parent(parent) { return parent }
+  none
+}
+
+test "a list that lacks a parent is refused for one that isn't in it" {
+  expect parent_asked_for([0.0, 2.0, 4.0, 6.0]) == [8.0]
+  expect parent_asked_for([2.0, 0.0]) == [4.0]
+}
+
+test "a list that's out of order is still checked" {
+  expect resume_squares([2.0, 0.0, 4.0, 2.0]) fails :already_measured
+  expect resume_squares([2.0, 2.0, 0.0, 4.0]) fails :already_measured
+  expect resume_squares([2.0, 0.0, 2.5, 4.0]) fails :off_grid(0)
+  expect resume_squares([2.0, 0.0, 9.0, 4.0]) fails :out_of_range(0)
+  center = Measurement { setting: [4.0], drag: 1.0 }
+  expect Grid.resume(
+    zero_to_8,
+    [Measurement { setting: [0.0], drag: F64.nan() }, center],
+    [],
+  ) fails :bad_drag
+}
