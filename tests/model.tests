@@ -25,6 +25,7 @@ type Step =
   | drop_any(u8)
   | predict(u8, u8, u8)
   | resume
+  | resume_shuffled(u8)
 
 fn take_step(edit trial: Trial, step: Step) {
   match step {
@@ -43,6 +44,10 @@ fn take_step(edit trial: Trial, step: Step) {
     :drop_any(pick) => trial.drop(small_point(Int(pick) % 135))
     :predict(a, b, c) => trial.predict([a, b, c].map(n => F64(n) / 255.0))
     :resume => trial.resume()
+    :resume_shuffled(seed) => {
+      var rng = random.new(seed)
+      trial.resume_shuffled(edit rng)
+    }
   }
 
   trial.expect_same_lists()
@@ -253,4 +258,26 @@ test "generated campaigns with stated noise agree with the model" (surface: Surf
   var rng = random.new(seed)
   rig = mixed_rig(rng.between(1, 7), edit rng)
   _ = run_campaign(rig, surface, 20, edit rng, rng.chance(0.5), has_noise: true)
+}
+
+test "measurements in any order resume to the same predictions" (surface: Surface, seed: u16) {
+  var rng = random.new(seed)
+  rig = mixed_rig(rng.between(1, 7), edit rng)
+  var trial = run_campaign(rig, surface, rng.below(20), edit rng, has_drops: true)
+  before = copy trial.grid
+  trial.resume_shuffled(edit rng)
+  trial.expect_same_lists()
+  trial.expect_every_measurement_back()
+  trial.suggest(30, 0.0)
+  if before.size() == 0 { return }
+  for _ in 0..10 {
+    setting = rig.map(dial => dial.axis.low + rng.float() * (dial.axis.high - dial.axis.low))
+    expect trial.grid.predict(setting) == before.predict(setting)
+  }
+}
+
+test "a list with gaps is refused just for a parent that it lacks" (surface: Surface, seed: u16) {
+  var rng = random.new(seed)
+  trial = run_campaign(mixed_rig(rng.between(1, 7), edit rng), surface, rng.below(12), edit rng)
+  for _ in 0..5 { trial.resume_with_gaps(edit rng) }
 }

@@ -2,6 +2,7 @@
 // package.
 //
 // It's written from SPEC.md and NOTES.md, and shares no code with the package. Keep it that way.
+import random
 import sparsegrid { Axis, Grid, Measurement }
 
 // A position is index / 2^level of the way along its axis. Level 0 has just the center.
@@ -311,6 +312,42 @@ pub fn Trial.predict(self, shares: [F64]) {
 // The model carries on as it was, so the grid has to as well.
 pub fn Trial.resume(edit self) {
   @grid = Grid.resume(@grid.axes(), @grid.measurements(), @grid.pending(), @grid.dropped())
+}
+
+// Resumes from the measurements in a random order. They then count as recorded by always taking the
+// earliest one listed whose parents are in, which decides later ties.
+pub fn Trial.resume_shuffled(edit self, edit rng: random.Rng) {
+  var listed = copy @accepted
+  rng.shuffle(edit listed)
+  @grid = Grid.resume(@grid.axes(), listed, @grid.pending(), @grid.dropped())
+
+  var points = listed.map(it => @model.point_of(it.setting)), surpluses = Map<Point, F64>()
+  var parents = points.map(point => @model.parents(point))
+  @accepted.clear()
+  while parents.find_where(needed => needed.all(parent => surpluses.has(parent))) is some(at) {
+    _ = parents.remove(at)
+    point = points.remove(at)
+    surpluses[point] = @model.surpluses[point]
+    @accepted.push(listed.remove(at))
+  }
+
+  @model.surpluses = surpluses
+}
+
+// Tries to resume from a shuffled list that has lost a few measurements.
+pub fn Trial.resume_with_gaps(self, edit rng: random.Rng) {
+  var listed = copy @accepted
+  rng.shuffle(edit listed)
+  for _ in 0..rng.between(1, 3) { listed.pop() }
+  points = Set.of(listed.map(it => @model.point_of(it.setting)))
+  absent =
+    points.keys().flat_map(point => @model.parents(point)).filter(parent => not points.has(parent))
+  grid = Grid.resume(@grid.axes(), listed, []) catch :missing_parent(parent) {
+    expect absent.has(@model.point_of(parent))
+    return
+  }
+
+  expect absent.is_empty() and grid.size() == listed.size
 }
 
 pub fn Trial.expect_same_lists(self) {
