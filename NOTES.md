@@ -15,6 +15,7 @@
 9. Dropping a test changes no measurement and no prediction.
 10. A drop that's refused changes nothing.
 11. A surprise that my stated noise alone could cause never draws a test. If I state none, only `min_surprise` holds a surprise back.
+12. Whether my measurements resume, and what's then predicted, doesn't depend on their order, beyond rounding.
 
 ## Other rules
 - A value within a few roundings of a grid position, a notch or a range's end counts as that position, so 0.3 is the center of 0.1 to 0.5. The roundings are those of the axis's largest magnitude. Any other value can be predicted if it's in range, but can't be recorded or dropped.
@@ -33,6 +34,8 @@
 - A suggested test stays pending until it's recorded or dropped. The finer points that depend on it wait until it's recorded, even if it was dropped.
 - A drop is refused as `:wrong_size`, `:out_of_range` or `:off_grid` just as a measurement is. Any other setting that isn't pending is `:not_pending`, even one that lacks a parent.
 - A dropped test can still be recorded, and then it's no longer listed as dropped.
+- Resumed measurements count as recorded by always taking next the earliest one listed whose parents are in. That's the order that `measurements()` then lists, and that decides ties.
+- If a measurement's parent isn't listed at all, `resume` refuses it as `:missing_parent`, and names a setting that's absent from the list. That setting may lack a parent too. A list with several faults may get the refusal for any.
 - `resume` checks a dropped setting as it does a pending one. A setting that's in several of its lists counts as measured before dropped, and as dropped before pending.
 - A second measurement of a setting is refused.
 - A wild reading, such as 9.9e37, is accepted. Even predictions between two good measurements can then be off by about 1e-16 of it, wherever its hat reaches.

@@ -37,7 +37,7 @@ demo/main.stet maps four axes, whose 1.25 million settings take it 219 runs. Bui
 | `drop(setting)` | Takes a test that can't be run off the pending list. |
 | `dropped()` | Lists the settings that have been dropped and not recorded since. |
 | `axes()`, `measurements()`, `size()` | Return the axes, what has been recorded, and how many measurements that is. |
-| `Grid.resume(axes, measurements, pending, dropped)` | Rebuilds a grid from those four lists, which you can save as JSON. Leave out the last only if no test has been dropped. Use it to correct a mistyped drag too. |
+| `Grid.resume(axes, measurements, pending, dropped)` | Rebuilds a grid from those four lists, which you can save as JSON. Leave out the last only if no test has been dropped. The measurements can be in any order. Use it to correct a mistyped drag too. |
 
 A call that's refused fails with a `Problem`, such as `:out_of_range(axis)` or `:missing_parent(setting)`.
 

@@ -8,6 +8,7 @@ pub module
 part proofs/sparsegrid
 
 import ./grid/atlas { Atlas }
+import ./grid/backlog { Backlog }
 import ./grid/lineage { is_at, is_on_grid }
 import ./grid/node { Node, center, span }
 import ./grid/planner { Planner }
@@ -92,6 +93,9 @@ pub fn Grid.new(axes: [Axis]) -> Grid fails Problem {
 // Rebuilds a grid from what its `axes`, `measurements`, `pending` and `dropped` returned, so that a
 // campaign can carry on in another run of the program without any setting being suggested again.
 // Leave out `dropped` only if no test has been dropped.
+//
+// The measurements can be in any order. They count as recorded by always taking next the earliest
+// one listed whose parents are in.
 pub fn Grid.resume(
   axes: [Axis],
   measurements: [Measurement],
@@ -109,9 +113,8 @@ pub fn Grid.resume(
   }
 
   claim if succeeds {
-    result.drags.size == measurements.size and every id, measurement in measurements {
-      result.holds(measurement.setting, measurement.drag, result.table.surpluses()[id])
-    }
+    result.drags.size == measurements.size
+      and every measurement in measurements { result.has_recorded(measurement) }
   }
 
   var grid = Grid.new(axes)
@@ -120,15 +123,7 @@ pub fn Grid.resume(
   room = measurements.size + measurements.size / 16
   grid.table.reserve(room)
   grid.drags.reserve(room)
-  for done, measurement in measurements {
-    invariant grid.table.keys.size == done
-    invariant every id in 0..done { identical(grid.drags[id], measurements[id].drag) }
-    invariant every id in 0..done {
-      stands_for(grid.scales, measurements[id].setting, grid.table.keys[id])
-    }
-
-    grid.add(measurement.setting, measurement.drag)
-  }
+  grid.add_all(measurements)
 
   for done, setting in pending {
     invariant every i in 0..done { grid.has_suggested(pending[i]) }
@@ -208,6 +203,36 @@ fn Grid.build_atlas(edit self) {
   @atlas = none
   @atlas = Atlas.of(@table, @scales)
   @atlas_due = @size() + @size() / 2 + 16
+}
+
+// Records measurements that may be in any order, but leaves the atlas to the caller.
+fn Grid.add_all(edit self, measurements: [Measurement]) fails Problem {
+  claim if succeeds {
+    @drags.size == old @drags.size + measurements.size
+      and every measurement in measurements { @has_recorded(measurement) }
+  }
+
+  var backlog = Backlog.new()
+  for done, measurement in measurements {
+    invariant @drags.size + backlog.held.size == old @drags.size + done
+    invariant every at, _ in backlog.held { at < done }
+    invariant every at in 0..done { backlog.held.has(at) or @has_recorded(measurements[at]) }
+
+    _ = @add(measurement.setting, measurement.drag) catch :missing_parent(_) {
+      backlog.hold(@table, done, @key_of(measurement.setting))
+      continue
+    }
+
+    while backlog.release_next(@table) is some(next) {
+      invariant @drags.size + backlog.held.size == old @drags.size + done + 1
+      invariant every at, _ in backlog.held { at < done }
+      invariant every at in 0..=done { backlog.held.has(at) or @has_recorded(measurements[at]) }
+
+      @add(measurements[next].setting, measurements[next].drag)
+    }
+  }
+
+  if backlog.unlisted_parent() is some(parent) { fail :missing_parent(setting_of(@scales, parent)) }
 }
 
 // Records a measurement, but leaves the atlas to the caller.
@@ -483,6 +508,12 @@ pub spec fn Grid.holds(self, setting: [F64], drag: F64, surplus: F64) -> Bool {
     stands_for(@scales, setting, key)
       and identical(@drags[id], drag)
       and identical(@table.surpluses()[id], surplus)
+  }
+}
+
+pub spec fn Grid.has_recorded(self, measurement: Measurement) -> Bool {
+  any id, key in @table.keys {
+    stands_for(@scales, measurement.setting, key) and identical(@drags[id], measurement.drag)
   }
 }
 

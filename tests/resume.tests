@@ -58,7 +58,7 @@ test "what's resumed is checked like anything that's recorded" {
   expect Grid.resume(line, [middle, middle], []) fails :already_measured
   expect Grid.resume(
     line,
-    [Measurement { setting: [4.0], drag: 1.0 }, middle],
+    [Measurement { setting: [3.0], drag: 1.0 }, middle],
     [],
   ) fails :missing_parent(_)
   expect Grid.resume(line, [middle], [[3.0]]) fails :missing_parent(_)
