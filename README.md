@@ -101,6 +101,40 @@ fn main() {
 - **If you manage to run it after all,** `record` it like any other setting, and its surprise is followed up as usual.
 - **The setting** is read as `record` reads it, and refused in the same way as `:wrong_size`, `:out_of_range(axis)` or `:off_grid(axis)`. Any other that isn't pending is refused as `:not_pending`, whether it was never suggested, has been measured or was already dropped.
 
+## Saving and resuming
+A campaign is four lists. Each can be saved as JSON by itself, or as a field of a record of your own.
+
+```stet
+import json
+import local/sparsegrid { Axis, Grid, Measurement }
+
+fn main() {
+  var grid = Grid.new([Axis { low: 0.0, high: 8.0, min_step: 1.0 }, Axis.notched([0.0, 2.0, 5.0])])
+  grid.record([4.0, 2.0], 0.3)
+  batch = grid.suggest(2)
+  grid.drop(batch[0])
+
+  axes = json.encode(grid.axes())
+  measurements = json.encode(grid.measurements())
+  pending = json.encode(grid.pending())
+  dropped = json.encode(grid.dropped())
+  Console.print(measurements)  // Prints [{"setting":[4,2],"drag":0.3}]
+
+  // Keep those four texts wherever you like, and carry on from them another day.
+  var resumed = Grid.resume(
+    json.decode<List<Axis>>(axes),
+    json.decode<List<Measurement>>(measurements),
+    json.decode<List<List<F64>>>(pending),
+    json.decode<List<List<F64>>>(dropped),
+  )
+
+  Console.print("{resumed.pending()} {resumed.suggest(10)}")  // Prints [[8, 2]] [[4, 0], [4, 5]]
+}
+```
+
+- **The measurements can be in any order,** so you can sort them. That changes no prediction, though equal surprises may be followed up in another order. If one's parent isn't listed at all, `resume` fails with `:missing_parent(setting)`, which names a setting that the list lacks.
+- **The noise isn't saved,** and nor is `min_surprise`. State them for each batch.
+
 ## Planning a campaign
 - **Where the points are.** A plain axis starts at its center, then its ends, then its quarters, its eighths and so on. `min_step` stops the halving.
 - **Check a reading before you record it.** A wild one, such as an overload code of 9.9e37, is accepted. The other measurements still come back, but the predictions between them are spoiled until you correct it.

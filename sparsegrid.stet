@@ -7,6 +7,7 @@ pub module
 
 part proofs/sparsegrid
 
+import json { Json }
 import ./grid/atlas { Atlas }
 import ./grid/backlog { Backlog }
 import ./grid/lineage { is_at, is_on_grid }
@@ -19,7 +20,7 @@ import ./grid/table as tables { Id, Table }
 pub type Axis = scales.Axis
 pub type Problem = problem.Problem
 
-pub data Measurement { setting: List<F64>, drag: F64 }
+pub data Measurement is Json { setting: List<F64>, drag: F64 }
 
 pub type Grid {
   scales: List<Scale>,

@@ -4,12 +4,13 @@ must only panic explicitly
 
 part proofs/scale
 
+import json { Json }
 import ./node as nodes { Level, Node, max_level, span }
 import ./notches { Notches, are_apart, is_at_most, is_enough, max_notches, min_slacks_apart }
 import ./problem { Problem }
 
 // One thing that the team can adjust, and its range, which includes both ends.
-pub data Axis {
+pub data Axis is Json {
   low: F64,
   high: F64,
   // The smallest change that the rig can make. The axis isn't divided into steps smaller than this.
