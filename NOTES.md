@@ -16,6 +16,7 @@
 10. A drop that's refused changes nothing.
 11. A surprise that my stated noise alone could cause never draws a test. If I state none, only `min_surprise` holds a surprise back.
 12. Whether my measurements resume, and what's then predicted, doesn't depend on their order, beyond rounding.
+13. The pending list is just the tests suggested and not yet recorded or dropped, oldest first.
 
 ## Other rules
 - A value within a few roundings of a grid position, a notch or a range's end counts as that position, so 0.3 is the center of 0.1 to 0.5. The roundings are those of the axis's largest magnitude. Any other value can be predicted if it's in range, but can't be recorded or dropped.

@@ -33,9 +33,9 @@ demo/main.stet maps four axes, whose 1.25 million settings take it 219 runs. Bui
 | `suggest(count, min_surprise, noise)` | Returns up to `count` new settings, following up the largest surprises first. It passes over surprises under `min_surprise`, and those that the balance's `noise` could cause. Both are 0 by default. |
 | `record(setting, drag)` | Adds a measurement, and returns its surplus: how far it is above what the coarser points predicted. Its surprise is the size of that. |
 | `predict(setting)` | Returns the interpolated drag anywhere within the ranges, which at a measured setting is its measurement. |
-| `pending()` | Lists the settings that have been suggested and not yet recorded or dropped. |
+| `pending()` | Lists the settings that have been suggested and not yet recorded or dropped, oldest first. Its time goes by how many those are. |
 | `drop(setting)` | Takes a test that can't be run off the pending list. |
-| `dropped()` | Lists the settings that have been dropped and not recorded since. |
+| `dropped()` | Lists the settings that have been dropped and not recorded since, in a time that goes by how many those are. |
 | `axes()`, `measurements()`, `size()` | Return the axes, what has been recorded, and how many measurements that is. |
 | `Grid.resume(axes, measurements, pending, dropped)` | Rebuilds a grid from those four lists, which you can save as JSON. Leave out the last only if no test has been dropped. The measurements can be in any order. Use it to correct a mistyped drag too. |
 

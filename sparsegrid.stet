@@ -11,6 +11,7 @@ import json { Json }
 import ./grid/atlas { Atlas }
 import ./grid/backlog { Backlog }
 import ./grid/lineage { is_at, is_on_grid }
+import ./grid/lineup { Lineup, without }
 import ./grid/node { Node, center, span }
 import ./grid/planner { Planner }
 import ./grid/problem
@@ -31,9 +32,10 @@ pub type Grid {
   // The size at which the atlas is next built afresh, with regions that suit the newer points.
   atlas_due: Int = 1,
   planner: Planner,
-  // Every key that has been dropped, in order. It's still one of the planner's suggestions, so it
-  // isn't suggested again, and it may have been measured since.
-  dropped_keys: Set<List<Node>> = Set(),
+  // Each of the planner's suggestions is in one of these until it's measured. It stays one of its
+  // suggestions either way, so it isn't suggested again.
+  pending_tests: Lineup = Lineup.new(),
+  dropped_tests: Lineup = Lineup.new(),
   // What was measured for each of the table's entries.
   drags: List<F64> = [],
   // The sum of the surpluses' sizes. No hat is higher than 1, so no prediction is larger than this.
@@ -47,7 +49,13 @@ pub type Grid {
   claim identical(@planner.scales, @scales)
   claim @planner.is_for(@table)
   claim every key in @planner.suggested { is_on_grid(@planner.scales, key) }
-  claim every key in @dropped_keys { @planner.suggested.has(key) }
+  claim every key in @dropped_tests.keys {
+    @planner.suggested.has(key) and not @table.keys.has(key)
+  }
+
+  // The pending tests are just those suggested and not yet recorded or dropped, oldest first.
+  claim @pending_tests.keys
+    == unsettled(@planner.suggested.keys(), @table.keys, @dropped_tests.keys)
 
   // A surplus is its measurement, less what the coarser points predicted.
   claim every id, drag in @drags {
@@ -110,7 +118,7 @@ pub fn Grid.resume(
 
   claim if succeeds {
     (every setting in pending { result.has_suggested(setting) })
-      and every setting in dropped { result.has_dropped(setting) }
+      and every setting in dropped { result.has_dropped(setting) or result.has_measured(setting) }
   }
 
   claim if succeeds {
@@ -126,36 +134,43 @@ pub fn Grid.resume(
   grid.drags.reserve(room)
   grid.add_all(measurements)
 
-  for done, setting in pending {
-    invariant every i in 0..done { grid.has_suggested(pending[i]) }
-    invariant identical(grid.planner.scales, grid.scales)
-    invariant every suggested in grid.planner.suggested {
-      is_on_grid(grid.planner.scales, suggested)
-    }
+  grid.restore_suggestions(pending, dropped)
+  grid.build_atlas()
+  grid
+}
 
-    key = grid.key_of(setting)
-    grid.check_parents(key)
-    prove is_on_grid(grid.planner.scales, key)
-    grid.planner.mark_suggested(key)
+fn Grid.restore_suggestions(edit self, pending: [List<F64>], dropped: [List<F64>]) fails Problem {
+  claim if succeeds {
+    (every setting in pending { @has_suggested(setting) })
+      and every setting in dropped { @has_dropped(setting) or @has_measured(setting) }
+  }
+
+  for done, setting in pending {
+    invariant every i in 0..done { @has_suggested(pending[i]) }
+
+    @restore_suggestion(setting)
   }
 
   for done, setting in dropped {
-    invariant every i in 0..pending.size { grid.has_suggested(pending[i]) }
-    invariant every i in 0..done { grid.has_dropped(dropped[i]) }
-    invariant identical(grid.planner.scales, grid.scales)
-    invariant every suggested in grid.planner.suggested {
-      is_on_grid(grid.planner.scales, suggested)
-    }
+    invariant every i in 0..pending.size { @has_suggested(pending[i]) }
+    invariant every i in 0..done { @has_dropped(dropped[i]) or @has_measured(dropped[i]) }
 
-    key = grid.key_of(setting)
-    grid.check_parents(key)
-    prove is_on_grid(grid.planner.scales, key)
-    grid.planner.mark_suggested(key)
-    grid.dropped_keys.put(key)
+    key = @restore_suggestion(setting)
+    if @pending_tests.has(key) { @strike_off(key) }
+  }
+}
+
+// Notes a setting that was suggested before a resume, and returns its key.
+fn Grid.restore_suggestion(edit self, setting: [F64]) -> ignorable List<Node> fails Problem {
+  claim every key in (old @planner).suggested { @planner.suggested.has(key) }
+  claim if succeeds {
+    stands_for(@scales, setting, result) and @planner.suggested.has(result)
   }
 
-  grid.build_atlas()
-  grid
+  key = @key_of(setting)
+  @check_parents(key)
+  if @planner.mark_suggested(key) and not @table.has(key) { @pending_tests.push(key) }
+  key
 }
 
 pub fn Grid.axes(self) -> List<Axis> { @scales.map(scale => scale.axis) }
@@ -262,6 +277,16 @@ fn Grid.add(edit self, setting: [F64], drag: F64) -> ignorable F64 fails Problem
 
   id = @table.add(opening, surplus)
   @planner.note_measured(@table, id)
+  @pending_tests.remove(key)
+  @dropped_tests.remove(key)
+  proof settling_takes_one(
+    @planner.suggested.keys(),
+    key,
+    old @table.keys,
+    old @dropped_tests.keys,
+    @table.keys,
+    @dropped_tests.keys,
+  )
   @drags.push(drag)
   @drag_bound = drag_bound
   surplus
@@ -330,6 +355,18 @@ pub fn Grid.suggest(
 
   keys = @planner.next_batch(@table, count, min_surprise, noise)
   settings = keys.map(key => setting_of(@scales, key))
+  for done, key in keys {
+    invariant @pending_tests.keys == old @pending_tests.keys + keys[..done]
+
+    @pending_tests.push(key)
+  }
+
+  proof new_keys_are_unsettled(
+    (old @planner).suggested.keys(),
+    keys,
+    @table.keys,
+    @dropped_tests.keys,
+  )
   prove every i, key in keys { stands_for(@scales, settings[i], key) }
   prove every j in 0..keys.size {
     every i in 0..j {
@@ -346,16 +383,11 @@ pub fn Grid.pending(self) -> List<List<F64>> {
   claim every setting in result { is_on_notches(@scales, setting) }
   claim every key in @planner.suggested {
     @table.keys.has(key)
-      or @dropped_keys.has(key)
+      or @dropped_tests.keys.has(key)
       or any setting in result { stands_for(@scales, setting, key) }
   }
 
-  var settings = List<List<F64>>()
-  for key in @planner.suggested {
-    if not @is_settled(key) { settings.push(setting_of(@scales, key)) }
-  }
-
-  settings
+  @pending_tests.list().map(key => setting_of(@scales, key))
 }
 
 // Takes a test that can't be run off the pending list. It isn't suggested again, and the finer
@@ -364,34 +396,48 @@ pub fn Grid.pending(self) -> List<List<F64>> {
 // To resume the campaign later, save `dropped` beside its other lists.
 pub fn Grid.drop(edit self, setting: [F64]) fails Problem {
   claim if fails { identical(self, old self) }
-  claim identical(self, Grid { ..old self, dropped_keys: @dropped_keys })
+  claim identical(self, Grid {
+    ..old self,
+    pending_tests: @pending_tests,
+    dropped_tests: @dropped_tests,
+  })
+
   claim if succeeds { @has_struck_off(setting, old self) }
   claim if succeeds { (old self).has_pending(setting) and @has_dropped(setting) }
   claim if @is_ordinary() and (old self).has_pending(setting) { succeeds }
 
   key = @key_of(setting)
-  if @is_settled(key) or not @planner.suggested.has(key) { fail :not_pending }
-  spec before = self
-  @dropped_keys.add(key)
-  proof @strikes_off(before, key)
+  if not @pending_tests.has(key) { fail :not_pending }
+  proof @pending_tests.has_once(key)
+  @strike_off(key)
+}
+
+fn Grid.strike_off(edit self, key: List<Node>) {
+  proved require @pending_tests.keys.has(key)
+  claim @pending_tests.keys == without(old @pending_tests.keys, key)
+  claim @dropped_tests.keys == old @dropped_tests.keys + [key]
+
+  @pending_tests.remove(key)
+  @dropped_tests.push(key)
+  proof settling_takes_one(
+    @planner.suggested.keys(),
+    key,
+    @table.keys,
+    old @dropped_tests.keys,
+    @table.keys,
+    @dropped_tests.keys,
+  )
 }
 
 // Returns the settings that have been dropped and not recorded since, in the order of dropping.
 pub fn Grid.dropped(self) -> List<List<F64>> {
   claim every setting in result { is_on_notches(@scales, setting) }
-  claim every key in @dropped_keys {
-    @table.keys.has(key) or any setting in result { stands_for(@scales, setting, key) }
+  claim every key in @dropped_tests.keys {
+    any setting in result { stands_for(@scales, setting, key) }
   }
 
-  var settings = List<List<F64>>()
-  for key in @dropped_keys {
-    if not @table.has(key) { settings.push(setting_of(@scales, key)) }
-  }
-
-  settings
+  @dropped_tests.list().map(key => setting_of(@scales, key))
 }
-
-inline fn Grid.is_settled(self, key: [Node]) -> Bool { @table.has(key) or @dropped_keys.has(key) }
 
 fn Grid.check_parents(self, key: [Node]) fails Problem {
   if @table.missing_parent(key) is some(parent) {
@@ -523,17 +569,17 @@ pub spec fn Grid.has_suggested(self, setting: [F64]) -> Bool {
 }
 
 pub spec fn Grid.has_dropped(self, setting: [F64]) -> Bool {
-  any key in @dropped_keys { stands_for(@scales, setting, key) }
+  any key in @dropped_tests.keys { stands_for(@scales, setting, key) }
 }
 
 pub spec fn Grid.has_pending(self, setting: [F64]) -> Bool {
   any key in @pending_keys() { stands_for(@scales, setting, key) }
 }
 
-spec fn Grid.pending_keys(self) -> [List<Node>] { @pending_among(@planner.suggested.keys()) }
+spec fn Grid.pending_keys(self) -> [List<Node>] { @pending_tests.keys }
 
-spec fn Grid.pending_among(self, keys: [List<Node>]) -> [List<Node>] {
-  keys.filter(key => not @table.keys.has(key) and not @dropped_keys.has(key))
+spec fn unsettled<T: Exact>(suggested: [T], measured: [T], dropped: [T]) -> [T] {
+  suggested.filter(key => not measured.has(key) and not dropped.has(key))
 }
 
 pub spec fn Grid.is_pending_list(self, settings: [List<F64>]) -> Bool {

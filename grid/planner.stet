@@ -106,14 +106,16 @@ pub fn Planner.note_measured(edit self, table: Table, id: Id) {
   for edit tier in @tiers { tier.note_measured(@scales, table, edit key) }
 }
 
-pub fn Planner.mark_suggested(edit self, take key: List<Node>) {
-  claim @suggested.has(key)
+// Returns false if it had been suggested already.
+pub fn Planner.mark_suggested(edit self, key: List<Node>) -> Bool {
+  claim @suggested.has(key) and result == not (old @suggested).has(key)
+  claim @suggested.keys() == (old @suggested).keys() + if result { [key] } else { [] }
   claim if is_on_grid(@scales, key)
       and (every other in old @suggested { is_on_grid(@scales, other) }) {
     every other in @suggested { is_on_grid(@scales, other) }
   }
 
-  _ = @suggested.add(key)
+  @suggested.add(key)
 }
 
 pub fn Planner.next_batch(
@@ -130,6 +132,7 @@ pub fn Planner.next_batch(
   claim is_fresh(result, old @suggested, @suggested)
   claim are_ready(table, @scales, result)
   claim result.size <= count
+  claim @suggested.keys() == (old @suggested).keys() + result
 
   var batch = List<List<Node>>()
   if table.size() == 0 and count > 0 {
@@ -139,6 +142,7 @@ pub fn Planner.next_batch(
 
   while batch.size < count {
     invariant is_fresh(batch, old @suggested, @suggested) and batch.size <= count
+    invariant @suggested.keys() == (old @suggested).keys() + batch
     invariant @is_for(table) and are_ready(table, @scales, batch)
 
     key = @next_ready(table, min_surprise, noise) else break

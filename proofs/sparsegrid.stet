@@ -79,7 +79,9 @@ pub proof fn Grid.is_remembered_by(
   require @is_listed_in(measurements, pending, dropped)
   require every measurement in measurements { resumed.has_measured(measurement.setting) }
   require every setting in pending { resumed.has_suggested(setting) }
-  require every setting in dropped { resumed.has_dropped(setting) }
+  require every setting in dropped {
+    resumed.has_dropped(setting) or resumed.has_measured(setting)
+  }
 
   claim resumed.is_ordinary()
   claim every setting: List<F64> {
@@ -113,39 +115,47 @@ pub proof fn Grid.uses_equal_settings(self, a: [F64], b: [F64]) {
   }
 }
 
-// A key is only once among the suggestions, so those on either side of it stay pending.
-proof fn Grid.strikes_off(self, before: Grid, key: List<Node>) {
-  require identical(@planner.suggested, before.planner.suggested), @table.keys == before.table.keys
-  require @planner.suggested.has(key), not @table.keys.has(key), not before.dropped_keys.has(key)
-  require every other: List<Node> {
-    @dropped_keys.has(other) == (other == key or before.dropped_keys.has(other))
-  }
+proof fn new_keys_are_unsettled<T: Exact>(suggested: [T], batch: [T], measured: [T], dropped: [T]) {
+  require every key in batch { not measured.has(key) and not dropped.has(key) }
 
-  spec keys = before.pending_keys()
-  claim any at, other in keys {
-    other == key and @pending_keys() == keys[..at] + keys[at + 1..]
-  }
-
-  all = @planner.suggested.keys()
-  if all.find(key) is some(i) {
-    prove all == all[..i] + [key] + all[i + 1..]
-    prove not all[..i].has(key) and not all[i + 1..].has(key)
-    earlier = before.pending_among(all[..i])
-    later = before.pending_among(all[i + 1..])
-    prove keys == earlier + [key] + later
-    @agrees_on_pending(before, all[..i])
-    @agrees_on_pending(before, all[i + 1..])
-    prove keys[earlier.size] == key
-      and keys[..earlier.size] == earlier
-      and keys[earlier.size + 1..] == later
-  }
+  claim unsettled(suggested + batch, measured, dropped)
+    == unsettled(suggested, measured, dropped) + batch
 }
 
-proof fn Grid.agrees_on_pending(self, other: Grid, keys: [List<Node>]) {
-  require @table.keys == other.table.keys
-  require every key in keys { @dropped_keys.has(key) == other.dropped_keys.has(key) }
+// Measuring or dropping a key leaves the other suggestions pending, in their order.
+proof fn settling_takes_one<T: Exact>(
+  suggested: [T],
+  key: T,
+  were_measured: [T],
+  were_dropped: [T],
+  measured: [T],
+  dropped: [T],
+) {
+  require every other in suggested {
+    (measured.has(other) or dropped.has(other))
+      == (other == key or were_measured.has(other) or were_dropped.has(other))
+  }
 
-  claim @pending_among(keys) == other.pending_among(keys)
+  decreases suggested.size
+
+  claim unsettled(suggested, measured, dropped)
+    == without(unsettled(suggested, were_measured, were_dropped), key)
+
+  if suggested.last() is some(last) {
+    earlier = suggested[..suggested.size - 1]
+    prove suggested == earlier + [last]
+    settling_takes_one(earlier, key, were_measured, were_dropped, measured, dropped)
+    prove unsettled(suggested, measured, dropped)
+      == unsettled(earlier, measured, dropped) + unsettled([last], measured, dropped)
+    a = unsettled(earlier, were_measured, were_dropped)
+    b = unsettled([last], were_measured, were_dropped)
+    prove unsettled(suggested, were_measured, were_dropped) == a + b
+    prove without(a + b, key) == without(a, key) + without(b, key)
+    prove unsettled([last], measured, dropped) == without(b, key) by {
+      cases last == key
+      cases were_measured.has(last) or were_dropped.has(last)
+    }
+  }
 }
 
 // What holds of the pending keys holds of the settings that are listed for them.

@@ -6,7 +6,7 @@ import tasks
 
 const size = 100_000
 
-// The slowest campaign takes under a tenth of this.
+// The slowest campaign takes about a tenth of this.
 const cpu_limit = 5s
 
 // What the team does with its tests.
