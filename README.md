@@ -42,7 +42,7 @@ demo/main.stet maps four axes, whose 1.25 million settings take it 219 runs. Bui
 A call that's refused fails with a `Problem`, such as `:out_of_range(axis)` or `:missing_parent(setting)`.
 
 ## A rig with notches
-If a part is set by shims or bolt holes, list its notches, evenly spaced or not. A grid can mix those axes with plain ones.
+If a part is set by shims or bolt holes, or only moves in whole steps, list its notches, evenly spaced or not. A grid can mix those axes with plain ones.
 
 ```stet
 import local/sparsegrid { Axis, Grid }
@@ -136,12 +136,12 @@ fn main() {
 - **The noise isn't saved,** and nor is `min_surprise`. State them for each batch.
 
 ## Planning a campaign
-- **Where the points are.** A plain axis starts at its center, then its ends, then its quarters, its eighths and so on. `min_step` stops the halving.
+- **Where the points are.** A plain axis starts at its center, then its ends, then its quarters, its eighths and so on.
 - **Check a reading before you record it.** A wild one, such as an overload code of 9.9e37, is accepted. The other measurements still come back, but the predictions between them are spoiled until you correct it.
 - **A batch can be short.** It only has settings that can be recorded now, in any order, so the first is just the center. The campaign is over when the batch and `pending()` are both empty.
 - **State the balance's noise,** as a size that every reading's error stays under, as in `suggest(24, min_surprise: 0.001, noise: 0.0005)`. Noise never gets less surprising, so it would draw ever finer tests, and a `min_surprise` above it isn't enough to stop that. At a setting that's off center on k axes, the errors can add up to 2^k times the noise, so a surprise there is followed up only if it's at least that, and at least `min_surprise`. One that's passed over isn't forgotten, and a later batch with less noise follows it up.
 - **A real effect under that bar is missed,** since the readings can't tell it from noise. **A noise that's stated too low can still run away,** so give the largest error and not a typical one.
-- **Set `min_step` to what the rig can do.** A jump never gets less surprising either.
+- **`min_step` only stops the halving.** Set one, since a jump never gets less surprising either. But the positions needn't be multiples of it, so an axis from 0 to 10 with a `min_step` of 1 is tested at 1.25 and 3.75. **A rig that only moves in whole steps needs notches,** as in `Axis.notched(List.filled_by(11, i => F64(i)))`.
 - **`min_surprise` isn't a bound on the error.** A feature can hide between points, or around one that happens to be predicted well. So can an effect that needs two axes to be off center at once, if neither surprises by itself. You can record any point whose parents are measured without its being suggested, and a surprise there is followed up like any other.
 
 ## How it works

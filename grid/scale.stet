@@ -13,7 +13,8 @@ import ./problem { Problem }
 pub data Axis is Json {
   low: F64,
   high: F64,
-  // The smallest change that the rig can make. The axis isn't divided into steps smaller than this.
+  // The halving stops before its steps get smaller than this. The positions needn't be multiples of
+  // it, so a rig that only moves in whole steps needs notches.
   min_step: F64 = 0.0,
   // The only values that the rig can be set to, if it's like that. `Axis.notched` fills this in.
   notches: List<F64>? = none,

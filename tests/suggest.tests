@@ -53,6 +53,19 @@ test "a rig with coarse steps runs out of settings after trying each once" {
   expect grid.size() == 9 * 9 and grid.pending().is_empty()
 }
 
+fn positions_of(axis: Axis) -> List<F64> {
+  var grid = Grid.new([axis])
+  run_to_end(edit grid, 0.0, _ => 1.0)
+  grid.measurements().map(it => it.setting[0]).sorted_by(value => value)
+}
+
+test "a min_step only stops the halving, so a rig with whole steps needs notches" {
+  plain = Axis { low: 0.0, high: 10.0, min_step: 1.0 }
+  expect positions_of(plain) == [0.0, 1.25, 2.5, 3.75, 5.0, 6.25, 7.5, 8.75, 10.0]
+  steps = List.filled_by(11, i => F64(i))
+  expect positions_of(Axis.notched(steps)) == steps
+}
+
 test "a jump is chased to the deepest level, and no further" {
   (low, high) =
     each((0.0, 1.0), (-0.3, 0.1), (1e12, 1e12 + 1.0), (-1e-300, 1e-300), (1e307, 1.7e308))
