@@ -1,12 +1,12 @@
 # Notes
 
 ## Open questions about the spec
-- **May a program that drops tests be asked to save a fourth list?** The ticket doesn't mention resuming. But a dropped test is neither measured nor pending, so the three saved lists lose it, and a resumed grid would suggest it again, against rule 3. So `dropped()` lists those tests, and `resume` takes that list last. It's optional, so that older programs and saves still work, and so nothing stops a program that drops tests from leaving it out.
+None.
 
 ## Rules that must always hold
 1. Asking for the drag at a setting that I measured gives exactly my measurement back, whatever else I've recorded, on any mix of axes.
 2. A point is added only after all its coarser parents are present, on any mix of axes.
-3. I'm never asked to test the same setting twice, or one that I've already measured, even across a resume, and even if I dropped it.
+3. I'm never asked to test the same setting twice, or one that I've already measured, even across a resume from all four lists, and even if I dropped it.
 4. I'm never asked to test a setting outside the ranges that I supplied.
 5. The next tests go where the surprises that count were largest, and I can record them in any order.
 6. A measurement that's refused changes nothing.
@@ -37,6 +37,7 @@
 - A dropped test can still be recorded, and then it's no longer listed as dropped.
 - Resumed measurements count as recorded by always taking next the earliest one listed whose parents are in. That's the order that `measurements()` then lists, and that decides ties.
 - If a measurement's parent isn't listed at all, `resume` refuses it as `:missing_parent`, and names a setting that's absent from the list. That setting may lack a parent too. A list with several faults may get the refusal for any.
+- The dropped tests are a fourth list, which `resume` lets you leave out. A grid that's resumed without it suggests them again.
 - `resume` checks a dropped setting as it does a pending one. A setting that's in several of its lists counts as measured before dropped, and as dropped before pending.
 - A second measurement of a setting is refused.
 - A wild reading, such as 9.9e37, is accepted. Even predictions between two good measurements can then be off by about 1e-16 of it, wherever its hat reaches.
