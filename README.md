@@ -173,6 +173,7 @@ Every line covers any mix of plain and notched axes, unless it names one kind. A
 - The surpluses at a measured setting, each times its hat, add up to that measurement too. The sum is off by at most 10^-15 of the larger of the drag and its surplus, or 10^-65 if that's more. This isn't proved if either is over 10^50.
 - A measurement is accepted only if its setting is new, and all its coarser parents have been measured.
 - `suggest` returns at most `count` settings. Each is within your ranges, is unmeasured, and has all its parents measured.
+- A surprise under `min_surprise`, or under 2^k times the noise, never draws a test. Each suggestion is the center, an end of a range, a child of a point whose surprise meets both bars, or an ancestor of such a child. That noise alone stays under that bar, and that every surprise that meets it is followed up, is only tested.
 - On a notched axis, every value that `suggest`, `pending`, `dropped` or `measurements` returns is one of your notches, bit for bit.
 - Every notch can be reached from the center, by going from parent to child. That a campaign goes on to suggest them all is only tested.
 - † No setting is suggested twice, or after it has been measured. That holds within a batch, between batches and after drops. It holds after a `resume` too, if you give that all four of the grid's own lists.
@@ -190,7 +191,8 @@ Every line covers any mix of plain and notched axes, unless it names one kind. A
 **Only tested**
 - `predict` answers at every setting in range, once the center is recorded. Between the measurements its answer is the sum of the surpluses times their hats, within rounding, and uses no point that has no influence.
 - The atlas gives the same answers as the table, up to and past each of its limits.
-- Suggestions come in order of surprise, and a batch is only short when nothing else can be suggested.
+- Suggestions come in order of surprise, and a batch is only short when nothing else can be suggested, even if the noise changes from batch to batch.
+- Errors of up to 0.999 of the stated noise draw no test on a flat surface. The demo ends in under 400 runs with a noise of 0.0005.
 - On a notched axis, the notches have the order and parents given above, their hats are straight in the axis's own units, and a campaign with no `min_surprise` asks for every combination. The tests go up to 100,000 notches.
 - Which lists of notches are refused, which values count as a notch, and that a campaign comes back from JSON.
 - A prediction on the notched rig above takes at most 3.5 times as long as a plain one (test/notched.stet).

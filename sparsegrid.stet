@@ -13,7 +13,7 @@ import ./grid/backlog { Backlog }
 import ./grid/lineage { is_at, is_on_grid }
 import ./grid/lineup { Lineup, without }
 import ./grid/node { Node, center, span }
-import ./grid/planner { Planner }
+import ./grid/planner { Planner, is_called_for }
 import ./grid/problem
 import ./grid/scale as scales { Scale, ScaleRow, lanes, row_of }
 import ./grid/table as tables { Id, Table }
@@ -346,6 +346,9 @@ pub fn Grid.suggest(
   // Each one is unmeasured and has all its parents, so it can be recorded now.
   claim every setting in result { @is_ready_for(setting) and @has_suggested(setting) }
 
+  // Once the center is in, no test is drawn by a surprise that doesn't count.
+  claim @size() == 0 or every setting in result { @has_cause_for(setting, min_surprise, noise) }
+
   // None has been measured or suggested before, and no two are the same.
   claim if @is_ordinary() {
     (every setting in result { not (old self).has_used(setting) }) and every j in 0..result.size {
@@ -592,6 +595,13 @@ pub spec fn Grid.has_struck_off(self, setting: [F64], before: Grid) -> Bool {
   keys = before.pending_keys()
   identical(@scales, before.scales) and any at, key in keys {
     stands_for(@scales, setting, key) and @pending_keys() == keys[..at] + keys[at + 1..]
+  }
+}
+
+// Whether a setting is an end of a range, or is needed to follow up a surprise that counts.
+pub spec fn Grid.has_cause_for(self, setting: [F64], min_surprise: F64, noise: F64) -> Bool {
+  any key in @planner.suggested {
+    stands_for(@scales, setting, key) and is_called_for(@table, key, min_surprise, noise)
   }
 }
 

@@ -29,6 +29,33 @@ pub spec fn leads_to(coarse: [Node], key: [Node]) -> Bool {
   coarse.size == key.size and every axis, node in key { nodes.leads_to(coarse[axis], node) }
 }
 
+// Whether a point is one of a lead's children, or an ancestor of one.
+pub spec fn is_toward_child(point: [Node], lead: [Node]) -> Bool {
+  any axis, node in lead {
+    any finer: Node {
+      nodes.parent(finer) == node and leads_to(point, lead.with_item_at(axis, finer))
+    }
+  }
+}
+
+pub proof fn parent_is_toward_child(point: [Node], lead: [Node], axis: Int) {
+  require is_toward_child(point, lead), 0 <= axis < point.size
+
+  claim if nodes.parent(point[axis]) is some(coarser) {
+    is_toward_child(point.with_item_at(axis, coarser), lead)
+  }
+
+  prove every child: List<Node> {
+    if leads_to(point, child) and nodes.parent(point[axis]) is some(coarser) {
+      leads_to(point.with_item_at(axis, coarser), child)
+    }
+  } by {
+    if leads_to(point, child) { nodes.parent_leads_on(point[axis], child[axis]) }
+  }
+}
+
+pub spec fn axes_off_center(key: [Node]) -> Int { key.count(node => node != center) }
+
 // Whether `head` is the key with the center on every axis from `axis` on.
 pub spec fn is_head(head: [Node], key: [Node], axis: Int) -> Bool {
   head.size == key.size and every i in 0..key.size {

@@ -11,7 +11,9 @@
 // that's off center on few. So leads are kept in tiers by that number. Whatever noise a batch
 // states, the leads that count are at the front of their tiers, and the rest just stay queued.
 
-import ./lineage { has_parents, is_on_grid }
+import ./lineage {
+  axes_off_center, has_parents, is_on_grid, is_toward_child, parent_is_toward_child,
+}
 import ./node as nodes { Node, Side }
 import ./scale { Scale }
 import ./table { Id, Table }
@@ -51,6 +53,7 @@ fn is_sooner(a: Step, b: Step) -> Bool {
 
 // The leads that are off center on the same number of axes, and the work on the way to their goals.
 type Tier {
+  off_center: Size,
   // The next goal of each lead that hasn't been followed to its last child.
   goals: Heap<Goal> = Heap(),
   // The unmeasured points that a goal has had to wait for, each with its most urgent goal.
@@ -60,11 +63,51 @@ type Tier {
   steps: Heap<Step> = Heap(),
 }
 
-// Whether the tier's points are all on the grid, and the table has the parents of all its steps.
+// Whether the tier serves its own leads, its points are all on the grid, and the table has the
+// parents of all its steps.
 spec fn Tier.is_for(self, scales: [Scale], table: Table) -> Bool {
-  (every key, _ in @wanted { is_on_grid(scales, key) }) and every step in @steps.items() {
-    is_on_grid(scales, step.key) and has_parents(table.keys, step.key)
+  @serves(table)
+    and (every key, _ in @wanted { is_on_grid(scales, key) })
+    and every step in @steps.items() {
+      is_on_grid(scales, step.key) and has_parents(table.keys, step.key)
+    }
+}
+
+// Whether a goal has its lead's own surprise, and belongs in a tier.
+spec fn Goal.is_of(self, table: Table, off_center: Int) -> Bool {
+  @lead < table.keys.size
+    and axes_off_center(table.keys[@lead]) == off_center
+    and (@lead == 0 or identical(@surprise, table.surpluses()[@lead].abs()))
+}
+
+spec fn Goal.needs(self, table: Table, off_center: Int, key: [Node]) -> Bool {
+  @is_of(table, off_center) and is_toward_child(key, table.keys[@lead])
+}
+
+// Whether all the work in a tier is for leads that belong there.
+spec fn Tier.serves(self, table: Table) -> Bool {
+  (every goal in @goals.items() { goal.is_of(table, @off_center) })
+    and (every key, goal in @wanted { goal.needs(table, @off_center, key) })
+    and every step in @steps.items() { step.goal.needs(table, @off_center, step.key) }
+}
+
+// Whether a point is on the way to a child of the center, or of a point whose surprise is at least
+// `min_surprise`, and at least 2^k times the noise if that's off center on k axes.
+pub spec fn is_called_for(table: Table, key: [Node], min_surprise: F64, noise: F64) -> Bool {
+  any id, lead in table.keys {
+    is_toward_child(key, lead)
+      and (id == 0
+        or not is_passed_over(
+          table.surpluses()[id].abs(),
+          axes_off_center(lead),
+          min_surprise,
+          noise,
+        ))
   }
+}
+
+spec fn is_passed_over(surprise: F64, off_center: Int, min_surprise: F64, noise: F64) -> Bool {
+  surprise < min_surprise or (0 <= off_center <= 1 << 56 and surprise < noise.ldexp(off_center))
 }
 
 spec fn is_table_of(scales: [Scale], table: Table) -> Bool {
@@ -86,7 +129,9 @@ pub type Planner {
   }
 
 pub spec fn Planner.is_for(self, table: Table) -> Bool {
-  is_table_of(@scales, table) and every tier in @tiers { tier.is_for(@scales, table) }
+  is_table_of(@scales, table) and every off_center, tier in @tiers {
+    tier.is_for(@scales, table) and tier.off_center == off_center
+  }
 }
 
 pub fn Planner.new(take scales: List<Scale>) -> Planner {
@@ -98,12 +143,21 @@ pub fn Planner.note_measured(edit self, table: Table, id: Id) {
   claim @is_for(table)
 
   off_center = table.axes_off_center(id)
-  @tiers.grow_to(off_center + 1, Tier {})
+  while @tiers.size <= off_center {
+    invariant @is_for(table)
+
+    @tiers.push(Tier { off_center: @tiers.size })
+  }
+
   @tiers[off_center].goals.push(first_goal(table, id), is_more_urgent)
   if @tiers.all(tier => tier.wanted.is_empty()) { return }
 
   var key = table.key(id)
-  for edit tier in @tiers { tier.note_measured(@scales, table, edit key) }
+  for at in 0..@tiers.size {
+    invariant @is_for(table)
+
+    @tiers[at].note_measured(@scales, table, edit key)
+  }
 }
 
 // Returns false if it had been suggested already.
@@ -132,6 +186,8 @@ pub fn Planner.next_batch(
   claim is_fresh(result, old @suggested, @suggested)
   claim are_ready(table, @scales, result)
   claim result.size <= count
+  claim table.keys.size == 0
+    or every key in result { is_called_for(table, key, min_surprise, noise) }
   claim @suggested.keys() == (old @suggested).keys() + result
 
   var batch = List<List<Node>>()
@@ -144,6 +200,8 @@ pub fn Planner.next_batch(
     invariant is_fresh(batch, old @suggested, @suggested) and batch.size <= count
     invariant @suggested.keys() == (old @suggested).keys() + batch
     invariant @is_for(table) and are_ready(table, @scales, batch)
+    invariant table.keys.size == 0
+      or every key in batch { is_called_for(table, key, min_surprise, noise) }
 
     key = @next_ready(table, min_surprise, noise) else break
     if @suggested.add(key) { batch.push(key) }
@@ -172,8 +230,11 @@ fn Planner.next_ready(edit self, table: Table, min_surprise: F64, noise: F64) ->
   proved require @is_for(table)
   claim @is_for(table)
   claim if result is some(key) { table.can_add(key) and is_on_grid(@scales, key) }
+  claim if result is some(key) { is_called_for(table, key, min_surprise, noise) }
 
   loop {
+    invariant @is_for(table)
+
     at = try @most_urgent_tier(min_surprise, noise)
     if @tiers[at].advance(@scales, table) is some(key) { return key }
   }
@@ -181,18 +242,28 @@ fn Planner.next_ready(edit self, table: Table, min_surprise: F64, noise: F64) ->
 
 // Returns none if no surprise is left that's worth following up.
 fn Planner.most_urgent_tier(self, min_surprise: F64, noise: F64) -> Size? {
+  claim if result is some(at) { @has_work(at, min_surprise, noise) }
+
   var best: (Size, Goal)? = none
-  for off_center, tier in @tiers {
+  for at, tier in @tiers {
+    invariant if best is some((found, _)) { @has_work(found, min_surprise, noise) }
+
     goal = tier.next_goal() else continue
 
     // On each axis that it's off center on, a surplus takes a weighted mean of other readings from
     // its own, which can double the error.
-    if goal.surprise < min_surprise or goal.surprise < noise.ldexp(off_center) { continue }
+    if goal.surprise < min_surprise or goal.surprise < noise.ldexp(tier.off_center) { continue }
     if best is some((_, other)) and is_more_urgent(other, goal) { continue }
-    best = (off_center, goal)
+    best = (at, goal)
   }
 
   (try best).0
+}
+
+spec fn Planner.has_work(self, at: Size, min_surprise: F64, noise: F64) -> Bool {
+  at < @tiers.size
+    and @tiers[at].next_goal() is some(goal)
+    and not is_passed_over(goal.surprise, @tiers[at].off_center, min_surprise, noise)
 }
 
 inline fn Tier.next_goal(self) -> Goal? {
@@ -211,6 +282,9 @@ fn Tier.advance(edit self, scales: [Scale], table: Table) -> List<Node>? {
   proved require is_table_of(scales, table) and @is_for(scales, table)
   claim @is_for(scales, table)
   claim if result is some(key) { table.can_add(key) and is_on_grid(scales, key) }
+  claim if result is some(key) {
+    (old self).next_goal() is some(goal) and goal.needs(table, @off_center, key)
+  }
 
   if @is_step_next() {
     step = try @steps.pop(is_sooner)
@@ -229,6 +303,12 @@ fn Tier.take_goal(edit self, scales: [Scale], table: Table) -> (Goal, List<Node>
   proved require is_table_of(scales, table) and @is_for(scales, table)
   claim @is_for(scales, table)
   claim if result is some((_, key)) { not table.keys.has(key) and is_on_grid(scales, key) }
+  claim if result is some((goal, key)) {
+    goal.needs(table, @off_center, key)
+      and (old @goals).peek() is some(first)
+      and first.lead == goal.lead
+      and identical(first.surprise, goal.surprise)
+  }
 
   goal = try @goals.peek()
   var key = table.key(goal.lead)
@@ -253,6 +333,7 @@ fn Tier.take_goal(edit self, scales: [Scale], table: Table) -> (Goal, List<Node>
 // Notes that a goal needs an unmeasured point, and so all of that point's missing ancestors.
 fn Tier.want(edit self, scales: [Scale], table: Table, edit key: [Node], goal: Goal) {
   proved require is_table_of(scales, table) and @is_for(scales, table) and is_on_grid(scales, key)
+  proved require goal.needs(table, @off_center, key)
   claim @is_for(scales, table) and key == old key
 
   // The ancestors of a wanted point are wanted at least as urgently, so the search can stop there.
@@ -272,6 +353,7 @@ fn Tier.want(edit self, scales: [Scale], table: Table, edit key: [Node], goal: G
     }
 
     node = key[axis]
+    proof parent_is_toward_child(key, table.keys[goal.lead], axis)
     key[axis] = nodes.parent(node) else continue
     if not table.has(key) {
       is_ready = false

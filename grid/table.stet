@@ -139,12 +139,26 @@ pub fn Table.key(self, id: Id) -> List<Node> {
 
 // Returns how many of a point's nodes aren't the center.
 pub fn Table.axes_off_center(self, id: Id) -> Size {
+  require id < @size()
+
+  claim result == lineages.axes_off_center(@keys[id])
+
   var count: Size = 0, at = id
+  spec var done = @axis_count
   while at != 0 {
+    invariant at < @keys.size and 0 <= done <= @axis_count and is_head(@keys[at], @keys[id], done)
+    invariant count == refined_in(@keys[id], @axis_count) - refined_in(@keys[id], done)
+
+    link = @entries[at].link
     count += 1
-    at = @entries[at].link.prefix
+    at = link.prefix
+    proof centers_add_nothing(@keys[id], link.axis + 1, done)
+    spec done = link.axis
   }
 
+  proof centers_add_nothing(@keys[id], 0, done)
+  proof refined_is_count(@keys[id], @axis_count)
+  prove @keys[id][..@axis_count] == @keys[id]
   count
 }
 
