@@ -180,7 +180,7 @@ Every line covers any mix of plain and notched axes, unless it names one kind. A
 - † You can record suggested settings in any order, even those that you dropped. Only a bad drag is refused, and which drags count as bad is only tested.
 - A measurement or a drop that's refused leaves the grid as it was.
 - † `drop` accepts any pending setting, and no other. Which refusal it gives is only tested.
-- A drop takes that test off `pending()`, and leaves the others there in their order. That it stays off through later calls is only tested.
+- `pending()` is just the tests that have been suggested and not yet recorded or dropped, oldest first. A batch goes on its end, and a drop takes that test off and leaves the others in their order. † So does recording a test. That a dropped test stays off through later calls, and that a `resume` keeps the order, is only tested.
 - A drop changes no measurement and no prediction.
 - `predict` never panics, on any grid or setting. Nor does building or updating the atlas.
 

@@ -4,7 +4,7 @@
 import ./sparsegrid { Grid, Measurement }
 
 // Everything that can change a grid.
-pub type Call = suggest(Size, F64) | record(Measurement) | drop(List<F64>) | resume
+pub type Call = suggest(Size, F64, F64) | record(Measurement) | drop(List<F64>) | resume
 
 fn resumed(grid: Grid) -> Grid {
   claim if succeeds and grid.is_ordinary() { remembers(result, grid) }
@@ -32,7 +32,7 @@ fn make_calls(edit grid: Grid, calls: [Call]) {
     invariant if (old grid).is_ordinary() { remembers(grid, old grid) }
 
     match call {
-      :suggest(count, min_surprise) => _ = grid.suggest(count, min_surprise)
+      :suggest(count, min_surprise, noise) => _ = grid.suggest(count, min_surprise, noise)
       :record(measurement) => _ = grid.record(measurement.setting, measurement.drag) catch _ {
         continue
       }
@@ -45,9 +45,9 @@ fn make_calls(edit grid: Grid, calls: [Call]) {
 // No setting is suggested twice, whatever happens in between.
 pub fn suggest_twice(
   edit grid: Grid,
-  first: (Size, F64),
+  first: (Size, F64, F64),
   between: [Call],
-  second: (Size, F64),
+  second: (Size, F64, F64),
 ) -> (List<List<F64>>, List<List<F64>>) {
   claim if (old grid).is_ordinary() {
     every earlier in result.0 {
@@ -55,7 +55,7 @@ pub fn suggest_twice(
     }
   }
 
-  earlier = grid.suggest(first.0, first.1)
+  earlier = grid.suggest(first.0, first.1, first.2)
   make_calls(edit grid, between)
   prove every a in earlier {
     every b: List<F64> {
@@ -65,7 +65,7 @@ pub fn suggest_twice(
     grid.uses_equal_settings(a, b)
   }
 
-  (earlier, grid.suggest(second.0, second.1))
+  (earlier, grid.suggest(second.0, second.1, second.2))
 }
 
 // A setting that has been measured is never suggested, whatever happens in between.
@@ -75,6 +75,7 @@ pub fn record_then_suggest(
   between: [Call],
   count: Size,
   min_surprise: F64,
+  noise: F64,
 ) -> List<List<F64>> {
   claim if succeeds and (old grid).is_ordinary() {
     every setting in result { setting != measurement.setting }
@@ -88,7 +89,7 @@ pub fn record_then_suggest(
     grid.uses_equal_settings(measurement.setting, b)
   }
 
-  grid.suggest(count, min_surprise)
+  grid.suggest(count, min_surprise, noise)
 }
 
 // A measurement is given back, whatever has been suggested and recorded since. This returns the
@@ -153,5 +154,49 @@ pub fn pending_around_drop(edit grid: Grid, setting: [F64]) -> (List<List<F64>>,
   grid.drop(setting)
   after = grid.pending()
   proof grid.lists_one_fewer(old grid, setting, before, after)
+  (before, after)
+}
+
+// A batch goes on the end of the pending list. This returns the list before, the batch, and the
+// list after.
+pub fn pending_around_suggest(
+  edit grid: Grid,
+  count: Size,
+  min_surprise: F64,
+  noise: F64,
+) -> (List<List<F64>>, List<List<F64>>, List<List<F64>>) {
+  claim identical(result.2, result.0 + result.1)
+
+  before = grid.pending()
+  batch = grid.suggest(count, min_surprise, noise)
+  after = grid.pending()
+  proof grid.lists_batch_last(old grid, batch, before, after)
+  (before, batch, after)
+}
+
+// Recording a test takes it off the pending list if it's there, and leaves the others in their
+// order.
+pub fn pending_around_record(
+  edit grid: Grid,
+  measurement: Measurement,
+) -> (List<List<F64>>, List<List<F64>>) {
+  claim if succeeds and (old grid).is_ordinary() {
+    if (old grid).has_pending(measurement.setting) {
+      any at, listed in result.0 {
+        grid.is_same_point(listed, measurement.setting)
+          and identical(result.1, result.0[..at] + result.0[at + 1..])
+      }
+    } else {
+      identical(result.1, result.0)
+    }
+  }
+
+  before = grid.pending()
+  grid.record(measurement.setting, measurement.drag)
+  after = grid.pending()
+  proof if grid.is_ordinary() and (old grid).has_pending(measurement.setting) {
+    grid.lists_one_fewer(old grid, measurement.setting, before, after)
+  }
+
   (before, after)
 }

@@ -201,6 +201,7 @@ pub fn Grid.record(edit self, setting: [F64], drag: F64) -> ignorable F64 fails 
   claim if fails { identical(self, old self) }
   claim if succeeds { (old self).is_ready_for(setting) and @has_measured(setting) }
   claim if succeeds { @holds(setting, drag, result) }
+  claim if succeeds and @is_ordinary() { @has_ticked_off(setting, old self) }
   claim if @is_ordinary() and (old self).is_ready_for(setting) { succeeds or fails :bad_drag }
 
   surplus = @add(setting, drag)
@@ -255,6 +256,7 @@ fn Grid.add_all(edit self, measurements: [Measurement]) fails Problem {
 fn Grid.add(edit self, setting: [F64], drag: F64) -> ignorable F64 fails Problem {
   claim if fails { identical(self, old self) }
   claim if succeeds { @has_added(setting, old self) }
+  claim if succeeds and @is_ordinary() { @has_ticked_off(setting, old self) }
   claim if succeeds {
     identical(@drags, old @drags + [drag])
       and identical(@table.surpluses(), (old @table).surpluses() + [result])
@@ -277,6 +279,11 @@ fn Grid.add(edit self, setting: [F64], drag: F64) -> ignorable F64 fails Problem
 
   id = @table.add(opening, surplus)
   @planner.note_measured(@table, id)
+  proof if @pending_tests.keys.has(key) { @pending_tests.has_once(key) }
+  prove if not @pending_tests.keys.has(key) {
+    without(@pending_tests.keys, key) == @pending_tests.keys
+  }
+
   @pending_tests.remove(key)
   @dropped_tests.remove(key)
   proof settling_takes_one(
@@ -345,6 +352,8 @@ pub fn Grid.suggest(
 
   // Each one is unmeasured and has all its parents, so it can be recorded now.
   claim every setting in result { @is_ready_for(setting) and @has_suggested(setting) }
+
+  claim @has_queued(result, old self)
 
   // Once the center is in, no test is drawn by a surprise that doesn't count.
   claim @size() == 0 or every setting in result { @has_cause_for(setting, min_surprise, noise) }
@@ -596,6 +605,25 @@ pub spec fn Grid.has_struck_off(self, setting: [F64], before: Grid) -> Bool {
   identical(@scales, before.scales) and any at, key in keys {
     stands_for(@scales, setting, key) and @pending_keys() == keys[..at] + keys[at + 1..]
   }
+}
+
+// The same if the setting was pending. If it wasn't, the pending tests are just those from before.
+pub spec fn Grid.has_ticked_off(self, setting: [F64], before: Grid) -> Bool {
+  if before.has_pending(setting) {
+    @has_struck_off(setting, before)
+  } else {
+    @pending_keys() == before.pending_keys()
+  }
+}
+
+// Whether the pending tests are those from before, and then this batch.
+pub spec fn Grid.has_queued(self, batch: [List<F64>], before: Grid) -> Bool {
+  keys = before.pending_keys()
+  keys.is_prefix_of(@pending_keys())
+    and @pending_keys().size == keys.size + batch.size
+    and every i, setting in batch {
+      is_setting_of(@scales, setting, @pending_keys()[keys.size + i])
+    }
 }
 
 // Whether a setting is an end of a range, or is needed to follow up a surprise that counts.

@@ -185,3 +185,21 @@ pub proof fn Grid.lists_one_fewer(
     }
   }
 }
+
+pub proof fn Grid.lists_batch_last(
+  self,
+  before: Grid,
+  batch: [List<F64>],
+  was: [List<F64>],
+  now: [List<F64>],
+) {
+  require identical(@scales, before.scales),
+    @has_queued(batch, before),
+    before.is_pending_list(was),
+    @is_pending_list(now)
+
+  claim identical(now, was + batch)
+
+  prove every i in 0..was.size { identical(now[i], was[i]) }
+  prove every i in was.size..now.size { identical(now[i], batch[i - was.size]) }
+}
