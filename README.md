@@ -178,6 +178,7 @@ Every line covers any mix of plain and notched axes, unless it names one kind. A
 - Every notch can be reached from the center, by going from parent to child. That a campaign goes on to suggest them all is only tested.
 - † No setting is suggested twice, or after it has been measured. That holds within a batch, between batches and after drops. It holds after a `resume` too, if you give that all four of the grid's own lists.
 - † You can record suggested settings in any order, even those that you dropped. Only a bad drag is refused, and which drags count as bad is only tested.
+- A grid that's resumed has every measurement that was listed, with its drag, and no others, whatever their order. † A list that has parents before their children keeps its order.
 - A measurement or a drop that's refused leaves the grid as it was.
 - † `drop` accepts any pending setting, and no other. Which refusal it gives is only tested.
 - `pending()` is just the tests that have been suggested and not yet recorded or dropped, oldest first. A batch goes on its end, and a drop takes that test off and leaves the others in their order. † So does recording a test. That a dropped test stays off through later calls, and that a `resume` keeps the order, is only tested.
@@ -186,6 +187,7 @@ Every line covers any mix of plain and notched axes, unless it names one kind. A
 
 **Checked on every call**
 - As the atlas is built or updated, it checks that each term and cell is where it looks for it, and that no region has too many terms. If not it gives up, and the grid rebuilds it or does without, so the proof that it never panics rests on those checks. That they pass, and that a usual grid has an atlas, is only tested.
+- `resume` checks that it takes up each measurement just once.
 - `min_surprise` and `noise` aren't negative or NaN.
 
 **Only tested**
@@ -200,6 +202,9 @@ Every line covers any mix of plain and notched axes, unless it names one kind. A
 - After a drop, the rest of the campaign carries on, and `dropped()` lists just the tests that are still unmeasured, in the order that they were dropped. The tests go up to 6,000 drops (test/dropped.stet).
 - A long campaign doesn't slow to a crawl, whatever the surface, the batch size and the tests that are skipped (test/effort.stet).
 - `resume` accepts a grid's own lists, and the grid then carries on just as it would have: it predicts and suggests the same, lists the same pending and dropped tests, and lets you record them.
+- `resume` accepts the measurements in any order, counts them as recorded by taking the earliest whose parents are in, and then predicts the same. If a parent is missing, it names one that isn't listed. The tests go up to 200,000 measurements (test/large.stet).
+- Each of the four lists comes back from JSON by itself.
+- Listing a few pending or dropped tests stays quick after 100,000 others (test/listing.stet).
 - Every call ends, and the calls other than `predict` don't panic. The tests go up to a million points, 100 axes and the deepest level.
 
 tests/model.tests and tests/limits.tests compare the package with a slow, plain sparse grid in tests/reference.tests, which shares no code with it. They go up to 34 axes, with and without notches, and all 30 levels of a plain axis. Those that drop tests go up to 13 axes. tests/unchanged.tests compares it on plain axes with its own untuned version in tests/plain, to the last bit.

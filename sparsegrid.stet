@@ -10,7 +10,7 @@ part proofs/sparsegrid
 import json { Json }
 import ./grid/atlas { Atlas }
 import ./grid/backlog { Backlog }
-import ./grid/lineage { is_at, is_on_grid }
+import ./grid/lineage { has_parents, is_at, is_in_order, is_on_grid }
 import ./grid/lineup { Lineup, without }
 import ./grid/node { Node, center, span }
 import ./grid/planner { Planner, is_called_for }
@@ -126,6 +126,11 @@ pub fn Grid.resume(
       and every measurement in measurements { result.has_recorded(measurement) }
   }
 
+  // A list that has parents before their children keeps its order.
+  claim if succeeds and result.is_ordinary() and has_parents_first(result.scales, measurements) {
+    result.is_in_order_of(measurements)
+  }
+
   var grid = Grid.new(axes)
 
   // The lists have a little to spare, or the next measurement would double them all.
@@ -224,14 +229,22 @@ fn Grid.build_atlas(edit self) {
 
 // Records measurements that may be in any order, but leaves the atlas to the caller.
 fn Grid.add_all(edit self, measurements: [Measurement]) fails Problem {
+  proved require @drags.size == 0
+  spec keeps_order = (old self).is_ordinary() and has_parents_first(old @scales, measurements)
   claim if succeeds {
-    @drags.size == old @drags.size + measurements.size
+    @drags.size == measurements.size
       and every measurement in measurements { @has_recorded(measurement) }
   }
 
+  claim if succeeds and keeps_order { @is_in_order_of(measurements) }
+
   var backlog = Backlog.new()
   for done, measurement in measurements {
-    invariant @drags.size + backlog.held.size == old @drags.size + done
+    invariant @drags.size + backlog.held.size == done
+    invariant if keeps_order {
+      backlog.held.size == 0 and @is_in_order_of(measurements[..done])
+    }
+
     invariant every at, _ in backlog.held { at < done }
     invariant every at in 0..done { backlog.held.has(at) or @has_recorded(measurements[at]) }
 
@@ -241,7 +254,11 @@ fn Grid.add_all(edit self, measurements: [Measurement]) fails Problem {
     }
 
     while backlog.release_next(@table) is some(next) {
-      invariant @drags.size + backlog.held.size == old @drags.size + done + 1
+      invariant @drags.size + backlog.held.size == done + 1
+      invariant if keeps_order {
+        backlog.held.size == 0 and @is_in_order_of(measurements[..done + 1])
+      }
+
       invariant every at, _ in backlog.held { at < done }
       invariant every at in 0..=done { backlog.held.has(at) or @has_recorded(measurements[at]) }
 
@@ -256,6 +273,12 @@ fn Grid.add_all(edit self, measurements: [Measurement]) fails Problem {
 fn Grid.add(edit self, setting: [F64], drag: F64) -> ignorable F64 fails Problem {
   claim if fails { identical(self, old self) }
   claim if succeeds { @has_added(setting, old self) }
+  claim if fails :missing_parent(_) {
+    any key: List<Node> {
+      stands_for(@scales, setting, key) and not has_parents(@table.keys, key)
+    }
+  }
+
   claim if succeeds and @is_ordinary() { @has_ticked_off(setting, old self) }
   claim if succeeds {
     identical(@drags, old @drags + [drag])
@@ -452,12 +475,15 @@ pub fn Grid.dropped(self) -> List<List<F64>> {
 }
 
 fn Grid.check_parents(self, key: [Node]) fails Problem {
+  claim if key.size == @scales.size { fails == not has_parents(@table.keys, key) }
+
   if @table.missing_parent(key) is some(parent) {
     fail :missing_parent(setting_of(@scales, parent))
   }
 }
 
 fn places_of(axis_scales: [Scale], setting: [F64]) -> List<F64> fails Problem {
+  claim never fails :missing_parent(_)
   claim if succeeds { result.size == setting.size == axis_scales.size }
   claim if succeeds {
     every place in result { 0.0 <= place <= F64(span) }
@@ -478,6 +504,7 @@ fn places_of(axis_scales: [Scale], setting: [F64]) -> List<F64> fails Problem {
 simd fn Grid.key_of(self, setting: [F64]) -> List<Node> fails Problem {
   claim if succeeds { stands_for(@scales, setting, result) }
   claim if @is_ordinary() and is_point(@scales, setting) { succeeds }
+  claim never fails :missing_parent(_)
 
   if setting.size != @scales.size { fail :wrong_size }
   var key = List<Node>()
@@ -499,6 +526,7 @@ simd fn Grid.key_of(self, setting: [F64]) -> List<Node> fails Problem {
 fn plain_key_of(axis_scales: [Scale], setting: [F64]) -> List<Node> fails Problem {
   claim if succeeds { stands_for(axis_scales, setting, result) }
   claim if are_ordinary(axis_scales) and is_point(axis_scales, setting) { succeeds }
+  claim never fails :missing_parent(_)
 
   var key = List<Node>()
   for axis, place in places_of(axis_scales, setting) {
@@ -573,6 +601,21 @@ pub spec fn Grid.holds(self, setting: [F64], drag: F64, surplus: F64) -> Bool {
 pub spec fn Grid.has_recorded(self, measurement: Measurement) -> Bool {
   any id, key in @table.keys {
     stands_for(@scales, measurement.setting, key) and identical(@drags[id], measurement.drag)
+  }
+}
+
+spec fn Grid.is_in_order_of(self, measurements: [Measurement]) -> Bool {
+  @table.keys.size == measurements.size and every id, measurement in measurements {
+    stands_for(@scales, measurement.setting, @table.keys[id])
+      and identical(@drags[id], measurement.drag)
+  }
+}
+
+spec fn has_parents_first(axis_scales: [Scale], measurements: [Measurement]) -> Bool {
+  any keys: List<List<Node>> {
+    keys.size == measurements.size and is_in_order(keys) and every id, measurement in measurements {
+      stands_for(axis_scales, measurement.setting, keys[id])
+    }
   }
 }
 
