@@ -47,13 +47,30 @@ fn Campaign.run(self) {
   }
 }
 
+// Every other batch states so much noise that it passes over all the surprises that there are.
+fn run_with_changing_noise() {
+  var grid = Grid.new(List.filled(4, Axis { low: 0.0, high: 1.0 })), rng = random.new(1)
+  while grid.size() < 5 * size {
+    for noise in [0.001, 0.0001 * rng.float()] {
+      for setting in grid.suggest(1, noise: noise) {
+        grid.record(setting, drag_at(:noise, setting, grid.size(), edit rng))
+      }
+    }
+  }
+}
+
 fn main() -> u8 {
+  limits = tasks.Limits { cpu: :total(cpu_limit) }
+  tasks.isolated(limits: limits, () => run_with_changing_noise()) catch tasks.StopReport(report) {
+    Log.line("changing noise: {report}")
+    return 1
+  }
+
   for axis_count in [3, 12, 40] {
     for batch_size in [1, 30] {
       for surface in Surface.all {
         for habit in Habit.all {
           campaign = Campaign { axis_count, batch_size, surface, habit }
-          limits = tasks.Limits { cpu: :total(cpu_limit) }
           tasks.isolated(limits: limits, () => campaign.run()) catch tasks.StopReport(report) {
             Log.line("{axis_count} axes, batches of {batch_size}, {surface}, {habit}: {report}")
             return 1

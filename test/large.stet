@@ -1,6 +1,6 @@
 // Runs campaigns far larger than a real one, and checks the rules on every point.
 import random
-import sparsegrid { Axis, Grid }
+import sparsegrid { Axis, Grid, Measurement }
 
 // A smooth bowl, with a stall.
 fn drag_at(setting: [F64]) -> F64 {
@@ -37,6 +37,20 @@ fn run_campaign(axis_count: Size, size: Size, batch_size: Size, skipped_share: F
     if not grid.predict(beside).is_near(measurement.drag, 1e-13) {
       panic("the prediction jumps at a measurement")
     }
+  }
+
+  check_resume(grid, grid.measurements().reversed())
+  check_resume(grid, grid.measurements().sorted_by(it => it.setting))
+}
+
+fn check_resume(grid: Grid, measurements: [Measurement]) {
+  resumed = Grid.resume(grid.axes(), measurements, grid.pending())
+  if resumed.size() != grid.size() { panic("a measurement was lost") }
+  if resumed.pending() != grid.pending() { panic("the pending tests changed") }
+  var rng = random.new(1)
+  for _ in 0..1000 {
+    setting = grid.axes().map(axis => axis.low + rng.float() * (axis.high - axis.low))
+    if resumed.predict(setting) != grid.predict(setting) { panic("a prediction changed") }
   }
 }
 
