@@ -170,7 +170,6 @@ pub fn pending_around_suggest(
   before = grid.pending()
   batch = grid.suggest(count, min_surprise, noise)
   after = grid.pending()
-  proof grid.lists_batch_last(old grid, batch, before, after)
   (before, batch, after)
 }
 

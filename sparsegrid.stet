@@ -157,7 +157,6 @@ fn Grid.restore_suggestions(edit self, pending: [List<F64>], dropped: [List<F64>
   }
 
   for done, setting in dropped {
-    invariant every i in 0..pending.size { @has_suggested(pending[i]) }
     invariant every i in 0..done { @has_dropped(dropped[i]) or @has_measured(dropped[i]) }
 
     key = @restore_suggestion(setting)

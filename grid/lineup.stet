@@ -56,10 +56,7 @@ pub proof fn Lineup.has_once(self, key: List<Node>) {
 
   if @keys.find(key) is some(at) {
     prove @keys == @keys[..at] + [key] + @keys[at + 1..]
-    prove not @keys[..at].has(key) and not @keys[at + 1..].has(key)
-    prove without(@keys[..at], key) == @keys[..at]
     prove without(@keys[at + 1..], key) == @keys[at + 1..]
-    prove without(@keys, key) == @keys[..at] + @keys[at + 1..]
   }
 }
 
@@ -69,8 +66,6 @@ pub fn Lineup.list(self) -> List<List<Node>> {
   var places = List.filled_by(@numbers.size, at => at)
   places.sort_by_int(at => @numbers.value_at(at))
   keys = places.map(at => copy @numbers.key_at(at))
-  prove every at in 0..@numbers.size { places.has(at) }
-  prove every at in 0..@numbers.size { keys.has(@numbers.key_at(at)) }
   prove every key, _ in @numbers { keys.has(key) }
   proof same_members_sorted(keys, @keys, (a, b) => number_of(@numbers, a) < number_of(@numbers, b))
   keys

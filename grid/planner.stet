@@ -200,8 +200,6 @@ pub fn Planner.next_batch(
     invariant is_fresh(batch, old @suggested, @suggested) and batch.size <= count
     invariant @suggested.keys() == (old @suggested).keys() + batch
     invariant @is_for(table) and are_ready(table, @scales, batch)
-    invariant table.keys.size == 0
-      or every key in batch { is_called_for(table, key, min_surprise, noise) }
 
     key = @next_ready(table, min_surprise, noise) else break
     if @suggested.add(key) { batch.push(key) }
@@ -233,8 +231,6 @@ fn Planner.next_ready(edit self, table: Table, min_surprise: F64, noise: F64) ->
   claim if result is some(key) { is_called_for(table, key, min_surprise, noise) }
 
   loop {
-    invariant @is_for(table)
-
     at = try @most_urgent_tier(min_surprise, noise)
     if @tiers[at].advance(@scales, table) is some(key) { return key }
   }
@@ -246,8 +242,6 @@ fn Planner.most_urgent_tier(self, min_surprise: F64, noise: F64) -> Size? {
 
   var best: (Size, Goal)? = none
   for at, tier in @tiers {
-    invariant if best is some((found, _)) { @has_work(found, min_surprise, noise) }
-
     goal = tier.next_goal() else continue
 
     // On each axis that it's off center on, a surplus takes a weighted mean of other readings from

@@ -157,8 +157,6 @@ pub fn Table.axes_off_center(self, id: Id) -> Size {
   }
 
   proof centers_add_nothing(@keys[id], 0, done)
-  proof refined_is_count(@keys[id], @axis_count)
-  prove @keys[id][..@axis_count] == @keys[id]
   count
 }
 

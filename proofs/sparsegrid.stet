@@ -143,18 +143,7 @@ proof fn settling_takes_one<T: Exact>(
 
   if suggested.last() is some(last) {
     earlier = suggested[..suggested.size - 1]
-    prove suggested == earlier + [last]
     settling_takes_one(earlier, key, were_measured, were_dropped, measured, dropped)
-    prove unsettled(suggested, measured, dropped)
-      == unsettled(earlier, measured, dropped) + unsettled([last], measured, dropped)
-    a = unsettled(earlier, were_measured, were_dropped)
-    b = unsettled([last], were_measured, were_dropped)
-    prove unsettled(suggested, were_measured, were_dropped) == a + b
-    prove without(a + b, key) == without(a, key) + without(b, key)
-    prove unsettled([last], measured, dropped) == without(b, key) by {
-      cases last == key
-      cases were_measured.has(last) or were_dropped.has(last)
-    }
   }
 }
 
@@ -180,26 +169,7 @@ pub proof fn Grid.lists_one_fewer(
   } by {
     if stands_for(@scales, setting, key) and @pending_keys() == keys[..at] + keys[at + 1..] {
       values_stand_for(@scales, was[at], key)
-      prove every i in 0..at { identical(now[i], was[i]) }
       prove every i in at..now.size { identical(now[i], was[i + 1]) }
     }
   }
-}
-
-pub proof fn Grid.lists_batch_last(
-  self,
-  before: Grid,
-  batch: [List<F64>],
-  was: [List<F64>],
-  now: [List<F64>],
-) {
-  require identical(@scales, before.scales),
-    @has_queued(batch, before),
-    before.is_pending_list(was),
-    @is_pending_list(now)
-
-  claim identical(now, was + batch)
-
-  prove every i in 0..was.size { identical(now[i], was[i]) }
-  prove every i in was.size..now.size { identical(now[i], batch[i - was.size]) }
 }

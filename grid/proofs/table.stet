@@ -139,18 +139,6 @@ spec fn refined_in(key: [Node], axes: Int) -> Int {
   if 0 < axes <= key.size { refined_in(key, axes - 1) + Int(key[axes - 1] != center) } else { 0 }
 }
 
-proof fn refined_is_count(key: [Node], axes: Int) {
-  require 0 <= axes <= key.size
-  decreases axes
-
-  claim refined_in(key, axes) == lineages.axes_off_center(key[..axes])
-
-  if axes > 0 {
-    refined_is_count(key, axes - 1)
-    prove key[..axes] == key[..axes - 1] + [key[axes - 1]]
-  }
-}
-
 spec fn is_digest(digest: Digest, key: [Node]) -> Bool {
   digest.hash == hash_of(key, key.size) and digest.refined == refined_in(key, key.size)
 }
