@@ -140,7 +140,7 @@ fn main() {
 - **Check a reading before you record it.** A wild one, such as an overload code of 9.9e37, is accepted. The other measurements still come back, but the predictions between them are spoiled until you correct it.
 - **A batch can be short.** It only has settings that can be recorded now, in any order, so the first is just the center. The campaign is over when the batch and `pending()` are both empty.
 - **State the balance's noise,** as a size that every reading's error stays under, as in `suggest(24, min_surprise: 0.001, noise: 0.0005)`. Noise never gets less surprising, so it would draw ever finer tests, and a `min_surprise` above it isn't enough to stop that. At a setting that's off center on k axes, the errors can add up to 2^k times the noise, so a surprise there is followed up only if it's at least that, and at least `min_surprise`. One that's passed over isn't forgotten, and a later batch with less noise follows it up.
-- **A real effect under that bar is missed,** since the readings can't tell it from noise. **A noise that's stated too low can still run away,** so give the largest error and not a typical one.
+- **A real effect under that bar is missed,** since the readings can't tell it from noise. **A noise that's stated too low can still run away,** so give a size above the largest error, and not a typical one.
 - **`min_step` only stops the halving.** Set one, since a jump never gets less surprising either. But the positions needn't be multiples of it, so an axis from 0 to 10 with a `min_step` of 1 is tested at 1.25 and 3.75. **A rig that only moves in whole steps needs notches,** as in `Axis.notched(List.filled_by(11, i => F64(i)))`.
 - **`min_surprise` isn't a bound on the error.** A feature can hide between points, or around one that happens to be predicted well. So can an effect that needs two axes to be off center at once, if neither surprises by itself. You can record any point whose parents are measured without its being suggested, and a surprise there is followed up like any other.
 
@@ -178,10 +178,12 @@ Every line covers any mix of plain and notched axes, unless it names one kind. A
 - Every notch can be reached from the center, by going from parent to child. That a campaign goes on to suggest them all is only tested.
 - † No setting is suggested twice, or after it has been measured. That holds within a batch, between batches and after drops. It holds after a `resume` too, if you give that all four of the grid's own lists.
 - † You can record suggested settings in any order, even those that you dropped. Only a bad drag is refused, and which drags count as bad is only tested.
-- A grid that's resumed has every measurement that was listed, with its drag, and no others, whatever their order. † A list that has parents before their children keeps its order.
+- A grid that's resumed has every measurement that was listed, with its drag, and no others, whatever their order.
+- † A resumed list that has parents before their children keeps its order.
 - A measurement or a drop that's refused leaves the grid as it was.
 - † `drop` accepts any pending setting, and no other. Which refusal it gives is only tested.
-- `pending()` is just the tests that have been suggested and not yet recorded or dropped, oldest first. A batch goes on its end, and a drop takes that test off and leaves the others in their order. † So does recording a test. That a dropped test stays off through later calls, and that a `resume` keeps the order, is only tested.
+- `pending()` is just the tests that have been suggested and not yet recorded or dropped, oldest first. A batch goes on its end, and a drop takes that test off and leaves the others in their order. That a dropped test stays off through later calls, and that a `resume` keeps the order, is only tested.
+- † Recording a test takes it off `pending()` if it's there, and leaves the others in their order.
 - A drop changes no measurement and no prediction.
 - `predict` never panics, on any grid or setting. Nor does building or updating the atlas.
 
@@ -207,4 +209,4 @@ Every line covers any mix of plain and notched axes, unless it names one kind. A
 - Listing a few pending or dropped tests stays quick after 100,000 others (test/listing.stet).
 - Every call ends, and the calls other than `predict` don't panic. The tests go up to a million points, 100 axes and the deepest level.
 
-tests/model.tests and tests/limits.tests compare the package with a slow, plain sparse grid in tests/reference.tests, which shares no code with it. They go up to 34 axes, with and without notches, and all 30 levels of a plain axis. Those that drop tests go up to 13 axes. tests/unchanged.tests compares it on plain axes with its own untuned version in tests/plain, to the last bit.
+tests/model.tests and tests/limits.tests compare the package with a slow, plain sparse grid in tests/reference.tests, which shares no code with it. They go up to 34 axes, with and without notches, and all 30 levels of a plain axis. Those that drop tests or state a noise go up to 13 axes. tests/unchanged.tests compares it on plain axes with its own untuned version in tests/plain, to the last bit.
