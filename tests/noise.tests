@@ -42,6 +42,28 @@ test "a surprise that was passed over is followed up by a batch with less noise"
   expect grid.batch(resumes, 0.0, 0.5) == [[0.0, 8.0]]
 }
 
+test "a notched axis is at its center on its middle notch, even if that's an end of its range" {
+  var grid = Grid.new([Axis.notched([0.0, 100.0]), Axis { low: 0.0, high: 8.0, min_step: 2.0 }])
+  for setting in [[0.0, 4.0], [100.0, 4.0], [0.0, 0.0]] { grid.record(setting, 10.0) }
+  grid.record([0.0, 8.0], 12.0)
+  expect grid.suggest(100, noise: 1.25).is_empty()
+  expect grid.suggest(100, noise: 1.0) == [[100.0, 8.0], [0.0, 6.0]]
+}
+
+test "a test that waited for a dropped one is only suggested while its surprise counts" {
+  var grid = Grid.new(List.filled(2, Axis { low: 0.0, high: 8.0, min_step: 4.0 }))
+  grid.record([4.0, 4.0], 10.0)
+  expect grid.suggest(100).size == 4
+  grid.drop([4.0, 0.0])
+  for setting in [[0.0, 4.0], [4.0, 8.0]] { grid.record(setting, 10.0) }
+  grid.record([8.0, 4.0], 14.0)
+  expect grid.suggest(100, noise: 1.0) == [[8.0, 8.0]]
+  grid.record([4.0, 0.0], 10.0)
+  expect grid.suggest(100, noise: 3.0).is_empty()
+  expect grid.suggest(100, noise: 1.0) == [[8.0, 0.0]]
+  expect grid.pending() == [[8.0, 8.0], [8.0, 0.0]] and grid.dropped().is_empty()
+}
+
 test "the ends follow the center, whatever the noise" {
   var grid = Grid.new([Axis { low: 0.0, high: 8.0 }, Axis.notched([0.0, 2.0, 5.0])])
   noise = each(1.0, F64.max_value(), F64.infinity())

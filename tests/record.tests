@@ -117,3 +117,10 @@ test "drags of any mix of sizes all come back" (axis_count: u8, seed: u16) {
     expect resumed.predict(measurement.setting) == measurement.drag
   }
 }
+
+test "an unfinished campaign can predict outside all its measurements, even a negative drag" {
+  var grid = Grid.new(List.filled(4, Axis { low: -1.0, high: 1.0 }))
+  grid.record(grid.suggest(100)[0], 0.5)
+  for end in grid.suggest(100) { grid.record(end, 0.304) }
+  expect grid.size() == 9 and grid.predict([1.0, 1.0, 1.0, 1.0]).is_near(-0.284, 1e-12)
+}

@@ -105,3 +105,24 @@ test "a list that's out of order is still checked" {
     [],
   ) fails :bad_drag
 }
+
+test "a test that a mistyped drag drew stays pending once that's corrected" {
+  var grid = Grid.new(zero_to_8)
+  for (value, drag) in [(4.0, 10.0), (0.0, 10.0), (8.0, 100.0)] { grid.record([value], drag) }
+  expect grid.suggest(100, min_surprise: 1.0) == [[6.0]]
+  var measurements = grid.measurements()
+  measurements[2].drag = 10.0
+  grid = Grid.resume(grid.axes(), measurements, grid.pending(), grid.dropped())
+  expect grid.pending() == [[6.0]] and grid.suggest(100, min_surprise: 1.0).is_empty()
+  expect grid.predict([7.0]).is_near(10.0, 1e-12)
+}
+
+test "a campaign can be resumed with another min_step, if its measurements are still on the grid" {
+  axis = Axis { low: 0.0, high: 8.0, min_step: 2.0 }
+  var grid = Grid.new([axis])
+  for value in [4.0, 0.0, 8.0, 6.0, 2.0] { grid.record([value], value * value) }
+  expect grid.suggest(100).is_empty()
+  var finer = Grid.resume([Axis { ..axis, min_step: 1.0 }], grid.measurements(), [])
+  expect finer.suggest(100) == [[5.0], [7.0], [1.0], [3.0]]
+  expect Grid.resume([Axis { ..axis, min_step: 4.0 }], grid.measurements(), []) fails :off_grid(0)
+}
