@@ -11,10 +11,10 @@ import json { Json }
 import ./grid/atlas { Atlas }
 import ./grid/backlog { Backlog }
 import ./grid/lineage { has_parents, is_at, is_in_order, is_on_grid }
-import ./grid/lineup { Lineup, without }
 import ./grid/node { Node, center, span }
 import ./grid/planner { Planner, is_called_for }
 import ./grid/problem
+import ./grid/run_sheet { RunSheet }
 import ./grid/scale as scales { Scale, ScaleRow, lanes, row_of }
 import ./grid/table as tables { Id, Table }
 
@@ -32,10 +32,7 @@ pub type Grid {
   // The size at which the atlas is next built afresh, with regions that suit the newer points.
   atlas_due: Int = 1,
   planner: Planner,
-  // Each of the planner's suggestions is in one of these until it's measured. It stays one of its
-  // suggestions either way, so it isn't suggested again.
-  pending_tests: Lineup = Lineup.new(),
-  dropped_tests: Lineup = Lineup.new(),
+  sheet: RunSheet = RunSheet.new(),
   // What was measured for each of the table's entries.
   drags: List<F64> = [],
   // The sum of the surpluses' sizes. No hat is higher than 1, so no prediction is larger than this.
@@ -48,14 +45,8 @@ pub type Grid {
   claim if @atlas is some(atlas) { atlas.has_first_scale(@scales[0]) }
   claim identical(@planner.scales, @scales)
   claim @planner.is_for(@table)
-  claim every key in @planner.suggested { is_on_grid(@planner.scales, key) }
-  claim every key in @dropped_tests.keys {
-    @planner.suggested.has(key) and not @table.keys.has(key)
-  }
-
-  // The pending tests are just those suggested and not yet recorded or dropped, oldest first.
-  claim @pending_tests.keys
-    == unsettled(@planner.suggested.keys(), @table.keys, @dropped_tests.keys)
+  claim @sheet.measured == @table.keys
+  claim every key in @sheet.suggested { is_on_grid(@scales, key) }
 
   // A surplus is its measurement, less what the coarser points predicted.
   claim every id, drag in @drags {
@@ -159,21 +150,20 @@ fn Grid.restore_suggestions(edit self, pending: [List<F64>], dropped: [List<F64>
   for done, setting in dropped {
     invariant every i in 0..done { @has_dropped(dropped[i]) or @has_measured(dropped[i]) }
 
-    key = @restore_suggestion(setting)
-    if @pending_tests.has(key) { @strike_off(key) }
+    _ = @sheet.drop(@restore_suggestion(setting))
   }
 }
 
 // Notes a setting that was suggested before a resume, and returns its key.
 fn Grid.restore_suggestion(edit self, setting: [F64]) -> ignorable List<Node> fails Problem {
-  claim every key in (old @planner).suggested { @planner.suggested.has(key) }
+  claim every key in old @sheet.suggested { @sheet.suggested.has(key) }
   claim if succeeds {
-    stands_for(@scales, setting, result) and @planner.suggested.has(result)
+    stands_for(@scales, setting, result) and @sheet.suggested.has(result)
   }
 
   key = @key_of(setting)
   @check_parents(key)
-  if @planner.mark_suggested(key) and not @table.has(key) { @pending_tests.push(key) }
+  @sheet.restore(@table, key)
   key
 }
 
@@ -301,21 +291,7 @@ fn Grid.add(edit self, setting: [F64], drag: F64) -> ignorable F64 fails Problem
 
   id = @table.add(opening, surplus)
   @planner.note_measured(@table, id)
-  proof if @pending_tests.keys.has(key) { @pending_tests.has_once(key) }
-  prove if not @pending_tests.keys.has(key) {
-    without(@pending_tests.keys, key) == @pending_tests.keys
-  }
-
-  @pending_tests.remove(key)
-  @dropped_tests.remove(key)
-  proof settling_takes_one(
-    @planner.suggested.keys(),
-    key,
-    old @table.keys,
-    old @dropped_tests.keys,
-    @table.keys,
-    @dropped_tests.keys,
-  )
+  @sheet.note_measured(key)
   @drags.push(drag)
   @drag_bound = drag_bound
   surplus
@@ -387,20 +363,8 @@ pub fn Grid.suggest(
     }
   }
 
-  keys = @planner.next_batch(@table, count, min_surprise, noise)
+  keys = @planner.next_batch(@table, edit @sheet, count, min_surprise, noise)
   settings = keys.map(key => setting_of(@scales, key))
-  for done, key in keys {
-    invariant @pending_tests.keys == old @pending_tests.keys + keys[..done]
-
-    @pending_tests.push(key)
-  }
-
-  proof new_keys_are_unsettled(
-    (old @planner).suggested.keys(),
-    keys,
-    @table.keys,
-    @dropped_tests.keys,
-  )
   prove every i, key in keys { stands_for(@scales, settings[i], key) }
   prove every j in 0..keys.size {
     every i in 0..j {
@@ -415,13 +379,13 @@ pub fn Grid.suggest(
 pub fn Grid.pending(self) -> List<List<F64>> {
   claim @is_pending_list(result)
   claim every setting in result { is_on_notches(@scales, setting) }
-  claim every key in @planner.suggested {
+  claim every key in @sheet.suggested {
     @table.keys.has(key)
-      or @dropped_tests.keys.has(key)
+      or @sheet.dropped.keys.has(key)
       or any setting in result { stands_for(@scales, setting, key) }
   }
 
-  @pending_tests.list().map(key => setting_of(@scales, key))
+  @sheet.pending.list().map(key => setting_of(@scales, key))
 }
 
 // Takes a test that can't be run off the pending list. It isn't suggested again, and the finer
@@ -430,47 +394,23 @@ pub fn Grid.pending(self) -> List<List<F64>> {
 // To resume the campaign later, save `dropped` beside its other lists.
 pub fn Grid.drop(edit self, setting: [F64]) fails Problem {
   claim if fails { identical(self, old self) }
-  claim identical(self, Grid {
-    ..old self,
-    pending_tests: @pending_tests,
-    dropped_tests: @dropped_tests,
-  })
-
+  claim identical(self, Grid { ..old self, sheet: @sheet })
+  claim @sheet.suggested == old @sheet.suggested
   claim if succeeds { @has_struck_off(setting, old self) }
   claim if succeeds { (old self).has_pending(setting) and @has_dropped(setting) }
   claim if @is_ordinary() and (old self).has_pending(setting) { succeeds }
 
-  key = @key_of(setting)
-  if not @pending_tests.has(key) { fail :not_pending }
-  proof @pending_tests.has_once(key)
-  @strike_off(key)
-}
-
-fn Grid.strike_off(edit self, key: List<Node>) {
-  proved require @pending_tests.keys.has(key)
-  claim @pending_tests.keys == without(old @pending_tests.keys, key)
-  claim @dropped_tests.keys == old @dropped_tests.keys + [key]
-
-  @pending_tests.remove(key)
-  @dropped_tests.push(key)
-  proof settling_takes_one(
-    @planner.suggested.keys(),
-    key,
-    @table.keys,
-    old @dropped_tests.keys,
-    @table.keys,
-    @dropped_tests.keys,
-  )
+  if not @sheet.drop(@key_of(setting)) { fail :not_pending }
 }
 
 // Returns the settings that have been dropped and not recorded since, in the order of dropping.
 pub fn Grid.dropped(self) -> List<List<F64>> {
   claim every setting in result { is_on_notches(@scales, setting) }
-  claim every key in @dropped_tests.keys {
+  claim every key in @sheet.dropped.keys {
     any setting in result { stands_for(@scales, setting, key) }
   }
 
-  @dropped_tests.list().map(key => setting_of(@scales, key))
+  @sheet.dropped.list().map(key => setting_of(@scales, key))
 }
 
 fn Grid.check_parents(self, key: [Node]) fails Problem {
@@ -619,33 +559,27 @@ spec fn has_parents_first(axis_scales: [Scale], measurements: [Measurement]) -> 
 }
 
 pub spec fn Grid.has_suggested(self, setting: [F64]) -> Bool {
-  any key in @planner.suggested { stands_for(@scales, setting, key) }
+  any key in @sheet.suggested { stands_for(@scales, setting, key) }
 }
 
 pub spec fn Grid.has_dropped(self, setting: [F64]) -> Bool {
-  any key in @dropped_tests.keys { stands_for(@scales, setting, key) }
+  any key in @sheet.dropped.keys { stands_for(@scales, setting, key) }
 }
 
 pub spec fn Grid.has_pending(self, setting: [F64]) -> Bool {
-  any key in @pending_keys() { stands_for(@scales, setting, key) }
-}
-
-spec fn Grid.pending_keys(self) -> [List<Node>] { @pending_tests.keys }
-
-spec fn unsettled<T: Exact>(suggested: [T], measured: [T], dropped: [T]) -> [T] {
-  suggested.filter(key => not measured.has(key) and not dropped.has(key))
+  any key in @sheet.pending.keys { stands_for(@scales, setting, key) }
 }
 
 pub spec fn Grid.is_pending_list(self, settings: [List<F64>]) -> Bool {
-  settings.size == @pending_keys().size
-    and every i, key in @pending_keys() { is_setting_of(@scales, settings[i], key) }
+  settings.size == @sheet.pending.keys.size
+    and every i, key in @sheet.pending.keys { is_setting_of(@scales, settings[i], key) }
 }
 
 // Whether the pending tests are those from before, in their order, but for this setting's.
 pub spec fn Grid.has_struck_off(self, setting: [F64], before: Grid) -> Bool {
-  keys = before.pending_keys()
+  keys = before.sheet.pending.keys
   identical(@scales, before.scales) and any at, key in keys {
-    stands_for(@scales, setting, key) and @pending_keys() == keys[..at] + keys[at + 1..]
+    stands_for(@scales, setting, key) and @sheet.pending.keys == keys[..at] + keys[at + 1..]
   }
 }
 
@@ -654,23 +588,23 @@ pub spec fn Grid.has_ticked_off(self, setting: [F64], before: Grid) -> Bool {
   if before.has_pending(setting) {
     @has_struck_off(setting, before)
   } else {
-    @pending_keys() == before.pending_keys()
+    @sheet.pending.keys == before.sheet.pending.keys
   }
 }
 
 // Whether the pending tests are those from before, and then this batch.
 pub spec fn Grid.has_queued(self, batch: [List<F64>], before: Grid) -> Bool {
-  keys = before.pending_keys()
-  keys.is_prefix_of(@pending_keys())
-    and @pending_keys().size == keys.size + batch.size
+  keys = before.sheet.pending.keys
+  keys.is_prefix_of(@sheet.pending.keys)
+    and @sheet.pending.keys.size == keys.size + batch.size
     and every i, setting in batch {
-      is_setting_of(@scales, setting, @pending_keys()[keys.size + i])
+      is_setting_of(@scales, setting, @sheet.pending.keys[keys.size + i])
     }
 }
 
 // Whether a setting is an end of a range, or is needed to follow up a surprise that counts.
 pub spec fn Grid.has_cause_for(self, setting: [F64], min_surprise: F64, noise: F64) -> Bool {
-  any key in @planner.suggested {
+  any key in @sheet.suggested {
     stands_for(@scales, setting, key) and is_called_for(@table, key, min_surprise, noise)
   }
 }
@@ -690,7 +624,7 @@ spec fn Grid.has_added(self, setting: [F64], before: Grid) -> Bool {
     and @table.keys == before.table.keys + [key]
     and stands_for(@scales, setting, key)
     and before.table.can_add(key)
-    and @planner.suggested == before.planner.suggested
+    and @sheet.suggested == before.sheet.suggested
 }
 
 pub spec fn Grid.is_same_point(self, a: [F64], b: [F64]) -> Bool {

@@ -15,6 +15,7 @@ import ./lineage {
   axes_off_center, has_parents, is_on_grid, is_toward_child, parent_is_toward_child,
 }
 import ./node as nodes { Node, Side }
+import ./run_sheet { RunSheet }
 import ./scale { Scale }
 import ./table { Id, Table }
 
@@ -120,13 +121,7 @@ pub type Planner {
   // A tier's index is how many axes its leads are off center on. A point that's off center on k
   // axes has 2^k - 1 ancestors or more, so there are few tiers.
   tiers: List<Tier>,
-  // Every key that has ever been suggested, in order.
-  pub readonly suggested: Set<List<Node>>,
 }
-  // A suggestion is never forgotten.
-  claim every pub method {
-    every key in old @suggested { @suggested.has(key) }
-  }
 
 pub spec fn Planner.is_for(self, table: Table) -> Bool {
   is_table_of(@scales, table) and every off_center, tier in @tiers {
@@ -134,9 +129,7 @@ pub spec fn Planner.is_for(self, table: Table) -> Bool {
   }
 }
 
-pub fn Planner.new(take scales: List<Scale>) -> Planner {
-  Planner { scales, tiers: [], suggested: Set() }
-}
+pub fn Planner.new(take scales: List<Scale>) -> Planner { Planner { scales, tiers: [] } }
 
 pub fn Planner.note_measured(edit self, table: Table, id: Id) {
   proved require @is_for(table)
@@ -160,58 +153,48 @@ pub fn Planner.note_measured(edit self, table: Table, id: Id) {
   }
 }
 
-// Returns false if it had been suggested already.
-pub fn Planner.mark_suggested(edit self, key: List<Node>) -> Bool {
-  claim @suggested.has(key) and result == not (old @suggested).has(key)
-  claim @suggested.keys() == (old @suggested).keys() + if result { [key] } else { [] }
-  claim if is_on_grid(@scales, key)
-      and (every other in old @suggested { is_on_grid(@scales, other) }) {
-    every other in @suggested { is_on_grid(@scales, other) }
-  }
-
-  @suggested.add(key)
-}
-
+// Returns the most urgent points that haven't been suggested before, and puts them on the sheet.
 pub fn Planner.next_batch(
   edit self,
   table: Table,
+  edit sheet: RunSheet,
   count: Size,
   min_surprise: F64,
   noise: F64,
 ) -> List<List<Node>> {
-  proved require @is_for(table)
-  claim @is_for(table)
+  proved require @is_for(table) and sheet.measured == table.keys
+  claim @is_for(table) and sheet.measured == table.keys
 
   // No point is suggested twice, in one batch or in two.
-  claim is_fresh(result, old @suggested, @suggested)
+  claim is_fresh(result, old sheet, sheet)
   claim are_ready(table, @scales, result)
   claim result.size <= count
   claim table.keys.size == 0
     or every key in result { is_called_for(table, key, min_surprise, noise) }
-  claim @suggested.keys() == (old @suggested).keys() + result
 
   var batch = List<List<Node>>()
   if table.size() == 0 and count > 0 {
     center = List.filled(table.axis_count, nodes.center)
-    if @suggested.add(center) { batch.push(center) }
+    if sheet.suggest(center) { batch.push(center) }
   }
 
   while batch.size < count {
-    invariant is_fresh(batch, old @suggested, @suggested) and batch.size <= count
-    invariant @suggested.keys() == (old @suggested).keys() + batch
+    invariant is_fresh(batch, old sheet, sheet) and batch.size <= count
+    invariant sheet.measured == table.keys
     invariant @is_for(table) and are_ready(table, @scales, batch)
 
     key = @next_ready(table, min_surprise, noise) else break
-    if @suggested.add(key) { batch.push(key) }
+    if sheet.suggest(key) { batch.push(key) }
   }
 
   batch
 }
 
-spec fn is_fresh(batch: [List<Node>], before: Set<List<Node>>, after: Set<List<Node>>) -> Bool {
-  (every key in before { after.has(key) })
-    and (every key in after { before.has(key) or batch.has(key) })
-    and (every key in batch { after.has(key) and not before.has(key) })
+// Whether a batch has only new points, each once, and has gone on the end of the sheet's lists.
+spec fn is_fresh(batch: [List<Node>], before: RunSheet, after: RunSheet) -> Bool {
+  after.suggested == before.suggested + batch
+    and after.pending.keys == before.pending.keys + batch
+    and (every key in batch { not before.suggested.has(key) })
     and every i in 0..batch.size {
       every j in 0..i { batch[i] != batch[j] }
     }

@@ -99,7 +99,7 @@ pub spec fn Grid.is_listed_in(
 ) -> Bool {
   measurements.size == @table.keys.size
     and (every id, key in @table.keys { stands_for(@scales, measurements[id].setting, key) })
-    and every key in @planner.suggested {
+    and every key in @sheet.suggested {
       @table.keys.has(key)
         or (any setting in pending { stands_for(@scales, setting, key) })
         or any setting in dropped { stands_for(@scales, setting, key) }
@@ -112,38 +112,6 @@ pub proof fn Grid.uses_equal_settings(self, a: [F64], b: [F64]) {
 
   prove every key: List<Node> {
     if a == b and stands_for(@scales, a, key) { stands_for(@scales, b, key) }
-  }
-}
-
-proof fn new_keys_are_unsettled<T: Exact>(suggested: [T], batch: [T], measured: [T], dropped: [T]) {
-  require every key in batch { not measured.has(key) and not dropped.has(key) }
-
-  claim unsettled(suggested + batch, measured, dropped)
-    == unsettled(suggested, measured, dropped) + batch
-}
-
-// Measuring or dropping a key leaves the other suggestions pending, in their order.
-proof fn settling_takes_one<T: Exact>(
-  suggested: [T],
-  key: T,
-  were_measured: [T],
-  were_dropped: [T],
-  measured: [T],
-  dropped: [T],
-) {
-  require every other in suggested {
-    (measured.has(other) or dropped.has(other))
-      == (other == key or were_measured.has(other) or were_dropped.has(other))
-  }
-
-  decreases suggested.size
-
-  claim unsettled(suggested, measured, dropped)
-    == without(unsettled(suggested, were_measured, were_dropped), key)
-
-  if suggested.last() is some(last) {
-    earlier = suggested[..suggested.size - 1]
-    settling_takes_one(earlier, key, were_measured, were_dropped, measured, dropped)
   }
 }
 
@@ -161,13 +129,13 @@ pub proof fn Grid.lists_one_fewer(
     @is_same_point(listed, setting) and identical(now, was[..at] + was[at + 1..])
   }
 
-  keys = before.pending_keys()
+  keys = before.sheet.pending.keys
   prove every at, key in keys {
-    if stands_for(@scales, setting, key) and @pending_keys() == keys[..at] + keys[at + 1..] {
+    if stands_for(@scales, setting, key) and @sheet.pending.keys == keys[..at] + keys[at + 1..] {
       @is_same_point(was[at], setting) and identical(now, was[..at] + was[at + 1..])
     }
   } by {
-    if stands_for(@scales, setting, key) and @pending_keys() == keys[..at] + keys[at + 1..] {
+    if stands_for(@scales, setting, key) and @sheet.pending.keys == keys[..at] + keys[at + 1..] {
       values_stand_for(@scales, was[at], key)
       prove every i in at..now.size { identical(now[i], was[i + 1]) }
     }
