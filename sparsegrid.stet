@@ -11,11 +11,15 @@ import json { Json }
 import ./grid/atlas { Atlas }
 import ./grid/backlog { Backlog }
 import ./grid/lineage { has_parents, is_at, is_in_order, is_on_grid }
-import ./grid/node { Node, center, span }
+import ./grid/node { Node, center }
 import ./grid/planner { Planner, is_called_for }
 import ./grid/problem
 import ./grid/run_sheet { RunSheet }
-import ./grid/scale as scales { Scale, ScaleRow, lanes, row_of }
+import ./grid/scale as scales { Scale, ScaleRow, lanes }
+import ./grid/setting {
+  are_ordinary, are_rows_of, is_on_notches, is_setting_of, is_within, key_of, places_of, setting_of,
+  stands_for, values_stand_for,
+}
 import ./grid/table as tables { Id, Table }
 
 pub type Axis = scales.Axis
@@ -38,8 +42,7 @@ pub type Grid {
   // The sum of the surpluses' sizes. No hat is higher than 1, so no prediction is larger than this.
   drag_bound: F64 = 0.0,
 }
-  claim @scales.size > 0 and @scale_rows.size == @scales.size.ceil_div(lanes)
-  claim every group, row in @scale_rows { row.is_for(@scales, group) }
+  claim @scales.size > 0 and are_rows_of(@scales, @scale_rows)
   claim @table.axis_count == @scales.size and @drags.size == @table.keys.size
   claim if @atlas is some(atlas) { atlas.axis_count() == @scales.size and atlas.is_begun() }
   claim if @atlas is some(atlas) { atlas.has_first_scale(@scales[0]) }
@@ -161,7 +164,7 @@ fn Grid.restore_suggestion(edit self, setting: [F64]) -> ignorable List<Node> fa
     stands_for(@scales, setting, result) and @sheet.suggested.has(result)
   }
 
-  key = @key_of(setting)
+  key = key_of(@scales, @scale_rows, setting)
   @check_parents(key)
   @sheet.restore(@table, key)
   key
@@ -238,7 +241,7 @@ fn Grid.add_all(edit self, measurements: [Measurement]) fails Problem {
     invariant every at in 0..done { backlog.held.has(at) or @has_recorded(measurements[at]) }
 
     _ = @add(measurement.setting, measurement.drag) catch :missing_parent(_) {
-      backlog.hold(@table, done, @key_of(measurement.setting))
+      backlog.hold(@table, done, key_of(@scales, @scale_rows, measurement.setting))
       continue
     }
 
@@ -276,7 +279,7 @@ fn Grid.add(edit self, setting: [F64], drag: F64) -> ignorable F64 fails Problem
 
   claim if @is_ordinary() and (old self).is_ready_for(setting) { succeeds or fails :bad_drag }
 
-  key = @key_of(setting)
+  key = key_of(@scales, @scale_rows, setting)
   opening = @table.opening_at(key) else {
     @check_parents(key)
     fail :already_measured
@@ -400,7 +403,7 @@ pub fn Grid.drop(edit self, setting: [F64]) fails Problem {
   claim if succeeds { (old self).has_pending(setting) and @has_dropped(setting) }
   claim if @is_ordinary() and (old self).has_pending(setting) { succeeds }
 
-  if not @sheet.drop(@key_of(setting)) { fail :not_pending }
+  if not @sheet.drop(key_of(@scales, @scale_rows, setting)) { fail :not_pending }
 }
 
 // Returns the settings that have been dropped and not recorded since, in the order of dropping.
@@ -419,106 +422,6 @@ fn Grid.check_parents(self, key: [Node]) fails Problem {
   if @table.missing_parent(key) is some(parent) {
     fail :missing_parent(setting_of(@scales, parent))
   }
-}
-
-fn places_of(axis_scales: [Scale], setting: [F64]) -> List<F64> fails Problem {
-  claim never fails :missing_parent(_)
-  claim if succeeds { result.size == setting.size == axis_scales.size }
-  claim if succeeds {
-    every place in result { 0.0 <= place <= F64(span) }
-  }
-
-  claim every key: List<Node> {
-    if are_ordinary(axis_scales) and stands_for(axis_scales, setting, key) {
-      succeeds and is_at(result, key)
-    }
-  }
-
-  if setting.size != axis_scales.size { fail :wrong_size }
-  List.filled_by(setting.size, axis => {
-    axis_scales[axis].place_of(setting[axis]) else fail Problem.out_of_range(axis)
-  })
-}
-
-simd fn Grid.key_of(self, setting: [F64]) -> List<Node> fails Problem {
-  claim if succeeds { stands_for(@scales, setting, result) }
-  claim if @is_ordinary() and is_point(@scales, setting) { succeeds }
-  claim never fails :missing_parent(_)
-
-  if setting.size != @scales.size { fail :wrong_size }
-  var key = List<Node>()
-  key.reserve(lanes * @scale_rows.size)
-  for group, row in @scale_rows {
-    invariant key.size == lanes * group
-    invariant every axis in 0..min(key.size, setting.size) {
-      @scales[axis].stands_for(setting[axis], key[axis])
-    }
-
-    key.extend(row.nodes_at(row_of(setting, group)) else return plain_key_of(@scales, setting))
-  }
-
-  key.truncate(setting.size)
-  key
-}
-
-// This one finds out what's wrong with a setting.
-fn plain_key_of(axis_scales: [Scale], setting: [F64]) -> List<Node> fails Problem {
-  claim if succeeds { stands_for(axis_scales, setting, result) }
-  claim if are_ordinary(axis_scales) and is_point(axis_scales, setting) { succeeds }
-  claim never fails :missing_parent(_)
-
-  var key = List<Node>()
-  for axis, place in places_of(axis_scales, setting) {
-    scale = axis_scales[axis]
-    node = scale.nearest_node(place)
-    if not (scale.has(node) and scale.is_near(setting[axis], node)) { fail :off_grid(axis) }
-    key.push(node)
-  }
-
-  key
-}
-
-fn setting_of(axis_scales: [Scale], key: [Node]) -> List<F64> {
-  require key.size == axis_scales.size
-
-  claim is_within(axis_scales, result) and is_on_notches(axis_scales, result)
-  claim if is_on_grid(axis_scales, key) { stands_for(axis_scales, result, key) }
-  claim is_setting_of(axis_scales, result, key)
-
-  List.filled_by(key.size, axis => axis_scales[axis].value_of(key[axis]))
-}
-
-spec fn is_setting_of(axis_scales: [Scale], setting: [F64], key: [Node]) -> Bool {
-  setting.size == key.size == axis_scales.size
-    and every axis, node in key { identical(setting[axis], axis_scales[axis].value_of(node)) }
-}
-
-spec fn is_within(axis_scales: [Scale], setting: [F64]) -> Bool {
-  setting.size == axis_scales.size
-    and every i, scale in axis_scales { scale.axis.low <= setting[i] <= scale.axis.high }
-}
-
-// Whether the value for each notched axis is one of the notches that were supplied, bit for bit.
-spec fn is_on_notches(axis_scales: [Scale], setting: [F64]) -> Bool {
-  setting.size == axis_scales.size and every i, scale in axis_scales {
-    if scale.axis.notches is some(notches) {
-      any notch in notches { identical(setting[i], notch) }
-    }
-  }
-}
-
-// Whether a key is a point of the grid, and a setting counts as that point.
-spec fn stands_for(axis_scales: [Scale], setting: [F64], key: [Node]) -> Bool {
-  setting.size == key.size == axis_scales.size
-    and every axis, scale in axis_scales { scale.stands_for(setting[axis], key[axis]) }
-}
-
-spec fn is_point(axis_scales: [Scale], setting: [F64]) -> Bool {
-  any key: List<Node> { stands_for(axis_scales, setting, key) }
-}
-
-spec fn are_ordinary(axis_scales: [Scale]) -> Bool {
-  every scale in axis_scales { scale.is_ordinary() }
 }
 
 // Whether each range's ends are within 1e50 of zero, and at least 1e-50 apart.

@@ -2,27 +2,6 @@
 
 part of sparsegrid
 
-// No setting stands for two points.
-proof fn stands_for_one(axis_scales: [Scale], setting: [F64], a: [Node], b: [Node]) {
-  about stands_for(axis_scales, setting, a), stands_for(axis_scales, setting, b)
-
-  require are_ordinary(axis_scales)
-  require stands_for(axis_scales, setting, a), stands_for(axis_scales, setting, b)
-
-  claim a == b
-
-  prove every axis, scale in axis_scales { a[axis] == b[axis] } by {
-    scale.stands_for_one(setting[axis], a[axis], b[axis])
-  }
-}
-
-proof fn values_stand_for(axis_scales: [Scale], setting: [F64], key: [Node]) {
-  require is_on_grid(axis_scales, key), setting.size == key.size
-  require every axis, node in key { identical(setting[axis], axis_scales[axis].value_of(node)) }
-
-  claim stands_for(axis_scales, setting, key)
-}
-
 // The surface that's interpolated between the measurements passes through each of them, but for two
 // roundings. So answering a measured setting with its own drag doesn't hide a wrong surplus.
 pub proof fn Grid.sum_meets_measurement(self, places: [F64], setting: [F64], id: Size) {
