@@ -3,8 +3,15 @@
 
 import ./sparsegrid { Grid, Measurement }
 
+// The arguments of one call of `suggest`.
+pub data Request { count: Size, min_surprise: F64, noise: F64 }
+
+fn batch_for(edit grid: Grid, request: Request) -> List<List<F64>> {
+  grid.suggest(request.count, request.min_surprise, request.noise)
+}
+
 // Everything that can change a grid.
-pub type Call = suggest(Size, F64, F64) | record(Measurement) | drop(List<F64>) | resume
+pub type Call = suggest(Request) | record(Measurement) | drop(List<F64>) | resume
 
 fn resumed(grid: Grid) -> Grid {
   claim if succeeds and grid.is_ordinary() { remembers(result, grid) }
@@ -32,7 +39,7 @@ fn make_calls(edit grid: Grid, calls: [Call]) {
     invariant if (old grid).is_ordinary() { remembers(grid, old grid) }
 
     match call {
-      :suggest(count, min_surprise, noise) => _ = grid.suggest(count, min_surprise, noise)
+      :suggest(request) => _ = batch_for(edit grid, request)
       :record(measurement) => _ = grid.record(measurement.setting, measurement.drag) catch _ {
         continue
       }
@@ -45,9 +52,9 @@ fn make_calls(edit grid: Grid, calls: [Call]) {
 // No setting is suggested twice, whatever happens in between.
 pub fn suggest_twice(
   edit grid: Grid,
-  first: (Size, F64, F64),
+  first: Request,
   between: [Call],
-  second: (Size, F64, F64),
+  second: Request,
 ) -> (List<List<F64>>, List<List<F64>>) {
   claim if (old grid).is_ordinary() {
     every earlier in result.0 {
@@ -55,7 +62,7 @@ pub fn suggest_twice(
     }
   }
 
-  earlier = grid.suggest(first.0, first.1, first.2)
+  earlier = batch_for(edit grid, first)
   make_calls(edit grid, between)
   prove every a in earlier {
     every b: List<F64> {
@@ -65,7 +72,7 @@ pub fn suggest_twice(
     grid.uses_equal_settings(a, b)
   }
 
-  (earlier, grid.suggest(second.0, second.1, second.2))
+  (earlier, batch_for(edit grid, second))
 }
 
 // A setting that has been measured is never suggested, whatever happens in between.
@@ -73,9 +80,7 @@ pub fn record_then_suggest(
   edit grid: Grid,
   measurement: Measurement,
   between: [Call],
-  count: Size,
-  min_surprise: F64,
-  noise: F64,
+  request: Request,
 ) -> List<List<F64>> {
   claim if succeeds and (old grid).is_ordinary() {
     every setting in result { setting != measurement.setting }
@@ -89,7 +94,7 @@ pub fn record_then_suggest(
     grid.uses_equal_settings(measurement.setting, b)
   }
 
-  grid.suggest(count, min_surprise, noise)
+  batch_for(edit grid, request)
 }
 
 // A measurement is given back, whatever has been suggested and recorded since. This returns the
@@ -161,14 +166,12 @@ pub fn pending_around_drop(edit grid: Grid, setting: [F64]) -> (List<List<F64>>,
 // list after.
 pub fn pending_around_suggest(
   edit grid: Grid,
-  count: Size,
-  min_surprise: F64,
-  noise: F64,
+  request: Request,
 ) -> (List<List<F64>>, List<List<F64>>, List<List<F64>>) {
   claim identical(result.2, result.0 + result.1)
 
   before = grid.pending()
-  batch = grid.suggest(count, min_surprise, noise)
+  batch = batch_for(edit grid, request)
   after = grid.pending()
   (before, batch, after)
 }

@@ -14,7 +14,7 @@ import ./grid/atlas { Atlas }
 import ./grid/backlog { Backlog }
 import ./grid/lineage { has_parents, is_at, is_in_order, is_on_grid }
 import ./grid/node { Node, center }
-import ./grid/planner { Planner, is_called_for }
+import ./grid/planner { Bar, Planner, is_called_for }
 import ./grid/problem
 import ./grid/run_sheet { RunSheet }
 import ./grid/scale as scales { Scale, ScaleRow, lanes }
@@ -134,7 +134,7 @@ pub fn Grid.suggest(
     }
   }
 
-  keys = @planner.next_batch(@table, edit @sheet, count, min_surprise, noise)
+  keys = @planner.next_batch(@table, edit @sheet, count, Bar { min_surprise, noise })
   settings = keys.map(key => setting_of(@scales, key))
   prove every i, key in keys { stands_for(@scales, settings[i], key) }
   prove every j in 0..keys.size {

@@ -15,6 +15,15 @@ import ./scale { Scale }
 import ./table { Id, Table }
 import ./tier { Goal, Tier, is_more_urgent, is_table_of }
 
+// What a surprise has to reach to count in one batch.
+pub data Bar { min_surprise: F64, noise: F64 }
+
+// On each axis that a point is off center on, its surplus takes a weighted mean of other readings
+// from its own, which can double the error.
+inline fn Bar.holds_back(self, surprise: F64, off_center: Size) -> Bool {
+  surprise < @min_surprise or surprise < @noise.ldexp(off_center)
+}
+
 pub type Planner {
   // These say which nodes each axis has.
   pub readonly scales: List<Scale>,
@@ -54,8 +63,7 @@ pub fn Planner.next_batch(
   table: Table,
   edit sheet: RunSheet,
   count: Size,
-  min_surprise: F64,
-  noise: F64,
+  bar: Bar,
 ) -> List<List<Node>> {
   proved require @is_for(table) and sheet.measured == table.keys
   claim @is_for(table) and sheet.measured == table.keys
@@ -64,8 +72,7 @@ pub fn Planner.next_batch(
   claim is_fresh(result, old sheet, sheet)
   claim are_ready(table, @scales, result)
   claim result.size <= count
-  claim table.keys.size == 0
-    or every key in result { is_called_for(table, key, min_surprise, noise) }
+  claim table.keys.size == 0 or every key in result { is_called_for(table, key, bar) }
 
   var batch = List<List<Node>>()
   if table.size() == 0 and count > 0 {
@@ -78,7 +85,7 @@ pub fn Planner.next_batch(
     invariant sheet.measured == table.keys
     invariant @is_for(table) and are_ready(table, @scales, batch)
 
-    key = @next_ready(table, min_surprise, noise) else break
+    key = @next_ready(table, bar) else break
     if sheet.suggest(key) { batch.push(key) }
   }
 
@@ -87,29 +94,26 @@ pub fn Planner.next_batch(
 
 // Returns the next point, in order of urgency, that could be measured now. It may have been
 // suggested already.
-fn Planner.next_ready(edit self, table: Table, min_surprise: F64, noise: F64) -> List<Node>? {
+fn Planner.next_ready(edit self, table: Table, bar: Bar) -> List<Node>? {
   proved require @is_for(table)
   claim @is_for(table)
   claim if result is some(key) { table.can_add(key) and is_on_grid(@scales, key) }
-  claim if result is some(key) { is_called_for(table, key, min_surprise, noise) }
+  claim if result is some(key) { is_called_for(table, key, bar) }
 
   loop {
-    at = try @most_urgent_tier(min_surprise, noise)
+    at = try @most_urgent_tier(bar)
     if @tiers[at].advance(@scales, table) is some(key) { return key }
   }
 }
 
 // Returns none if no surprise is left that's worth following up.
-fn Planner.most_urgent_tier(self, min_surprise: F64, noise: F64) -> Size? {
-  claim if result is some(at) { @has_work(at, min_surprise, noise) }
+fn Planner.most_urgent_tier(self, bar: Bar) -> Size? {
+  claim if result is some(at) { @has_work(at, bar) }
 
   var best: (Size, Goal)? = none
   for at, tier in @tiers {
     goal = tier.next_goal() else continue
-
-    // On each axis that it's off center on, a surplus takes a weighted mean of other readings from
-    // its own, which can double the error.
-    if goal.surprise < min_surprise or goal.surprise < noise.ldexp(tier.off_center) { continue }
+    if bar.holds_back(goal.surprise, tier.off_center) { continue }
     if best is some((_, other)) and is_more_urgent(other, goal) { continue }
     best = (at, goal)
   }
@@ -140,27 +144,21 @@ spec fn are_ready(table: Table, scales: [Scale], keys: [List<Node>]) -> Bool {
   every key in keys { table.can_add(key) and is_on_grid(scales, key) }
 }
 
-spec fn Planner.has_work(self, at: Size, min_surprise: F64, noise: F64) -> Bool {
+spec fn Planner.has_work(self, at: Size, bar: Bar) -> Bool {
   at < @tiers.size
     and @tiers[at].next_goal() is some(goal)
-    and not is_passed_over(goal.surprise, @tiers[at].off_center, min_surprise, noise)
+    and not is_passed_over(goal.surprise, @tiers[at].off_center, bar)
 }
 
-// Whether a point is on the way to a child of the center, or of a point whose surprise is at least
-// `min_surprise`, and at least 2^k times the noise if that's off center on k axes.
-pub spec fn is_called_for(table: Table, key: [Node], min_surprise: F64, noise: F64) -> Bool {
+// Whether a point is on the way to a child of the center, or of a point whose surprise counts.
+pub spec fn is_called_for(table: Table, key: [Node], bar: Bar) -> Bool {
   any id, lead in table.keys {
     is_toward_child(key, lead)
-      and (id == 0
-        or not is_passed_over(
-          table.surpluses()[id].abs(),
-          axes_off_center(lead),
-          min_surprise,
-          noise,
-        ))
+      and (id == 0 or not is_passed_over(table.surpluses()[id].abs(), axes_off_center(lead), bar))
   }
 }
 
-spec fn is_passed_over(surprise: F64, off_center: Int, min_surprise: F64, noise: F64) -> Bool {
-  surprise < min_surprise or (0 <= off_center <= 1 << 56 and surprise < noise.ldexp(off_center))
+// This states the rule apart from `Bar.holds_back`, so that a slip there fails a proof.
+spec fn is_passed_over(surprise: F64, off_center: Int, bar: Bar) -> Bool {
+  surprise < bar.min_surprise or surprise < bar.noise.ldexp(off_center)
 }

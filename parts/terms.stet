@@ -86,7 +86,7 @@ pub spec fn Grid.has_queued(self, batch: [List<F64>], before: Grid) -> Bool {
 // Whether a setting is an end of a range, or is needed to follow up a surprise that counts.
 pub spec fn Grid.has_cause_for(self, setting: [F64], min_surprise: F64, noise: F64) -> Bool {
   any key in @sheet.suggested {
-    stands_for(@scales, setting, key) and is_called_for(@table, key, min_surprise, noise)
+    stands_for(@scales, setting, key) and is_called_for(@table, key, Bar { min_surprise, noise })
   }
 }
 

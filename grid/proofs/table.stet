@@ -127,7 +127,7 @@ proof fn Table.first_gap_decides(
 
 // The hash of a key's first few axes.
 spec fn hash_of(key: [Node], axes: Int) -> u32 {
-  if 0 < axes <= key.size and axes <= 1 << 56 {
+  if 0 < axes <= key.size {
     hash_of(key, axes - 1) ^ hash_share(axes - 1, key[axes - 1])
   } else {
     0
@@ -144,13 +144,13 @@ spec fn is_digest(digest: Digest, key: [Node]) -> Bool {
 }
 
 proof fn centers_add_nothing(key: [Node], from: Int, to: Int) {
-  require 0 <= from <= to <= key.size <= 1 << 56, every axis in from..to { key[axis] == center }
+  require 0 <= from <= to <= key.size, every axis in from..to { key[axis] == center }
 
   claim refined_in(key, to) == refined_in(key, from) and hash_of(key, to) == hash_of(key, from)
 }
 
 proof fn hash_moves(key: [Node], axis: Size, node: Node, axes: Int) {
-  require axis < key.size, key[axis] == center, 0 <= axes <= key.size <= 1 << 56
+  require axis < key.size, key[axis] == center, 0 <= axes <= key.size
 
   claim hash_of(key.with_item_at(axis, node), axes)
     == if axes > axis { hash_of(key, axes) ^ hash_share(axis, node) } else { hash_of(key, axes) }
@@ -216,7 +216,6 @@ spec fn is_reachable(slots: [Id], hash: u32, slot: Int) -> Bool {
 // Whether the slots hold just the first `count` entries, each where a probe will find it.
 spec fn is_indexed(slots: [Id], entries: [Entry], count: Int) -> Bool {
   0 <= count <= entries.size
-    and slots.size <= 1 << 56
     and slots.size.is_power_of_two()
     and slots.count(held => held != vacant) == count
     and (every slot, id in slots {
