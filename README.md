@@ -209,4 +209,4 @@ Every line covers any mix of plain and notched axes, unless it names one kind. A
 - Listing a few pending or dropped tests stays quick after 100,000 others (test/listing.stet).
 - Every call ends, and the calls other than `predict` don't panic. The tests go up to a million points, 100 axes and the deepest level.
 
-tests/model.tests and tests/limits.tests compare the package with a slow, plain sparse grid in tests/reference.tests, which shares no code with it. They go up to 34 axes, with and without notches, and all 30 levels of a plain axis. Those that drop tests or state a noise go up to 13 axes. tests/unchanged.tests compares it on plain axes with its own untuned version in tests/plain, to the last bit.
+tests/model.tests and tests/limits.tests compare the package with a slow, simple sparse grid in tests/reference.tests, which shares no code with it. They go up to 34 axes, with and without notches, and all 30 levels of a plain axis. Those that drop tests or state a noise go up to 13 axes. tests/unchanged.tests compares it on plain axes with its own untuned version in tests/untuned, to the last bit.

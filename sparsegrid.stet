@@ -12,7 +12,7 @@ part parts/record, parts/resume, parts/terms, proofs/sparsegrid
 import json { Json }
 import ./grid/atlas { Atlas }
 import ./grid/backlog { Backlog }
-import ./grid/lineage { has_parents, is_at, is_in_order, is_on_grid }
+import ./grid/lineage { has_parents, is_at, has_parents_first, is_on_grid }
 import ./grid/node { Node, center }
 import ./grid/planner { Bar, Planner, is_called_for }
 import ./grid/problem
@@ -152,7 +152,7 @@ pub fn Grid.record(edit self, setting: [F64], drag: F64) -> ignorable F64 fails 
   claim if fails { identical(self, old self) }
   claim if succeeds { (old self).is_ready_for(setting) and @has_measured(setting) }
   claim if succeeds { @holds(setting, drag, result) }
-  claim if succeeds and @is_ordinary() { @has_ticked_off(setting, old self) }
+  claim if succeeds and @is_ordinary() { @has_settled_if_pending(setting, old self) }
   claim if @is_ordinary() and (old self).is_ready_for(setting) { succeeds or fails :bad_drag }
 
   surplus = @add(setting, drag)
@@ -209,7 +209,7 @@ pub fn Grid.drop(edit self, setting: [F64]) fails Problem {
   claim if fails { identical(self, old self) }
   claim identical(self, Grid { ..old self, sheet: @sheet })
   claim @sheet.suggested == old @sheet.suggested
-  claim if succeeds { @has_struck_off(setting, old self) }
+  claim if succeeds { @has_settled(setting, old self) }
   claim if succeeds { (old self).has_pending(setting) and @has_dropped(setting) }
   claim if @is_ordinary() and (old self).has_pending(setting) { succeeds }
 
@@ -242,7 +242,7 @@ pub fn Grid.measurements(self) -> List<Measurement> {
   middle = @scales.map(scale => scale.value_of(center))
   List.filled_by(@size(), id => {
     var setting = copy middle
-    @table.write_refined(Id(id), edit setting, (axis, node) => @scales[axis].value_of(node))
+    @table.write_off_center(Id(id), edit setting, (axis, node) => @scales[axis].value_of(node))
     proof values_stand_for(@scales, setting, @table.keys[id])
     Measurement { setting, drag: @drags[id] }
   })
@@ -272,8 +272,8 @@ pub fn Grid.resume(
   }
 
   // A list that has parents before their children keeps its order.
-  claim if succeeds and result.is_ordinary() and has_parents_first(result.scales, measurements) {
-    result.is_in_order_of(measurements)
+  claim if succeeds and result.is_ordinary() and lists_parents_first(result.scales, measurements) {
+    result.has_order_of(measurements)
   }
 
   var grid = Grid.new(axes)

@@ -3,7 +3,7 @@
 part of atlas
 
 // Takes in the point that was last added to the table. If that doesn't fit, this returns false, and
-// the atlas has to be dropped.
+// the atlas has to be discarded.
 pub fn Atlas.add(edit self, table: Table, id: Id) -> Bool {
   proved require @is_begun() and @axis_count() == table.axis_count and id < table.keys.size
   claim never panics

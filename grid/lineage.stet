@@ -20,7 +20,7 @@ pub spec fn has_parents(keys: [List<Node>], key: [Node]) -> Bool {
 }
 
 // Whether each point comes after all its parents.
-pub spec fn is_in_order(keys: [List<Node>]) -> Bool {
+pub spec fn has_parents_first(keys: [List<Node>]) -> Bool {
   every id, key in keys { has_parents(keys[..id], key) }
 }
 
@@ -63,8 +63,8 @@ pub spec fn is_head(head: [Node], key: [Node], axis: Int) -> Bool {
   }
 }
 
-// Lists the points that lead to a key and are refined only on its first few axes, in the order that
-// their terms are added up.
+// Lists the points that lead to a key and are off center only on its first few axes, in the order
+// that their terms are added up.
 pub spec fn lineage(key: [Node], axes: Int) -> [List<Node>] {
   require 0 <= axes <= key.size
   decreases (axes, 0)
@@ -103,7 +103,7 @@ pub spec fn row(key: [Node], axis: Int, level: Int) -> [List<Node>] {
   lineage(key, axis).map(point => point.with_item_at(axis, nodes.ancestor(key[axis], level)))
 }
 
-// The axes after a key's last refined one add nothing.
+// The axes after the last that a key is off center on add nothing.
 pub proof fn lineage_ends(key: [Node], axes: Int) {
   require 0 <= axes <= key.size, is_head(key, key, axes)
 
@@ -152,9 +152,9 @@ pub proof fn is_in_lineage(point: [Node], key: [Node], axes: Int) {
   }
 }
 
-// A point whose parents are in a list that's in order has all its other ancestors there too.
+// A point whose parents are in a list with parents first has all its other ancestors there too.
 pub proof fn has_ancestor(keys: [List<Node>], key: [Node], point: [Node]) {
-  require is_in_order(keys), has_parents(keys, key), leads_to(point, key), point != key
+  require has_parents_first(keys), has_parents(keys, key), leads_to(point, key), point != key
   decreases keys.size
 
   claim keys.has(point)

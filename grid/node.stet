@@ -6,7 +6,7 @@
 //   level 3      1/8     3/8     5/8     7/8
 //
 // Each node has a hat function, which is 1 at the node and falls to 0 at the nearest coarser nodes.
-// The center's is 1 everywhere, so an axis that's never refined costs no measurements.
+// The center's is 1 everywhere, so an axis that stays at its center costs no measurements.
 
 must only panic explicitly
 

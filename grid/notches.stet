@@ -31,7 +31,7 @@ pub type Notches {
   // A value this close to a notch counts as that notch.
   pub readonly slack: F64,
 } where finest >= 1 and slots.size == (1 << finest) + 1
-  claim is_in_order(@slots)
+  claim is_sorted(@slots)
   claim every slot in 1..@slots.size {
     are_apart(@slots[slot - 1], @slots[slot], @slack)
       or (slot % 2 == 1 and identical(@slots[slot - 1], @slots[slot]))

@@ -9,11 +9,13 @@
 // many axes there are.
 //
 // For evaluation, the entries also form a tree. Each hangs from its parent on the last axis that
-// it's refined on, so a walk that takes the axes in order reaches each point just once.
+// it's off center on, so a walk that takes the axes in order reaches each point just once.
 
 part proofs/table, proofs/table_sums
 
-import ./lineage as lineages { has_parents, is_at, is_head, is_in_order, lineage, lineage_to, row }
+import ./lineage as lineages {
+  has_parents, is_at, is_head, has_parents_first, lineage, lineage_to, row,
+}
 import ./node as nodes { Node, Side, center }
 import ./notches { Notches }
 
@@ -65,7 +67,7 @@ pub type Table {
   }
 
   // Each point was added after all its parents.
-  claim is_in_order(@keys)
+  claim has_parents_first(@keys)
 
   // They still predict the same, whatever has been added since.
   claim @predictions.size == @keys.size and (@keys.size == 0 or identical(@predictions[0], 0.0))
@@ -133,11 +135,11 @@ pub fn Table.key(self, id: Id) -> List<Node> {
   claim result == @keys[id]
 
   var key = List.filled(@axis_count, center)
-  @write_refined(id, edit key, (_, node) => node)
+  @write_off_center(id, edit key, (_, node) => node)
   key
 }
 
-// Returns how many of a point's nodes aren't the center.
+// A point is off center on each axis where its node isn't the center.
 pub fn Table.axes_off_center(self, id: Id) -> Size {
   require id < @size()
 
@@ -147,7 +149,7 @@ pub fn Table.axes_off_center(self, id: Id) -> Size {
   spec var done = @axis_count
   while at != 0 {
     invariant at < @keys.size and 0 <= done <= @axis_count and is_head(@keys[at], @keys[id], done)
-    invariant count == refined_in(@keys[id], @axis_count) - refined_in(@keys[id], done)
+    invariant count == off_center_in(@keys[id], @axis_count) - off_center_in(@keys[id], done)
 
     link = @entries[at].link
     count += 1
@@ -160,8 +162,8 @@ pub fn Table.axes_off_center(self, id: Id) -> Size {
   count
 }
 
-// Writes an item for each axis that a point is refined on, and leaves the rest of the row alone.
-pub inline fn Table.write_refined<T: Plain>(
+// Writes an item for each axis that a point is off center on, and leaves the rest of the row alone.
+pub inline fn Table.write_off_center<T: Plain>(
   self,
   id: Id,
   edit row: [T],
@@ -523,7 +525,7 @@ fn Table.find(self, key: [Node], digest: Digest) -> Id? {
     }
 
     if @slots[slot] == vacant { return none }
-    if @has_key_at(@slots[slot], key, digest.refined) { return @slots[slot] }
+    if @has_key_at(@slots[slot], key, digest.axes_off_center) { return @slots[slot] }
     slot = next_slot(@slots, slot)
   }
 
@@ -532,17 +534,17 @@ fn Table.find(self, key: [Node], digest: Digest) -> Id? {
 }
 
 // The keys are equal if the entry's links all match, and there are as many as the key needs.
-inline fn Table.has_key_at(self, id: Id, key: [Node], refined: Int) -> Bool {
+inline fn Table.has_key_at(self, id: Id, key: [Node], off_center: Int) -> Bool {
   proved require id < @keys.size
     and key.size == @axis_count
-    and refined == refined_in(key, key.size)
+    and off_center == off_center_in(key, key.size)
   claim result == (@keys[id] == key)
 
   var links = 0, is_same = true, at = id
   spec var done = @axis_count
   while at != 0 {
     invariant is_head(@keys[at], @keys[id], done)
-    invariant links == refined_in(@keys[id], key.size) - refined_in(@keys[id], done)
+    invariant links == off_center_in(@keys[id], key.size) - off_center_in(@keys[id], done)
     invariant is_same
       == every axis in done..key.size { @keys[id][axis] == center or @keys[id][axis] == key[axis] }
 
@@ -555,8 +557,8 @@ inline fn Table.has_key_at(self, id: Id, key: [Node], refined: Int) -> Bool {
   }
 
   proof centers_add_nothing(@keys[id], 0, done)
-  proof if is_same { refining_adds_up(@keys[id], key, key.size) }
-  is_same and links == refined
+  proof if is_same { off_center_adds_up(@keys[id], key, key.size) }
+  is_same and links == off_center
 }
 
 fn index(edit slots: [Id], entries: [Entry], id: Id) {
@@ -604,8 +606,7 @@ inline fn next_slot(slots: [Id], slot: Int) -> Int {
 type Digest {
   // Each axis has its own share of this, so a move along one axis updates it in one step.
   hash: u32 = 0,
-  // How many of the key's nodes aren't the center.
-  refined: Int = 0,
+  axes_off_center: Int = 0,
 }
 
 fn digest_of(key: [Node]) -> Digest {
@@ -614,7 +615,7 @@ fn digest_of(key: [Node]) -> Digest {
   var digest = Digest {}
   for axis, node in key {
     digest.hash ^= hash_share(axis, node)
-    digest.refined += Int(node != center)
+    digest.axes_off_center += Int(node != center)
   }
 
   digest

@@ -65,8 +65,8 @@ test "a point needs its parent on every axis" {
   expect table.missing_parent([span, span]) == [center, span]
 }
 
-// The plain version of `interpolate`, which visits every entry.
-fn plain_sum(table: Table, places: [F64]) -> F64 {
+// A slow version of `interpolate`, which visits every entry.
+fn slow_sum(table: Table, places: [F64]) -> F64 {
   var sum = 0.0
   for id in 0..table.size() {
     var term = table.surplus(Id(id))
@@ -112,7 +112,7 @@ test "interpolation agrees with a sum over every entry" {
       share * F64(span)
     })
 
-    expect sum_at(table, places).is_near(plain_sum(table, places), 1e-12)
+    expect sum_at(table, places).is_near(slow_sum(table, places), 1e-12)
   }
 }
 
@@ -126,7 +126,7 @@ test "a point whose hat doesn't cover the place is never read" {
     _ = table.add_key(key, if has_influence { F64(id) } else { F64.nan() })
   }
 
-  expect sum_at(table, places).is_near(plain_sum(full, places), 1e-9)
+  expect sum_at(table, places).is_near(slow_sum(full, places), 1e-9)
 }
 
 test "a notched axis's hats are straight in its own units" {

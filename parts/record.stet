@@ -12,7 +12,7 @@ fn Grid.add(edit self, setting: [F64], drag: F64) -> ignorable F64 fails Problem
     }
   }
 
-  claim if succeeds and @is_ordinary() { @has_ticked_off(setting, old self) }
+  claim if succeeds and @is_ordinary() { @has_settled_if_pending(setting, old self) }
   claim if succeeds {
     identical(@drags, old @drags + [drag])
       and identical(@table.surpluses(), (old @table).surpluses() + [result])

@@ -5,19 +5,19 @@ part of sparsegrid
 // Records measurements that may be in any order, but leaves the atlas to the caller.
 fn Grid.add_all(edit self, measurements: [Measurement]) fails Problem {
   proved require @drags.size == 0
-  spec keeps_order = (old self).is_ordinary() and has_parents_first(old @scales, measurements)
+  spec keeps_order = (old self).is_ordinary() and lists_parents_first(old @scales, measurements)
   claim if succeeds {
     @drags.size == measurements.size
       and every measurement in measurements { @has_recorded(measurement) }
   }
 
-  claim if succeeds and keeps_order { @is_in_order_of(measurements) }
+  claim if succeeds and keeps_order { @has_order_of(measurements) }
 
   var backlog = Backlog.new()
   for done, measurement in measurements {
     invariant @drags.size + backlog.held.size == done
     invariant if keeps_order {
-      backlog.held.size == 0 and @is_in_order_of(measurements[..done])
+      backlog.held.size == 0 and @has_order_of(measurements[..done])
     }
 
     invariant every at, _ in backlog.held { at < done }
@@ -31,7 +31,7 @@ fn Grid.add_all(edit self, measurements: [Measurement]) fails Problem {
     while backlog.release_next(@table) is some(next) {
       invariant @drags.size + backlog.held.size == done + 1
       invariant if keeps_order {
-        backlog.held.size == 0 and @is_in_order_of(measurements[..done + 1])
+        backlog.held.size == 0 and @has_order_of(measurements[..done + 1])
       }
 
       invariant every at, _ in backlog.held { at < done }

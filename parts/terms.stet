@@ -24,18 +24,20 @@ pub spec fn Grid.has_recorded(self, measurement: Measurement) -> Bool {
   }
 }
 
-spec fn Grid.is_in_order_of(self, measurements: [Measurement]) -> Bool {
+spec fn Grid.has_order_of(self, measurements: [Measurement]) -> Bool {
   @table.keys.size == measurements.size and every id, measurement in measurements {
     stands_for(@scales, measurement.setting, @table.keys[id])
       and identical(@drags[id], measurement.drag)
   }
 }
 
-spec fn has_parents_first(axis_scales: [Scale], measurements: [Measurement]) -> Bool {
+spec fn lists_parents_first(axis_scales: [Scale], measurements: [Measurement]) -> Bool {
   any keys: List<List<Node>> {
-    keys.size == measurements.size and is_in_order(keys) and every id, measurement in measurements {
-      stands_for(axis_scales, measurement.setting, keys[id])
-    }
+    keys.size == measurements.size
+      and has_parents_first(keys)
+      and every id, measurement in measurements {
+        stands_for(axis_scales, measurement.setting, keys[id])
+      }
   }
 }
 
@@ -56,8 +58,9 @@ pub spec fn Grid.is_pending_list(self, settings: [List<F64>]) -> Bool {
     and every i, key in @sheet.pending.keys { is_setting_of(@scales, settings[i], key) }
 }
 
-// Whether the pending tests are those from before, in their order, but for this setting's.
-pub spec fn Grid.has_struck_off(self, setting: [F64], before: Grid) -> Bool {
+// Whether this setting's test has been settled, by a drop or a measurement, and the other pending
+// tests are those from before, in their order.
+pub spec fn Grid.has_settled(self, setting: [F64], before: Grid) -> Bool {
   keys = before.sheet.pending.keys
   identical(@scales, before.scales) and any at, key in keys {
     stands_for(@scales, setting, key) and @sheet.pending.keys == keys[..at] + keys[at + 1..]
@@ -65,9 +68,9 @@ pub spec fn Grid.has_struck_off(self, setting: [F64], before: Grid) -> Bool {
 }
 
 // The same if the setting was pending. If it wasn't, the pending tests are just those from before.
-pub spec fn Grid.has_ticked_off(self, setting: [F64], before: Grid) -> Bool {
+pub spec fn Grid.has_settled_if_pending(self, setting: [F64], before: Grid) -> Bool {
   if before.has_pending(setting) {
-    @has_struck_off(setting, before)
+    @has_settled(setting, before)
   } else {
     @sheet.pending.keys == before.sheet.pending.keys
   }
@@ -101,4 +104,13 @@ pub spec fn Grid.is_ready_for(self, setting: [F64]) -> Bool {
 
 pub spec fn Grid.is_same_point(self, a: [F64], b: [F64]) -> Bool {
   any key: List<Node> { stands_for(@scales, a, key) and stands_for(@scales, b, key) }
+}
+
+// These two are former names, which are only kept for callers' claims that use them.
+pub spec fn Grid.has_struck_off(self, setting: [F64], before: Grid) -> Bool {
+  @has_settled(setting, before)
+}
+
+pub spec fn Grid.has_ticked_off(self, setting: [F64], before: Grid) -> Bool {
+  @has_settled_if_pending(setting, before)
 }

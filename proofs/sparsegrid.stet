@@ -102,7 +102,7 @@ pub proof fn Grid.lists_one_fewer(
   was: [List<F64>],
   now: [List<F64>],
 ) {
-  require @has_struck_off(setting, before), before.is_pending_list(was), @is_pending_list(now)
+  require @has_settled(setting, before), before.is_pending_list(was), @is_pending_list(now)
 
   claim any at, listed in was {
     @is_same_point(listed, setting) and identical(now, was[..at] + was[at + 1..])

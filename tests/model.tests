@@ -1,4 +1,4 @@
-// Compares the package with the slow, plain sparse grid in reference.tests.
+// Compares the package with the slow, simple sparse grid in reference.tests.
 import random
 import sparsegrid { Axis }
 import ./reference { Dial, Point, Trial, notched_dial, position_at }

@@ -1,4 +1,4 @@
-// A slow, plain sparse grid of any size, and a Trial that makes each call on both it and the
+// A slow, simple sparse grid of any size, and a Trial that makes each call on both it and the
 // package.
 //
 // It's written from SPEC.md and NOTES.md, and shares no code with the package. Keep it that way.
@@ -236,7 +236,7 @@ pub type Trial {
   pub readonly grid: Grid,
   pub readonly model: Model,
   accepted: List<Measurement> = [],
-  // The crew's run sheet, and the tests that were struck off it and haven't been run since.
+  // The crew's run sheet, and the tests that were dropped from it and haven't been run since.
   pub readonly pending: List<Point> = [],
   pub readonly dropped: List<Point> = [],
 }

@@ -2,12 +2,12 @@
 import random
 import sparsegrid { Axis, Grid, Problem }
 import /bench/car
-import ./plain/grid as plain
+import ./untuned/grid as untuned
 
-type Pair { fast: Grid, plain: plain.Grid, rng: random.Rng }
+type Pair { fast: Grid, untuned: untuned.Grid, rng: random.Rng }
 
 fn Pair.new(axes: [Axis], seed: Int) -> Pair {
-  Pair { fast: Grid.new(axes), plain: plain.Grid.new(axes), rng: random.new(seed) }
+  Pair { fast: Grid.new(axes), untuned: untuned.Grid.new(axes), rng: random.new(seed) }
 }
 
 // Bits are compared, so that 0 and -0 differ.
@@ -20,23 +20,23 @@ fn outcome_of(call: fn() -> F64 fails Problem) -> Outcome {
 
 fn Pair.suggest(edit self, count: Size, min_surprise: F64 = 0.0) -> List<List<F64>> {
   batch = @fast.suggest(count, min_surprise)
-  expect batch == @plain.suggest(count, min_surprise)
+  expect batch == @untuned.suggest(count, min_surprise)
   batch
 }
 
 fn Pair.record(edit self, setting: [F64], drag: F64) {
   fast = outcome_of(() => @fast.record(setting, drag))
-  expect fast == outcome_of(() => @plain.record(setting, drag))
+  expect fast == outcome_of(() => @untuned.record(setting, drag))
 }
 
 fn Pair.predict(self, setting: [F64]) {
-  expect outcome_of(() => @fast.predict(setting)) == outcome_of(() => @plain.predict(setting))
+  expect outcome_of(() => @fast.predict(setting)) == outcome_of(() => @untuned.predict(setting))
 }
 
 fn Pair.resume(edit self) {
-  expect @fast.measurements() == @plain.measurements() and @fast.pending() == @plain.pending()
+  expect @fast.measurements() == @untuned.measurements() and @fast.pending() == @untuned.pending()
   @fast = Grid.resume(@fast.axes(), @fast.measurements(), @fast.pending())
-  @plain = plain.Grid.resume(@plain.axes(), @plain.measurements(), @plain.pending())
+  @untuned = untuned.Grid.resume(@untuned.axes(), @untuned.measurements(), @untuned.pending())
 }
 
 fn Pair.scattered_setting(edit self) -> List<F64> {

@@ -13,7 +13,7 @@ pub spec fn is_enough(slack: F64, magnitude: F64) -> Bool {
 
 spec fn Notches.magnitude(self) -> F64 { max(@slots[0].abs(), @slots[@slots.size - 1].abs()) }
 
-spec fn is_in_order(values: [F64]) -> Bool {
+spec fn is_sorted(values: [F64]) -> Bool {
   every j in 0..values.size {
     every i in 0..=j { values[i] <= values[j] }
   }
@@ -22,7 +22,7 @@ spec fn is_in_order(values: [F64]) -> Bool {
 proof fn order_spreads(values: [F64]) {
   require values.size >= 2, every i in 1..values.size { values[i - 1] < values[i] }
 
-  claim is_in_order(values)
+  claim is_sorted(values)
 }
 
 proof fn leaves_none_out(placed: [Size], slot: Int) {

@@ -17,7 +17,7 @@ spec fn describes(keys: [List<Node>], link: Link, hash: u32, id: Int, key: [Node
     }
 }
 
-// Whether entry `parent` is a key's parent on the last axis that the key is refined on.
+// Whether entry `parent` is a key's parent on the last axis that the key is off center on.
 spec fn hangs_from(keys: [List<Node>], parent: Int, key: [Node], link: Link) -> Bool {
   0 <= parent < keys.size
     and link.axis < key.size
@@ -134,19 +134,20 @@ spec fn hash_of(key: [Node], axes: Int) -> u32 {
   }
 }
 
-// How many of a key's first few axes aren't at the center.
-spec fn refined_in(key: [Node], axes: Int) -> Int {
-  if 0 < axes <= key.size { refined_in(key, axes - 1) + Int(key[axes - 1] != center) } else { 0 }
+// How many of a key's first few axes it's off center on.
+spec fn off_center_in(key: [Node], axes: Int) -> Int {
+  if 0 < axes <= key.size { off_center_in(key, axes - 1) + Int(key[axes - 1] != center) } else { 0 }
 }
 
 spec fn is_digest(digest: Digest, key: [Node]) -> Bool {
-  digest.hash == hash_of(key, key.size) and digest.refined == refined_in(key, key.size)
+  digest.hash == hash_of(key, key.size) and digest.axes_off_center == off_center_in(key, key.size)
 }
 
 proof fn centers_add_nothing(key: [Node], from: Int, to: Int) {
   require 0 <= from <= to <= key.size, every axis in from..to { key[axis] == center }
 
-  claim refined_in(key, to) == refined_in(key, from) and hash_of(key, to) == hash_of(key, from)
+  claim off_center_in(key, to) == off_center_in(key, from)
+    and hash_of(key, to) == hash_of(key, from)
 }
 
 proof fn hash_moves(key: [Node], axis: Size, node: Node, axes: Int) {
@@ -188,12 +189,12 @@ proof fn Table.link_stands_for(self, link: Link, hash: u32, key: [Node]) {
   }
 }
 
-proof fn refining_adds_up(coarse: [Node], fine: [Node], axes: Int) {
+proof fn off_center_adds_up(coarse: [Node], fine: [Node], axes: Int) {
   require 0 <= axes <= coarse.size == fine.size
   require every axis in 0..axes { coarse[axis] == center or coarse[axis] == fine[axis] }
 
-  claim refined_in(coarse, axes) <= refined_in(fine, axes)
-  claim (refined_in(coarse, axes) == refined_in(fine, axes))
+  claim off_center_in(coarse, axes) <= off_center_in(fine, axes)
+  claim (off_center_in(coarse, axes) == off_center_in(fine, axes))
     == every axis in 0..axes { coarse[axis] == fine[axis] }
 }
 

@@ -143,7 +143,9 @@ proof fn prediction_stays(
   more_entries: [Entry],
   key: [Node],
 ) {
-  require extends(keys, entries, more_keys, more_entries), is_in_order(keys), has_parents(keys, key)
+  require extends(keys, entries, more_keys, more_entries),
+    has_parents_first(keys),
+    has_parents(keys, key)
 
   claim identical(
     prediction_for(notches, more_keys, more_entries, key),

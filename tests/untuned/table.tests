@@ -5,7 +5,7 @@
 // every evaluation reads, therefore share a few cache lines.
 //
 // For evaluation, the entries also form a tree. Each hangs from its parent on the last axis that
-// it's refined on, so a walk that takes the axes in order reaches each point just once.
+// it's off center on, so a walk that takes the axes in order reaches each point just once.
 
 import /grid/node as nodes { Node, Side, center }
 
@@ -105,7 +105,7 @@ type Branch {
   children: u64,
   // The product of the point's hats.
   weight: F64,
-  // The same, without the hat of the last axis that the point is refined on.
+  // The same, without the hat of the last axis that the point is off center on.
   earlier_weight: F64,
 }
 
