@@ -8,23 +8,8 @@ test "the demo finishes its campaign" {
   expect stdout.out.utf8_lossy().contains(" of the rig's 1,254,825 settings.")
 }
 
-test "a few hundred runs predict the whole range to about the smallest surprise followed" {
-  var grid = Grid.new(axes), rng = random.new(1)
-  for _ in 0..50 {
-    for setting in grid.suggest(24, min_surprise: 0.001) {
-      grid.record(setting, run_tunnel(setting))
-    }
-  }
-
-  expect grid.size() < 400
-  for _ in 0..2000 {
-    setting = axes.map(axis => axis.low + rng.float() * (axis.high - axis.low))
-    expect grid.predict(setting).is_near(run_tunnel(setting), 0.002)
-  }
-}
-
 // Gives up at a thousand runs, which is far too many.
-fn runs_needed(noise: F64, seed: Int) -> Size {
+fn run_campaign(noise: F64 = 0.0, seed: Int = 1) -> Grid {
   var grid = Grid.new(axes), rng = random.new(seed)
   while grid.size() < 1000 {
     batch = grid.suggest(24, min_surprise: 0.001, noise: noise)
@@ -34,23 +19,27 @@ fn runs_needed(noise: F64, seed: Int) -> Size {
     }
   }
 
-  grid.size()
+  grid
 }
 
-expect runs_needed(0.0, 1) == 219
+test "a few hundred runs predict the whole range to about the smallest surprise followed" {
+  grid = run_campaign()
+  var rng = random.new(1)
+  expect grid.size() < 400
+  for _ in 0..2000 {
+    setting = axes.map(axis => axis.low + rng.float() * (axis.high - axis.low))
+    expect grid.predict(setting).is_near(run_tunnel(setting), 0.002)
+  }
+}
+
+expect run_campaign().size() == 219
 
 test "a noisy balance takes a few hundred runs too, once its noise is stated" {
-  expect runs_needed(0.0005, each(0..50)) < 400
+  expect run_campaign(0.0005, each(0..50)).size() < 400
 }
 
 test "the measurements can be resumed after a spreadsheet has sorted them" {
-  var grid = Grid.new(axes)
-  for _ in 0..50 {
-    for setting in grid.suggest(24, min_surprise: 0.001) {
-      grid.record(setting, run_tunnel(setting))
-    }
-  }
-
+  grid = run_campaign()
   var resumed = Grid.resume(axes, grid.measurements().sorted_by(it => it.setting), [])
   expect resumed.size() == 219 and resumed.suggest(24, min_surprise: 0.001).is_empty()
   expect resumed.predict([35.0, 2.5, 12.0, 40.0]) == grid.predict([35.0, 2.5, 12.0, 40.0])

@@ -1,11 +1,7 @@
 import random
+import ./helpers { plain_table, sum_at }
 import ./node { Side, center }
 import ./scale { Axis }
-
-fn plain_table(axis_count: Size) -> Table { Table.new(List.filled(axis_count, none)) }
-
-// This is for plain axes, whose values are taken to be their places.
-fn sum_at(table: Table, places: [F64]) -> F64 { table.interpolate(places, places) }
 
 fn atlas_sum_at(atlas: Atlas, table: Table, places: [F64]) -> F64 {
   atlas.interpolate(table.notches, places, places)

@@ -1,10 +1,6 @@
 import random
+import ./helpers { plain_table, sum_at }
 import ./node { span }
-
-fn plain_table(axis_count: Size) -> Table { Table.new(List.filled(axis_count, none)) }
-
-// This is for plain axes, whose values are taken to be their places.
-fn sum_at(table: Table, places: [F64]) -> F64 { table.interpolate(places, places) }
 
 fn Table.add_key(edit self, key: [Node], surplus: F64) -> Id {
   @add(@opening_at(key) else panic("the point can't be added"), surplus)

@@ -1,18 +1,10 @@
 // Dropping a test that can't be run.
-import json { Json }
 import sparsegrid { Axis, Grid, Measurement, Problem }
-
-const wing = Axis.notched([0.0, 2.0, 5.0, 9.0, 14.0, 20.0])
-
-// Checks a batch on one axis, and records each value's square.
-fn expect_squares(edit grid: Grid, values: [F64]) {
-  expect grid.suggest(100).map(setting => setting[0]) == values
-  for value in values { grid.record([value], value * value) }
-}
+import ./helpers { expect_squares, load, parent_asked_for, save, wing }
 
 fn wing_without_20() -> Grid {
   var grid = Grid.new([wing])
-  expect_squares(edit grid, [5.0])
+  expect_squares(edit grid, [5.0], [25.0])
   expect grid.suggest(100) == [[0.0], [20.0]]
   grid.drop([20.0])
   grid
@@ -21,7 +13,7 @@ fn wing_without_20() -> Grid {
 fn finished_wing() -> Grid {
   var grid = wing_without_20()
   grid.record([0.0], 0.0)
-  expect_squares(edit grid, [2.0])
+  expect_squares(edit grid, [2.0], [-6.0])
   grid
 }
 
@@ -46,7 +38,7 @@ expect "{Problem.not_pending}" == "that setting isn't pending"
 test "a test that's refused for not having been suggested yet is still suggested" {
   var grid = Grid.new([wing])
   expect grid.drop([5.0]) fails :not_pending
-  expect_squares(edit grid, [5.0])
+  expect_squares(edit grid, [5.0], [25.0])
   expect grid.drop([20.0]) fails :not_pending
   expect grid.suggest(100) == [[0.0], [20.0]] and grid.pending() == [[0.0], [20.0]]
 }
@@ -58,15 +50,10 @@ test "a campaign ends without a dropped test, or the finer ones that depend on i
   expect grid.predict([12.5]).is_near(25.0, 1e-12)
 }
 
-fn parent_asked_for(edit grid: Grid, setting: [F64]) -> List<F64>? {
-  _ = grid.record(setting, 1.0) catch :missing_parent(parent) { return parent }
-  none
-}
-
 test "a dropped test can be recorded after all, and its surprise is followed up" {
   var grid = finished_wing()
   expect grid.suggest(100).is_empty()
-  expect parent_asked_for(edit grid, [9.0]) == [20.0]
+  expect parent_asked_for(() => grid.record([9.0], 1.0)) == [20.0]
   expect grid.record([20.0], 400.0).is_near(375.0, 1e-12)
   expect grid.suggest(100) == [[9.0]]
   expect grid.predict([12.5]).is_near(212.5, 1e-12)
@@ -74,9 +61,9 @@ test "a dropped test can be recorded after all, and its surprise is followed up"
 
 test "the other pending tests keep their order" {
   var grid = Grid.new([Axis { low: 0.0, high: 8.0, min_step: 1.0 }])
-  expect_squares(edit grid, [4.0])
-  expect_squares(edit grid, [0.0, 8.0])
-  expect_squares(edit grid, [6.0, 2.0])
+  expect_squares(edit grid, [4.0], [16.0])
+  expect_squares(edit grid, [0.0, 8.0], [-16.0, 48.0])
+  expect_squares(edit grid, [6.0, 2.0], [-4.0, -4.0])
   expect grid.suggest(100) == [[5.0], [7.0], [1.0], [3.0]] and grid.predict([7.0]) == 50.0
   grid.drop([7.0])
   expect grid.pending() == [[5.0], [1.0], [3.0]] and grid.predict([7.0]) == 50.0
@@ -112,28 +99,6 @@ test "dropped tests are listed at their own notches, until they're recorded" {
   grid.record([20.0], 400.0)
   expect grid.dropped() == [[0.0]] and grid.pending().is_empty()
   expect grid.drop([20.0]) fails :not_pending
-}
-
-data Campaign is Json {
-  axes: List<Axis>,
-  measurements: List<Measurement>,
-  pending: List<List<F64>>,
-  // A campaign that was saved before tests could be dropped has no such list.
-  dropped: List<List<F64>> = [],
-}
-
-fn save(grid: Grid) -> Text {
-  json.encode(Campaign {
-    axes: grid.axes(),
-    measurements: grid.measurements(),
-    pending: grid.pending(),
-    dropped: grid.dropped(),
-  })
-}
-
-fn load(text: Str) -> Grid {
-  saved = json.decode<Campaign>(text)
-  Grid.resume(saved.axes, saved.measurements, saved.pending, saved.dropped)
 }
 
 test "a dropped test stays dropped across resumes, and can still be recorded" {

@@ -28,7 +28,7 @@ test "each of the four lists is saved and read back by itself" {
   expect resumed.suggest(100) == [[4.0, 0.0], [4.0, 5.0]]
 }
 
-fn through_json(grid: Grid) -> Grid {
+fn through_bare_lists(grid: Grid) -> Grid {
   Grid.resume(
     json.decode<List<Axis>>(json.encode(grid.axes())),
     json.decode<List<Measurement>>(json.encode(grid.measurements())),
@@ -64,7 +64,7 @@ test "any campaign's lists come back from JSON as they were" (seed: u16) {
     }
   }
 
-  var resumed = through_json(grid)
+  var resumed = through_bare_lists(grid)
   expect resumed.axes() == grid.axes() and resumed.measurements() == grid.measurements()
   expect resumed.pending() == grid.pending() and resumed.dropped() == grid.dropped()
   expect resumed.suggest(20) == grid.suggest(20)

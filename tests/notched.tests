@@ -1,44 +1,18 @@
 // Campaigns on axes that are given as lists of notches.
-import json { Json }
 import random
 import sparsegrid { Axis, Grid, Measurement }
+import ./helpers { Crew, expect_near, expect_squares, load, parent_asked_for, save, wing }
 
-const wing = Axis.notched([0.0, 2.0, 5.0, 9.0, 14.0, 20.0])
+const crew = Crew { batch_size: 100 }
 const vent = Axis.notched([0.0, 100.0])
 
 fn whole_numbers(low: Int, high: Int) -> Axis {
   Axis.notched(List.filled_by(high - low + 1, i => F64(low + i)))
 }
 
-// Runs a campaign to its end, and returns its batches.
-fn run_to_end(edit grid: Grid, drag_at: fn([F64]) -> F64) -> List<List<List<F64>>> {
-  var batches = List<List<List<F64>>>()
-  loop {
-    batch = grid.suggest(100)
-    if batch.is_empty() { return batches }
-    for setting in batch { grid.record(setting, drag_at(setting)) }
-    batches.push(batch)
-  }
-}
-
-fn expect_near(value: F64, expected: F64) { expect value.is_near(expected, 1e-12) }
-
-// Checks a batch on one axis, records each value's square, and checks the surpluses.
-fn expect_squares(edit grid: Grid, values: [F64], surpluses: [F64]) {
-  expect grid.suggest(100).map(setting => setting[0]) == values
-  for i, value in values {
-    expect_near(grid.record([value], value * value), surpluses[i])
-  }
-}
-
-fn parent_asked_for(edit grid: Grid, setting: [F64]) -> List<F64>? {
-  _ = grid.record(setting, 1.0) catch :missing_parent(parent) { return parent }
-  none
-}
-
 test "evenly spaced notches are each tested once, from coarse to fine" {
   var grid = Grid.new([whole_numbers(25, 70)])
-  batches = run_to_end(edit grid, _ => 0.3).map(batch => batch.map(setting => setting[0]))
+  batches = crew.run_to_end(edit grid, 0.0, _ => 0.3).map(batch => batch.map(setting => setting[0]))
   expect batches[..4] == [[47.0], [25.0, 70.0], [36.0, 58.0], [30.0, 41.0, 52.0, 64.0]]
   expect batches.flat_map(batch => copy batch).sorted() == whole_numbers(25, 70).notches
 }
@@ -49,7 +23,7 @@ test "predictions between uneven notches are linear in the axis's own units" {
   expect_squares(edit grid, [0.0, 20.0], [-25.0, 375.0])
   expect_near(grid.predict([2.0]), 10.0)
   expect_near(grid.predict([12.5]), 212.5)
-  expect parent_asked_for(edit grid, [14.0]) == [9.0]
+  expect parent_asked_for(() => grid.record([14.0], 1.0)) == [9.0]
   expect_squares(edit grid, [9.0, 2.0], [-44.0, -6.0])
   expect_near(grid.predict([7.0]), 53.0)
   expect_squares(edit grid, [14.0], [-30.0])
@@ -61,7 +35,7 @@ test "a vent that's just open or shut can be mixed with a plain axis" {
   var grid = Grid.new([vent, Axis { low: -8.0, high: 8.0, min_step: 8.0 }])
   drags: List<F64> = [0.30, 0.34, 0.32, 0.33, 0.36, 0.39]
   var runs = 0
-  batches = run_to_end(edit grid, _ => {
+  batches = crew.run_to_end(edit grid, 0.0, _ => {
     runs += 1
     drags[runs - 1]
   })
@@ -116,7 +90,7 @@ test "notches have to be 64 roundings of the largest one apart" {
   expect Grid.new([wing, Axis.notched([-2.0, 0.0, 0.99 * gap])]) fails :too_narrow(1)
   expect Grid.new([wing, Axis.notched([0.0, 3.5e-307])]) fails :too_narrow(1)
   var grid = Grid.new([Axis.notched([-2.0, 0.0, gap]), Axis.notched([0.0, 3.6e-307])])
-  _ = run_to_end(edit grid, _ => 0.3)
+  crew.run_to_end(edit grid, 0.0, _ => 0.3)
   expect grid.size() == 6
 }
 
@@ -141,30 +115,11 @@ test "notches that halve evenly behave like a plain axis" {
 
 test "every combination of notches is asked for once" (seed: u16) {
   var grid = Grid.new([wing, vent, Axis.notched([25.0, 30.0, 40.0, 70.0])]), rng = random.new(seed)
-  asked = run_to_end(edit grid, _ => rng.float()).flat_map(batch => copy batch)
+  asked = crew.run_to_end(edit grid, 0.0, _ => rng.float()).flat_map(batch => copy batch)
   expect asked.size == 48 and asked.all(setting => asked.count(other => other == setting) == 1)
   around = grid.measurements().filter(it => it.setting[0] <= 2.0 and it.setting[2] >= 40.0)
   expect around.size == 8
   expect_near(grid.predict([1.0, 50.0, 55.0]), around.sum(it => it.drag) / 8.0)
-}
-
-data Campaign is Json {
-  axes: List<Axis>,
-  measurements: List<Measurement>,
-  pending: List<List<F64>>,
-}
-
-fn save(grid: Grid) -> Text {
-  json.encode(Campaign {
-    axes: grid.axes(),
-    measurements: grid.measurements(),
-    pending: grid.pending(),
-  })
-}
-
-fn load(text: Str) -> Grid {
-  saved = json.decode<Campaign>(text)
-  Grid.resume(saved.axes, saved.measurements, saved.pending)
 }
 
 test "a notched campaign is saved as JSON and resumed" {
@@ -180,9 +135,9 @@ test "a notched campaign is saved as JSON and resumed" {
 }
 
 test "a campaign that was saved before there were notches is resumed, and saved the same" {
-  text = `{"axes":[{"low":0,"high":4,"min_step":1}],"measurements":[{"setting":[2],"drag":0.3}],"pending":[[0]]}`
-  var grid = load(text)
-  expect save(grid) == text and grid.suggest(100) == [[4.0]]
+  lists = `"axes":[{"low":0,"high":4,"min_step":1}],"measurements":[{"setting":[2],"drag":0.3}],"pending":[[0]]`
+  var grid = load(`{` + lists + `}`)
+  expect save(grid) == `{` + lists + `,"dropped":[]}` and grid.suggest(100) == [[4.0]]
 }
 
 // Runs a whole campaign, which is saved and resumed after every batch.

@@ -1,5 +1,6 @@
 import random
 import sparsegrid { Axis, Grid, Measurement, Problem }
+import ./helpers { parent_asked_for }
 
 fn height_and_yaw() -> Grid {
   Grid.new([Axis { low: 20.0, high: 60.0, min_step: 5.0 }, Axis { low: -8.0, high: 8.0 }])
@@ -23,17 +24,12 @@ test "each surplus is what the coarser points failed to predict" {
   expect grid.measurements()[3] == Measurement { setting: [60.0, 8.0], drag: 15.0 }
 }
 
-fn parent_asked_for(edit grid: Grid, setting: [F64]) -> List<F64>? {
-  _ = grid.record(setting, 1.0) catch :missing_parent(parent) { return parent }
-  none
-}
-
 test "a measurement that can't be used is refused, with the reason" {
   var grid = height_and_yaw()
-  expect parent_asked_for(edit grid, [60.0, 0.0]) == [40.0, 0.0]
+  expect parent_asked_for(() => grid.record([60.0, 0.0], 1.0)) == [40.0, 0.0]
   grid.record([40.0, 0.0], 1.0)
   grid.record([40.0, 8.0], 2.0)
-  expect parent_asked_for(edit grid, [60.0, 8.0]) == [60.0, 0.0]
+  expect parent_asked_for(() => grid.record([60.0, 8.0], 1.0)) == [60.0, 0.0]
   expect grid.record([40.0, -0.0], 1.0) fails :already_measured
   expect grid.record([40.0], 1.0) fails :wrong_size
   expect grid.record([40.0, 8.5], 1.0) fails :out_of_range(1)

@@ -1,5 +1,5 @@
-import json { Json }
 import sparsegrid { Axis, Grid, Measurement }
+import ./helpers { load, parent_asked_for, save }
 
 const axes = [
   Axis { low: 0.1, high: 0.7 },
@@ -7,28 +7,10 @@ const axes = [
   Axis { low: 1.0, high: 2.0 },
 ]
 
-// This is how a user might keep a campaign between runs.
-data Campaign is Json {
-  axes: List<Axis>,
-  measurements: List<Measurement>,
-  pending: List<List<F64>>,
-}
-
-fn through_json(grid: Grid) -> Grid {
-  text = json.encode(Campaign {
-    axes: grid.axes(),
-    measurements: grid.measurements(),
-    pending: grid.pending(),
-  })
-
-  saved = json.decode<Campaign>(text)
-  Grid.resume(saved.axes, saved.measurements, saved.pending)
-}
-
 test "a grid that's resumed before every batch behaves like one that never stopped" {
   var steady = Grid.new(axes), resumed = Grid.new(axes)
   for _ in 0..40 {
-    resumed = through_json(resumed)
+    resumed = load(save(resumed))
     expect resumed.suggest(5) == steady.suggest(5)
     expect resumed.pending() == steady.pending()
 
@@ -83,14 +65,9 @@ test "sorted measurements count as recorded by taking the earliest whose parents
   expect grid.suggest(100) == [[1.0], [3.0], [5.0], [7.0]]
 }
 
-fn parent_asked_for(values: [F64]) -> List<F64>? {
-  _ = resume_squares(values) catch :missing_parent(parent) { return parent }
-  none
-}
-
 test "a list that lacks a parent is refused for one that isn't in it" {
-  expect parent_asked_for([0.0, 2.0, 4.0, 6.0]) == [8.0]
-  expect parent_asked_for([2.0, 0.0]) == [4.0]
+  expect parent_asked_for(() => resume_squares([0.0, 2.0, 4.0, 6.0])) == [8.0]
+  expect parent_asked_for(() => resume_squares([2.0, 0.0])) == [4.0]
 }
 
 test "a list that's out of order is still checked" {

@@ -2,18 +2,12 @@ import random
 import sim
 import sparsegrid { Axis, Grid }
 import tasks
+import ./helpers { Crew }
+
+const crew = Crew { batch_size: 7, works_backward: true }
 
 fn unit_square(min_step: F64 = 0.0) -> Grid {
   Grid.new(List.filled(2, Axis { low: 0.0, high: 1.0, min_step }))
-}
-
-// Measures what's suggested until there's nothing left.
-fn run_to_end(edit grid: Grid, min_surprise: F64, drag_at: fn([F64]) -> F64) {
-  loop {
-    batch = grid.suggest(7, min_surprise)
-    if batch.is_empty() { return }
-    for setting in reverse batch { grid.record(setting, drag_at(setting)) }
-  }
 }
 
 test "the center comes first, and then the ends, whatever the center's drag" {
@@ -43,19 +37,19 @@ test "the largest surprise is followed up first, whichever its sign" {
 test "a surprise is followed up even if its neighbors held none" {
   // This is 0 along both lines through the center, apart from at one end.
   var grid = unit_square(min_step: 0.25)
-  run_to_end(edit grid, 0.01, at => max(0.0, 2.0 * at[0] - 1.0) * 4.0 * at[1] * at[1])
+  crew.run_to_end(edit grid, 0.01, at => max(0.0, 2.0 * at[0] - 1.0) * 4.0 * at[1] * at[1])
   expect grid.predict([1.0, 0.25]) == 0.25 and grid.predict([1.0, 0.75]) == 2.25
 }
 
 test "a rig with coarse steps runs out of settings after trying each once" {
   var grid = unit_square(min_step: 0.1)
-  run_to_end(edit grid, 0.0, _ => 1.0)
+  crew.run_to_end(edit grid, 0.0, _ => 1.0)
   expect grid.size() == 9 * 9 and grid.pending().is_empty()
 }
 
 fn positions_of(axis: Axis) -> List<F64> {
   var grid = Grid.new([axis])
-  run_to_end(edit grid, 0.0, _ => 1.0)
+  crew.run_to_end(edit grid, 0.0, _ => 1.0)
   grid.measurements().map(it => it.setting[0]).sorted_by(value => value)
 }
 
@@ -71,7 +65,7 @@ test "a jump is chased to the deepest level, and no further" {
     each((0.0, 1.0), (-0.3, 0.1), (1e12, 1e12 + 1.0), (-1e-300, 1e-300), (1e307, 1.7e308))
   jump = low + (high - low) / 3.0
   var grid = Grid.new([Axis { low, high }])
-  run_to_end(edit grid, 0.1, at => if at[0] > jump { 1.0 } else { 0.0 })
+  crew.run_to_end(edit grid, 0.1, at => if at[0] > jump { 1.0 } else { 0.0 })
   expect 10 <= grid.size() <= 61
   for measurement in grid.measurements() {
     expect low <= measurement.setting[0] <= high
@@ -83,10 +77,10 @@ test "a test that's never run holds up only the points that depend on it" {
   var grid = unit_square(min_step: 0.25)
   grid.record([0.5, 0.5], 1.0)
   expect grid.suggest(1) == [[0.0, 0.5]]
-  run_to_end(edit grid, 0.0, _ => 1.0)
+  crew.run_to_end(edit grid, 0.0, _ => 1.0)
   expect grid.size() == 3 * 5 and grid.pending() == [[0.0, 0.5]]
   grid.record([0.0, 0.5], 1.0)
-  run_to_end(edit grid, 0.0, _ => 1.0)
+  crew.run_to_end(edit grid, 0.0, _ => 1.0)
   expect grid.size() == 5 * 5
 }
 
@@ -95,7 +89,7 @@ fn symmetric_stall(setting: [F64]) -> F64 { ((setting[0] - 22.0) / 1.5).tanh() }
 
 test "a feature that surprises no measured point is missed until a point in it is recorded" {
   var grid = Grid.new([Axis { low: 0.0, high: 32.0 }])
-  run_to_end(edit grid, 0.01, symmetric_stall)
+  crew.run_to_end(edit grid, 0.01, symmetric_stall)
   expect grid.record([21.0], symmetric_stall([21.0])).is_near(-0.148, 0.001)
   expect grid.suggest(9, min_surprise: 0.01) == [[20.5], [21.5]]
 }
