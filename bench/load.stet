@@ -3,6 +3,7 @@
 import random
 import sparsegrid { Axis, Grid }
 import ./car
+import ./harness { run_batch }
 
 const batch_size = 20
 const batches_per_resume = 10
@@ -12,10 +13,7 @@ const usual_rounds = 10
 fn run_campaign(axes: [Axis], size: Size) -> Grid {
   var grid = Grid.new(axes), batch_count = 0
   while grid.size() < size {
-    for setting in grid.suggest(min(batch_size, size - grid.size())) {
-      grid.record(setting, car.drag_at(setting))
-    }
-
+    run_batch(edit grid, size, batch_size, car.drag_at)
     batch_count += 1
     if batch_count % batches_per_resume == 0 {
       grid = Grid.resume(grid.axes(), grid.measurements(), grid.pending())

@@ -1,39 +1,28 @@
 // Times growing a grid and evaluating it, from a real campaign's size to far beyond one.
 import random
-import sparsegrid { Axis, Grid }
+import sparsegrid { Axis }
+import ./bowl
+import ./harness { grow, nanoseconds_each }
 
 const queries = 20_000
 
-// Each axis matters less than the one before it, and they all interact.
-fn drag_at(setting: [F64]) -> F64 {
-  var sum = 0.0
-  for axis, value in setting { sum += (value - 0.3) * (value - 0.3) / F64(axis + 1) }
-  (-3.0 * sum).exp()
-}
-
-fn nanoseconds_each(start: MonotonicTime, count: Int) -> Text {
-  ((Clock.monotonic() - start).float_seconds() * 1e9 / F64(count)).to_fixed(0).pad_start(10)
-}
-
 fn time_grid(axis_count: Size, size: Size) {
-  var grid = Grid.new(List.filled(axis_count, Axis { low: 0.0, high: 1.0 }))
+  axes = List.filled(axis_count, Axis { low: 0.0, high: 1.0 })
   var start = Clock.monotonic()
-  while grid.size() < size {
-    for setting in grid.suggest(min(50, size - grid.size())) {
-      grid.record(setting, drag_at(setting))
-    }
-  }
-
-  growing = nanoseconds_each(start, size)
+  grid = grow(axes, size, 50, setting => bowl.drag_at(setting))
+  growing = nanoseconds_each(start, size).to_fixed(0).pad_start(10)
 
   var rng = random.new(1)
   settings = List.filled_by(queries, _ => List.filled_by(axis_count, _ => rng.float()))
   start = Clock.monotonic()
   drags = settings.map(setting => grid.predict(setting))
-  predicting = nanoseconds_each(start, queries)
+  predicting = nanoseconds_each(start, queries).to_fixed(0).pad_start(10)
 
   var error = 0.0
-  for i, setting in settings { error += (drags[i] - drag_at(setting)).abs() / F64(queries) }
+  for i, setting in settings {
+    error += (drags[i] - bowl.drag_at(setting)).abs() / F64(queries)
+  }
+
   Console.print(
     "{"{axis_count}".pad_start(4)}{"{size}".pad_start(9)}{growing}{predicting}  {error.to_fixed(9)}"
   )

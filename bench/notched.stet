@@ -2,6 +2,7 @@
 import random
 import sparsegrid { Axis, Grid }
 import ./car
+import ./harness { grow, nanoseconds_each }
 
 const queries = 4096
 const rounds = 100
@@ -11,17 +12,6 @@ fn evenly(low: Int, high: Int, step: Int) -> Axis {
 }
 
 pub const rig = [evenly(25, 70, 1), evenly(-10, 10, 1), evenly(0, 25, 1), evenly(0, 100, 10)]
-
-fn grow(axes: [Axis], size: Size) -> Grid {
-  var grid = Grid.new(axes)
-  while grid.size() < size {
-    for setting in grid.suggest(min(20, size - grid.size())) {
-      grid.record(setting, car.drag_at(setting))
-    }
-  }
-
-  grid
-}
 
 // The last few values of each setting are notches, as when the wing is fixed for a lap.
 fn settings_with(on_notches: Size) -> List<List<F64>> {
@@ -33,23 +23,23 @@ fn settings_with(on_notches: Size) -> List<List<F64>> {
   }))
 }
 
-fn nanoseconds_each(grid: Grid, settings: [List<F64>]) -> F64 {
+fn time_predictions(grid: Grid, settings: [List<F64>]) -> F64 {
   start = Clock.monotonic()
   total = settings.sum(setting => grid.predict(setting))
   if not total.is_finite() { panic("a prediction isn't finite") }
-  (Clock.monotonic() - start).float_seconds() * 1e9 / F64(settings.size)
+  nanoseconds_each(start, settings.size)
 }
 
 // Returns the plain time and the notched one. They take turns, and each keeps its best round, so a
 // busy machine matters little.
 pub fn compare(size: Size, on_notches: Size) -> (F64, F64) {
-  plain = grow(rig.map(axis => Axis { low: axis.low, high: axis.high }), size)
-  notched = grow(rig, size)
+  plain = grow(rig.map(axis => Axis { low: axis.low, high: axis.high }), size, 20, car.drag_at)
+  notched = grow(rig, size, 20, car.drag_at)
   settings = settings_with(on_notches)
   var best = (F64.infinity(), F64.infinity())
   for _ in 0..rounds {
-    best.0 = min(best.0, nanoseconds_each(plain, settings))
-    best.1 = min(best.1, nanoseconds_each(notched, settings))
+    best.0 = min(best.0, time_predictions(plain, settings))
+    best.1 = min(best.1, time_predictions(notched, settings))
   }
 
   best

@@ -2,6 +2,8 @@
 // settings that are on a node.
 import random
 import sparsegrid { Axis, Grid }
+import ./bowl
+import ./harness { grow, nanoseconds_each }
 
 // Which settings are predicted.
 type Queries = scattered | one_on_node | all_on_nodes | measured
@@ -25,35 +27,19 @@ const cases = [
 const points = 200_000
 const queries = 200_000
 
-fn drag_at(setting: [F64], jump: F64) -> F64 {
-  var sum = 0.0
-  for axis, value in setting { sum += (value - 0.3) * (value - 0.3) / F64(axis + 1) }
-  (-3.0 * sum).exp() + if setting[0] > 0.61 { jump } else { 0.0 }
-}
-
-fn grow(case: Case) -> Grid {
-  var grid = Grid.new(List.filled(case.axis_count, Axis { low: 0.0, high: 1.0 }))
-  while grid.size() < case.size {
-    for setting in grid.suggest(min(20, case.size - grid.size())) {
-      grid.record(setting, drag_at(setting, case.jump))
-    }
-  }
-
-  grid
-}
-
-fn nanoseconds_each(start: MonotonicTime, count: Int) -> Text {
-  ((Clock.monotonic() - start).float_seconds() * 1e9 / F64(count)).to_fixed(0).pad_start(11)
+fn Case.grid(self) -> Grid {
+  axes = List.filled(@axis_count, Axis { low: 0.0, high: 1.0 })
+  grow(axes, @size, 20, setting => bowl.drag_at(setting, @jump))
 }
 
 fn main() {
   Console.print("{"".pad_end(26)}   ns/point ns/predict  checksum")
   for case in cases {
     var start = Clock.monotonic(), grown = 0
-    while grown < points { grown += grow(case).size() }
-    growing = nanoseconds_each(start, grown)
+    while grown < points { grown += case.grid().size() }
+    growing = nanoseconds_each(start, grown).to_fixed(0).pad_start(11)
 
-    grid = grow(case)
+    grid = case.grid()
     var rng = random.new(1), setting = List.filled(case.axis_count, 0.0), total = 0.0
     measurements = grid.measurements()
     start = Clock.monotonic()
@@ -69,6 +55,7 @@ fn main() {
       total += grid.predict(setting)
     }
 
-    Console.print("{case.name.pad_end(26)}{growing}{nanoseconds_each(start, queries)}  {total}")
+    predicting = nanoseconds_each(start, queries).to_fixed(0).pad_start(11)
+    Console.print("{case.name.pad_end(26)}{growing}{predicting}  {total}")
   }
 }

@@ -1,13 +1,10 @@
 // Runs campaigns far larger than a real one, and checks the rules on every point.
 import random
 import sparsegrid { Axis, Grid, Measurement }
+import /bench/bowl
 
-// A smooth bowl, with a stall.
-fn drag_at(setting: [F64]) -> F64 {
-  var sum = 0.0
-  for axis, value in setting { sum += (value - 0.3) * (value - 0.3) / F64(axis + 1) }
-  (-3.0 * sum).exp() + if setting[0] > 0.61 { 0.001 } else { 0.0 }
-}
+// The bowl, with a small stall.
+fn drag_at(setting: [F64]) -> F64 { bowl.drag_at(setting, jump: 0.001) }
 
 fn run_campaign(axis_count: Size, size: Size, batch_size: Size, skipped_share: F64) {
   var grid = Grid.new(List.filled(axis_count, Axis { low: -0.1, high: 0.7 }))
