@@ -3,6 +3,11 @@
 import ./node as nodes { Node, center }
 import ./scale { Scale }
 
+// The largest Size, which no real list or count comes near. A proof's numbers have no limit, so a
+// spec function tests one against this before it passes it to code. The package's own proofs pass
+// without those tests, but they don't when they're checked as part of a caller's program.
+pub const max_size = 1 << 56
+
 // Whether each of a point's nodes is one that its axis has.
 pub spec fn is_on_grid(scales: [Scale], key: [Node]) -> Bool {
   key.size == scales.size and every axis, node in key { scales[axis].has(node) }

@@ -8,7 +8,7 @@
 // that's off center on few. So leads are kept in tiers by that number. Whatever noise a batch
 // states, the leads that count are at the front of their tiers, and the rest just stay queued.
 
-import ./lineage { axes_off_center, is_on_grid, is_toward_child }
+import ./lineage { axes_off_center, is_on_grid, is_toward_child, max_size }
 import ./node as nodes { Node }
 import ./run_sheet { RunSheet }
 import ./scale { Scale }
@@ -158,7 +158,9 @@ pub spec fn is_called_for(table: Table, key: [Node], bar: Bar) -> Bool {
   }
 }
 
-// This states the rule apart from `Bar.holds_back`, so that a slip there fails a proof.
+// This states the rule apart from `Bar.holds_back`, so that a slip there fails a proof. `ldexp` is
+// code, so the count has to be one that code can hold.
 spec fn is_passed_over(surprise: F64, off_center: Int, bar: Bar) -> Bool {
-  surprise < bar.min_surprise or surprise < bar.noise.ldexp(off_center)
+  surprise < bar.min_surprise
+    or (0 <= off_center <= max_size and surprise < bar.noise.ldexp(off_center))
 }

@@ -14,7 +14,7 @@
 part proofs/table, proofs/table_sums
 
 import ./lineage as lineages {
-  has_parents, is_at, is_head, has_parents_first, lineage, lineage_to, row,
+  has_parents, is_at, is_head, has_parents_first, lineage, lineage_to, max_size, row,
 }
 import ./node as nodes { Node, Side, center }
 import ./notches { Notches }

@@ -125,9 +125,9 @@ proof fn Table.first_gap_decides(
   }
 }
 
-// The hash of a key's first few axes.
+// The hash of a key's first few axes. `hash_share` is code, so an axis has to fit in a Size.
 spec fn hash_of(key: [Node], axes: Int) -> u32 {
-  if 0 < axes <= key.size {
+  if 0 < axes <= key.size and axes <= max_size {
     hash_of(key, axes - 1) ^ hash_share(axes - 1, key[axes - 1])
   } else {
     0
@@ -144,14 +144,14 @@ spec fn is_digest(digest: Digest, key: [Node]) -> Bool {
 }
 
 proof fn centers_add_nothing(key: [Node], from: Int, to: Int) {
-  require 0 <= from <= to <= key.size, every axis in from..to { key[axis] == center }
+  require 0 <= from <= to <= key.size <= max_size, every axis in from..to { key[axis] == center }
 
   claim off_center_in(key, to) == off_center_in(key, from)
     and hash_of(key, to) == hash_of(key, from)
 }
 
 proof fn hash_moves(key: [Node], axis: Size, node: Node, axes: Int) {
-  require axis < key.size, key[axis] == center, 0 <= axes <= key.size
+  require axis < key.size, key[axis] == center, 0 <= axes <= key.size <= max_size
 
   claim hash_of(key.with_item_at(axis, node), axes)
     == if axes > axis { hash_of(key, axes) ^ hash_share(axis, node) } else { hash_of(key, axes) }
@@ -217,6 +217,7 @@ spec fn is_reachable(slots: [Id], hash: u32, slot: Int) -> Bool {
 // Whether the slots hold just the first `count` entries, each where a probe will find it.
 spec fn is_indexed(slots: [Id], entries: [Entry], count: Int) -> Bool {
   0 <= count <= entries.size
+    and slots.size <= max_size
     and slots.size.is_power_of_two()
     and slots.count(held => held != vacant) == count
     and (every slot, id in slots {
