@@ -81,6 +81,7 @@ pub fn Planner.next_batch(
   }
 
   while batch.size < count {
+    // The batch so far already meets the claims, since the sheet refuses a point that it has had.
     invariant is_fresh(batch, old sheet, sheet) and batch.size <= count
     invariant sheet.measured == table.keys
     invariant @is_for(table) and are_ready(table, @scales, batch)
